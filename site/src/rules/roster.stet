@@ -1,0 +1,138 @@
+// The agents, the teams, and who belonged to and led each team on any day.
+import json { Json }
+import time { Date }
+import unicode
+import ./dates { Day }
+import ./history { History }
+import ./refusal { Refusal }
+
+pub type AgentId = distinct Int
+pub type TeamId = distinct Int
+
+pub data Agent is Json { name: Text = "", phone: Text = "", teams: History<TeamId?> = History {} }
+pub data Team is Json { name: Text = "", leaders: History<AgentId?> = History {} }
+
+// Nobody is ever removed, since sales and paid statements go on naming them.
+pub type Roster {
+  pub readonly agents: Map<AgentId, Agent> = Map(),
+  pub readonly teams: Map<TeamId, Team> = Map(),
+}
+  claim every id, _ in @agents { Int(id) <= @agents.size }
+  claim every id, _ in @teams { Int(id) <= @teams.size }
+  claim every _, agent in @agents {
+    every _, to in agent.teams.changes {
+      if to is some(team) { @teams.has(team) }
+    }
+  }
+  claim every _, team in @teams {
+    every _, to in team.leaders.changes {
+      if to is some(leader) { @agents.has(leader) }
+    }
+  }
+
+pub Roster is Json
+
+pub fn Roster.new() -> Roster { Roster {} }
+
+pub fn Roster.agent_name(self, id: AgentId) -> Text { @agents[id].name }
+pub fn Roster.team_name(self, id: TeamId) -> Text { @teams[id].name }
+
+pub fn Agent.team_on(self, day: Date) -> TeamId? { try @teams.on(day) }
+
+pub fn Roster.team_on(self, agent: AgentId, day: Date) -> TeamId? {
+  (try @agents.get(agent)).team_on(day)
+}
+
+// The team's latest appointment decides who leads it. An appointment ends for good when the leader
+// moves away, so someone who comes back later is an ordinary member.
+pub fn Roster.leader_on(self, team: TeamId, day: Date) -> AgentId? {
+  claim if result is some(leader) { @teams[team].leaders.on(day) == some(some(leader)) }
+
+  // Nobody leads a team that they aren't in.
+  claim if result is some(leader) { @team_on(leader, day) == team }
+
+  leaders = (try @teams.get(team)).leaders
+  appointed = try leaders.since(day)
+  leader = try leaders.changes[appointed]
+  if (try @agents.get(leader)).teams.held(team, appointed, day) { leader } else { none }
+}
+
+pub fn Roster.members_on(self, team: TeamId, day: Date) -> List<AgentId> {
+  @agents.keys().filter(agent => @team_on(agent, day) == team)
+}
+
+// Statements name people and teams, so no two may share a name.
+fn checked_name(typed: Str, taken: [Text]) -> Text {
+  name = unicode.trim(typed)
+  if name.is_empty() { fail Refusal.no_name }
+  if taken.any(other => unicode.name_key(other) == unicode.name_key(name)) {
+    fail Refusal.name_taken
+  }
+
+  name
+}
+
+// Adds an agent, or with an id corrects one.
+pub fn Roster.save_agent(edit self, id: AgentId?, name: Str, phone: Str) -> AgentId {
+  if id is some(known) and not @agents.has(known) { fail Refusal.gone }
+  saved = id else AgentId(@agents.size + 1)
+  others = @agents.keys().filter(other => other != saved).map(other => @agents[other].name)
+  checked = checked_name(name, others)
+  edit agent = @agents.get_or_insert(saved, Agent {})
+  (agent.name, agent.phone) = (checked, phone.trim())
+  saved
+}
+
+// Adds a team, or with an id renames one.
+pub fn Roster.save_team(edit self, id: TeamId?, name: Str) -> TeamId {
+  if id is some(known) and not @teams.has(known) { fail Refusal.gone }
+  saved = id else TeamId(@teams.size + 1)
+  others = @teams.keys().filter(other => other != saved).map(other => @teams[other].name)
+  checked = checked_name(name, others)
+  @teams.get_or_insert(saved, Team {}).name = checked
+  saved
+}
+
+// Puts an agent in a team, or in none, from a day on.
+pub fn Roster.move_agent(edit self, agent: AgentId, to: TeamId?, from: Day) {
+  claim if succeeds { @team_on(agent, from) == to }
+
+  // A move changes nobody's team or leader before its day.
+  claim every other: AgentId, day: Date {
+    if day < from { @team_on(other, day) == old @team_on(other, day) }
+  }
+
+  claim every team: TeamId, day: Date {
+    if day < from { @leader_on(team, day) == old @leader_on(team, day) }
+  }
+
+  if not @agents.has(agent) or to is some(team) and not @teams.has(team) { fail Refusal.gone }
+  if @team_on(agent, from) == to { fail Refusal.already_there }
+  @agents[agent].teams.set(from, to)
+}
+
+// Makes a member the team's leader, or leaves it with none, from a day on.
+pub fn Roster.appoint(edit self, team: TeamId, leader: AgentId?, from: Day) {
+  claim if succeeds { @leader_on(team, from) == leader }
+
+  // An appointment changes no team's leader before its day.
+  claim every other: TeamId, day: Date {
+    if day < from { @leader_on(other, day) == old @leader_on(other, day) }
+  }
+
+  if not @teams.has(team) { fail Refusal.gone }
+  if leader is some(agent) and @team_on(agent, from) != team { fail Refusal.leader_outside }
+  if @leader_on(team, from) == leader { fail Refusal.already_there }
+  @teams[team].leaders.set(from, leader)
+}
+
+// These two are for a move or an appointment that was entered by mistake.
+pub fn Roster.forget_move(edit self, agent: AgentId, from: Day) {
+  if not @agents.has(agent) { fail Refusal.gone }
+  @agents[agent].teams.forget(from)
+}
+
+pub fn Roster.forget_appointment(edit self, team: TeamId, from: Day) {
+  if not @teams.has(team) { fail Refusal.gone }
+  @teams[team].leaders.forget(from)
+}
