@@ -1,7 +1,9 @@
 // Shorthand that the tests of the rules share.
 import time { Date }
 import ./dates { Day }
+import ./money { Percent }
 import ./roster { AgentId, Roster, TeamId }
+import ./sale { Kit, Sale, Share }
 
 pub const amina = AgentId(1)
 pub const brian = AgentId(2)
@@ -25,4 +27,22 @@ pub fn two_teams() -> Roster {
   roster.appoint(lake, amina, on(1, 1))
   roster.appoint(rift, chebet, on(1, 1))
   roster
+}
+
+// Its odd amounts don't divide evenly.
+pub fn lantern() -> Kit {
+  Kit {
+    name: "Lantern",
+    at_installation: 1001,
+    at_stay: 1500,
+    stay_days: 90,
+    return_days: 180,
+    leader_percent: 10,
+  }
+}
+
+// A lantern that's sold and installed on one day.
+pub fn sale_by(sellers: [(AgentId, Percent)], day: Day) -> Sale {
+  shares = sellers.map(((agent, percent)) => Share { agent, percent })
+  Sale { customer: "Wanjiru", kit: lantern(), shares, sold_on: day, installed_on: day }
 }

@@ -1,0 +1,98 @@
+// What a sale pays its sellers and their team leaders.
+import time { Date }
+import ./credit { Credit, Kind, Reversal }
+import ./money { Shillings }
+import ./roster { AgentId, Roster }
+import ./sale { Sale, SaleId, Stage }
+
+// One seller's part of a stage's commission, and the portion that goes with it to their leader.
+pub data Cut { seller: AgentId, amount: Shillings, leader: AgentId?, leader_amount: Shillings }
+
+pub fn leader_of(roster: Roster, seller: AgentId, day: Date) -> AgentId? {
+  roster.leader_on(try roster.team_on(seller, day), day)
+}
+
+// How a stage's commission is divided, whether or not it has been reached.
+pub fn cuts(sale: Sale, roster: Roster, stage: Stage) -> List<Cut> {
+  spec whole = sale.kit.commission(stage)
+  claim result.size == sale.shares.size
+  claim result.sum(cut => cut.amount) == whole
+  claim result.sum(cut => cut.leader_amount) == money.percent_of(whole, sale.kit.leader_percent)
+  claim every i, share in sale.shares {
+    result[i].seller == share.agent
+      and (result[i].amount * 100 - whole * share.percent).abs() < 100
+      and result[i].leader == leader_of(roster, share.agent, sale.sold_on)
+  }
+
+  percents = sale.shares.map(share => share.percent)
+  amounts = money.split(sale.kit.commission(stage), percents)
+  for_leaders = money.percent_of(sale.kit.commission(stage), sale.kit.leader_percent)
+  leader_amounts = money.split(for_leaders, percents)
+  var found = List<Cut>()
+  for i, share in sale.shares {
+    invariant found.sum(cut => cut.amount) == amounts[..i].sum()
+    invariant found.sum(cut => cut.leader_amount) == leader_amounts[..i].sum()
+
+    leader = leader_of(roster, share.agent, sale.sold_on)
+    found.push(Cut {
+      seller: share.agent,
+      amount: amounts[i],
+      leader,
+      leader_amount: leader_amounts[i],
+    })
+  }
+
+  found
+}
+
+// What a stage has earned by `today`. A seller who had no leader earns no leader's portion for
+// anyone.
+pub fn credits(id: SaleId, sale: Sale, roster: Roster, stage: Stage, today: Date) -> List<Credit> {
+  // The sellers' credits add up to the commission exactly.
+  claim result.sum(credit => if credit.kind is :commission(_) { credit.amount } else { 0 })
+    == if sale.reached_on(stage, today) is none { 0 } else { sale.kit.commission(stage) }
+
+  // A leader's portion goes only to whoever led the seller's team on the day of the sale.
+  claim every credit in result {
+    if credit.kind is :leading(_, seller) {
+      leader_of(roster, seller, sale.sold_on) == credit.agent
+    }
+  }
+
+  // And no such leader is left out.
+  claim every share in sale.shares {
+    if sale.reached_on(stage, today) is not none
+        and leader_of(roster, share.agent, sale.sold_on) is some(leader) {
+      any credit in result {
+        credit.agent == leader and credit.kind == :leading(stage, share.agent)
+      }
+    }
+  }
+
+  // Nothing is taken back unless the kit came back in time, and then all of it is.
+  claim every credit in result {
+    credit.sale == id
+      and credit.taken_back() == if sale.reversal() is none { 0 } else { credit.amount }
+  }
+
+  on = sale.reached_on(stage, today) else return []
+  var found = List<Credit>()
+  divided = cuts(sale, roster, stage)
+  for i, cut in divided {
+    invariant found.sum(credit => if credit.kind is :commission(_) { credit.amount } else { 0 })
+      == divided[..i].sum(done => done.amount)
+
+    reversal = whole_reversal(sale, cut.amount)
+    found.push(Credit(cut.seller, id, :commission(stage), on, cut.amount, reversal))
+    if cut.leader is some(leader) {
+      (kind, amount) = (Kind.leading(stage, cut.seller), cut.leader_amount)
+      found.push(Credit(leader, id, kind, on, amount, whole_reversal(sale, amount)))
+    }
+  }
+
+  found
+}
+
+fn whole_reversal(sale: Sale, amount: Shillings) -> Reversal? {
+  Reversal { on: (try sale.reversal()).on, amount }
+}

@@ -1,0 +1,43 @@
+// Everything that anyone earns is a credit, and every credit belongs to one sale.
+import json { Json }
+import time { Date, YearMonth }
+import ./money { Shillings }
+import ./roster { AgentId }
+import ./sale { SaleId, Stage }
+
+pub type Kind =
+  | commission(stage: Stage)
+  | leading(stage: Stage, seller: AgentId)
+  // The sale's part of its seller's bonus for the month in which it was installed.
+  | bonus(month: YearMonth)
+
+pub Kind is Json
+
+pub data Reversal { on: Date, amount: Shillings }
+
+// A reversal exists only inside the credit that it reverses, and can't be larger.
+pub type Credit {
+  pub readonly agent: AgentId,
+  pub readonly sale: SaleId,
+  pub readonly kind: Kind,
+  pub readonly on: Date,
+  pub readonly amount: Shillings,
+  pub readonly reversal: Reversal?,
+}
+  claim if @reversal is some(taken) { taken.amount <= @amount }
+
+pub fn Credit.new(
+  agent: AgentId,
+  sale: SaleId,
+  kind: Kind,
+  on: Date,
+  amount: Shillings,
+  reversal: Reversal?,
+) -> Credit {
+  proved require if reversal is some(taken) { taken.amount <= amount }
+
+  Credit { agent, sale, kind, on, amount, reversal }
+}
+
+pub fn Credit.taken_back(self) -> Shillings { @reversal?.amount else 0 }
+pub fn Credit.kept(self) -> Int { @amount - @taken_back() }

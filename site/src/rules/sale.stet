@@ -1,0 +1,105 @@
+// A sale, from the day that it's agreed to the day that the kit stays or comes back.
+import json { Json }
+import time { Date }
+import ./dates { Day, days_after }
+import ./money { Percent, Shillings }
+import ./roster { AgentId }
+
+pub const max_days = 3650
+
+pub type SaleId = distinct Int
+pub type Days = Int where 1 <= it <= max_days
+
+// The two moments at which commission is earned.
+pub type Stage = installation | stay
+
+// What selling a kit pays. Both periods count from its installation.
+pub data Kit is Json {
+  name: Text,
+  at_installation: Shillings,
+  at_stay: Shillings,
+  stay_days: Days,
+  // A kit that comes back sooner than this reverses what its sale has earned.
+  return_days: Days,
+  // The supplier pays this on top of the sellers' commission.
+  leader_percent: Percent,
+} where stay_days <= return_days
+
+pub fn Kit.commission(self, stage: Stage) -> Shillings {
+  match stage {
+    :installation => @at_installation
+    :stay => @at_stay
+  }
+}
+
+pub data Share is Json { agent: AgentId, percent: Percent } where percent > 0
+
+// `number` is the order in which returns were recorded, which may not be the order of their days.
+pub data Return is Json { on: Day, reason: Text, number: Int }
+pub data Visit is Json { on: Day, is_at_risk: Bool, note: Text }
+
+pub data Sale is Json {
+  customer: Text,
+  phone: Text = "",
+  place: Text = "",
+  // This is a copy, so that a change to the kit's terms leaves earlier sales alone.
+  kit: Kit,
+  shares: List<Share>,
+  sold_on: Day,
+  installed_on: Day? = none,
+  returned: Return? = none,
+  visits: List<Visit> = [],
+} where shares.sum(share => share.percent) == 100
+
+// The day on which a stage is due, if the kit has been installed.
+pub fn Sale.due_on(self, stage: Stage) -> Date? {
+  installed = try @installed_on
+  match stage {
+    :installation => installed
+    :stay => days_after(installed, @kit.stay_days)
+  }
+}
+
+// The day on which a stage was reached, if that was by `today` and the customer still had the kit.
+pub fn Sale.reached_on(self, stage: Stage, today: Date) -> Date? {
+  due = try @due_on(stage)
+  if stage == :stay and (due > today or @returned is some(back) and back.on < due) { return none }
+  due
+}
+
+// The first day on which the kit can come back without a reversal.
+pub fn Sale.safe_from(self) -> Date? { days_after(try @installed_on, @kit.return_days) }
+
+// The return, if it came soon enough to reverse the sale's earnings.
+pub fn Sale.reversal(self) -> Return? {
+  back = try @returned
+  if back.on < (try @safe_from()) { back } else { none }
+}
+
+pub table Status | label: Str {
+  to_install     | "To install"
+  settling       | "Settling in"
+  stayed         | "Stayed"
+  cancelled      | "Cancelled"
+  reversed       | "Reversed"
+  returned_late  | "Returned late"
+}
+
+pub fn Sale.status(self, today: Date) -> Status {
+  if @installed_on is none {
+    return if @returned is none { :to_install } else { :cancelled }
+  }
+
+  if @returned is not none {
+    return if @reversal() is none { :returned_late } else { :reversed }
+  }
+
+  if @reached_on(:stay, today) is none { :settling } else { :stayed }
+}
+
+// Percentages that add up to 100, as nearly equal as they can be.
+pub fn equal_percents(count: Size) -> List<Int> {
+  List.filled_by(count, i => 100 / count + if i < 100 % count { 1 } else { 0 })
+}
+
+expect equal_percents(3) == [34, 33, 33] and equal_percents(0) == []
