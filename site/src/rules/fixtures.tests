@@ -1,9 +1,11 @@
 // Shorthand that the tests of the rules share.
 import time { Date }
+import ./bonus { Tier }
 import ./dates { Day }
 import ./money { Percent }
+import ./register { Register, SaleDetails }
 import ./roster { AgentId, Roster, TeamId }
-import ./sale { Kit, Sale, Share }
+import ./sale { Kit, Sale, SaleId, Share }
 
 pub const amina = AgentId(1)
 pub const brian = AgentId(2)
@@ -45,4 +47,22 @@ pub fn lantern() -> Kit {
 pub fn sale_by(sellers: [(AgentId, Percent)], day: Day) -> Sale {
   shares = sellers.map(((agent, percent)) => Share { agent, percent })
   Sale { customer: "Wanjiru", kit: lantern(), shares, sold_on: day, installed_on: day }
+}
+
+// The two teams, with a bonus of 900 for three kits in a month.
+pub fn open_register() -> Register {
+  var register = Register { roster: two_teams(), kits: [lantern()] }
+  register.tiers.set(on(1, 1), [Tier { kits: 3, bonus: 900 }])
+  register
+}
+
+pub const year_end = on(12, 31)
+
+pub fn details_of(sale: Sale) -> SaleDetails {
+  Sale { customer, kit, shares, sold_on, installed_on, .. } = copy sale
+  SaleDetails { customer, kit, shares, sold_on, installed_on }
+}
+
+pub fn sell(edit register: Register, sellers: [(AgentId, Percent)], day: Day) -> SaleId {
+  register.save_sale(none, details_of(sale_by(sellers, day)), year_end)
 }

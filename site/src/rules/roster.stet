@@ -1,9 +1,9 @@
 // The agents, the teams, and who belonged to and led each team on any day.
 import json { Json }
 import time { Date }
-import unicode
 import ./dates { Day }
 import ./history { History }
+import ./names
 import ./refusal { Refusal }
 
 pub type AgentId = distinct Int
@@ -61,23 +61,12 @@ pub fn Roster.members_on(self, team: TeamId, day: Date) -> List<AgentId> {
   @agents.keys().filter(agent => @team_on(agent, day) == team)
 }
 
-// Statements name people and teams, so no two may share a name.
-fn checked_name(typed: Str, taken: [Text]) -> Text {
-  name = unicode.trim(typed)
-  if name.is_empty() { fail Refusal.no_name }
-  if taken.any(other => unicode.name_key(other) == unicode.name_key(name)) {
-    fail Refusal.name_taken
-  }
-
-  name
-}
-
 // Adds an agent, or with an id corrects one.
 pub fn Roster.save_agent(edit self, id: AgentId?, name: Str, phone: Str) -> AgentId {
   if id is some(known) and not @agents.has(known) { fail Refusal.gone }
   saved = id else AgentId(@agents.size + 1)
   others = @agents.keys().filter(other => other != saved).map(other => @agents[other].name)
-  checked = checked_name(name, others)
+  checked = names.checked(name, others)
   edit agent = @agents.get_or_insert(saved, Agent {})
   (agent.name, agent.phone) = (checked, phone.trim())
   saved
@@ -88,7 +77,7 @@ pub fn Roster.save_team(edit self, id: TeamId?, name: Str) -> TeamId {
   if id is some(known) and not @teams.has(known) { fail Refusal.gone }
   saved = id else TeamId(@teams.size + 1)
   others = @teams.keys().filter(other => other != saved).map(other => @teams[other].name)
-  checked = checked_name(name, others)
+  checked = names.checked(name, others)
   @teams.get_or_insert(saved, Team {}).name = checked
   saved
 }

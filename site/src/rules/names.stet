@@ -1,0 +1,13 @@
+import unicode
+import ./refusal { Refusal }
+
+// Statements name people, teams and kits, so no two of a kind may share a name.
+pub fn checked(typed: Str, taken: [Text]) -> Text {
+  name = unicode.trim(typed)
+  if name.is_empty() { fail Refusal.no_name }
+  if taken.any(other => unicode.name_key(other) == unicode.name_key(name)) {
+    fail Refusal.name_taken
+  }
+
+  name
+}

@@ -1,0 +1,128 @@
+// Everything that the office has recorded. It holds facts and no earnings, so any of it can be
+// corrected later. A change that's refused leaves it as it was.
+import json { Json }
+import time { Date, YearMonth }
+import unicode
+import ./bonus { Tier }
+import ./dates { Day }
+import ./history { History }
+import ./names
+import ./refusal { Refusal }
+import ./roster { Roster }
+import ./sale { Kit, Return, Sale, SaleId, Share, Visit }
+
+pub data Register is Json {
+  roster: Roster = Roster(),
+  kits: List<Kit> = [],
+  // Each table of tiers starts on the first day of a month.
+  tiers: History<List<Tier>> = History {},
+  // These stay in the order that they were recorded, which decides who gets an odd shilling.
+  sales: Map<SaleId, Sale> = Map(),
+  // Paid statements refer to sales by number, so a removed sale's is never used again.
+  sales_recorded: Int = 0,
+}
+
+// What the office types in about a sale, before it has been checked.
+pub data SaleDetails {
+  customer: Text,
+  phone: Text = "",
+  place: Text = "",
+  kit: Kit,
+  shares: List<Share>,
+  sold_on: Day,
+  installed_on: Day?,
+}
+
+pub fn Register.tiers_in(self, month: YearMonth) -> List<Tier> {
+  @tiers.on(month.first_day()) else []
+}
+
+// Adds a kit, or replaces the one that's called `replaced`.
+pub fn Register.save_kit(edit self, replaced: Text?, take kit: Kit) {
+  others = @kits.map(other => other.name).filter(name => name != replaced)
+  kit.name = names.checked(kit.name, others)
+  match @kits.find_where(other => other.name == replaced) {
+    some(at) => @kits[at] = kit
+    none => @kits.push(kit)
+  }
+}
+
+pub fn Register.remove_kit(edit self, name: Str) { @kits.retain(kit => kit.name != name) }
+
+// Adds a sale, or with an id corrects one, which keeps its return and its visits.
+pub fn Register.save_sale(edit self, id: SaleId?, details: SaleDetails, today: Date) -> SaleId {
+  if details.customer.is_blank() { fail Refusal.no_customer }
+  if details.shares.is_empty() { fail Refusal.no_sellers }
+  if details.shares.sum(share => share.percent) != 100 { fail Refusal.bad_shares }
+  var sale = Sale {
+    customer: unicode.trim(details.customer),
+    phone: details.phone.trim(),
+    place: unicode.trim(details.place),
+    kit: details.kit,
+    shares: details.shares,
+    sold_on: details.sold_on,
+    installed_on: details.installed_on,
+  }
+
+  if id is some(known) {
+    earlier = @sale(known)
+    (sale.returned, sale.visits) = (earlier.returned, earlier.visits)
+  }
+
+  saved = id else SaleId(@sales_recorded + 1)
+  @put(saved, sale, today)
+  if id is none { @sales_recorded += 1 }
+  saved
+}
+
+pub fn Register.remove_sale(edit self, id: SaleId) { @sales.retain((other, _) => other != id) }
+
+pub fn Register.install(edit self, id: SaleId, on: Day, today: Date) {
+  sale = @sale(id)
+  if sale.returned is not none { fail Refusal.already_returned }
+  if sale.installed_on is not none { fail Refusal.already_installed }
+  @put(id, Sale { ..sale, installed_on: on }, today)
+}
+
+// Records that the customer cancelled, before or after the kit was installed.
+pub fn Register.record_return(edit self, id: SaleId, on: Day, reason: Str, today: Date) {
+  sale = @sale(id)
+  if sale.returned is not none { fail Refusal.already_returned }
+  latest = @sales.map((_, other) => other.returned?.number else 0).max() else 0
+  returned = Return { on, reason: unicode.trim(reason), number: latest + 1 }
+  @put(id, Sale { ..sale, returned }, today)
+}
+
+pub fn Register.forget_return(edit self, id: SaleId) {
+  edit sale = @sales.get(id) else fail Refusal.gone
+  sale.returned = none
+}
+
+pub fn Register.record_visit(edit self, id: SaleId, visit: Visit, today: Date) {
+  edit sale = @sales.get(id) else fail Refusal.gone
+  if visit.on > today { fail Refusal.in_future }
+  if visit.on < (sale.installed_on else fail Refusal.visited_too_early) {
+    fail Refusal.visited_too_early
+  }
+
+  sale.visits.push(visit)
+  sale.visits.sort_by(each => each.on)
+}
+
+fn Register.sale(self, id: SaleId) -> Sale { @sales.get(id) else fail Refusal.gone }
+
+fn Register.put(edit self, id: SaleId, take sale: Sale, today: Date) {
+  @check_sale(sale)
+  latest = sale.returned?.on else sale.installed_on else sale.sold_on
+  if latest > today { fail Refusal.in_future }
+  @sales[id] = sale
+}
+
+fn Register.check_sale(self, sale: Sale) {
+  sellers = Set.of(sale.shares.map(share => share.agent))
+  if sellers.size != sale.shares.size { fail Refusal.bad_shares }
+  if not sale.shares.all(share => @roster.agents.has(share.agent)) { fail Refusal.gone }
+  start = sale.installed_on else sale.sold_on
+  if start < sale.sold_on { fail Refusal.installed_before_sale }
+  if sale.returned is some(back) and back.on < start { fail Refusal.returned_too_early }
+}

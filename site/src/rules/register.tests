@@ -1,0 +1,60 @@
+import ./fixtures { amina, brian, details_of, lantern, on, open_register, sale_by, sell, year_end }
+
+fn usual() -> SaleDetails { details_of(sale_by([(amina, 100)], on(3, 10))) }
+
+fn refusal_of(details: SaleDetails) -> Refusal? {
+  var register = open_register()
+  _ = register.save_sale(none, details, on(3, 10)) catch refusal {
+    expect register == open_register()
+    return refusal
+  }
+
+  none
+}
+
+test "a sale needs a customer, sellers whose shares add up, and days in order" {
+  half = Share { agent: amina, percent: 50 }
+  expect refusal_of(usual()) is none
+  expect refusal_of(SaleDetails { ..usual(), customer: " " }) == :no_customer
+  expect refusal_of(SaleDetails { ..usual(), shares: [] }) == :no_sellers
+  expect refusal_of(SaleDetails { ..usual(), shares: [half] }) == :bad_shares
+  expect refusal_of(SaleDetails { ..usual(), shares: [half, half] }) == :bad_shares
+  expect refusal_of(SaleDetails { ..usual(), installed_on: on(3, 9) }) == :installed_before_sale
+  expect refusal_of(SaleDetails { ..usual(), installed_on: on(3, 11) }) == :in_future
+}
+
+test "a kit is installed once and comes back once" {
+  var register = open_register()
+  id = register.save_sale(none, SaleDetails { ..usual(), installed_on: none }, year_end)
+  register.install(id, on(3, 12), year_end)
+  expect register.install(id, on(3, 13), year_end) fails :already_installed
+  expect register.record_return(id, on(3, 11), "", year_end) fails :returned_too_early
+  register.record_return(id, on(3, 12), "", year_end)
+  expect register.record_return(id, on(3, 13), "", year_end) fails :already_returned
+}
+
+test "a corrected sale keeps its return, and can't be moved past it" {
+  var register = open_register()
+  id = sell(edit register, [(brian, 100)], on(3, 1))
+  register.record_return(id, on(3, 15), "Moved away", year_end)
+  _ = register.save_sale(id, usual(), year_end)
+  expect register.sales[id].returned?.reason == "Moved away"
+  later = SaleDetails { ..usual(), installed_on: on(3, 16) }
+  expect register.save_sale(id, later, year_end) fails :returned_too_early
+}
+
+test "a removed sale's number isn't used again" {
+  var register = open_register()
+  first = sell(edit register, [(amina, 100)], on(3, 1))
+  register.remove_sale(first)
+  expect sell(edit register, [(amina, 100)], on(3, 1)) != first
+  expect register.install(first, on(3, 1), year_end) fails :gone
+}
+
+test "new terms for a kit leave its earlier sales alone" {
+  var register = open_register()
+  id = sell(edit register, [(amina, 100)], on(3, 1))
+  register.save_kit("Lantern", Kit { ..lantern(), at_stay: 1 })
+  expect register.kits.map(kit => Int(kit.at_stay)) == [1] and register.sales[id].kit == lantern()
+  expect register.save_kit(none, lantern()) fails :name_taken
+}
