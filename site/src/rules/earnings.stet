@@ -1,0 +1,92 @@
+// What the register says that everyone has earned. It's worked out afresh after every change, and
+// takes no notice of what has been paid.
+import time { Date, YearMonth }
+import ./bonus { Bonus }
+import ./commission
+import ./credit { Credit, Reversal }
+import ./money { Percent }
+import ./register { Register }
+import ./roster { AgentId }
+import ./sale { SaleId, Stage }
+
+pub data Earnings { credits: List<Credit>, bonuses: Map<(AgentId, YearMonth), Bonus> }
+
+pub fn Earnings.new(register: Register, today: Date) -> Earnings {
+  var credits = List<Credit>()
+  for id, sale in register.sales {
+    for stage in Stage.all {
+      credits.append(commission.credits(id, sale, register.roster, stage, today))
+    }
+  }
+
+  bonuses = bonuses_of(register)
+  for (agent, month), bonus in bonuses {
+    credits.append(bonus_credits(register, agent, month, bonus))
+  }
+
+  credits.retain(credit => credit.amount > 0)
+  Earnings { credits, bonuses }
+}
+
+// A kit counts in the month of its installation, even if it has come back since. Its return is then
+// a reversal like any other, which can't cost more than the sale earned.
+fn bonuses_of(register: Register) -> Map<(AgentId, YearMonth), Bonus> {
+  var counted = Map<(AgentId, YearMonth), List<(SaleId, Percent)>>()
+  for id, sale in register.sales {
+    month = (sale.installed_on else continue).year_month()
+    for share in sale.shares {
+      counted.get_or_insert((share.agent, month), []).push((id, share.percent))
+    }
+  }
+
+  var bonuses = Map<(AgentId, YearMonth), Bonus>()
+  for (agent, month), sales in counted {
+    var bonus = Bonus(register.tiers_in(month), sales)
+    for at in return_order(register, sales) { bonus.take_back(at) }
+    bonuses[(agent, month)] = bonus
+  }
+
+  bonuses
+}
+
+// The positions of the reversed sales, in the order that their returns were recorded. If they went
+// by date, a return that was entered late could make another sale's return cost more.
+fn return_order(register: Register, sales: [(SaleId, Percent)]) -> List<Size> {
+  var returns = List<(Int, Size)>()
+  for at, (id, _) in sales {
+    if register.sales[id].reversal() is some(back) { returns.push((back.number, at)) }
+  }
+
+  returns.sorted().map(((_, at)) => at)
+}
+
+fn bonus_credits(
+  register: Register,
+  agent: AgentId,
+  month: YearMonth,
+  bonus: Bonus,
+) -> List<Credit> {
+  claim result.sum(credit => credit.amount) == bonus.amount()
+
+  var credits = List<Credit>()
+  for at, part in bonus.parts {
+    invariant credits.sum(credit => credit.amount) == bonus.parts[..at].sum(done => done.amount)
+
+    back = register.sales[part.sale].reversal()
+    reversal = back.map(it => Reversal { on: it.on, amount: part.taken_back })
+    credits.push(Credit(agent, part.sale, :bonus(month), month.last_day(), part.amount, reversal))
+  }
+
+  credits
+}
+
+// What an agent has earned and not had taken back, from every sale so far.
+pub fn Earnings.kept_by(self, agent: AgentId) -> Int {
+  @credits.sum(credit => if credit.agent == agent { credit.kept() } else { 0 })
+}
+
+// What an agent would lose from a month's bonus if this sale's kit came back now.
+pub fn Earnings.bonus_at_stake(self, agent: AgentId, month: YearMonth, sale: SaleId) -> Int {
+  bonus = @bonuses.get((agent, month)) else return 0
+  bonus.cost_of_return(bonus.parts.find_where(part => part.sale == sale) else return 0)
+}

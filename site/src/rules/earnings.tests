@@ -1,0 +1,103 @@
+import ./bonus { Tier }
+import ./fixtures { amina, brian, david, on, open_register, sell, year_end }
+import ./steps { Fortnight, Pick, Step, picked, return_day, take_step }
+
+fn register_after(steps: [Step]) -> Register {
+  var register = open_register()
+  register.tiers.set(on(1, 1), [Tier { kits: 2, bonus: 701 }, Tier { kits: 3, bonus: 9000 }])
+  for step in steps { take_step(edit register, step) }
+  register
+}
+
+test "a bonus goes by the month of installation, and by that month's tiers" {
+  var register = open_register()
+  register.tiers.set(on(3, 1), [Tier { kits: 3, bonus: 1200 }])
+  for day in [on(1, 31), on(2, 1), on(2, 2), on(2, 28), on(3, 1), on(3, 2), on(3, 3)] {
+    _ = sell(edit register, [(david, 100)], day)
+  }
+
+  bonuses = Earnings(register, on(3, 31)).bonuses
+  expect bonuses.map((_, bonus) => Int(bonus.amount())) == [0, 900, 1200]
+}
+
+test "a return takes the commission, the leader's portion and the sale's part of the bonus" {
+  var register = open_register()
+  ids = [1, 2, 3].map(day => sell(edit register, [(brian, 100)], on(2, day)))
+  register.record_return(ids[0], on(3, 5), "", year_end)
+  earnings = Earnings(register, on(3, 31))
+  expect earnings.kept_by(brian) == 2 * 1001 + 900 - 300
+  expect earnings.kept_by(amina) == 2 * 100
+}
+
+test "a small return that's entered late doesn't make an earlier one cost more" {
+  var register = open_register()
+  ids = [1, 2, 3].map(day => sell(edit register, [(david, 100)], on(2, day)))
+  _ = sell(edit register, [(david, 90), (amina, 10)], on(2, 4))
+  small = sell(edit register, [(david, 10), (amina, 90)], on(2, 5))
+  register.record_return(ids[0], on(3, 20), "", year_end)
+  register.record_return(small, on(3, 1), "", year_end)
+  parts = Earnings(register, on(3, 31)).bonuses[(david, on(2, 1).year_month())].parts
+  expect parts.filter(part => part.taken_back > 0).map(part => (part.sale, Int(part.taken_back)))
+    == [(small, 22)]
+}
+
+test "recording a return costs nobody more than that sale had earned them" (
+  steps: List<Step>,
+  pick: Pick,
+  after: Fortnight,
+) {
+  var register = register_after(steps)
+  id = picked(register, pick) else return
+  before = Earnings(register, year_end)
+  register.record_return(id, return_day(register, id, after), "", year_end) catch _ { return }
+  now = Earnings(register, year_end)
+  for agent in register.roster.agents.keys() {
+    earned =
+      before.credits.sum(it => if it.agent == agent and it.sale == id { it.amount } else { 0 })
+    expect 0 <= before.kept_by(agent) - now.kept_by(agent) <= earned
+  }
+
+  expect now.credits.filter(it => it.sale != id) == before.credits.filter(it => it.sale != id)
+}
+
+test "nobody keeps less than if the returned sales had never been made" (steps: List<Step>) {
+  register = register_after(steps)
+  var without = copy register
+  without.sales.retain((_, sale) => sale.returned is none)
+  for agent in register.roster.agents.keys() {
+    expect Earnings(register, year_end).kept_by(agent) >= Earnings(without, year_end).kept_by(agent)
+  }
+}
+
+// This finds a leader by living through the year a day at a time, and shares no code with the
+// roster.
+fn leader_by_diary(register: Register, seller: AgentId, last: Date) -> AgentId? {
+  var team_of = Map<AgentId, Int>(), leader_of = Map<Int, AgentId?>()
+  for day in on(1, 1).through(last) {
+    for id, agent in register.roster.agents {
+      if agent.teams.changes.get(day) is some(to) { team_of[id] = to.map(it => Int(it)) else 0 }
+    }
+
+    for id, team in register.roster.teams {
+      if team.leaders.changes.get(day) is some(to) { leader_of[Int(id)] = to }
+      if leader_of.get(Int(id)) is some(some(leader)) and team_of.get(leader) != Int(id) {
+        leader_of[Int(id)] = none
+      }
+    }
+  }
+
+  try leader_of.get(try team_of.get(seller))
+}
+
+test "leaders' portions go to those whom a diary would name" (steps: List<Step>) {
+  register = register_after(steps)
+  credits = Earnings(register, year_end).credits
+  for id, sale in register.sales {
+    if sale.installed_on is none { continue }
+    for share in sale.shares {
+      kind = credit.Kind.leading(:installation, share.agent)
+      credited = credits.first_where(it => it.sale == id and it.kind == kind)
+      expect credited?.agent == leader_by_diary(register, share.agent, sale.sold_on)
+    }
+  }
+}
