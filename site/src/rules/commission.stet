@@ -45,6 +45,17 @@ pub fn cuts(sale: Sale, roster: Roster, stage: Stage) -> List<Cut> {
   found
 }
 
+// Everyone whom a stage would pay, and how much.
+pub fn payees(sale: Sale, roster: Roster, stage: Stage) -> Map<AgentId, Int> {
+  var amounts = Map<AgentId, Int>()
+  for cut in cuts(sale, roster, stage) {
+    amounts.get_or_insert(cut.seller, 0) += cut.amount
+    if cut.leader is some(leader) { amounts.get_or_insert(leader, 0) += cut.leader_amount }
+  }
+
+  amounts
+}
+
 // What a stage has earned by `today`. A seller who had no leader earns no leader's portion for
 // anyone.
 pub fn credits(id: SaleId, sale: Sale, roster: Roster, stage: Stage, today: Date) -> List<Credit> {

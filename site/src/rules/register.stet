@@ -54,6 +54,7 @@ pub fn Register.save_sale(edit self, id: SaleId?, details: SaleDetails, today: D
   if details.customer.is_blank() { fail Refusal.no_customer }
   if details.shares.is_empty() { fail Refusal.no_sellers }
   if details.shares.sum(share => share.percent) != 100 { fail Refusal.bad_shares }
+
   // allow(slow-guard): A sale has only a few sellers.
   var sale = Sale {
     customer: unicode.trim(details.customer),

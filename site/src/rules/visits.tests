@@ -1,0 +1,57 @@
+import ./fixtures { amina, brian, david, on, open_register, sell, year_end }
+import ./steps { Step, take_step }
+
+fn milestones(register: Register, today: Date) -> List<Milestone> {
+  upcoming(register, Earnings(register, today), today)
+}
+
+fn advice_on(register: Register, today: Date) -> List<Advice> {
+  milestones(register, today).map(it => it.advice)
+}
+
+test "a visit is advised for the last 21 days, unless one in the last 30 found all well" {
+  var register = open_register()
+  id = sell(edit register, [(david, 100)], on(1, 1))
+  expect advice_on(register, on(3, 10)) == [:later]
+  expect advice_on(register, on(3, 11)) == [:due_soon]
+  expect advice_on(register, on(4, 1)) == []
+
+  register.record_visit(id, Visit { on: on(2, 10), is_at_risk: false, note: "" }, year_end)
+  expect advice_on(register, on(3, 12)) == [:seen_lately]
+  expect advice_on(register, on(3, 13)) == [:due_soon]
+}
+
+test "the latest visit decides whether a customer is at risk, whenever it was entered" {
+  var register = open_register()
+  id = sell(edit register, [(david, 100)], on(1, 1))
+  register.record_visit(id, Visit { on: on(1, 20), is_at_risk: true, note: "" }, year_end)
+  register.record_visit(id, Visit { on: on(1, 10), is_at_risk: false, note: "" }, year_end)
+  expect advice_on(register, on(1, 21)) == [:at_risk]
+}
+
+test "the larger stake comes first, and counts the leader and the bonus" {
+  var register = open_register()
+  alone = sell(edit register, [(david, 100)], on(1, 1))
+  ids = [2, 3, 4].map(day => sell(edit register, [(brian, 100)], on(1, day)))
+  found = milestones(register, on(3, 20))
+  expect found.map(it => it.id) == ids + [alone]
+  expect found[0].stakes == [
+    Stake { agent: brian, to_earn: 1500, to_lose: 1001 + 300 },
+    Stake { agent: amina, to_earn: 150, to_lose: 100 },
+  ]
+}
+
+test "what's said to be at stake is just what a return today would cost" (steps: List<Step>) {
+  today = on(4, 1)
+  var register = open_register()
+  for step in steps { take_step(edit register, step) }
+  before = Earnings(register, today)
+  for milestone in milestones(register, today) {
+    var after = copy register
+    after.record_return(milestone.id, today, "", today)
+    for agent in register.roster.agents.keys() {
+      expect before.kept_by(agent) - Earnings(after, today).kept_by(agent)
+        == (milestone.stake_of(agent)?.to_lose else 0)
+    }
+  }
+}
