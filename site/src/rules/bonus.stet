@@ -84,7 +84,8 @@ pub fn Bonus.new(tiers: [Tier], sales: [(SaleId, Percent)]) -> Bonus {
 }
 
 pub fn Bonus.count(self) -> Int { @parts.sum(part => part.percent) }
-pub fn Bonus.amount(self) -> Shillings { bonus_for(@tiers, @count()) }
+pub fn Bonus.worth(self, count: Int) -> Shillings { bonus_for(@tiers, count) }
+pub fn Bonus.amount(self) -> Shillings { @worth(@count()) }
 pub fn Bonus.kept(self) -> Int { @parts.sum(part => part.amount - part.taken_back) }
 pub fn Bonus.standing(self) -> Int { @parts.sum(part => part.standing()) }
 

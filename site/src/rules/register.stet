@@ -18,8 +18,8 @@ pub data Register is Json {
   tiers: History<List<Tier>> = History {},
   // These stay in the order that they were recorded, which decides who gets an odd shilling.
   sales: Map<SaleId, Sale> = Map(),
-  // Paid statements refer to sales by number, so a removed sale's is never used again.
-  sales_recorded: Int = 0,
+  // Paid statements refer to sales by number, so a removed sale keeps its number and its customer.
+  removed: Map<SaleId, Text> = Map(),
 }
 
 // What the office types in about a sale, before it has been checked.
@@ -71,13 +71,15 @@ pub fn Register.save_sale(edit self, id: SaleId?, details: SaleDetails, today: D
     (sale.returned, sale.visits) = (earlier.returned, earlier.visits)
   }
 
-  saved = id else SaleId(@sales_recorded + 1)
+  saved = id else SaleId(@sales.size + @removed.size + 1)
   @put(saved, sale, today)
-  if id is none { @sales_recorded += 1 }
   saved
 }
 
-pub fn Register.remove_sale(edit self, id: SaleId) { @sales.retain((other, _) => other != id) }
+pub fn Register.remove_sale(edit self, id: SaleId) {
+  @removed[id] = @sale(id).customer
+  @sales.retain((other, _) => other != id)
+}
 
 pub fn Register.install(edit self, id: SaleId, on: Day, today: Date) {
   sale = @sale(id)

@@ -11,7 +11,10 @@ pub type SaleId = distinct Int
 pub type Days = Int where 1 <= it <= max_days
 
 // The two moments at which commission is earned.
-pub type Stage = installation | stay
+pub table Stage | label: Str {
+  installation  | "installation"
+  stay          | "stay milestone"
+}
 
 // What selling a kit pays. Both periods count from its installation.
 pub data Kit is Json {
@@ -50,6 +53,13 @@ pub data Sale is Json {
   returned: Return? = none,
   visits: List<Visit> = [],
 } where shares.sum(share => share.percent) == 100
+
+pub fn Sale.percent_of(self, agent: AgentId) -> Percent {
+  @shares.first_where(share => share.agent == agent)?.percent else 0
+}
+
+// Where the customer lives and how to reach them, as far as that's known.
+pub fn Sale.contact(self) -> Text { [@place, @phone].filter(it => not it.is_empty()).join(" · ") }
 
 // The day on which a stage is due, if the kit has been installed.
 pub fn Sale.due_on(self, stage: Stage) -> Date? {

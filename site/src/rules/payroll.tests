@@ -1,0 +1,122 @@
+import ./fixtures { amina, brian, chebet, david, lake, on, open_register, sell, year_end }
+
+fn draft(register: Register, paid: [Payroll], month: Int) -> Payroll {
+  day = on(month, 1).year_month().last_day()
+  drafts(register, paid, [day.year_month()], day)[0]
+}
+
+fn lines(payroll: Payroll, agent: AgentId) -> List<(Text, Int, Text)> {
+  statement = payroll.statement_for(agent) else return []
+  statement.lines.map(line => (line.wording.title, line.entry.amount, line.wording.why))
+}
+
+test "a shared sale is explained to a seller and to their leader" {
+  var register = open_register()
+  _ = sell(edit register, [(brian, 60), (david, 40)], on(1, 5))
+  january = draft(register, [], 1)
+  expect lines(january, brian) == [
+    (
+      "Wanjiru: installation",
+      601,
+      "Lantern, sold on 5 Jan 2026 and installed on 5 Jan 2026. You get 60% of the KSh 1,001.",
+    ),
+  ]
+  expect lines(january, amina) == [
+    (
+      "Wanjiru: Brian's installation",
+      60,
+      "You led Lake on 5 Jan 2026, when Brian made this sale. You get 10% of Brian's 60% of the KSh 1,001.",
+    ),
+  ]
+  expect january.statement_for(chebet) is none and january.total() == 1061
+  expect lines(draft(register, [january], 4), david) == [
+    (
+      "Wanjiru: stay milestone",
+      600,
+      "The customer kept the Lantern for 90 days from 5 Jan 2026. You get 40% of the KSh 1,500.",
+    ),
+  ]
+}
+
+test "a bonus is explained, and so is the limit on its reversal" {
+  var register = open_register()
+  ids = [5, 6, 7].map(day => sell(edit register, [(david, 100)], on(1, day)))
+  january = draft(register, [], 1)
+  expect lines(january, david)[3]
+    == (
+      "January 2026 bonus",
+      900,
+      "Your sales installed in January 2026 count as 3 kits, which reaches the 3-kit tier.",
+    )
+
+  register.record_return(ids[0], on(2, 9), "Moved away", year_end)
+  back = "The kit came back on 9 Feb 2026 (Moved away), within 180 days of its installation."
+  expect lines(draft(register, [january], 2), david) == [
+    (
+      "Wanjiru: installation reversed",
+      -1001,
+      "{back} This takes back what it earned you, and no more.",
+    ),
+    (
+      "Wanjiru: January 2026 bonus reversed",
+      -300,
+      "{back} That left 2 kits for the month, worth a bonus of KSh 0. This sale's part of your KSh 900 was KSh 300, and only that is taken back.",
+    ),
+  ]
+}
+
+test "a handover that's recorded late moves the portion on the next statements" {
+  var register = open_register()
+  _ = sell(edit register, [(brian, 100)], on(1, 20))
+  january = draft(register, [], 1)
+  register.roster.appoint(lake, brian, on(1, 15))
+  february = draft(register, [january], 2)
+  expect lines(february, amina) == [
+    (
+      "Wanjiru: Brian's installation",
+      -100,
+      "The corrected records show that you didn't lead the seller's team on 20 Jan 2026. Earlier statements gave KSh 100 for this, and it now comes to KSh 0.",
+    ),
+  ]
+  expect lines(february, brian) == [
+    (
+      "Wanjiru: Brian's installation",
+      100,
+      "You led Lake on 20 Jan 2026, when Brian made this sale. You get 10% of the KSh 1,001. It's late because the records changed after January 2026 was paid.",
+    ),
+  ]
+}
+
+test "a milestone that was paid is withdrawn if the kit turns out to have come back before it" {
+  var register = open_register()
+  id = sell(edit register, [(david, 100)], on(1, 1))
+  april = draft(register, [], 4)
+  register.record_return(id, on(3, 1), "", year_end)
+  found = lines(draft(register, [april], 5), david)
+  expect found.map(line => line.1) == [-1001, -1500]
+  expect found[1].2.starts_with(
+    "The kit came back on 1 Mar 2026, before its milestone on 1 Apr 2026."
+  )
+}
+
+test "a removed sale is still named in the line that withdraws it" {
+  var register = open_register()
+  id = sell(edit register, [(david, 100)], on(1, 1))
+  january = draft(register, [], 1)
+  register.remove_sale(id)
+  expect lines(draft(register, [january], 2), david) == [
+    (
+      "Wanjiru: installation",
+      -1001,
+      "This sale has been removed from the book. Earlier statements gave KSh 1,001 for this, and it now comes to KSh 0.",
+    ),
+  ]
+}
+
+test "a statement lists the agent's own stake in the customers who are worth a visit" {
+  var register = open_register()
+  _ = sell(edit register, [(brian, 100)], on(1, 10))
+  _ = sell(edit register, [(brian, 100)], on(3, 10))
+  calls = draft(register, [], 3).statement_for(amina)?.calls else []
+  expect calls.map(call => (call.due, call.to_earn, call.to_lose)) == [(on(4, 10), 150, 100)]
+}
