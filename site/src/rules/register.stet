@@ -130,3 +130,14 @@ fn Register.check_sale(self, sale: Sale) {
   if start < sale.sold_on { fail Refusal.installed_before_sale }
   if sale.returned is some(back) and back.on < start { fail Refusal.returned_too_early }
 }
+
+// Whether a register that was read from a file could have been made by the methods here.
+pub fn Register.is_sound(self) -> Bool {
+  recorded = @sales.size + @removed.size
+  for id, sale in @sales {
+    if Int(id) > recorded or @removed.has(id) { return false }
+    @check_sale(sale) catch _ { return false }
+  }
+
+  Set.of(@kits.map(kit => kit.name)).size == @kits.size
+}

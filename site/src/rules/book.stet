@@ -1,0 +1,80 @@
+// The whole book: a register that can always be corrected, and paid statements that never can.
+import json { Json }
+import time { Date, YearMonth }
+import ./bonus { Tier }
+import ./dates { months_after }
+import ./payroll { Payroll }
+import ./refusal { Refusal }
+import ./register { Register }
+
+pub data PayRun is Json { payroll: Payroll, paid_on: Date, reference: Text }
+
+pub type Book { pub register: Register, pub readonly paid: List<PayRun> = [] }
+  // No month is paid twice.
+  claim every later in 1..@paid.size { @paid[later - 1].payroll.month < @paid[later].payroll.month }
+  // Paid statements never change. This covers every method, including any that's added later.
+  claim every method { keeps_paid(old @paid, @paid) }
+
+pub Book is Json
+
+fn keeps_paid(was: [PayRun], now: [PayRun]) -> Bool {
+  was.size <= now.size and now[..was.size] == was
+}
+
+pub fn Book.new(take register: Register) -> Book { Book { register } }
+
+pub fn Book.is_paid(self, month: YearMonth) -> Bool {
+  @paid.last() is some(run) and month <= run.payroll.month
+}
+
+// The months that aren't paid yet, up to this one. A book begins with its first installation.
+pub fn Book.open_months(self, today: Date) -> List<YearMonth> {
+  if @paid.last() is some(run) {
+    return months_after(run.payroll.month, 1).through(today.year_month())
+  }
+
+  first = @register.sales.values().filter_map(sale => sale.installed_on).min() else today
+  min(first, today).year_month().through(today.year_month())
+}
+
+pub fn Book.drafts(self, today: Date) -> List<Payroll> {
+  payroll.drafts(@register, @paid.map(run => run.payroll), @open_months(today), today)
+}
+
+// Freezes the earliest open month. `reviewed` is what the office was shown, and has to still be
+// right.
+pub fn Book.pay(edit self, reviewed: Payroll, reference: Str, today: Date) {
+  claim if succeeds {
+    @paid == old @paid + [PayRun { payroll: reviewed, paid_on: today, reference }]
+  }
+
+  claim if fails { @paid == old @paid }
+
+  if @is_paid(reviewed.month) { fail Refusal.month_paid }
+  if reviewed.month >= today.year_month() { fail Refusal.month_not_over }
+  drafted = @drafts(today)
+  due = drafted.first() else fail Refusal.month_not_over
+  if due.month < reviewed.month { fail Refusal.earlier_month_unpaid }
+  if due != reviewed { fail Refusal.figures_changed }
+  @paid.push(PayRun { payroll: reviewed, paid_on: today, reference })
+}
+
+// Sets the tiers from a month on. Agents have been paid by the earlier ones, so those stay.
+pub fn Book.set_tiers(edit self, from: YearMonth, tiers: [Tier]) {
+  if @is_paid(from) { fail Refusal.month_paid }
+  sorted = tiers.sorted_by(tier => tier.kits)
+  for i in 1..sorted.size {
+    if sorted[i].kits == sorted[i - 1].kits or sorted[i].bonus <= sorted[i - 1].bonus {
+      fail Refusal.tiers_out_of_order
+    }
+  }
+
+  @register.tiers.set(from.first_day(), sorted)
+}
+
+// Takes everything from a backup, provided that it has all the statements that are paid here.
+pub fn Book.restore(edit self, take backup: Book) {
+  if not backup.register.is_sound() { fail Refusal.not_a_backup }
+  if not keeps_paid(@paid, backup.paid) { fail Refusal.backup_lacks_pay }
+  self = backup
+}

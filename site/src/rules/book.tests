@@ -1,0 +1,96 @@
+import ./earnings { Earnings }
+import ./fixtures { david, on, open_register, sell, year_end }
+import ./sale { SaleId }
+import ./steps { Step, take_step }
+
+fn one_sale() -> Book {
+  var book = Book(open_register())
+  _ = sell(edit book.register, [(david, 100)], on(1, 5))
+  book
+}
+
+fn pay_next(edit book: Book, today: Date) { book.pay(book.drafts(today)[0], "", today) }
+
+test "months are paid once each, in order, after they end" {
+  var book = one_sale()
+  [january, february, march] = book.drafts(on(3, 31)) else panic("three months are open")
+  expect book.pay(february, "", on(3, 31)) fails :earlier_month_unpaid
+  book.pay(january, "", on(3, 31))
+  expect book.pay(january, "", on(3, 31)) fails :month_paid
+  book.pay(february, "", on(3, 31))
+  expect book.pay(march, "", on(3, 31)) fails :month_not_over
+  expect book.paid.map(run => run.payroll.total()) == [1001, 0]
+}
+
+test "a month isn't paid if its figures have changed since they were shown" {
+  var book = one_sale()
+  shown = book.drafts(on(2, 1))[0]
+  _ = sell(edit book.register, [(david, 100)], on(1, 6))
+  expect book.pay(shown, "", on(2, 1)) fails :figures_changed
+}
+
+test "tiers have to rise, and can't be set for a month that's paid" {
+  var book = one_sale()
+  pay_next(edit book, on(2, 1))
+  (low, high) = (Tier { kits: 2, bonus: 500 }, Tier { kits: 4, bonus: 900 })
+  expect book.set_tiers(on(1, 1).year_month(), [low]) fails :month_paid
+  february = on(2, 1).year_month()
+  expect book.set_tiers(february, [low, Tier { ..high, bonus: 500 }]) fails :tiers_out_of_order
+  expect book.set_tiers(february, [low, Tier { ..high, kits: 2 }]) fails :tiers_out_of_order
+  book.set_tiers(february, [high, low])
+  expect book.register.tiers_in(february) == [low, high]
+}
+
+test "a backup is restored only if it's sound and has every paid statement" {
+  var book = one_sale()
+  before_paying = copy book
+  pay_next(edit book, on(2, 1))
+  expect book.restore(before_paying) fails :backup_lacks_pay
+
+  var damaged = copy book
+  damaged.register.sales[SaleId(1)].installed_on = on(1, 1)
+  expect book.restore(damaged) fails :not_a_backup
+
+  var elsewhere = Book(Register {})
+  elsewhere.restore(json.decode<Book>(json.encode(book)))
+  expect elsewhere == book
+}
+
+type Event = record(Step) | pay
+
+test "however records and pay days are mixed, each agent ends up with what they earned" (
+  events: List<Event>,
+) {
+  var book = one_sale(), today = on(2, 1)
+  for event in events {
+    match event {
+      :record(step) => take_step(edit book.register, step)
+      :pay => if today < on(12, 1) {
+        book.pay(book.drafts(today)[0], "", today) catch :month_not_over {}
+        today = months_after(today.year_month(), 1).first_day()
+      }
+    }
+  }
+
+  payrolls = book.paid.map(run => run.payroll) + book.drafts(year_end)
+  earnings = Earnings(book.register, year_end)
+  for agent in book.register.roster.agents.keys() {
+    statements = payrolls.filter_map(it => it.statement_for(agent))
+    var carried = 0
+    for statement in statements {
+      expect statement.brought_forward == carried
+      carried = statement.carried_forward()
+    }
+
+    expect statements.sum(it => it.payout()) + carried == earnings.kept_by(agent)
+
+    // Across all their statements, no sale has cost an agent more than it brought them.
+    for id in book.register.sales.keys() + book.register.removed.keys() {
+      entries = statements.flat_map(it => it.lines).map(line => line.entry)
+      direct = entries.sum(entry => if entry.item.sale == id { entry.amount } else { 0 })
+      parts =
+        earnings.credits.filter(it => it.agent == agent and it.sale == id and it.kind is :bonus(_))
+      expect direct + parts.sum(it => it.amount) >= 0
+    }
+  }
+}
