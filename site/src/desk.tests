@@ -1,0 +1,60 @@
+// A small book for the page tests, whose figures can be worked out by hand. Their clock starts on
+// 1 March 2027. A lantern pays 1,001 and then 1,500, leaders get 10%, and three kits earn 900.
+//
+//   1 Wanjiru  Brian              installed 10 Nov, stayed on 8 Feb
+//   2 Otieno   Brian 60 Chebet 40 sold 10 Dec, installed 12 Dec, due on 12 Mar
+//   3 Njeri    Brian              installed 5 Jan
+//   4 Kamau    Brian              installed 6 Jan, came back on 20 Feb
+//   5 Mutua    Brian              installed 7 Jan
+//   6 Akinyi   David              sold 25 Feb, not installed
+//
+// November, December and January are paid.
+import json
+import test_tabs { BrowserTab, css, open_blank_tab }
+import time { Date }
+import ./rules/book { Book }
+import ./rules/dates { Day }
+import ./rules/fixtures { brian, chebet, david, details_of, open_register, sale_by }
+import ./rules/money { Percent }
+import ./rules/register { SaleDetails }
+import ./rules/roster { AgentId }
+import ./rules/sale { SaleId }
+
+pub fn day(text: Str) -> Day { Date.parse(text) else panic("no such day") }
+
+fn sell(edit book: Book, customer: Str, sellers: [(AgentId, Percent)], sold: Str, installed: Str) {
+  usual = details_of(sale_by(sellers, day(sold)))
+  installed_on = if installed.is_empty() { none } else { some(day(installed)) }
+  details = SaleDetails { ..usual, customer, place: "Bondo", installed_on }
+  _ = book.register.save_sale(none, details, day("2027-03-01"))
+}
+
+pub fn small_book() -> Book {
+  var book = Book(open_register())
+  sell(edit book, "Wanjiru", [(brian, 100)], "2026-11-10", "2026-11-10")
+  sell(edit book, "Otieno", [(brian, 60), (chebet, 40)], "2026-12-10", "2026-12-12")
+  sell(edit book, "Njeri", [(brian, 100)], "2027-01-05", "2027-01-05")
+  sell(edit book, "Kamau", [(brian, 100)], "2027-01-06", "2027-01-06")
+  sell(edit book, "Mutua", [(brian, 100)], "2027-01-07", "2027-01-07")
+  for pay_day in ["2026-12-03", "2027-01-03", "2027-02-03"].map(day) {
+    book.pay(book.drafts(pay_day)[0], "", pay_day)
+  }
+
+  book.register.record_return(SaleId(4), day("2027-02-20"), "Moved away", day("2027-03-01"))
+  sell(edit book, "Akinyi", [(david, 100)], "2027-02-25", "")
+  book
+}
+
+pub fn open_with(book: Book?, address: Str) -> BrowserTab {
+  tab = open_blank_tab()
+  tab.store(:local, "shows-sample", "false")
+  tab.visit(address)
+  if book is some(saved) { tab.store_file("books/own", json.encode(saved).bytes) }
+  tab.reload()
+  tab
+}
+
+pub fn open_small(address: Str) -> BrowserTab { open_with(small_book(), address) }
+pub fn open_empty(address: Str) -> BrowserTab { open_with(none, address) }
+
+pub fn rows(tab: BrowserTab) -> List<Text> { tab.texts(css("tbody tr")) }

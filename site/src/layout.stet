@@ -1,0 +1,49 @@
+// The frame around every screen.
+import icons { Icon }
+import router
+import widgets/dialog
+import widgets/toasts
+import ./office
+import ./rules/dates { day_text }
+
+pub view Layout(children: view()) {
+  <div class="shell side">
+    <header>
+      <a class="brand" href="/"><Icon name={icons.sun}/>"Commission Book"</a>
+      <nav aria-label="Main">
+        <a href="/sales" aria-current={current(["sales"])}>
+          <Icon name={icons.solar_panel}/>"Sales"
+        </a>
+      </nav>
+      <p class="today wide-only">"Today is {day_text(office.today)}"</p>
+    </header>
+    <main class="flow">
+      if not office.is_ready {
+        <p class="muted" role="status">"Opening the book…"</p>
+      } else {
+        if office.is_sample { <SampleNotice/> }
+        children()
+      }
+    </main>
+    <dialog.ConfirmDialog/>
+    <toasts.ToastList/>
+  </div>
+}
+
+fn current(sections: [Str]) -> Literal? {
+  if sections.has(router.segments().first() else "") { "page" } else { none }
+}
+
+view SampleNotice() {
+  fn leave() {
+    office.open_sample(false)
+    router.push("/")
+  }
+
+  <aside class="sample-notice">
+    <span>
+      <strong>"This is a sample book."</strong> " Its people are made up, so try anything."
+    </span>
+    <button class="small" on.click={leave()}>"Open my own book"</button>
+  </aside>
+}

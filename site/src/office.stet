@@ -1,0 +1,56 @@
+// The book that's open, which is saved in the browser, and all that follows from it.
+import locale
+import storage
+import time { Date }
+import ./rules/book { Book }
+import ./rules/earnings { Earnings }
+import ./rules/refusal { Refusal }
+import ./rules/register { Register }
+import ./rules/sample
+import ./rules/visits
+
+// The sample is kept apart, so that trying things in it can't touch anyone's real pay.
+live books = storage.records<Book>("books")
+live chose_sample = storage.slot("shows-sample", true)
+live key = if @is_sample { "sample" } else { "own" }
+
+pub var today = local_today()
+
+pub live is_sample = @chose_sample.value
+pub live is_unreadable = @books.unreadable.has(@key)
+pub live is_unavailable = @books.is_unavailable
+pub live is_ready = not @books.is_loading and (@books.all.has(@key) or not @is_sample)
+
+pub live book = @books.all.get(@key) else Book(Register {})
+pub live register = @book.register
+pub live roster = @register.roster
+pub live earnings = Earnings(@register, @today)
+pub live drafts = @book.drafts(@today)
+pub live milestones = visits.upcoming(@register, @earnings, @today)
+
+fn local_today() -> Date { locale.local_date(Clock.now()) else time.date(Clock.now()) }
+
+// An office may leave the page open overnight.
+task follow_the_date {
+  loop {
+    await sleep(1m)
+    if local_today() != @today { @today = local_today() }
+  }
+}
+
+task make_first_sample {
+  run while @is_sample and not @books.is_loading and not @books.all.has("sample")
+
+  reset_sample()
+}
+
+pub fn reset_sample() { @books.set("sample", sample.book(@today)) }
+pub fn open_sample(is_wanted: Bool) { @chose_sample.set(is_wanted) }
+
+// Every change goes through here. It works on a copy, so one that's refused halfway saves nothing.
+pub fn change<R: Owned>(make_change: fn(edit Book) -> R fails Refusal) -> R fails Refusal {
+  var changed = copy @book
+  outcome = make_change(edit changed)
+  @books.set(@key, changed)
+  outcome
+}

@@ -1,0 +1,80 @@
+// The list of all sales.
+import fields
+import time { Date }
+import extra/data_table { DataTable, FilterOption, column }
+import ../layout { Layout }
+import ../office
+import ../parts/basics { Amount, StatusBadge }
+import ../rules/dates { day_text }
+import ../rules/earnings { Earnings }
+import ../rules/register { Register }
+import ../rules/sale { SaleId, Status }
+
+data Row {
+  id: Int,
+  customer: Text,
+  place: Text,
+  kit: Text,
+  sellers: Text,
+  sold_on: Date,
+  status: Status,
+  earned: Int,
+}
+
+Row is fields.Fields
+
+fn rows_of(register: Register, earnings: Earnings, today: Date) -> List<Row> {
+  var kept = Map<SaleId, Int>()
+  for credit in earnings.credits { kept.get_or_insert(credit.sale, 0) += credit.kept() }
+  register.sales
+    .map((id, sale) => Row {
+      id: Int(id),
+      customer: sale.customer,
+      place: sale.place,
+      kit: sale.kit.name,
+      sellers: sale.shares.map(share => register.roster.agent_name(share.agent)).join(", "),
+      sold_on: sale.sold_on,
+      status: sale.status(today),
+      earned: kept.get(id) else 0,
+    })
+    .reversed()
+}
+
+view Sales() at "/sales" in Layout {
+  live rows = rows_of(office.register, office.earnings, office.today)
+  live columns = [
+    column("customer", "Customer", also_shows: ["place"]),
+    column("kit", "Kit", filter: true),
+    column("sellers", "Sold by", cell_class: "wrap"),
+    column("sold_on", "Sold on"),
+    column("status", "Status", options: Status.all.map(it => FilterOption {
+      value: it.name,
+      label: it.label,
+    })),
+    column("earned", "Earned, KSh"),
+  ]
+
+  live table = data_table.table(@rows, row => "{row.id}", @columns, default_sort: "-sold_on")
+
+  <title>"Sales · Commission Book"</title>
+  <header>
+    <hgroup>
+      <h1>"Sales"</h1>
+      <p>"Every kit sold, and what it has earned its sellers and their leaders so far."</p>
+    </hgroup>
+  </header>
+  <DataTable table={@table} label="Sales" empty="No sales have been recorded yet.">
+    view cell(row, field) {
+      match field {
+        "customer" => {
+          <a class="row-link" href="/sales/{row.id}">{row.customer}</a>
+          <small>{row.place}</small>
+        }
+        "sold_on" => "{day_text(row.sold_on)}"
+        "status" => <StatusBadge status={row.status}/>
+        "earned" => <Amount of={row.earned}/>
+        else => "{@table.cell_text(row, field)}"
+      }
+    }
+  </DataTable>
+}

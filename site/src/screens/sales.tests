@@ -1,0 +1,26 @@
+import test_tabs { css, open_tab }
+import ../desk { open_empty, open_small, rows }
+
+with test_tabs
+
+test "sales are listed newest first, with what each has earned everyone" {
+  expect rows(open_small("/sales")) == [
+    "Akinyi Bondo Lantern David 25 Feb 2027 To install –",
+    "Mutua Bondo Lantern Brian 7 Jan 2027 Settling in 1,401",
+    "Kamau Bondo Lantern Brian 6 Jan 2027 Reversed –",
+    "Njeri Bondo Lantern Brian 5 Jan 2027 Settling in 1,401",
+    "Otieno Bondo Lantern Brian, Chebet 10 Dec 2026 Settling in 1,101",
+    "Wanjiru Bondo Lantern Brian 10 Nov 2026 Stayed 2,751",
+  ]
+}
+
+test "a search finds a seller's sales" {
+  tab = open_small("/sales")
+  tab.type("Search", "chebet")
+  expect tab.texts(css("tbody a")) == ["Otieno"]
+}
+
+test "a first visit shows the sample, and a book of one's own says that it's empty" {
+  expect rows(open_tab("/sales", browser: "new")).size == 25
+  expect open_empty("/sales").is_visible("No sales have been recorded yet.")
+}
