@@ -2,6 +2,7 @@
 import calls { CallError }
 import ./layout { Layout }
 import ./parts/basics { Missing }
+import ./screens/sale_page
 import ./screens/sales
 
 view NotFound(_error: CallError) at else in Layout { <Missing what="page"/> }

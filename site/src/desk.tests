@@ -57,4 +57,5 @@ pub fn open_with(book: Book?, address: Str) -> BrowserTab {
 pub fn open_small(address: Str) -> BrowserTab { open_with(small_book(), address) }
 pub fn open_empty(address: Str) -> BrowserTab { open_with(none, address) }
 
+// A row that names an agent begins with the initial in their avatar.
 pub fn rows(tab: BrowserTab) -> List<Text> { tab.texts(css("tbody tr")) }

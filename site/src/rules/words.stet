@@ -40,7 +40,16 @@ fn Context.title(self, difference: Difference) -> Text {
   "{customer}: {label(item.kind, @register.roster)}{if item.is_reversal { " reversed" } else { "" }}"
 }
 
-pub fn label(kind: Kind, roster: Roster) -> Text {
+// What someone did to earn a credit, for a sale's own page.
+pub fn role(kind: Kind, roster: Roster) -> Text {
+  match kind {
+    :commission(stage) => "Seller, at {stage.label}"
+    :leading(stage, seller) => "{roster.agent_name(seller)}'s leader, at {stage.label}"
+    :bonus(month) => "Part of {month_text(month)} bonus"
+  }
+}
+
+fn label(kind: Kind, roster: Roster) -> Text {
   match kind {
     :commission(stage) => stage.label
     :leading(stage, seller) => "{roster.agent_name(seller)}'s {stage.label}"

@@ -1,0 +1,47 @@
+import test_tabs { css }
+import ../desk { open_small, rows }
+
+with test_tabs
+
+test "a shared sale shows what's earned and what's to come, for sellers and leaders" {
+  tab = open_small("/sales")
+  tab.click("Otieno")
+  expect rows(tab) == [
+    "B Brian Seller, at installation 601 – –",
+    "A Amina Brian's leader, at installation 60 – –",
+    "C Chebet Seller, at installation 400 – –",
+    "C Chebet Chebet's leader, at installation 40 – –",
+    "B Brian Seller, at stay milestone – – 900",
+    "A Amina Brian's leader, at stay milestone – – 90",
+    "C Chebet Seller, at stay milestone – – 600",
+    "C Chebet Chebet's leader, at stay milestone – – 60",
+  ]
+  expect tab.texts(css(".sum-up")) == ["KSh 1,101 earned and kept, and KSh 1,650 still to come."]
+  expect tab.texts(css(".sellers li")) == [
+    "Brian Lake, led by Amina on the sale date 60%",
+    "Chebet Rift, led by Chebet on the sale date 40%",
+  ]
+  expect tab.texts(css(".journey .done")) == ["Sold 10 Dec 2026", "Installed 12 Dec 2026"]
+  expect tab.texts(css(".journey .ahead"))
+    == ["90-day milestone 12 Mar 2027", "Safe from reversal 10 Jun 2027"]
+}
+
+test "a reversed sale shows what was taken back, and where its journey ended" {
+  tab = open_small("/sales/4")
+  expect rows(tab) == [
+    "B Brian Seller, at installation 1,001 −1,001 –",
+    "A Amina Brian's leader, at installation 100 −100 –",
+    "B Brian Part of January 2027 bonus 300 −300 –",
+  ]
+  expect tab.texts(css(".journey li")) == [
+    "Sold 6 Jan 2027",
+    "Installed 6 Jan 2027",
+    "Kit came back 20 Feb 2027",
+    "90-day milestone Not reached",
+    "Safe from reversal Not reached",
+  ]
+}
+
+test "an address that names no sale says so" {
+  expect open_small("/sales/99").is_visible("There's no such sale in this book")
+}
