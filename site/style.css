@@ -11,7 +11,7 @@
 }
 
 h1 { font-size: 2rem; }
-h2 { font-size: 1.3rem; }
+h2 { font-family: var(--font-heading); font-size: 1.35rem; }
 
 /* The frame */
 
@@ -42,7 +42,16 @@ h2 { font-size: 1.3rem; }
 .amount { font-variant-numeric: tabular-nums; white-space: nowrap; }
 .negative { color: var(--loss); }
 .person { display: inline-flex; align-items: center; gap: 0.5rem; color: inherit; font-weight: 500; text-decoration: none; }
+.person > :first-child { width: 1.6rem; height: 1.6rem; font-size: 0.65rem; }
 .person:hover > span:last-child { text-decoration: underline; }
+
+/* Forms */
+
+.pair { display: grid; grid-template-columns: repeat(auto-fit, minmax(9rem, 1fr)); align-items: start; gap: 1rem; }
+.field { display: grid; gap: 0.4rem; }
+.shares { display: grid; grid-template-columns: 1fr 5.5rem 6rem; align-items: center; gap: 0.4rem 0.75rem; }
+.shares output { text-align: end; color: var(--muted-foreground); }
+.shares small { grid-column: 1 / -1; }
 
 @media print {
   .sample-notice button, .screen-only { display: none !important; }

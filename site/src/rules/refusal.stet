@@ -8,6 +8,7 @@ pub table Refusal       | sentence: Str {
   no_customer           | "Enter the customer's name."
   no_sellers            | "Choose who made the sale."
   bad_shares            | "The shares have to add up to 100%, with each seller named once."
+  no_day                | "Enter the date."
   in_future             | "That day hasn't come yet."
   installed_before_sale | "A kit can't be installed before it's sold."
   returned_too_early    | "A return can't come before the sale or its installation."

@@ -44,7 +44,7 @@ fn Context.title(self, difference: Difference) -> Text {
 pub fn role(kind: Kind, roster: Roster) -> Text {
   match kind {
     :commission(stage) => "Seller, at {stage.label}"
-    :leading(stage, seller) => "{roster.agent_name(seller)}'s leader, at {stage.label}"
+    :leading(stage, seller) => "Leader, on {roster.agent_name(seller)}'s {stage.label}"
     :bonus(month) => "Part of {month_text(month)} bonus"
   }
 }

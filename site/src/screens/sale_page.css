@@ -1,6 +1,6 @@
-h1 :global(.badge) { margin-inline-start: 0.5rem; font-family: var(--font-sans); vertical-align: middle; }
+h1 :global(.badge) { margin-inline-start: 0.5rem; font-family: var(--font-sans); letter-spacing: normal; vertical-align: middle; }
 .reason, .sum-up { color: var(--muted-foreground); }
-.sum-up { text-align: end; }
+.sum-up { max-width: none; text-align: end; }
 
 .journey { display: flex; margin-block: 1.5rem 0.5rem; padding: 0; list-style: none; }
 .journey li { position: relative; display: grid; flex: 1; align-content: start; gap: 0.1rem; margin: 0; }

@@ -8,13 +8,13 @@ test "a shared sale shows what's earned and what's to come, for sellers and lead
   tab.click("Otieno")
   expect rows(tab) == [
     "B Brian Seller, at installation 601 – –",
-    "A Amina Brian's leader, at installation 60 – –",
+    "A Amina Leader, on Brian's installation 60 – –",
     "C Chebet Seller, at installation 400 – –",
-    "C Chebet Chebet's leader, at installation 40 – –",
+    "C Chebet Leader, on Chebet's installation 40 – –",
     "B Brian Seller, at stay milestone – – 900",
-    "A Amina Brian's leader, at stay milestone – – 90",
+    "A Amina Leader, on Brian's stay milestone – – 90",
     "C Chebet Seller, at stay milestone – – 600",
-    "C Chebet Chebet's leader, at stay milestone – – 60",
+    "C Chebet Leader, on Chebet's stay milestone – – 60",
   ]
   expect tab.texts(css(".sum-up")) == ["KSh 1,101 earned and kept, and KSh 1,650 still to come."]
   expect tab.texts(css(".sellers li")) == [
@@ -30,7 +30,7 @@ test "a reversed sale shows what was taken back, and where its journey ended" {
   tab = open_small("/sales/4")
   expect rows(tab) == [
     "B Brian Seller, at installation 1,001 −1,001 –",
-    "A Amina Brian's leader, at installation 100 −100 –",
+    "A Amina Leader, on Brian's installation 100 −100 –",
     "B Brian Part of January 2027 bonus 300 −300 –",
   ]
   expect tab.texts(css(".journey li")) == [

@@ -2,6 +2,7 @@
 import fields
 import time { Date }
 import extra/data_table { DataTable, FilterOption, column }
+import ../forms/sale_form { RecordSale }
 import ../layout { Layout }
 import ../office
 import ../parts/basics { Amount, StatusBadge }
@@ -62,6 +63,7 @@ view Sales() at "/sales" in Layout {
       <h1>"Sales"</h1>
       <p>"Every kit sold, and what it has earned its sellers and their leaders so far."</p>
     </hgroup>
+    <RecordSale/>
   </header>
   <DataTable table={@table} label="Sales" empty="No sales have been recorded yet.">
     view cell(row, field) {

@@ -1,0 +1,79 @@
+import test_tabs { BrowserTab, css, role }
+import ../desk { open_empty, open_small, rows }
+
+with test_tabs
+
+fn add_seller(tab: BrowserTab, name: Str) {
+  tab.type("Sold by", name)
+  tab.click(role(:option, name))
+}
+
+fn begin_sale(customer: Str) -> BrowserTab {
+  tab = open_small("/sales")
+  tab.click("Record a sale")
+  tab.type("Customer", customer)
+  tab
+}
+
+fn refusal(tab: BrowserTab) -> List<Text> {
+  tab.click("Save sale")
+  tab.texts(css("dialog .alert"))
+}
+
+test "a sale shared three ways adds up to the shilling, and is still there after a reload" {
+  tab = begin_sale("Zawadi")
+  for name in ["David", "Brian", "Amina"] { add_seller(tab, name) }
+  expect tab.value("David's share") == "34"
+  expect tab.texts(css("output")) == ["KSh 850", "KSh 826", "KSh 825"]
+  tab.type("Installed on, if it has been", "2027-03-01")
+  tab.click("Save sale")
+  tab.reload()
+  expect tab.address() == "/sales/7"
+  expect rows(tab).filter(row => row.contains("Seller, at installation")) == [
+    "D David Seller, at installation 340 – –",
+    "B Brian Seller, at installation 331 – –",
+    "A Amina Seller, at installation 330 – –",
+  ]
+}
+
+test "each mistake is explained, and what was typed stays" {
+  tab = begin_sale("")
+  expect refusal(tab) == ["Enter the customer's name."]
+  tab.type("Customer", "Zawadi")
+  expect refusal(tab) == ["Choose who made the sale."]
+  for name in ["David", "Brian"] { add_seller(tab, name) }
+  tab.type("David's share", "70")
+  expect tab.is_visible("The shares come to 120%.")
+  expect refusal(tab) == ["The shares have to add up to 100%, with each seller named once."]
+  tab.type("Brian's share", "30")
+  tab.type("Sold on", "")
+  expect refusal(tab) == ["Enter the date."]
+  tab.type("Sold on", "2027-03-02")
+  expect refusal(tab) == ["That day hasn't come yet."]
+  tab.type("Sold on", "2027-02-27")
+  expect refusal(tab) == [] and tab.texts(css("h1")) == ["Zawadi To install"]
+}
+
+test "a form that's closed half filled records nothing, and opens blank" {
+  tab = begin_sale("Zawadi")
+  tab.click("Close")
+  tab.click("Record a sale")
+  expect tab.value("Customer") == "" and rows(tab).size == 6
+}
+
+test "a correction starts from the sale as it stands" {
+  tab = open_small("/sales/2")
+  tab.click("Correct")
+  expect tab.value("Customer") == "Otieno"
+    and tab.value("Installed on, if it has been") == "2026-12-12"
+  tab.type("Brian's share", "10")
+  tab.type("Chebet's share", "90")
+  tab.click("Save sale")
+  expect rows(tab)[0] == "B Brian Seller, at installation 100 – –"
+}
+
+test "an empty book says what a sale needs first" {
+  tab = open_empty("/sales")
+  tab.click("Record a sale")
+  expect tab.is_visible("Add a kit and an agent first.")
+}
