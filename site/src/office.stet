@@ -2,6 +2,7 @@
 import locale
 import storage
 import time { Date }
+import widgets/toasts
 import ./rules/book { Book }
 import ./rules/earnings { Earnings }
 import ./rules/refusal { Refusal }
@@ -53,4 +54,14 @@ pub fn change<R: Owned>(make_change: fn(edit Book) -> R fails Refusal) -> R fail
   outcome = make_change(edit changed)
   @books.set(@key, changed)
   outcome
+}
+
+// Makes a change that has no form to show a refusal in.
+pub fn attempt(make_change: fn(edit Book) fails Refusal) -> Bool {
+  change(make_change) catch refusal {
+    toasts.show(refusal.sentence, kind: :error, duration: 0s)
+    return false
+  }
+
+  true
 }

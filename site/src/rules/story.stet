@@ -1,6 +1,7 @@
 // One sale's story: what has happened to it, what's still to come, and who gets what from it.
 import time { Date }
 import ./commission
+import ./dates { Day }
 import ./earnings { Earnings }
 import ./register { Register }
 import ./roster { AgentId }
@@ -73,4 +74,15 @@ pub fn portions(id: SaleId, register: Register, earnings: Earnings, today: Date)
   }
 
   found.filter(portion => portion.earned + portion.to_come > 0)
+}
+
+// What each person would lose if this return were recorded: what they've earned so far, less what
+// they'd keep.
+pub fn losses(register: Register, id: SaleId, on: Day, today: Date) -> List<(AgentId, Int)> {
+  var returned = copy register
+  returned.record_return(id, on, "", today)
+  (before, after) = (Earnings(register, today), Earnings(returned, today))
+  all = register.roster.agents.keys()
+    .map(agent => (agent, before.kept_by(agent) - after.kept_by(agent)))
+  all.filter(((_, loss)) => loss != 0)
 }

@@ -2,7 +2,7 @@
 import fields
 import icons { Icon }
 import extra/data_table { column }
-import ../forms/sale_form { SaleForm }
+import ../forms/sale_actions { SaleActions }
 import ../layout { Layout }
 import ../office
 import ../parts/basics { AgentLink, Amount, Missing, StatusBadge }
@@ -22,19 +22,14 @@ view SalePage(number: Int) at "/sales/{number}" in Layout {
 }
 
 view Details(id: SaleId, sale: Sale) {
-  var is_correcting = false
-
   <title>"{sale.customer} · Commission Book"</title>
   <header>
     <hgroup>
       <h1>"{sale.customer} " <StatusBadge status={sale.status(office.today)}/></h1>
       <p>{["Sale {Int(id)}", sale.kit.name, sale.contact()].filter(it => it != "").join(" · ")}</p>
     </hgroup>
-    <button on.click={@is_correcting = true}>"Correct"</button>
+    <SaleActions id={id} sale={sale}/>
   </header>
-  if @is_correcting {
-    <SaleForm id={id} sale={sale} on.close={@is_correcting = false}/>
-  }
   <Journey sale={sale}/>
   if sale.returned is some(back) and back.reason != "" {
     <p class="reason">"Reason given: {back.reason}"</p>

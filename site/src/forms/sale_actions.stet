@@ -1,0 +1,57 @@
+// The buttons at the top of a sale's page, and the forms that they open.
+import icons { Icon }
+import router
+import widgets/dialog
+import widgets/menus { Menu, MenuItem }
+import ../office
+import ../rules/sale { Sale, SaleId }
+import ./sale_events { InstallForm, ReturnForm }
+import ./sale_form { SaleForm }
+
+type Form = correction | installation | cancellation
+
+pub view SaleActions(id: SaleId, sale: Sale) {
+  var open: Form? = none
+
+  <div class="row screen-only">
+    if sale.returned is none {
+      if sale.installed_on is none {
+        <button class="primary" on.click={@open = :installation}>"Record installation"</button>
+      }
+      <button on.click={@open = :cancellation}>"Record cancellation"</button>
+    } else {
+      <button on.click={undo_return(id)}>"Undo cancellation"</button>
+    }
+    <button on.click={@open = :correction}>"Correct"</button>
+    <Menu aria-label="More" class="icon">
+      view label() { <Icon name={icons.ellipsis}/> }
+      <MenuItem on.click={remove(id)}>"Remove this sale"</MenuItem>
+    </Menu>
+  </div>
+  match @open {
+    some(:correction) => <SaleForm id={id} sale={sale} on.close={@open = none}/>
+    some(:installation) => <InstallForm id={id} on.close={@open = none}/>
+    some(:cancellation) => <ReturnForm id={id} sale={sale} on.close={@open = none}/>
+    none => {}
+  }
+}
+
+action undo_return(id: SaleId) {
+  skip if running
+
+  detail = "The sale will count again, and anything that was taken back is given back."
+  if await dialog.confirm("Undo this cancellation?", detail, accept: "Undo it") {
+    _ = office.attempt(book => book.register.forget_return(id))
+  }
+}
+
+action remove(id: SaleId) {
+  skip if running
+
+  detail = "This is for a sale that was entered by mistake. Bonuses are worked out again without it, and anything paid for it comes off the next statements. If the customer gave the kit back, record a cancellation instead."
+  if not await dialog.confirm("Remove this sale?", detail, accept: "Remove", is_destructive: true) {
+    return
+  }
+
+  if office.attempt(book => book.register.remove_sale(id)) { router.replace("/sales") }
+}

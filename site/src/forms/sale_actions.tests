@@ -1,0 +1,63 @@
+import test_tabs { css, open_tab }
+import ../desk { open_small, rows }
+
+with test_tabs
+
+test "an installation earns the first part, but can't come before the sale" {
+  tab = open_small("/sales/6")
+  tab.click("Record installation")
+  tab.type("Installed on", "2027-02-24")
+  tab.click("Save installation")
+  expect tab.is_visible("A kit can't be installed before it's sold.")
+  tab.type("Installed on", "2027-02-26")
+  tab.click("Save installation")
+  expect rows(tab)
+    == ["D David Seller, at installation 1,001 – –", "D David Seller, at stay milestone – – 1,500"]
+  expect not tab.is_visible("Record installation")
+}
+
+test "a cancellation says what it will take back, takes just that, and can be undone" {
+  tab = open_small("/sales/3")
+  before = rows(tab)
+  tab.click("Record cancellation")
+  expect tab.texts(css(".preview li")) == ["Amina −100", "Brian −1,301"]
+  tab.click("Save cancellation")
+  expect rows(tab) == [
+    "B Brian Seller, at installation 1,001 −1,001 –",
+    "A Amina Leader, on Brian's installation 100 −100 –",
+    "B Brian Part of January 2027 bonus 300 −300 –",
+  ]
+
+  tab.click("Undo cancellation")
+  tab.click("Undo it")
+  expect rows(tab) == before
+}
+
+test "a sale that's cancelled before installation costs nobody anything" {
+  tab = open_small("/sales/6")
+  tab.click("Record cancellation")
+  expect tab.is_visible("Nothing will be taken back from anyone.")
+  tab.click("Save cancellation")
+  expect tab.texts(css("h1")) == ["Akinyi Cancelled"]
+  expect tab.is_visible("Nobody earns anything from this sale.")
+}
+
+test "when two tabs cancel the same sale, the second is refused" {
+  first = open_small("/sales/3")
+  second = open_tab("/sales/3")
+  for tab in [first, second] { tab.click("Record cancellation") }
+  for tab in [first, second] { tab.click("Save cancellation") }
+  expect second.is_visible("This sale has already been cancelled.")
+}
+
+test "a sale is removed only after a yes" {
+  tab = open_small("/sales/6")
+  for answer in ["Cancel", "Remove"] {
+    expect tab.texts(css("h1")) == ["Akinyi To install"]
+    tab.click("More")
+    tab.click("Remove this sale")
+    tab.click(answer)
+  }
+
+  expect tab.address() == "/sales" and rows(tab).size == 5
+}
