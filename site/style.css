@@ -11,6 +11,7 @@
 }
 
 h1 { font-size: 2rem; }
+h1 .badge { margin-inline-start: 0.5rem; font-family: var(--font-sans); letter-spacing: normal; vertical-align: middle; }
 h2 { font-family: var(--font-heading); font-size: 1.35rem; }
 
 /* The frame */

@@ -14,6 +14,7 @@ pub view Layout(children: view()) {
         <a href="/sales" aria-current={current(["sales"])}>
           <Icon name={icons.solar_panel}/>"Sales"
         </a>
+        <a href="/pay" aria-current={current(["pay"])}><Icon name={icons.receipt_text}/>"Pay"</a>
       </nav>
       <p class="today wide-only">"Today is {day_text(office.today)}"</p>
     </header>

@@ -1,10 +1,11 @@
 // The book that's open, which is saved in the browser, and all that follows from it.
 import locale
 import storage
-import time { Date }
+import time { Date, YearMonth }
 import widgets/toasts
-import ./rules/book { Book }
+import ./rules/book { Book, PayRun }
 import ./rules/earnings { Earnings }
+import ./rules/payroll { Payroll }
 import ./rules/refusal { Refusal }
 import ./rules/register { Register }
 import ./rules/sample
@@ -27,6 +28,7 @@ pub live register = @book.register
 pub live roster = @register.roster
 pub live earnings = Earnings(@register, @today)
 pub live drafts = @book.drafts(@today)
+pub live months = @book.paid.map(run => run.payroll.month) + @drafts.map(draft => draft.month)
 pub live milestones = visits.upcoming(@register, @earnings, @today)
 
 fn local_today() -> Date { locale.local_date(Clock.now()) else time.date(Clock.now()) }
@@ -64,4 +66,13 @@ pub fn attempt(make_change: fn(edit Book) fails Refusal) -> Bool {
   }
 
   true
+}
+
+pub fn pay_run_for(month: YearMonth) -> PayRun? {
+  @book.paid.first_where(run => run.payroll.month == month)
+}
+
+// A month's statements: as they were paid, or else as they stand today.
+pub fn payroll_for(month: YearMonth) -> Payroll? {
+  pay_run_for(month)?.payroll else try @drafts.first_where(draft => draft.month == month)
 }

@@ -4,13 +4,17 @@ import time { Date, YearMonth }
 import ./earnings { Earnings }
 import ./register { Register }
 import ./roster { AgentId, Roster }
-import ./statement { Account, Call, Payee, Statement }
+import ./statement { Account, Call, Payee, Section, Statement }
 import ./visits { Milestone }
 import ./words
 
 pub data Payroll is Json { month: YearMonth, statements: List<Statement> }
 
 pub fn Payroll.total(self) -> Int { @statements.sum(statement => statement.payout()) }
+
+pub fn Payroll.total_of(self, section: Section) -> Int {
+  @statements.sum(statement => statement.total_of(section))
+}
 
 pub fn Payroll.statement_for(self, agent: AgentId) -> Statement? {
   @statements.first_where(statement => statement.payee.agent == agent)

@@ -1,4 +1,3 @@
-h1 :global(.badge) { margin-inline-start: 0.5rem; font-family: var(--font-sans); letter-spacing: normal; vertical-align: middle; }
 .reason, .sum-up { color: var(--muted-foreground); }
 .sum-up { max-width: none; text-align: end; }
 
