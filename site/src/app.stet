@@ -5,5 +5,6 @@ import ./parts/basics { Missing }
 import ./screens/pay
 import ./screens/sale_page
 import ./screens/sales
+import ./screens/statement_page
 
 view NotFound(_error: CallError) at else in Layout { <Missing what="page"/> }

@@ -1,0 +1,49 @@
+import test_tabs { css }
+import ../desk { open_small }
+
+with test_tabs
+
+test "a statement explains every line, and adds them up" {
+  tab = open_small("/pay")
+  tab.click("Brian")
+  back = "The kit came back on 20 Feb 2027 (Moved away), within 180 days of its installation."
+  expect tab.texts(css(".lines h2")) == ["Commission 1,500", "Reversals −1,301"]
+  expect tab.texts(css(".lines li")) == [
+    "8 Feb 2027 Wanjiru: stay milestone The customer kept the Lantern for 90 days from 10 Nov 2026. You get all of the KSh 1,500. 1,500",
+    "20 Feb 2027 Kamau: installation reversed {back} This takes back what it earned you, and no more. −1,001",
+    "20 Feb 2027 Kamau: January 2027 bonus reversed {back} That left 2 kits for the month, worth a bonus of KSh 0. This sale's part of your KSh 900 was KSh 300, and only that is taken back. −300",
+  ]
+  expect tab.texts(css(".balance div")) == ["This month's lines KSh 199", "Pay KSh 199"]
+  expect tab.texts(css(".payout strong")) == ["KSh 199"] and tab.count(css(".stamp.paid")) == 0
+}
+
+test "a statement names the customers who are worth a visit, with this agent's own stake" {
+  expect open_small("/pay/2027-02/3").texts(css(".calls li")) == [
+    "Otieno Bondo Nobody has visited since the installation. KSh 660 on 12 Mar 2027 A return would take back KSh 440",
+  ]
+}
+
+test "a paid statement reads the same after its sale is corrected, and the next one puts it right" {
+  tab = open_small("/pay/2026-12/3")
+  paid = tab.texts(css(".sheet"))
+  expect tab.texts(css(".payout strong")) == ["KSh 440"] and tab.count(css(".stamp.paid")) == 1
+  tab.visit("/sales/2")
+  tab.click("Correct")
+  tab.type("Customer", "Otieno Ouma")
+  tab.type("Brian's share", "90")
+  tab.type("Chebet's share", "10")
+  tab.click("Save sale")
+  tab.visit("/pay/2026-12/3")
+  expect tab.texts(css(".sheet")) == paid
+
+  tab.visit("/pay/2027-02/3")
+  expect tab.texts(css(".lines h2")) == ["Corrections −330"]
+  expect tab.texts(css(".balance div"))
+    == ["This month's lines −KSh 330", "Pay KSh 0", "Shortfall, to come off later pay −KSh 330"]
+  tab.visit("/pay/2027-03/3")
+  expect tab.texts(css(".balance div"))[1] == "Shortfall from the last statement −KSh 330"
+}
+
+test "an agent with nothing to report has no statement" {
+  expect open_small("/pay/2027-02/4").is_visible("There's no such statement in this book")
+}
