@@ -3,6 +3,7 @@ import avatar { Avatar }
 import fields
 import time { YearMonth }
 import extra/data_table { column }
+import ../forms/pay_form { PayActions }
 import ../layout { Layout }
 import ../office
 import ../parts/basics { Amount, Missing }
@@ -31,6 +32,7 @@ view Pay(edit month: YearMonth? = none) at "/pay" in Layout {
             <option value="{choice}">{month_text(choice)}</option>
           }
         </select>
+        <PayActions payroll={payroll} on.paid={@month = payroll.month}/>
       </div>
     </header>
     <Totals payroll={payroll}/>
