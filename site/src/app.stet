@@ -6,5 +6,6 @@ import ./screens/pay
 import ./screens/sale_page
 import ./screens/sales
 import ./screens/statement_page
+import ./screens/teams
 
 view NotFound(_error: CallError) at else in Layout { <Missing what="page"/> }

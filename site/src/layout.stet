@@ -3,6 +3,7 @@ import icons { Icon }
 import router
 import widgets/dialog
 import widgets/toasts
+import widgets/tooltips
 import ./office
 import ./rules/dates { day_text }
 
@@ -15,6 +16,9 @@ pub view Layout(children: view()) {
           <Icon name={icons.solar_panel}/>"Sales"
         </a>
         <a href="/pay" aria-current={current(["pay"])}><Icon name={icons.receipt_text}/>"Pay"</a>
+        <a href="/teams" aria-current={current(["teams", "agents"])}>
+          <Icon name={icons.users}/>"Teams"
+        </a>
       </nav>
       <p class="today wide-only">"Today is {day_text(office.today)}"</p>
     </header>
@@ -28,6 +32,7 @@ pub view Layout(children: view()) {
     </main>
     <dialog.ConfirmDialog/>
     <toasts.ToastList/>
+    <tooltips.Tooltips/>
   </div>
 }
 

@@ -24,13 +24,14 @@ test "paying a month freezes it, and a return that's recorded afterward goes on 
 }
 
 test "a month can be paid once it's over, even in a page that was left open" {
-  tab = open_small("/pay")
+  open_small("/pay").close()
+  wait(30 * 24h + 14h)  // It's now an hour before the end of March.
+  tab = open_tab("/pay")
   tab.click("Pay February")
   tab.click("Mark as paid")
   tab.type("Month", "2027-03")
-  wait(30 * 24h)
   expect not tab.is_visible("Pay March")
-  wait(24h)
+  wait(62m)
   expect tab.is_visible("Pay March")
 }
 

@@ -1,0 +1,64 @@
+import test_tabs { css }
+import ../desk { open_empty, open_small, rows }
+
+with test_tabs
+
+test "a team is built up from nothing, and a name that's taken is refused" {
+  tab = open_empty("/teams")
+  tab.click("Add a team")
+  tab.type("Name", "Coast")
+  tab.click("Save team")
+  for _ in 0..2 {
+    tab.click("Add an agent")
+    tab.type("Name", "Salim")
+    tab.type("Team", "1")
+    tab.type("From", "2027-02-01")
+    tab.click("Save agent")
+  }
+
+  expect tab.has_text(css("dialog .alert"), "That name is already in the book.")
+  tab.click("Close")
+  expect tab.texts(css(".team hgroup")) == ["Coast 1 agent, led by nobody"]
+  expect tab.texts(css(".bar")) == ["Member from 1 Feb 2027"]
+
+  // The chart runs from January to March, which is 90 days, and February begins after 31 of them.
+  style = tab.attribute(css(".bar"), "style") else ""
+  expect style.contains("left: 34.4%") and style.contains("width: 65.6%")
+}
+
+test "an agent whose joining day is missing isn't half added" {
+  tab = open_small("/teams")
+  tab.click("Add an agent")
+  tab.type("Name", "Salim")
+  tab.type("Team", "1")
+  tab.type("From", "")
+  tab.click("Save agent")
+  expect tab.is_visible("Enter the date.")
+  tab.click("Close")
+  expect tab.texts(css(".unattached a")) == ["D David"]
+}
+
+test "a handover in a paid month moves only the portions of sales made since, and can be removed" {
+  tab = open_small("/teams")
+  tab.click("Change leader of Lake")
+  tab.type("Leader", "2")
+  tab.type("From", "2027-01-07")
+  expect tab.has_text(css(".preview"), "That month has been paid.")
+  tab.click("Save leader")
+  expect tab.texts(css(".bar")) == [
+    "Leader until 6 Jan 2027",
+    "Member from 7 Jan 2027",
+    "Member until 6 Jan 2027",
+    "Leader from 7 Jan 2027",
+    "Leader",
+  ]
+  tab.click("Pay")
+  expect rows(tab)[..2]
+    == ["A Amina – 150 – −100 −100 – – −KSh 50 carried on", "B Brian 1,500 100 – −1,301 – – 299"]
+
+  tab.click("Teams")
+  tab.click("Appointments in Lake")
+  tab.click("Remove Brian to lead from 7 Jan 2027")
+  tab.click(css("dialog button", text: "Remove"))
+  expect tab.texts(css(".bar")) == ["Leader", "Member", "Leader"]
+}
