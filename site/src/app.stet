@@ -2,6 +2,7 @@
 import calls { CallError }
 import ./layout { Layout }
 import ./parts/basics { Missing }
+import ./screens/agent_page
 import ./screens/pay
 import ./screens/sale_page
 import ./screens/sales

@@ -77,6 +77,33 @@ pub view TeamForm(id: TeamId?, on.close) {
   </FormDialog>
 }
 
+pub view MoveForm(agent: AgentId, on.close) {
+  var team = office.roster.team_on(agent, office.today).map(it => Int(it))
+  var from = Day.of(office.today)
+  var refusal: Refusal? = none
+
+  fn save() {
+    day = @from else fail Refusal.no_day
+    office.change(book => book.register.roster.move_agent(agent, @team.map(it => TeamId(it)), day))
+    toasts.show("Move recorded.", kind: :success)
+    on.close()
+  }
+
+  <FormDialog
+    title="Move {office.roster.agent_name(agent)}"
+    accept="Save move"
+    refusal={@refusal}
+    on.submit={save() catch reason { @refusal = reason }}
+    on.close={on.close()}
+  >
+    <div class="pair">
+      <TeamField team={edit @team}/>
+      <label>"From" <input type="date" value={edit @from}/></label>
+    </div>
+    <DatingNote from={@from}/>
+  </FormDialog>
+}
+
 pub view LeaderForm(team: TeamId, on.close) {
   var leader = office.roster.leader_on(team, office.today).map(it => Int(it))
   var from = Day.of(office.today)

@@ -1,0 +1,1 @@
+.statements .amount { min-width: 6rem; text-align: end; }

@@ -1,0 +1,57 @@
+import test_tabs { css }
+import ../desk { open_small, rows }
+
+with test_tabs
+
+test "an agent's page adds up what they've earned, been paid and have to come" {
+  tab = open_small("/agents/2")
+  expect tab.texts(css("hgroup")) == ["Brian Member of Lake"]
+  expect tab.texts(css(".stats div")) == [
+    "Earned, after reversals KSh 5,704",
+    "Paid out KSh 5,505",
+    "Still to pay KSh 199",
+    "Waiting on milestones KSh 3,900",
+  ]
+  expect tab.texts(css(".statements li")) == [
+    "March 2027 Still running KSh 0",
+    "February 2027 Ready to pay KSh 199",
+    "January 2027 Paid KSh 3,903",
+    "December 2026 Paid KSh 601",
+    "November 2026 Paid KSh 1,001",
+  ]
+}
+
+test "an agent's earlier sales stay with their old leader when they move" {
+  tab = open_small("/agents/2")
+  tab.click("Move to another team")
+  tab.click("Save move")
+  expect tab.is_visible("That's how things already stand on that day.")
+  tab.type("Team", "2")
+  tab.type("From", "2027-01-07")
+  tab.click("Save move")
+  expect tab.texts(css(".moves li > div")) == ["From 7 Jan 2027: Rift", "From 1 Jan 2026: Lake"]
+  tab.visit("/sales/3")
+  expect rows(tab).has("A Amina Leader, on Brian's stay milestone – – 150")
+  tab.visit("/sales/5")
+  expect rows(tab).has("C Chebet Leader, on Brian's stay milestone – – 150")
+}
+
+test "a move that was a mistake can be removed" {
+  tab = open_small("/agents/3")
+  expect tab.texts(css("hgroup p")) == ["Leads Rift"]
+  tab.click("Remove Rift from 1 Jan 2026")
+  tab.click(css("dialog button", text: "Remove"))
+  expect tab.texts(css("hgroup p")) == ["In no team"]
+  expect tab.texts(css(".stats div"))[2] == "To come off later pay KSh 40"
+}
+
+test "a new name shows on open statements, and paid ones keep the old" {
+  tab = open_small("/agents/2")
+  tab.click("Edit")
+  tab.type("Name", "Brian Otieno")
+  tab.click("Save agent")
+  tab.click("February 2027")
+  expect tab.texts(css("h1")) == ["Brian Otieno"]
+  tab.visit("/pay/2027-01/2")
+  expect tab.texts(css("h1")) == ["Brian"]
+}
