@@ -8,5 +8,6 @@ import ./screens/sale_page
 import ./screens/sales
 import ./screens/statement_page
 import ./screens/teams
+import ./screens/visits
 
 view NotFound(_error: CallError) at else in Layout { <Missing what="page"/> }

@@ -15,6 +15,9 @@ pub view Layout(children: view()) {
         <a href="/sales" aria-current={current(["sales"])}>
           <Icon name={icons.solar_panel}/>"Sales"
         </a>
+        <a href="/visits" aria-current={current(["visits"])}>
+          <Icon name={icons.map_pin}/>"Visits"
+        </a>
         <a href="/pay" aria-current={current(["pay"])}><Icon name={icons.receipt_text}/>"Pay"</a>
         <a href="/teams" aria-current={current(["teams", "agents"])}>
           <Icon name={icons.users}/>"Teams"

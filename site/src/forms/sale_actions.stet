@@ -7,8 +7,9 @@ import ../office
 import ../rules/sale { Sale, SaleId }
 import ./sale_events { InstallForm, ReturnForm }
 import ./sale_form { SaleForm }
+import ./visit_form { VisitForm }
 
-type Form = correction | installation | cancellation
+type Form = correction | installation | visit | cancellation
 
 pub view SaleActions(id: SaleId, sale: Sale) {
   var open: Form? = none
@@ -17,6 +18,8 @@ pub view SaleActions(id: SaleId, sale: Sale) {
     if sale.returned is none {
       if sale.installed_on is none {
         <button class="primary" on.click={@open = :installation}>"Record installation"</button>
+      } else {
+        <button on.click={@open = :visit}>"Log a visit"</button>
       }
       <button on.click={@open = :cancellation}>"Record cancellation"</button>
     } else {
@@ -31,6 +34,7 @@ pub view SaleActions(id: SaleId, sale: Sale) {
   match @open {
     some(:correction) => <SaleForm id={id} sale={sale} on.close={@open = none}/>
     some(:installation) => <InstallForm id={id} on.close={@open = none}/>
+    some(:visit) => <VisitForm id={id} customer={sale.customer} on.close={@open = none}/>
     some(:cancellation) => <ReturnForm id={id} sale={sale} on.close={@open = none}/>
     none => {}
   }

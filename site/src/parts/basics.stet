@@ -4,6 +4,7 @@ import ../office
 import ../rules/money { figure }
 import ../rules/roster { AgentId }
 import ../rules/sale { Status }
+import ../rules/visits { Advice }
 
 // A figure in shillings. A zero is a dash, so that the figures that matter stand out in a column.
 pub view Amount(of: Int) {
@@ -29,6 +30,17 @@ table tone(status: Status) -> Literal {
 }
 
 pub view StatusBadge(status: Status) { <span class="badge {tone(status)}">{status.label}</span> }
+
+table advice_tone(advice: Advice) -> Literal {
+  :at_risk     => "danger"
+  :due_soon    => "warning"
+  :seen_lately => "success"
+  :later       => "neutral"
+}
+
+pub view AdviceBadge(advice: Advice) {
+  <span class="badge {advice_tone(advice)}">{advice.label}</span>
+}
 
 pub view Missing(what: Str) {
   <title>"Not found"</title>

@@ -3,7 +3,7 @@ import json { Json }
 import time { Date }
 import ./dates { Day, days_after }
 import ./money { Percent, Shillings }
-import ./roster { AgentId }
+import ./roster { AgentId, Roster }
 
 pub const max_days = 3650
 
@@ -56,6 +56,10 @@ pub data Sale is Json {
 
 pub fn Sale.percent_of(self, agent: AgentId) -> Percent {
   @shares.first_where(share => share.agent == agent)?.percent else 0
+}
+
+pub fn Sale.seller_names(self, roster: Roster) -> Text {
+  @shares.map(share => roster.agent_name(share.agent)).join(", ")
 }
 
 // Where the customer lives and how to reach them, as far as that's known.

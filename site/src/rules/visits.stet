@@ -82,7 +82,7 @@ fn stakes_in(id: SaleId, sale: Sale, register: Register, earnings: Earnings) -> 
 }
 
 pub fn Milestone.reason(self) -> Text {
-  visit = @sale.visits.last() else return "Nobody has visited since the installation."
+  visit = @sale.visits.last() else return "No visit since the installation."
   found = if visit.is_at_risk { "At risk when visited" } else { "All was well" }
   note = if visit.note.is_empty() { "." } else { ": {visit.note}" }
   "{found} on {day_text(visit.on)}{note}"

@@ -33,7 +33,7 @@ fn rows_of(register: Register, earnings: Earnings, today: Date) -> List<Row> {
       customer: sale.customer,
       place: sale.place,
       kit: sale.kit.name,
-      sellers: sale.shares.map(share => register.roster.agent_name(share.agent)).join(", "),
+      sellers: sale.seller_names(register.roster),
       sold_on: sale.sold_on,
       status: sale.status(today),
       earned: kept.get(id) else 0,

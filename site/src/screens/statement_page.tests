@@ -19,7 +19,7 @@ test "a statement explains every line, and adds them up" {
 
 test "a statement names the customers who are worth a visit, with this agent's own stake" {
   expect open_small("/pay/2027-02/3").texts(css(".calls li")) == [
-    "Otieno Bondo Nobody has visited since the installation. KSh 660 on 12 Mar 2027 A return would take back KSh 440",
+    "Otieno Bondo No visit since the installation. KSh 660 on 12 Mar 2027 A return would take back KSh 440",
   ]
 }
 

@@ -1,0 +1,40 @@
+import test_tabs { css }
+import ../desk { open_small, rows }
+
+with test_tabs
+
+test "only the customer whose milestone is near is worth a visit, until they've had one" {
+  tab = open_small("/visits")
+  expect rows(tab) == [
+    "Otieno Bondo Brian, Chebet Due soon No visit since the installation. in 11 days 12 Mar 2027 1,650 1,101 Log visit",
+  ]
+  expect tab.texts(css(".at-stake strong")) == ["KSh 2,751"]
+  tab.click("Log visit to Otieno")
+  tab.click("Save visit")
+  expect tab.is_visible("There's nobody to visit just now.")
+
+  tab.click("All upcoming (3)")
+  expect tab.texts(css("tbody .badge")) == ["Seen lately", "Not yet", "Not yet"]
+  expect tab.texts(css(".at-stake strong")) == ["KSh 8,853"]
+}
+
+test "a customer who's found at risk goes to the top, here and on the statement" {
+  tab = open_small("/sales/5")
+  tab.click("Log a visit")
+  tab.type("Visited on", "2027-01-06")
+  tab.click("They might give the kit back")
+  tab.type("Note", "Flat battery.")
+  tab.click("Save visit")
+  expect tab.is_visible("A visit can't come before the installation.")
+  tab.type("Visited on", "2027-02-26")
+  tab.click("Save visit")
+  expect tab.texts(css(".visits li")) == ["26 Feb 2027 Flat battery. At risk"]
+
+  tab.click("Visits")
+  expect tab.texts(css("tbody a")) == ["Mutua", "Otieno"]
+  expect rows(tab)[0].contains(
+    "At risk when visited on 26 Feb 2027: Flat battery. in 37 days 7 Apr 2027 1,650 1,401"
+  )
+  tab.visit("/pay/2027-02/2")
+  expect tab.texts(css(".calls a")) == ["Mutua", "Otieno"]
+}
