@@ -52,6 +52,7 @@ h2 { font-family: var(--font-heading); font-size: 1.35rem; }
 .field { display: grid; gap: 0.4rem; }
 .shares { display: grid; grid-template-columns: 1fr 5.5rem 6rem; align-items: center; gap: 0.4rem 0.75rem; }
 .shares output { text-align: end; color: var(--muted-foreground); }
+.tier-rows { display: grid; grid-template-columns: 7rem 1fr auto; gap: 0.5rem; }
 .preview { display: grid; gap: 0.25rem; padding: 0.75rem 1rem; border-radius: var(--radius); background: var(--sun-wash); }
 .shares small { grid-column: 1 / -1; }
 

@@ -6,6 +6,7 @@ import ./screens/agent_page
 import ./screens/pay
 import ./screens/sale_page
 import ./screens/sales
+import ./screens/setup
 import ./screens/statement_page
 import ./screens/teams
 import ./screens/visits

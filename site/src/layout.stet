@@ -22,6 +22,9 @@ pub view Layout(children: view()) {
         <a href="/teams" aria-current={current(["teams", "agents"])}>
           <Icon name={icons.users}/>"Teams"
         </a>
+        <a href="/setup" aria-current={current(["setup"])}>
+          <Icon name={icons.sliders_horizontal}/>"Setup"
+        </a>
       </nav>
       <p class="today wide-only">"Today is {day_text(office.today)}"</p>
     </header>

@@ -1,0 +1,96 @@
+import icons { Icon }
+import time { YearMonth }
+import ../office
+import ../parts/form_dialog { FormDialog }
+import ../rules/bonus { Kits, Tier }
+import ../rules/dates { month_text, months_after }
+import ../rules/money { Shillings }
+import ../rules/refusal { Refusal }
+
+data Row { key id: Int, kits: Kits? = none, bonus: Shillings? = none }
+
+fn rows_of(tiers: [Tier]) -> List<Row> {
+  if tiers.is_empty() { return [Row { id: 0 }] }
+  List.filled_by(tiers.size, id => Row { id, kits: tiers[id].kits, bonus: tiers[id].bonus })
+}
+
+// A row that's left blank is ignored, but one that's half filled is refused.
+fn tiers_of(rows: [Row]) -> List<Tier> {
+  var tiers = List<Tier>()
+  for row in rows {
+    match (row.kits, row.bonus) {
+      (some(kits), some(bonus)) => tiers.push(Tier { kits, bonus })
+      (none, none) => {}
+      else => fail Refusal.no_figure
+    }
+  }
+
+  tiers
+}
+
+pub view TiersForm(on.close) {
+  var from: YearMonth = office.today.year_month()
+  var rows = rows_of(office.register.tiers_in(office.today.year_month()))
+  var rows_made = @rows.size
+  var refusal: Refusal? = none
+
+  live first_open = office.drafts.first()?.month else office.today.year_month()
+
+  fn save() {
+    office.change(book => book.set_tiers(@from, tiers_of(@rows)))
+    on.close()
+  }
+
+  fn add_row() {
+    @rows.push(Row { id: @rows_made })
+    @rows_made += 1
+  }
+
+  <FormDialog
+    title="Set the bonus tiers"
+    accept="Save tiers"
+    refusal={@refusal}
+    on.submit={save() catch reason { @refusal = reason }}
+    on.close={on.close()}
+  >
+    <label>
+      "Starting in"
+      <select value={edit @from}>
+        for month in @first_open.through(months_after(office.today.year_month(), 3)) key "{month}" {
+          <option value="{month}">{month_text(month)}</option>
+        }
+      </select>
+    </label>
+    <div class="tier-rows">
+      for at, row in @rows {
+        <span class="input">
+          <input
+            aria-label="Kits for tier {at + 1}"
+            inputmode="numeric"
+            value={edit @rows[at].kits}
+          />
+          <span>"kits"</span>
+        </span>
+        <span class="input">
+          <span>"KSh"</span>
+          <input
+            aria-label="Bonus for tier {at + 1}"
+            inputmode="numeric"
+            value={edit @rows[at].bonus}
+          />
+        </span>
+        <button
+          type="button"
+          class="ghost icon"
+          aria-label="Remove tier {at + 1}"
+          on.click={@rows.retain(other => other.id != row.id)}
+        >
+          <Icon name={icons.x}/>
+        </button>
+      }
+    </div>
+    <div>
+      <button type="button" on.click={add_row()}><Icon name={icons.plus}/>"Add a tier"</button>
+    </div>
+  </FormDialog>
+}

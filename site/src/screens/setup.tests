@@ -1,0 +1,56 @@
+import test_tabs { css }
+import ../desk { open_empty, open_small, rows }
+
+with test_tabs
+
+test "a kit needs all its figures, and a reversal period that reaches its milestone" {
+  tab = open_empty("/setup")
+  tab.click("Add a kit")
+  tab.type("Name", "Radio")
+  tab.type("KSh at installation", "1200")
+  tab.click("Save kit")
+  expect tab.is_visible("Fill in every figure.")
+  tab.type("KSh at the milestone", "800")
+  tab.type("Days open to reversal", "89")
+  tab.click("Save kit")
+  expect tab.is_visible("A sale has to stay open to reversal at least until its milestone.")
+  tab.type("Days open to reversal", "100")
+  tab.click("Save kit")
+  expect rows(tab) == ["Radio KSh 1,200 KSh 800 90 days 100 days 10% Change Retire"]
+}
+
+test "changing or retiring a kit changes nobody's pay" {
+  tab = open_small("/setup")
+  tab.click("Change Lantern")
+  tab.type("KSh at the milestone", "9000")
+  tab.click("Save kit")
+  expect rows(tab) == ["Lantern KSh 1,001 KSh 9,000 90 days 180 days 10% Change Retire"]
+  tab.visit("/sales/1")
+  tab.click("Correct")
+  tab.click("Save sale")
+  tab.click("Setup")
+  tab.click("Retire Lantern")
+  tab.click("Stop selling")
+  expect tab.is_visible("Add each kit that you sell, with its commission.")
+  tab.click("Pay")
+  expect tab.texts(css(".stats dd"))[3] == "KSh 249"
+}
+
+test "new tiers start in a month that isn't paid, and have to rise" {
+  tab = open_small("/setup")
+  tab.click("Set the tiers")
+  expect tab.texts(css("dialog option"))[0] == "February 2027"
+  tab.click("Add a tier")
+  tab.type("Kits for tier 2", "1")
+  tab.click("Save tiers")
+  expect tab.is_visible("Fill in every figure.")
+  tab.type("Bonus for tier 2", "950")
+  tab.click("Save tiers")
+  expect tab.has_text(css("dialog .alert"), "Each tier needs more kits and a larger bonus")
+  tab.click("Remove tier 1")
+  tab.click("Save tiers")
+  expect tab.texts(css(".tiers li"))
+    == ["From March 2027 1 kit KSh 950", "From January 2026 3 kits KSh 900"]
+  tab.click("Pay")
+  expect tab.texts(css(".stats dd"))[3] == "KSh 249"
+}
