@@ -5,6 +5,7 @@ import widgets/dialog
 import widgets/toasts
 import widgets/tooltips
 import ./office
+import ./parts/backup { RestoreButton, SampleButton }
 import ./rules/dates { day_text }
 
 pub view Layout(children: view()) {
@@ -31,7 +32,14 @@ pub view Layout(children: view()) {
     <main class="flow">
       if not office.is_ready {
         <p class="muted" role="status">"Opening the book…"</p>
+      } else if office.is_unreadable {
+        <Unreadable/>
       } else {
+        if office.is_unavailable {
+          <p class="alert danger" role="alert">
+            "This browser won't let the page save anything, so changes will be lost."
+          </p>
+        }
         if office.is_sample { <SampleNotice/> }
         children()
       }
@@ -58,4 +66,13 @@ view SampleNotice() {
     </span>
     <button class="small" on.click={leave()}>"Open my own book"</button>
   </aside>
+}
+
+// No screen is drawn, since its first change would save over what might still be recovered.
+view Unreadable() {
+  <div class="empty">
+    <h1>"This book can't be read"</h1>
+    <p>"It's damaged, or was saved by a newer version of this page. It has been left as it is."</p>
+    <div class="row"><RestoreButton/><SampleButton/></div>
+  </div>
 }

@@ -19,7 +19,7 @@ live key = if @is_sample { "sample" } else { "own" }
 pub var today = local_today()
 
 pub live is_sample = @chose_sample.value
-pub live is_unreadable = @books.unreadable.has(@key)
+pub live is_unreadable = not @is_sample and @books.unreadable.has("own")
 pub live is_unavailable = @books.is_unavailable
 pub live is_ready = not @books.is_loading and (@books.all.has(@key) or not @is_sample)
 

@@ -1,10 +1,11 @@
-// What each kit pays, and the bonus tiers.
+// What each kit pays, the bonus tiers, and backups.
 import fields
 import extra/data_table { column }
 import ../forms/kit_form { KitForm }
 import ../forms/tiers_form { TiersForm }
 import ../layout { Layout }
 import ../office
+import ../parts/backup { Backup }
 import ../rules/dates { month_text }
 import ../rules/money { ksh }
 import ../rules/sale { Kit }
@@ -19,6 +20,7 @@ view Setup() at "/setup" in Layout {
   </header>
   <Kits/>
   <Tiers/>
+  <Backup/>
 }
 
 data Row {

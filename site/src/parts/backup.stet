@@ -1,0 +1,91 @@
+// The book lives only in this browser, so a backup file is how it's kept safe or moved.
+import browser
+import icons { Icon }
+import json
+import router
+import uploads
+import widgets/dialog
+import widgets/toasts
+import ../office
+import ../rules/book { Book }
+import ../rules/refusal { Refusal }
+
+pub view Backup() {
+  <section>
+    <h2>"Keeping the book safe"</h2>
+    if office.is_sample {
+      <p class="muted">"The sample is kept apart from your own book, which has backups."</p>
+      <div class="row"><button on.click={reset_sample()}>"Reset the sample"</button></div>
+    } else {
+      <p class="muted">
+        "Your book is saved in this browser and nowhere else, so download a backup after each pay day. One can be restored only if it has every statement that's been paid here."
+      </p>
+      <div class="row">
+        <button on.click={download()}><Icon name={icons.download}/>"Download a backup"</button>
+        <RestoreButton/>
+        <SampleButton/>
+      </div>
+    }
+  </section>
+}
+
+pub view RestoreButton() {
+  <uploads.FileButton
+    accept=".json"
+    multiple={false}
+    on.files={for file in value { restore(file) }}
+  >
+    <Icon name={icons.upload}/>"Restore a backup"
+  </uploads.FileButton>
+}
+
+pub view SampleButton() {
+  fn open() {
+    office.open_sample(true)
+    router.push("/")
+  }
+
+  <button class="ghost" on.click={open()}>"Look at the sample"</button>
+}
+
+fn download() {
+  Files.download(File([json.encode(office.book)], "commission-book-{office.today}.json"))
+}
+
+action restore(file: File) {
+  skip if running
+
+  text = await Files.read_text(file)
+  backup = json.try_decode<Book>(text else "") else {
+    toasts.show(Refusal.not_a_backup.sentence, kind: :error, duration: 0s)
+    return
+  }
+
+  detail = "It has {contents(backup)}. It replaces this book, which has {contents(office.book)}."
+  if not await dialog.confirm(
+    "Restore this backup?",
+    detail,
+    accept: "Restore",
+    is_destructive: true,
+  ) {
+    return
+  }
+
+  // Another tab may have switched to the sample while the question was open.
+  office.open_sample(false)
+  if office.attempt(book => book.restore(backup)) {
+    toasts.show("Backup restored.", kind: :success)
+  }
+}
+
+fn contents(book: Book) -> Text {
+  "{book.register.sales.size.with_noun("sale", "sales")} and {book.paid.size.with_noun("paid month", "paid months")}"
+}
+
+action reset_sample() {
+  skip if running
+
+  if await dialog.confirm("Reset the sample?", "Your own book isn't touched.", accept: "Reset") {
+    office.reset_sample()
+  }
+}

@@ -1,0 +1,71 @@
+import json
+import test_tabs { BrowserTab, css, open_tab }
+import ../desk { open_empty, open_small, rows, small_book }
+
+with test_tabs
+
+fn offer(tab: BrowserTab, contents: [u8]) {
+  tab.add_file("backup.json", "application/json", contents)
+  tab.type(css("input[type=file]"), "backup.json")
+}
+
+test "a backup carries the book to another browser" {
+  first = open_small("/setup")
+  first.click("Download a backup")
+  expect first.downloads()[0].name == "commission-book-2027-03-01.json"
+
+  other = open_tab("/setup", browser: "laptop")
+  other.click("Open my own book")
+  other.click("Setup")
+  offer(other, first.downloads()[0].body)
+  expect other.is_visible(
+    "It has 6 sales and 3 paid months. It replaces this book, which has 0 sales and 0 paid months."
+  )
+  other.click("Restore")
+  other.click("Pay")
+  expect other.texts(css(".stats dd"))[3] == "KSh 249"
+}
+
+test "a backup from before a pay day can't unpay it" {
+  tab = open_small("/pay")
+  tab.click("Pay February")
+  tab.click("Mark as paid")
+  tab.click("Setup")
+  offer(tab, json.encode(small_book()).bytes)
+  tab.click("Restore")
+  expect tab.has_text(
+    css(".toast[data-kind=error]"),
+    "would change or remove statements that have been paid",
+  )
+  tab.visit("/pay?month=2027-02")
+  expect tab.texts(css("h1")) == ["Pay for February 2027 Paid"]
+}
+
+test "a file that isn't a backup is refused" {
+  tab = open_empty("/setup")
+  offer(tab, each("Name,Phone", `{}`, `{"register":{"sales":7}}`).bytes)
+  expect tab.is_visible("That file isn't a backup of a commission book, or it's damaged.")
+}
+
+test "a saved book that can't be read is left alone, and says so" {
+  tab = open_empty("/teams")
+  tab.store_file("books/own", "damaged".bytes)
+  tab.reload()
+  expect tab.is_visible("This book can't be read") and not tab.is_visible("Add a team")
+  expect tab.stored_file("books/own")?.text() == "damaged"
+}
+
+test "what's done in the sample stays out of one's own book, and can be reset" {
+  tab = open_small("/setup")
+  tab.click("Look at the sample")
+  tab.click("Setup")
+  tab.click("Retire Taa Lantern")
+  tab.click("Stop selling")
+  expect rows(tab).size == 2
+  tab.click("Reset the sample")
+  tab.click("Reset")
+  expect rows(tab).size == 3
+  tab.click("Open my own book")
+  tab.click("Sales")
+  expect rows(tab).size == 6
+}
