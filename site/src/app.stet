@@ -3,6 +3,7 @@ import calls { CallError }
 import ./layout { Layout }
 import ./parts/basics { Missing }
 import ./screens/agent_page
+import ./screens/overview
 import ./screens/pay
 import ./screens/sale_page
 import ./screens/sales

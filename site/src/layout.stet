@@ -13,6 +13,7 @@ pub view Layout(children: view()) {
     <header>
       <a class="brand" href="/"><Icon name={icons.sun}/>"Commission Book"</a>
       <nav aria-label="Main">
+        <a href="/" aria-current={current([""])}><Icon name={icons.layout_dashboard}/>"Overview"</a>
         <a href="/sales" aria-current={current(["sales"])}>
           <Icon name={icons.solar_panel}/>"Sales"
         </a>

@@ -4,7 +4,7 @@ import time { Date, YearMonth }
 import ./earnings { Earnings }
 import ./register { Register }
 import ./roster { AgentId, Roster }
-import ./statement { Account, Call, Payee, Section, Statement }
+import ./statement { Account, Call, Payee, Section, Statement, earning_sections }
 import ./visits { Milestone }
 import ./words
 
@@ -15,6 +15,8 @@ pub fn Payroll.total(self) -> Int { @statements.sum(statement => statement.payou
 pub fn Payroll.total_of(self, section: Section) -> Int {
   @statements.sum(statement => statement.total_of(section))
 }
+
+pub fn Payroll.earned(self) -> Int { earning_sections.sum(section => @total_of(section)) }
 
 pub fn Payroll.statement_for(self, agent: AgentId) -> Statement? {
   @statements.first_where(statement => statement.payee.agent == agent)

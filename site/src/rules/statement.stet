@@ -101,6 +101,8 @@ pub table Section | label: Str {
   corrections     | "Corrections"
 }
 
+pub const earning_sections: List<Section> = [:commission, :leading, :bonus]
+
 pub fn Line.section(self) -> Section {
   if @stated_before != 0 { return :corrections }
   if @entry.item.is_reversal { return :reversals }

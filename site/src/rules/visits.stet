@@ -33,7 +33,9 @@ pub data Milestone {
 }
 
 pub fn Stake.total(self) -> Int { @to_earn + @to_lose }
-pub fn Milestone.at_stake(self) -> Int { @stakes.sum(stake => stake.total()) }
+pub fn Milestone.to_earn(self) -> Int { @stakes.sum(stake => stake.to_earn) }
+pub fn Milestone.to_lose(self) -> Int { @stakes.sum(stake => stake.to_lose) }
+pub fn Milestone.at_stake(self) -> Int { @to_earn() + @to_lose() }
 
 pub fn Milestone.stake_of(self, agent: AgentId) -> Stake? {
   @stakes.first_where(stake => stake.agent == agent and stake.total() > 0)

@@ -11,7 +11,7 @@ import ../parts/month_state { MonthBadge, state_of }
 import ../rules/dates { day_text, month_text }
 import ../rules/money { ksh }
 import ../rules/payroll { Payroll }
-import ../rules/statement { Section, Statement }
+import ../rules/statement { Statement }
 
 view Pay(edit month: YearMonth? = none) at "/pay" in Layout {
   live shown = @month
@@ -56,10 +56,8 @@ fn note_for(month: YearMonth) -> Text {
 }
 
 view Totals(payroll: Payroll) {
-  earned = [Section.commission, :leading, :bonus].sum(section => payroll.total_of(section))
-
   <dl class="stats">
-    <div><dt>"Earned"</dt><dd>{ksh(earned)}</dd></div>
+    <div><dt>"Earned"</dt><dd>{ksh(payroll.earned())}</dd></div>
     <div><dt>"Reversals"</dt><dd>{ksh(payroll.total_of(:reversals))}</dd></div>
     <div><dt>"Corrections"</dt><dd>{ksh(payroll.total_of(:corrections))}</dd></div>
     <div>

@@ -40,8 +40,8 @@ fn row_of(milestone: Milestone, roster: Roster) -> Row {
     reason: milestone.reason(),
     due: day_text(milestone.due),
     days_left: milestone.days_left,
-    to_earn: milestone.stakes.sum(stake => stake.to_earn),
-    to_lose: milestone.stakes.sum(stake => stake.to_lose),
+    to_earn: milestone.to_earn(),
+    to_lose: milestone.to_lose(),
   }
 }
 
