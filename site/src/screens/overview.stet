@@ -5,6 +5,7 @@ import ../layout { Layout }
 import ../office
 import ../parts/backup { SampleButton }
 import ../parts/basics { AdviceBadge }
+import ../parts/bonus_race { BonusRace }
 import ../parts/month_chart { MonthChart }
 import ../rules/dates { month_text }
 import ../rules/money { ksh }
@@ -36,6 +37,7 @@ view Overview() at "/" in Layout {
       </section>
       <section><TopVisits/></section>
     </div>
+    <BonusRace/>
   }
 }
 
