@@ -10,7 +10,7 @@
   --loss: light-dark(#b3362a, #f4968b);
 }
 
-h1 { font-size: 2rem; }
+h1 { font-size: clamp(1.6rem, 5vw, 2rem); }
 h1 .badge { margin-inline-start: 0.5rem; font-family: var(--font-sans); letter-spacing: normal; vertical-align: middle; }
 h2 { font-family: var(--font-heading); font-size: 1.35rem; }
 
@@ -41,6 +41,7 @@ h2 { font-family: var(--font-heading); font-size: 1.35rem; }
 /* Pieces that several screens share */
 
 .amount { font-variant-numeric: tabular-nums; white-space: nowrap; }
+.list li > div, .list small { white-space: normal; }
 .negative { color: var(--loss); }
 .person { display: inline-flex; align-items: center; gap: 0.5rem; color: inherit; font-weight: 500; text-decoration: none; }
 .person > :first-child { width: 1.6rem; height: 1.6rem; font-size: 0.65rem; }
@@ -56,6 +57,11 @@ h2 { font-family: var(--font-heading); font-size: 1.35rem; }
 .preview { display: grid; gap: 0.25rem; padding: 0.75rem 1rem; border-radius: var(--radius); background: var(--sun-wash); }
 .shares small { grid-column: 1 / -1; }
 
+/* On a phone a row becomes a card, where a line with only a dash is just in the way. */
+@media screen and (width < 40rem) {
+  td:not(.card-top):has(> .amount.muted) { display: none; }
+}
+
 @media print {
-  .sample-notice button, .screen-only { display: none !important; }
+  .shell > header, .sample-notice button, .screen-only { display: none !important; }
 }

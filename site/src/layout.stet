@@ -63,7 +63,9 @@ view SampleNotice() {
 
   <aside class="sample-notice">
     <span>
-      <strong>"This is a sample book."</strong> " Its people are made up, so try anything."
+      <strong>"This is a sample book."</strong> <span class="wide-only">
+        " Its people are made up, so try anything."
+      </span>
     </span>
     <button class="small" on.click={leave()}>"Open my own book"</button>
   </aside>

@@ -13,12 +13,14 @@ import ./rules/visits
 
 // The sample is kept apart, so that trying things in it can't touch anyone's real pay.
 live books = storage.records<Book>("books")
-live chose_sample = storage.slot("shows-sample", true)
+live last_choice = storage.slot("shows-sample", true)
 live key = if @is_sample { "sample" } else { "own" }
 
+// A tab doesn't follow another's choice, or a form that was opened in one book could save to the
+// other.
+pub var is_sample = @last_choice.value
 pub var today = local_today()
 
-pub live is_sample = @chose_sample.value
 pub live is_unreadable = not @is_sample and @books.unreadable.has("own")
 pub live is_unavailable = @books.is_unavailable
 pub live is_ready = not @books.is_loading and (@books.all.has(@key) or not @is_sample)
@@ -48,7 +50,11 @@ task make_first_sample {
 }
 
 pub fn reset_sample() { @books.set("sample", sample.book(@today)) }
-pub fn open_sample(is_wanted: Bool) { @chose_sample.set(is_wanted) }
+
+pub fn open_sample(is_wanted: Bool) {
+  @is_sample = is_wanted
+  @last_choice.set(is_wanted)
+}
 
 // Every change goes through here. It works on a copy, so one that's refused halfway saves nothing.
 pub fn change<R: Owned>(make_change: fn(edit Book) -> R fails Refusal) -> R fails Refusal {

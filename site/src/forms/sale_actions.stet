@@ -32,7 +32,7 @@ pub view SaleActions(id: SaleId, sale: Sale) {
     </Menu>
   </div>
   match @open {
-    some(:correction) => <SaleForm id={id} sale={sale} on.close={@open = none}/>
+    some(:correction) => <SaleForm id={id} sale={copy sale} on.close={@open = none}/>
     some(:installation) => <InstallForm id={id} on.close={@open = none}/>
     some(:visit) => <VisitForm id={id} customer={sale.customer} on.close={@open = none}/>
     some(:cancellation) => <ReturnForm id={id} sale={sale} on.close={@open = none}/>

@@ -51,6 +51,7 @@ fn shares_of(sellers: [Seller]) -> List<Share>? {
 }
 
 pub view SaleForm(id: SaleId?, sale: Sale?, on.close) {
+  var opened_with = sale
   var customer = sale?.customer else ""
   var phone = sale?.phone else ""
   var place = sale?.place else ""
@@ -63,6 +64,7 @@ pub view SaleForm(id: SaleId?, sale: Sale?, on.close) {
   var refusal: Refusal? = none
 
   fn save() {
+    if sale != @opened_with { fail Refusal.sale_changed }
     shares = shares_of(@sellers) else fail Refusal.bad_shares
     sold = @sold_on else fail Refusal.no_day
     details = SaleDetails {

@@ -1,4 +1,4 @@
-import test_tabs { BrowserTab, css, role }
+import test_tabs { BrowserTab, css, open_tab, role }
 import ../desk { open_empty, open_small, rows }
 
 with test_tabs
@@ -76,4 +76,23 @@ test "an empty book says what a sale needs first" {
   tab = open_empty("/sales")
   tab.click("Record a sale")
   expect tab.is_visible("Add a kit and an agent first.")
+}
+
+test "a correction doesn't undo what another tab recorded meanwhile" {
+  correcting = open_small("/sales/6")
+  correcting.click("Correct")
+  other = open_tab("/sales/6")
+  other.click("Record installation")
+  other.click("Save installation")
+  expect refusal(correcting)
+    == ["This sale has been changed in another tab. Close this form, and open it again."]
+  expect other.texts(css("h1")) == ["Akinyi Settling in"]
+}
+
+test "a sale goes in the book that its form was opened in, whatever another tab opens" {
+  tab = begin_sale("Zawadi")
+  add_seller(tab, "David")
+  open_tab("/setup").click("Look at the sample")
+  tab.click("Save sale")
+  expect tab.address() == "/sales/7"
 }

@@ -71,8 +71,6 @@ action restore(file: File) {
     return
   }
 
-  // Another tab may have switched to the sample while the question was open.
-  office.open_sample(false)
   if office.attempt(book => book.restore(backup)) {
     toasts.show("Backup restored.", kind: :success)
   }

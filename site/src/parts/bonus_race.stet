@@ -6,15 +6,15 @@ import ../rules/money { ksh }
 import ../rules/roster { AgentId }
 import ./basics { AgentLink }
 
-data Runner { agent: AgentId, count: Int, kept: Int }
+data Runner { agent: AgentId, count: Int = 0, kept: Int = 0 }
 
 pub view BonusRace() {
   live month = office.today.year_month()
   live tiers = office.register.tiers_in(@month)
   live runners = office.roster.agents.keys()
     .map(agent => {
-      bonus = office.earnings.bonuses.get((agent, @month))
-      Runner { agent, count: bonus?.count() else 0, kept: bonus?.kept() else 0 }
+      bonus = office.earnings.bonuses.get((agent, @month)) else return Runner { agent }
+      Runner { agent, count: bonus.count(), kept: bonus.kept() }
     })
     .sorted_by(runner => -runner.count)
 

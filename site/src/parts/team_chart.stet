@@ -48,7 +48,7 @@ pub view TeamChart(team: TeamId) {
         <AgentLink id={agent}/>
         <div class="track">
           for stint in found key "{stint.first}" { <Bar stint={stint} span={@span}/> }
-          <span class="now" style.left="{@span.place(office.today)}%"></span>
+          <span class="now" data-tip="Today" style.left="{@span.place(office.today)}%"></span>
         </div>
       </div>
     }

@@ -22,6 +22,10 @@
 .hero dt, .due p { color: #cfe0d6; font-size: 1rem; }
 .hero dd { margin: 0; font-size: 1rem; font-weight: 600; }
 
+.panels { display: flex; flex-wrap: wrap; gap: 2rem 2.5rem; margin-top: 2.5rem; }
+.panels > section { flex: 1 1 20rem; min-width: 0; margin: 0; }
+.panels > section:first-child { flex: 3 1 28rem; }
+
 .steps { display: grid; gap: 0.9rem; padding: 0; font-size: 1.05rem; list-style: none; }
 .steps li { display: flex; align-items: center; gap: 0.6rem; }
 .steps .done { color: var(--primary-text); }

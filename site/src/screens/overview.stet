@@ -31,8 +31,8 @@ view Overview() at "/" in Layout {
     <FirstSteps/>
   } else {
     if office.drafts.first() is some(payroll) { <NextPay payroll={payroll}/> }
-    <div class="columns">
-      <section class="wide">
+    <div class="panels">
+      <section>
         <h2>"Earned and reversed, in KSh"</h2><MonthChart payrolls={@payrolls}/>
       </section>
       <section><TopVisits/></section>

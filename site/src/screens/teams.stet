@@ -19,7 +19,9 @@ view Teams() at "/teams" in Layout {
   <header>
     <hgroup>
       <h1>"Teams"</h1>
-      <p>"A leader's portion goes to whoever led the seller's team on the day of the sale."</p>
+      <p>
+        "A leader's portion goes to whoever led the seller's team on the day of the sale. The upright line is today."
+      </p>
     </hgroup>
     <div class="row screen-only">
       <button on.click={@open = :team(none)}>"Add a team"</button>
