@@ -18,6 +18,11 @@ pub fn Payroll.total_of(self, section: Section) -> Int {
 
 pub fn Payroll.earned(self) -> Int { earning_sections.sum(section => @total_of(section)) }
 
+// What shortfalls do to the total: those from last month come off it, and new ones are held over.
+pub fn Payroll.shortfalls(self) -> Int {
+  @statements.sum(it => it.brought_forward - it.carried_forward())
+}
+
 pub fn Payroll.statement_for(self, agent: AgentId) -> Statement? {
   @statements.first_where(statement => statement.payee.agent == agent)
 }

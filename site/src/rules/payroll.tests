@@ -82,7 +82,7 @@ test "a handover that's recorded late moves the portion on the next statements" 
     (
       "Wanjiru: Brian's installation",
       100,
-      "You led Lake on 20 Jan 2026, when Brian made this sale. You get 10% of the KSh 1,001. It's late because the records changed after January 2026 was paid.",
+      "You led Lake on 20 Jan 2026, when you made this sale. You get 10% of the KSh 1,001. It's late because the records changed after January 2026 was paid.",
     ),
   ]
 }
@@ -119,4 +119,15 @@ test "a statement lists the agent's own stake in the customers who are worth a v
   _ = sell(edit register, [(brian, 100)], on(3, 10))
   calls = draft(register, [], 3).statement_for(amina)?.calls else []
   expect calls.map(call => (call.due, call.to_earn, call.to_lose)) == [(on(4, 10), 150, 100)]
+}
+
+test "a leader who sells gets the leader's portion too" {
+  var register = open_register()
+  _ = sell(edit register, [(chebet, 70), (david, 30)], on(1, 5))
+  expect lines(draft(register, [], 1), chebet)[1]
+    == (
+      "Wanjiru: Chebet's installation",
+      70,
+      "You led Rift on 5 Jan 2026, when you made this sale. You get 10% of your 70% of the KSh 1,001.",
+    )
 }

@@ -90,9 +90,10 @@ fn Context.leading_basis(self, sale: Sale, stage: Stage, seller: AgentId) -> Tex
   roster = @register.roster
   team = roster.team_on(seller, sale.sold_on) else panic("a seller with a leader has a team")
   name = roster.agent_name(seller)
+  (who, whose) = if seller == @agent { ("you", "your") } else { (name, "{name}'s") }
   percent = sale.percent_of(seller)
-  part = if percent == 100 { "" } else { "{name}'s {percent}% of " }
-  led = "You led {roster.team_name(team)} on {day_text(sale.sold_on)}, when {name} made this sale."
+  part = if percent == 100 { "" } else { "{whose} {percent}% of " }
+  led = "You led {roster.team_name(team)} on {day_text(sale.sold_on)}, when {who} made this sale."
   "{led} You get {sale.kit.leader_percent}% of {part}the {ksh(sale.kit.commission(stage))}."
 }
 

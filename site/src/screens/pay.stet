@@ -60,6 +60,14 @@ view Totals(payroll: Payroll) {
     <div><dt>"Earned"</dt><dd>{ksh(payroll.earned())}</dd></div>
     <div><dt>"Reversals"</dt><dd>{ksh(payroll.total_of(:reversals))}</dd></div>
     <div><dt>"Corrections"</dt><dd>{ksh(payroll.total_of(:corrections))}</dd></div>
+    if payroll.shortfalls() != 0 {
+      <div>
+        <dt>
+          if payroll.shortfalls() > 0 { "Shortfalls carried on" } else { "Shortfalls made up" }
+        </dt>
+        <dd>{ksh(payroll.shortfalls())}</dd>
+      </div>
+    }
     <div>
       <dt>
         if office.book.is_paid(payroll.month) { "Paid out" } else { "To pay" }

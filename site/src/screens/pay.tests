@@ -25,6 +25,13 @@ test "a shortfall pays nothing, and is brought into the next month" {
   tab.click("Save cancellation")
   tab.visit("/pay")
   expect rows(tab)[1] == "B Brian 1,500 – – −2,602 – – – −KSh 1,102 carried on"
+  expect tab.texts(css(".stats div")) == [
+    "Earned KSh 1,650",
+    "Reversals −KSh 2,802",
+    "Corrections KSh 0",
+    "Shortfalls carried on KSh 1,152",
+    "To pay KSh 0",
+  ]
   tab.type("Month", "2027-03")
   expect rows(tab)[1] == "B Brian – – – – – −1,102 – −KSh 1,102 carried on"
 }
