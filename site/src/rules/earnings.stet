@@ -67,6 +67,12 @@ fn bonus_credits(
   bonus: Bonus,
 ) -> List<Credit> {
   claim result.sum(credit => credit.amount) == bonus.amount()
+  claim result.size == bonus.parts.size
+  claim every i, part in bonus.parts {
+    result[i].sale == part.sale
+      and result[i].amount == part.amount
+      and result[i].taken_back() <= part.taken_back
+  }
 
   var credits = List<Credit>()
   for at, part in bonus.parts {

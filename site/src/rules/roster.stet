@@ -51,6 +51,14 @@ pub fn Roster.leader_on(self, team: TeamId, day: Date) -> AgentId? {
   // Nobody leads a team that they aren't in.
   claim if result is some(leader) { @team_on(leader, day) == team }
 
+  // And a leader who has been in the team on every day since their appointment still leads it.
+  claim if @teams.get(team) is some(known)
+      and known.leaders.since(day) is some(since)
+      and known.leaders.on(day) is some(some(latest)) {
+    result == latest
+      or any missed: Date { since <= missed <= day and @team_on(latest, missed) != team }
+  }
+
   leaders = (try @teams.get(team)).leaders
   appointed = try leaders.since(day)
   leader = try leaders.changes[appointed]
