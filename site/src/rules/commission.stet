@@ -30,6 +30,7 @@ pub fn cuts(sale: Sale, roster: Roster, stage: Stage) -> List<Cut> {
   leader_amounts = money.split(for_leaders, percents)
   var found = List<Cut>()
   for i, share in sale.shares {
+    // The cuts so far hold just the parts that the two splits made for them.
     invariant found.sum(cut => cut.amount) == amounts[..i].sum()
     invariant found.sum(cut => cut.leader_amount) == leader_amounts[..i].sum()
 
