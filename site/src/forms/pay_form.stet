@@ -66,7 +66,9 @@ view PayForm(first_shown: Payroll, on.paid, on.close) {
 }
 
 fn download(payroll: Payroll) {
-  var sheet = csv.Writer.for_people(',', [:words, :codes, :general])
+  // Phones are written just as they were typed. As codes they'd get a ', which a bulk payment can't
+  // use.
+  var sheet = csv.Writer.for_people(',')
   sheet.write_row(["Name", "Phone", "Amount"])
   for statement in payroll.statements {
     if statement.payout() == 0 { continue }
@@ -74,5 +76,7 @@ fn download(payroll: Payroll) {
   }
 
   draft = if office.book.is_paid(payroll.month) { "" } else { "-draft" }
-  Files.download(File([sheet.take_text()], "pay-{payroll.month}{draft}.csv"))
+
+  // Without the byte-order mark, Excel garbles a name such as Ngũgĩ.
+  Files.download(File(["\u{feff}{sheet.take_text()}"], "pay-{payroll.month}{draft}.csv"))
 }

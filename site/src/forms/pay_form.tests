@@ -58,9 +58,13 @@ test "figures that change in another tab have to be agreed to again" {
 }
 
 test "the payment list has those who get something, and says if it's a draft" {
-  tab = open_small("/pay")
+  tab = open_small("/agents/2")
+  tab.click("Edit")
+  tab.type("M-Pesa phone", "0700 000 102")
+  tab.click("Save agent")
+  tab.click("Pay")
   tab.click("Payment list")
   file = tab.downloads()[0]
   expect file.name == "pay-2027-02-draft.csv"
-  expect file.text().lines()[1..] == ["Amina,,50", "Brian,,199"]
+  expect file.text().lines()[1..] == ["Amina,,50", "Brian,0700 000 102,199"]
 }

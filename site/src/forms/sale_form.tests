@@ -1,5 +1,7 @@
 import test_tabs { BrowserTab, css, open_tab, role }
-import ../desk { open_empty, open_small, rows }
+import ../desk { open_empty, open_small, open_with, rows, small_book }
+import ../rules/fixtures { lantern }
+import ../rules/sale { Kit }
 
 with test_tabs
 
@@ -95,4 +97,14 @@ test "a sale goes in the book that its form was opened in, whatever another tab 
   open_tab("/setup").click("Look at the sample")
   tab.click("Save sale")
   expect tab.address() == "/sales/7"
+}
+
+test "a sale earns by the kit that's chosen" {
+  var book = small_book()
+  book.register.save_kit(none, Kit { ..lantern(), name: "Radio", at_installation: 70, at_stay: 30 })
+  tab = open_with(book, "/sales/6")
+  tab.click("Correct")
+  tab.type("Kit", "1")
+  tab.click("Save sale")
+  expect tab.texts(css(".sum-up")) == ["KSh 0 earned and kept, and KSh 100 still to come."]
 }

@@ -2,6 +2,7 @@ import test_tabs { css }
 import ../desk { day, open_with, small_book }
 import ../rules/bonus { Tier }
 import ../rules/fixtures { chebet, david, details_of, sale_by }
+import ../rules/sale { SaleId }
 
 with test_tabs
 
@@ -22,4 +23,15 @@ test "agents are ranked by this month's kits, with what the next tier needs" {
 
   // The track is 2.24 kits long.
   expect (tab.attribute(css(".won"), "style") else "").contains("width: 62.5%")
+}
+
+test "a kit that has come back still counts, but its part of the bonus is gone" {
+  var book = small_book()
+  today = day("2027-03-01")
+  for _ in 0..3 {
+    _ = book.register.save_sale(none, details_of(sale_by([(david, 100)], today)), today)
+  }
+
+  book.register.record_return(SaleId(7), today, "", today)
+  expect open_with(book, "/").texts(css(".lane"))[0] == "D David 3 kits, KSh 600"
 }

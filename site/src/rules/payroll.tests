@@ -1,4 +1,5 @@
-import ./fixtures { amina, brian, chebet, david, lake, on, open_register, sell, year_end }
+import ./bonus { Tier }
+import ./fixtures { amina, brian, chebet, david, lake, on, open_register, rift, sell, year_end }
 
 fn draft(register: Register, paid: [Payroll], month: Int) -> Payroll {
   day = on(month, 1).year_month().last_day()
@@ -130,4 +131,31 @@ test "a leader who sells gets the leader's portion too" {
       70,
       "You led Rift on 5 Jan 2026, when you made this sale. You get 10% of your 70% of the KSh 1,001.",
     )
+}
+
+test "a statement names the agent's team at the end of its month" {
+  var register = open_register()
+  _ = sell(edit register, [(brian, 100)], on(1, 10))
+  register.roster.move_agent(brian, rift, on(2, 1))
+  january = drafts(register, [], [on(1, 1).year_month()], on(2, 3))[0]
+  expect january.statement_for(brian)?.payee.team == "Lake"
+}
+
+test "an agent's visits go by their own stake, and not by everyone's" {
+  var register = open_register()
+  small = sell(edit register, [(brian, 80), (david, 20)], on(1, 10))
+  large = sell(edit register, [(david, 100)], on(1, 11))
+  calls = draft(register, [], 3).statement_for(david)?.calls else []
+  expect calls.map(call => call.sale) == [large, small]
+}
+
+test "a bonus reversal that's less than the sale's part says why" {
+  var register = open_register()
+  register.tiers.set(on(1, 1), [Tier { kits: 1, bonus: 900 }, Tier { kits: 2, bonus: 1000 }])
+  ids = [5, 6].map(day => sell(edit register, [(david, 100)], on(1, day)))
+  january = draft(register, [], 1)
+  register.record_return(ids[0], on(2, 9), "", year_end)
+  (_, amount, why) = lines(draft(register, [january], 2), david)[1]
+  expect amount == -100
+  expect why.ends_with("was KSh 500, and only the fall to KSh 900 is taken back.")
 }

@@ -54,3 +54,11 @@ test "new tiers start in a month that isn't paid, and have to rise" {
   tab.click("Pay")
   expect tab.texts(css(".stats dd"))[3] == "KSh 249"
 }
+
+test "tiers can start in a month that's over but not yet paid" {
+  tab = open_small("/setup")
+  tab.click("Set the tiers")
+  tab.type("Starting in", "2027-02")
+  tab.click("Save tiers")
+  expect tab.texts(css(".tiers li"))[0] == "From February 2027 3 kits KSh 900"
+}
