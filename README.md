@@ -37,8 +37,7 @@ The brief leaves these open, so they were decided here.
 - A bonus goes by the kits installed in a month, where a 30% share is 0.3 of a kit. An agent gets the
   highest tier that they reach. A returned kit still counts, and its return is a separate reversal.
 - A return within the kit's period reverses its commission and its leaders' portions. It also takes
-  back its part of each seller's bonus, or less if the kits that remain still earn more than that
-  would leave.
+  back its part of each seller's bonus, but never leaves them less than the other kits would earn.
 - A leader has to be in their team, and stops leading it on moving away.
 - Months are paid in order, once they're over. Anything that's recorded or corrected afterward is a
   line on the next statement. Removing a sale or changing its sellers is a correction and not a

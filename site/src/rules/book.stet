@@ -17,8 +17,8 @@ pub type Book { pub register: Register, pub readonly paid: List<PayRun> = [] }
 
 pub Book is Json
 
-fn keeps_paid(was: [PayRun], now: [PayRun]) -> Bool {
-  was.size <= now.size and now[..was.size] == was
+spec fn keeps_paid(was: [PayRun], now: [PayRun]) -> Bool {
+  was.size <= now.size and every at, run in was { now[at] == run }
 }
 
 pub fn Book.new(take register: Register) -> Book { Book { register } }
@@ -75,6 +75,9 @@ pub fn Book.set_tiers(edit self, from: YearMonth, tiers: [Tier]) {
 // Takes everything from a backup, provided that it has all the statements that are paid here.
 pub fn Book.restore(edit self, take backup: Book) {
   if not backup.register.is_sound() { fail Refusal.not_a_backup }
-  if not keeps_paid(@paid, backup.paid) { fail Refusal.backup_lacks_pay }
+  if backup.paid.size < @paid.size or backup.paid[..@paid.size] != @paid {
+    fail Refusal.backup_lacks_pay
+  }
+
   self = backup
 }

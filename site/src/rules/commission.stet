@@ -2,13 +2,23 @@
 import time { Date }
 import ./credit { Credit, Kind, Reversal }
 import ./money { Shillings }
-import ./roster { AgentId, Roster }
+import ./roster { AgentId, Roster, TeamId }
 import ./sale { Sale, SaleId, Stage }
 
 // One seller's part of a stage's commission, and the portion that goes with it to their leader.
 pub data Cut { seller: AgentId, amount: Shillings, leader: AgentId?, leader_amount: Shillings }
 
 pub fn leader_of(roster: Roster, seller: AgentId, day: Date) -> AgentId? {
+  claim every team: TeamId {
+    if roster.team_on(seller, day) == team { result == roster.leader_on(team, day) }
+  }
+
+  // Nobody is credited for a seller who wasn't in their own team that day.
+  claim if result is some(leader) {
+    roster.team_on(seller, day) is not none
+      and roster.team_on(seller, day) == roster.team_on(leader, day)
+  }
+
   roster.leader_on(try roster.team_on(seller, day), day)
 }
 
