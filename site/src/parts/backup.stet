@@ -45,7 +45,7 @@ pub view SampleButton() {
     router.push("/")
   }
 
-  <button class="ghost" on.click={open()}>"Look at the sample"</button>
+  <button on.click={open()}>"Look at the sample"</button>
 }
 
 fn download() {

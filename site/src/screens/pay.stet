@@ -134,6 +134,7 @@ view Payees(payroll: Payroll) {
   <data_table.Table
     table={@table}
     label="Statements"
+    class="in-pane"
     empty="Nobody has anything on a statement for this month."
   >
     view cell(row, field) {

@@ -69,6 +69,7 @@ view Kits() {
     <data_table.Table
       table={@table}
       label="Kits"
+      class="in-pane"
       empty="Add each kit that you sell, with its commission."
     >
       view cell(row, field) {
