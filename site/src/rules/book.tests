@@ -64,7 +64,7 @@ test "however records and pay days are mixed, each agent ends up with what they 
   var book = one_sale(), today = on(2, 1)
   for event in events {
     match event {
-      :record(step) => take_step(edit book.register, step)
+      :record(step) => take_step(edit book, step)
       :pay => if today < on(12, 1) {
         book.pay(book.drafts(today)[0], "", today) catch :month_not_over {}
         today = months_after(today.year_month(), 1).first_day()

@@ -1,13 +1,6 @@
 import ./bonus { Tier }
 import ./fixtures { amina, brian, david, on, open_register, sell, year_end }
-import ./steps { Fortnight, Pick, Step, picked, return_day, take_step }
-
-fn register_after(steps: [Step]) -> Register {
-  var register = open_register()
-  register.tiers.set(on(1, 1), [Tier { kits: 2, bonus: 701 }, Tier { kits: 3, bonus: 9000 }])
-  for step in steps { take_step(edit register, step) }
-  register
-}
+import ./steps { Fortnight, Pick, Step, later_day, picked, register_after }
 
 test "a bonus goes by the month of installation, and by that month's tiers" {
   var register = open_register()
@@ -49,7 +42,7 @@ test "recording a return costs nobody more than that sale had earned them" (
   var register = register_after(steps)
   id = picked(register, pick) else return
   before = Earnings(register, year_end)
-  register.record_return(id, return_day(register, id, after), "", year_end) catch _ { return }
+  register.record_return(id, later_day(register, id, after), "", year_end) catch _ { return }
   now = Earnings(register, year_end)
   for agent in register.roster.agents.keys() {
     earned =
@@ -94,10 +87,14 @@ test "leaders' portions go to those whom a diary would name" (steps: List<Step>)
   credits = Earnings(register, year_end).credits
   for id, sale in register.sales {
     if sale.installed_on is none { continue }
-    for share in sale.shares {
-      kind = credit.Kind.leading(:installation, share.agent)
-      credited = credits.first_where(it => it.sale == id and it.kind == kind)
-      expect credited?.agent == leader_by_diary(register, share.agent, sale.sold_on)
+    for cut in commission.cuts(sale, register.roster, :installation) {
+      leader = leader_by_diary(register, cut.seller, sale.sold_on)
+      kind = credit.Kind.leading(:installation, cut.seller)
+      credited = credits.filter(it => it.sale == id and it.kind == kind).map(it => it.agent)
+      expect cut.leader == leader
+
+      // A portion that rounds to nothing isn't a credit.
+      expect credited == if leader is some(agent) and cut.leader_amount > 0 { [agent] } else { [] }
     }
   }
 }

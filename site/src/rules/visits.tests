@@ -1,5 +1,5 @@
 import ./fixtures { amina, brian, david, on, open_register, sell, year_end }
-import ./steps { Step, take_step }
+import ./steps { Step, register_after }
 
 fn milestones(register: Register, today: Date) -> List<Milestone> {
   upcoming(register, Earnings(register, today), today)
@@ -43,8 +43,7 @@ test "the larger stake comes first, and counts the leader and the bonus" {
 
 test "what's said to be at stake is just what a return today would cost" (steps: List<Step>) {
   today = on(4, 1)
-  var register = open_register()
-  for step in steps { take_step(edit register, step) }
+  register = register_after(steps)
   before = Earnings(register, today)
   for milestone in milestones(register, today) {
     var after = copy register
