@@ -1,5 +1,8 @@
 import ./earnings { Earnings }
 import ./fixtures { david, on, open_register, sell, year_end }
+import ./ledger { Item }
+import ./plain
+import ./roster { AgentId }
 import ./sale { SaleId }
 import ./steps { Step, take_step }
 
@@ -58,20 +61,60 @@ test "a backup is restored only if it's sound and has every paid statement" {
 
 type Event = record(Step) | pay
 
-test "however records and pay days are mixed, each agent ends up with what they earned" (
-  events: List<Event>,
-) {
+// The office pays on the first of each month, and `on_pay_day` sees the book just afterward.
+fn book_after(events: [Event], on_pay_day: fn(Book, Date)) -> Book {
   var book = one_sale(), today = on(2, 1)
   for event in events {
     match event {
       :record(step) => take_step(edit book, step)
       :pay => if today < on(12, 1) {
-        book.pay(book.drafts(today)[0], "", today) catch :month_not_over {}
+        if book.open_months(today)[0] < today.year_month() {
+          pay_next(edit book, today)
+          on_pay_day(book, today)
+        }
+
         today = months_after(today.year_month(), 1).first_day()
       }
     }
   }
 
+  book
+}
+
+test "on each pay day, every item on the paid statements comes to what the plain rules give" (
+  events: List<Event>,
+) {
+  _ = book_after(events, (book, today) => {
+    month = book.paid[book.paid.size - 1].payroll.month
+    var owed = Map<(AgentId, Item), Int>()
+    for due in plain.dues(book.register, today) {
+      if due.on.year_month() <= month {
+        sale = if due.kind is :bonus(_) { none } else { some(due.sale) }
+        item = Item { sale, kind: due.kind, is_reversal: false }
+        owed.get_or_insert((due.agent, item), 0) += due.amount
+      }
+
+      if due.back_on is some(day) and day.year_month() <= month {
+        item = Item { sale: due.sale, kind: due.kind, is_reversal: true }
+        owed.get_or_insert((due.agent, item), 0) -= due.taken_back
+      }
+    }
+
+    for statement in book.paid.flat_map(run => run.payroll.statements) {
+      for line in statement.lines {
+        owed.get_or_insert((statement.payee.agent, line.entry.item), 0) -= line.entry.amount
+      }
+    }
+
+    owed.retain((_, amount) => amount != 0)
+    expect owed == Map()
+  })
+}
+
+test "however records and pay days are mixed, each agent ends up with what they earned" (
+  events: List<Event>,
+) {
+  book = book_after(events, (_, _) => {})
   payrolls = book.paid.map(run => run.payroll) + book.drafts(year_end)
   earnings = Earnings(book.register, year_end)
   for agent in book.register.roster.agents.keys() {

@@ -1,5 +1,7 @@
 import ./bonus { Tier }
+import ./dates { days_after }
 import ./fixtures { amina, brian, david, on, open_register, sell, year_end }
+import ./plain { Due, leader_by_diary }
 import ./steps { Fortnight, Pick, Step, later_day, picked, register_after }
 
 test "a bonus goes by the month of installation, and by that month's tiers" {
@@ -62,26 +64,6 @@ test "nobody keeps less than if the returned sales had never been made" (steps: 
   }
 }
 
-// This finds a leader by living through the year a day at a time, and shares no code with the
-// roster.
-fn leader_by_diary(register: Register, seller: AgentId, last: Date) -> AgentId? {
-  var team_of = Map<AgentId, Int>(), leader_of = Map<Int, AgentId?>()
-  for day in on(1, 1).through(last) {
-    for id, agent in register.roster.agents {
-      if agent.teams.changes.get(day) is some(to) { team_of[id] = to.map(it => Int(it)) else 0 }
-    }
-
-    for id, team in register.roster.teams {
-      if team.leaders.changes.get(day) is some(to) { leader_of[Int(id)] = to }
-      if leader_of.get(Int(id)) is some(some(leader)) and team_of.get(leader) != Int(id) {
-        leader_of[Int(id)] = none
-      }
-    }
-  }
-
-  try leader_of.get(try team_of.get(seller))
-}
-
 test "leaders' portions go to those whom a diary would name" (steps: List<Step>) {
   register = register_after(steps)
   credits = Earnings(register, year_end).credits
@@ -97,4 +79,28 @@ test "leaders' portions go to those whom a diary would name" (steps: List<Step>)
       expect credited == if leader is some(agent) and cut.leader_amount > 0 { [agent] } else { [] }
     }
   }
+}
+
+type DayOfYear = Int where 0 <= it <= 364
+
+test "the credits are just those that the plain rules give, on any day" (
+  steps: List<Step>,
+  day: DayOfYear,
+) {
+  register = register_after(steps)
+  today = days_after(on(1, 1), day)
+  found = Earnings(register, today).credits.map(it => Due {
+    agent: it.agent,
+    sale: it.sale,
+    kind: it.kind,
+    on: it.on,
+    amount: it.amount,
+    back_on: it.reversal?.on,
+    taken_back: it.taken_back(),
+  })
+
+  expected = plain.dues(register, today)
+  expect found.filter(due => not expected.has(due)) == []
+  expect expected.filter(due => not found.has(due)) == []
+  expect found.size == expected.size
 }
