@@ -59,10 +59,29 @@ pub type Bonus { pub readonly tiers: List<Tier>, pub readonly parts: List<Part> 
   // The agent always keeps at least what the kits that stayed would have earned by themselves.
   claim @parts.sum(part => part.amount - part.taken_back)
     >= bonus_for(@tiers, @parts.sum(part => part.standing()))
+  // But a return takes all of its part, unless it has brought the bonus down to just that.
+  claim every part in @parts {
+    if part.count_after_return is some(left) {
+      part.taken_back == part.amount or kept_at(@parts, left) == bonus_for(@tiers, left)
+    }
+  }
+  // Every return lowers the count, so the counts that they left give their order.
+  claim every part in @parts {
+    part.percent > 0
+      and if part.count_after_return is some(left) { left >= @parts.sum(it => it.standing()) }
+  }
+
+// What was left of a bonus once returns had brought its count down to `count`.
+pub spec fn kept_at(parts: [Part], count: Int) -> Int {
+  parts.sum(
+    part => part.amount
+      - if part.count_after_return is some(left) and left >= count { part.taken_back } else { 0 }
+  )
+}
 
 // `sales` has the agent's share of each kit that was installed in the month.
 pub fn Bonus.new(tiers: [Tier], sales: [(SaleId, Percent)]) -> Bonus {
-  require sales.sum(sale => sale.1) > 0
+  require not sales.is_empty() and sales.all(sale => sale.1 > 0)
   claim result.tiers == tiers and result.parts.size == sales.size
   claim every i, part in result.parts {
     (part.sale, part.percent) == sales[i] and part.count_after_return is none
@@ -104,6 +123,23 @@ pub fn Bonus.take_back(edit self, at: Size) {
   // A return touches no other sale's part.
   claim @parts.size == old @parts.size
   claim every i, part in old @parts { i == at or @parts[i] == part }
+  claim @tiers == old @tiers
+
+  // The kit stops counting, and the bonus falls toward what the others earn, by its part at most.
+  spec was = old @parts[at]
+  claim @parts[at] == Part {
+    ..was,
+    taken_back: @parts[at].taken_back,
+    count_after_return: @parts[at].count_after_return,
+  }
+
+  claim if was.count_after_return is none {
+    @standing() == old @standing() - was.percent
+      and @parts[at].count_after_return == @standing()
+      and @kept() == max(old @kept() - was.amount, @worth(@standing()))
+  } else {
+    @parts[at] == was
+  }
 
   part = copy @parts[at]
   if part.count_after_return is not none { return }

@@ -1,6 +1,6 @@
 // A sale, from the day that it's agreed to the day that the kit stays or comes back.
 import json { Json }
-import time { Date }
+import time { Date, days_between }
 import ./dates { Day, days_after }
 import ./money { Percent, Shillings }
 import ./roster { AgentId, Roster }
@@ -76,6 +76,19 @@ pub fn Sale.due_on(self, stage: Stage) -> Date? {
 
 // The day on which a stage was reached, if that was by `today` and the customer still had the kit.
 pub fn Sale.reached_on(self, stage: Stage, today: Date) -> Date? {
+  claim if stage == :installation or @installed_on is none { result == @installed_on }
+
+  // The milestone is reached once the customer has had the kit for its full number of days.
+  claim if stage == :stay and @installed_on is some(installed) {
+    (result is not none)
+      == (days_between(installed, today) >= @kit.stay_days
+        and if @returned is some(back) { days_between(installed, back.on) >= @kit.stay_days })
+  }
+
+  claim if stage == :stay and @installed_on is some(installed) and result is some(day) {
+    days_between(installed, day) == @kit.stay_days
+  }
+
   due = try @due_on(stage)
   if stage == :stay and (due > today or @returned is some(back) and back.on < due) { return none }
   due
@@ -86,8 +99,24 @@ pub fn Sale.safe_from(self) -> Date? { days_after(try @installed_on, @kit.return
 
 // The return, if it came soon enough to reverse the sale's earnings.
 pub fn Sale.reversal(self) -> Return? {
+  spec is_in_time = @installed_on is some(installed)
+    and @returned is some(back)
+    and days_between(installed, back.on) < @kit.return_days
+
+  claim result == if is_in_time { @returned } else { none }
+
   back = try @returned
   if back.on < (try @safe_from()) { back } else { none }
+}
+
+// Nothing is earned for the time after a kit has gone, and nothing that's been earned is lost just
+// because time passes.
+pub proof fn stays_reached(sale: Sale, stage: Stage, today: Date, later: Date) {
+  require today <= later
+  claim if sale.reached_on(stage, today) is some(day) { sale.reached_on(stage, later) == day }
+  claim if sale.reached_on(:stay, today) is some(day) and sale.returned is some(back) {
+    day <= back.on
+  }
 }
 
 pub table Status | label: Str {
