@@ -1,6 +1,6 @@
 // What a sale pays its sellers and their team leaders.
 import time { Date }
-import ./credit { Credit, Kind, Reversal }
+import ./credit { Credit, Kind, Reversal, credited }
 import ./money { Shillings }
 import ./roster { AgentId, Roster, TeamId }
 import ./sale { Sale, SaleId, Stage }
@@ -67,6 +67,24 @@ pub fn payees(sale: Sale, roster: Roster, stage: Stage) -> Map<AgentId, Int> {
   amounts
 }
 
+// What a stage's cuts give an agent under one kind of credit.
+spec fn cut_for(divided: [Cut], stage: Stage, agent: AgentId, kind: Kind) -> Int {
+  divided.sum(cut => if kind == :commission(stage) and cut.seller == agent {
+    cut.amount
+  } else if kind == :leading(stage, cut.seller) and cut.leader == agent {
+    cut.leader_amount
+  } else {
+    0
+  })
+}
+
+pub spec fn stage_of(kind: Kind) -> Stage? {
+  match kind {
+    :commission(stage) | :leading(stage, _) => stage
+    :bonus(_) => none
+  }
+}
+
 // What a stage has earned by `today`. A seller who had no leader earns no leader's portion for
 // anyone.
 pub fn credits(id: SaleId, sale: Sale, roster: Roster, stage: Stage, today: Date) -> List<Credit> {
@@ -97,22 +115,65 @@ pub fn credits(id: SaleId, sale: Sale, roster: Roster, stage: Stage, today: Date
       and credit.taken_back() == if sale.reversal() is none { 0 } else { credit.amount }
   }
 
+  // Each cut is credited once, to the agent whose it is.
+  claim every agent: AgentId, kind: Kind {
+    credited(result, agent, id, kind)
+      == if sale.reached_on(stage, today) is none {
+        0
+      } else {
+        cut_for(cuts(sale, roster, stage), stage, agent, kind)
+      }
+  }
+
+  claim every credit in result { follows_sale(credit, sale, today) }
+
   on = sale.reached_on(stage, today) else return []
   var found = List<Credit>()
   divided = cuts(sale, roster, stage)
   for i, cut in divided {
     invariant found.sum(credit => if credit.kind is :commission(_) { credit.amount } else { 0 })
       == divided[..i].sum(done => done.amount)
+    invariant every agent: AgentId, kind: Kind {
+      credited(found, agent, id, kind) == cut_for(divided[..i], stage, agent, kind)
+    }
 
     reversal = whole_reversal(sale, cut.amount)
     found.push(Credit(cut.seller, id, :commission(stage), on, cut.amount, reversal))
     if cut.leader is some(leader) {
-      (kind, amount) = (Kind.leading(stage, cut.seller), cut.leader_amount)
-      found.push(Credit(leader, id, kind, on, amount, whole_reversal(sale, amount)))
+      (leading, amount) = (Kind.leading(stage, cut.seller), cut.leader_amount)
+      found.push(Credit(leader, id, leading, on, amount, whole_reversal(sale, amount)))
     }
   }
 
   found
+}
+
+// What a sale has earned an agent by `today`, under one kind of credit and before any reversal.
+pub spec fn due(sale: Sale, roster: Roster, today: Date, agent: AgentId, kind: Kind) -> Int {
+  stage = stage_of(kind) else return 0
+  if sale.reached_on(stage, today) is none { return 0 }
+  cut_for(cuts(sale, roster, stage), stage, agent, kind)
+}
+
+// A credit falls on the day that its stage was reached. All of it is taken back on the day of a
+// return in time, and otherwise none.
+pub spec fn follows_sale(credit: Credit, sale: Sale, today: Date) -> Bool {
+  stage_of(credit.kind) is some(stage)
+    and sale.reached_on(stage, today) == credit.on
+    and credit.reversal
+      == sale.reversal().map(back => Reversal { on: back.on, amount: credit.amount })
+}
+
+// What both stages have earned by `today`.
+pub fn all_credits(id: SaleId, sale: Sale, roster: Roster, today: Date) -> List<Credit> {
+  claim every agent: AgentId, other: SaleId, kind: Kind {
+    credited(result, agent, other, kind)
+      == if other == id { due(sale, roster, today, agent, kind) } else { 0 }
+  }
+
+  claim every credit in result { credit.sale == id and follows_sale(credit, sale, today) }
+
+  credits(id, sale, roster, :installation, today) + credits(id, sale, roster, :stay, today)
 }
 
 fn whole_reversal(sale: Sale, amount: Shillings) -> Reversal? {

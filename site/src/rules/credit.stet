@@ -41,3 +41,12 @@ pub fn Credit.new(
 
 pub fn Credit.taken_back(self) -> Shillings { @reversal?.amount else 0 }
 pub fn Credit.kept(self) -> Int { @amount - @taken_back() }
+
+// All that these credits give one agent for one thing about one sale, before any reversal.
+pub spec fn credited(credits: [Credit], agent: AgentId, sale: SaleId, kind: Kind) -> Int {
+  credits.sum(it => if it.agent == agent and it.sale == sale and it.kind == kind {
+    it.amount
+  } else {
+    0
+  })
+}

@@ -2,23 +2,36 @@
 // takes no notice of what has been paid.
 import time { Date, YearMonth }
 import ./bonus { Bonus }
-import ./commission
-import ./credit { Credit, Reversal }
+import ./commission { due, follows_sale }
+import ./credit { Credit, Kind, Reversal, credited }
 import ./money { Percent }
 import ./register { Register }
 import ./roster { AgentId }
-import ./sale { SaleId, Stage }
+import ./sale { SaleId }
 
 pub data Earnings { credits: List<Credit>, bonuses: Map<(AgentId, YearMonth), Bonus> }
 
 pub fn Earnings.new(register: Register, today: Date) -> Earnings {
-  var credits = List<Credit>()
-  for id, sale in register.sales {
-    for stage in Stage.all {
-      credits.append(commission.credits(id, sale, register.roster, stage, today))
+  // Every seller and leader is credited with their cut of each stage that's been reached, just
+  // once.
+  claim every agent: AgentId, id: SaleId, kind: Kind {
+    if kind is not :bonus(_) {
+      credited(result.credits, agent, id, kind)
+        == if register.sales.get(id) is some(sale) {
+          due(sale, register.roster, today, agent, kind)
+        } else {
+          0
+        }
     }
   }
 
+  claim every credit in result.credits {
+    if credit.kind is not :bonus(_) {
+      register.sales.get(credit.sale) is some(sale) and follows_sale(credit, sale, today)
+    }
+  }
+
+  var credits = commission_credits(register, today)
   bonuses = bonuses_of(register)
   for (agent, month), bonus in bonuses {
     credits.append(bonus_credits(register, agent, month, bonus))
@@ -26,6 +39,41 @@ pub fn Earnings.new(register: Register, today: Date) -> Earnings {
 
   credits.retain(credit => credit.amount > 0)
   Earnings { credits, bonuses }
+}
+
+fn commission_credits(register: Register, today: Date) -> List<Credit> {
+  claim every agent: AgentId, id: SaleId, kind: Kind {
+    credited(result, agent, id, kind)
+      == if register.sales.get(id) is some(sale) {
+        due(sale, register.roster, today, agent, kind)
+      } else {
+        0
+      }
+  }
+
+  claim every credit in result {
+    register.sales.get(credit.sale) is some(sale) and follows_sale(credit, sale, today)
+  }
+
+  var credits = List<Credit>()
+  for id, sale in register.sales {
+    invariant every agent: AgentId, done: SaleId, kind: Kind {
+      credited(credits, agent, done, kind)
+        == if not _rest.has(done) and register.sales.get(done) is some(known) {
+          due(known, register.roster, today, agent, kind)
+        } else {
+          0
+        }
+    }
+
+    invariant every credit in credits {
+      register.sales.get(credit.sale) is some(known) and follows_sale(credit, known, today)
+    }
+
+    credits.append(commission.all_credits(id, sale, register.roster, today))
+  }
+
+  credits
 }
 
 // A kit counts in the month of its installation, even if it has come back since. Its return is then
@@ -68,6 +116,7 @@ fn bonus_credits(
 ) -> List<Credit> {
   claim result.sum(credit => credit.amount) == bonus.amount()
   claim result.size == bonus.parts.size
+  claim every credit in result { credit.agent == agent and credit.kind == :bonus(month) }
   claim every i, part in bonus.parts {
     result[i].sale == part.sale
       and result[i].amount == part.amount
