@@ -52,6 +52,11 @@ fn Part.standing(self) -> Int {
 pub type Bonus { pub readonly tiers: List<Tier>, pub readonly parts: List<Part> }
   // The parts add up to the tier's bonus exactly.
   claim @parts.sum(part => part.amount) == bonus_for(@tiers, @parts.sum(part => part.percent))
+  // Each is within a shilling of its exact share.
+  claim every part in @parts {
+    (part.amount * @parts.sum(it => it.percent) - @parts.sum(it => it.amount) * part.percent).abs()
+      < @parts.sum(it => it.percent)
+  }
   // No return takes back more than its own sale's part, and a kit that stays loses nothing.
   claim every part in @parts {
     part.taken_back <= if part.count_after_return is none { 0 } else { part.amount }

@@ -4,10 +4,10 @@ import time { Date, YearMonth }
 import ./bonus { Bonus }
 import ./commission { due, follows_sale }
 import ./credit { Credit, Kind, Reversal, credited }
-import ./money { Percent }
 import ./register { Register }
 import ./roster { AgentId }
 import ./sale { SaleId }
+import ./tally
 
 pub data Earnings { credits: List<Credit>, bonuses: Map<(AgentId, YearMonth), Bonus> }
 
@@ -32,7 +32,7 @@ pub fn Earnings.new(register: Register, today: Date) -> Earnings {
   }
 
   var credits = commission_credits(register, today)
-  bonuses = bonuses_of(register)
+  bonuses = tally.bonuses(register)
   for (agent, month), bonus in bonuses {
     credits.append(bonus_credits(register, agent, month, bonus))
   }
@@ -74,38 +74,6 @@ fn commission_credits(register: Register, today: Date) -> List<Credit> {
   }
 
   credits
-}
-
-// A kit counts in the month of its installation, even if it has come back since. Its return is then
-// a reversal like any other, which can't cost more than the sale earned.
-fn bonuses_of(register: Register) -> Map<(AgentId, YearMonth), Bonus> {
-  var counted = Map<(AgentId, YearMonth), List<(SaleId, Percent)>>()
-  for id, sale in register.sales {
-    month = (sale.installed_on else continue).year_month()
-    for share in sale.shares {
-      counted.get_or_insert((share.agent, month), []).push((id, share.percent))
-    }
-  }
-
-  var bonuses = Map<(AgentId, YearMonth), Bonus>()
-  for (agent, month), sales in counted {
-    var bonus = Bonus(register.tiers_in(month), sales)
-    for at in return_order(register, sales) { bonus.take_back(at) }
-    bonuses[(agent, month)] = bonus
-  }
-
-  bonuses
-}
-
-// The positions of the reversed sales, in the order that their returns were recorded. If they went
-// by date, a return that was entered late could make another sale's return cost more.
-fn return_order(register: Register, sales: [(SaleId, Percent)]) -> List<Size> {
-  var returns = List<(Int, Size)>()
-  for at, (id, _) in sales {
-    if register.sales[id].reversal() is some(back) { returns.push((back.number, at)) }
-  }
-
-  returns.sorted().map(((_, at)) => at)
 }
 
 fn bonus_credits(
