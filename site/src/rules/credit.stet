@@ -50,3 +50,12 @@ pub spec fn credited(credits: [Credit], agent: AgentId, sale: SaleId, kind: Kind
     0
   })
 }
+
+// And all that their reversals take back from that.
+pub spec fn debited(credits: [Credit], agent: AgentId, sale: SaleId, kind: Kind) -> Int {
+  credits.sum(it => if it.agent == agent and it.sale == sale and it.kind == kind {
+    it.taken_back()
+  } else {
+    0
+  })
+}

@@ -1,15 +1,15 @@
 // What the register says that everyone has earned. It's worked out afresh after every change, and
 // takes no notice of what has been paid.
 import time { Date, YearMonth }
-import ./bonus { Bonus }
+import ./bonus { Bonus, Part, bonus_for }
 import ./commission { due, follows_sale }
-import ./credit { Credit, Kind, Reversal, credited }
+import ./credit { Credit, Kind, Reversal, credited, debited }
 import ./register { Register }
 import ./roster { AgentId }
 import ./sale { SaleId }
-import ./tally
+import ./tally { Bonuses, are_bonuses_of, count_in, has_returns }
 
-pub data Earnings { credits: List<Credit>, bonuses: Map<(AgentId, YearMonth), Bonus> }
+pub data Earnings { credits: List<Credit>, bonuses: Bonuses }
 
 pub fn Earnings.new(register: Register, today: Date) -> Earnings {
   // Every seller and leader is credited with their cut of each stage that's been reached, just
@@ -31,14 +31,62 @@ pub fn Earnings.new(register: Register, today: Date) -> Earnings {
     }
   }
 
-  var credits = commission_credits(register, today)
+  // A month's bonus credits come to the best tier that the agent's kits reach.
+  claim every agent: AgentId, month: YearMonth {
+    bonus_total(result.credits, agent, month)
+      == bonus_for(register.tiers_in(month), count_in(register, agent, month))
+  }
+
+  // Each sale is credited with its own part of that, and loses what its return took from the bonus.
+  claim are_bonuses_of(register, result.bonuses)
+  claim every agent: AgentId, month: YearMonth, id: SaleId {
+    has_part(result.credits, agent, month, id, result.bonuses.get((agent, month))?.parts else [])
+  }
+
+  claim every credit in result.credits {
+    if credit.kind is :bonus(month) { is_dated(credit, month, register) }
+  }
+
   bonuses = tally.bonuses(register)
-  for (agent, month), bonus in bonuses {
-    credits.append(bonus_credits(register, agent, month, bonus))
+  commissions = commission_credits(register, today)
+  parts = all_bonus_credits(register, bonuses)
+  proof keep_apart(commissions, parts)
+  credits = without_zeros(commissions + parts)
+  Earnings { credits, bonuses }
+}
+
+// Bonus credits add nothing to the sums of the other kinds, nor the others to theirs.
+proof fn keep_apart(commissions: [Credit], parts: [Credit]) {
+  require every credit in commissions { credit.kind is not :bonus(_) }
+  require every credit in parts { credit.kind is :bonus(_) }
+  claim every agent: AgentId, id: SaleId, kind: Kind {
+    credited(commissions + parts, agent, id, kind)
+      == credited(if kind is :bonus(_) { parts } else { commissions }, agent, id, kind)
+  }
+
+  claim every agent: AgentId, id: SaleId, month: YearMonth {
+    debited(commissions + parts, agent, id, :bonus(month))
+      == debited(parts, agent, id, :bonus(month))
+  }
+
+  claim every agent: AgentId, month: YearMonth {
+    bonus_total(commissions + parts, agent, month) == bonus_total(parts, agent, month)
+  }
+}
+
+fn without_zeros(take credits: List<Credit>) -> List<Credit> {
+  claim every credit in result { (old credits).has(credit) }
+  claim every agent: AgentId, id: SaleId, kind: Kind {
+    credited(result, agent, id, kind) == credited(old credits, agent, id, kind)
+      and debited(result, agent, id, kind) == debited(old credits, agent, id, kind)
+  }
+
+  claim every agent: AgentId, month: YearMonth {
+    bonus_total(result, agent, month) == bonus_total(old credits, agent, month)
   }
 
   credits.retain(credit => credit.amount > 0)
-  Earnings { credits, bonuses }
+  credits
 }
 
 fn commission_credits(register: Register, today: Date) -> List<Credit> {
@@ -76,24 +124,97 @@ fn commission_credits(register: Register, today: Date) -> List<Credit> {
   credits
 }
 
+spec fn bonus_total(credits: [Credit], agent: AgentId, month: YearMonth) -> Int {
+  credits.sum(it => if it.agent == agent and it.kind == :bonus(month) { it.amount } else { 0 })
+}
+
+spec fn has_part(
+  credits: [Credit],
+  agent: AgentId,
+  month: YearMonth,
+  id: SaleId,
+  parts: [Part],
+) -> Bool {
+  credited(credits, agent, id, :bonus(month))
+      == parts.sum(part => if part.sale == id { part.amount } else { 0 })
+    and debited(credits, agent, id, :bonus(month))
+      == parts.sum(part => if part.sale == id { part.taken_back } else { 0 })
+}
+
+// A bonus is earned as its month ends, and a part is reversed on the day that its kit comes back.
+spec fn is_dated(credit: Credit, month: YearMonth, register: Register) -> Bool {
+  credit.on == month.last_day()
+    and register.sales.get(credit.sale) is some(sale)
+    and credit.reversal?.on == sale.reversal()?.on
+}
+
+fn all_bonus_credits(register: Register, bonuses: Bonuses) -> List<Credit> {
+  proved require every _, bonus in bonuses { has_returns(register, bonus.parts) }
+  claim every credit in result {
+    credit.kind is :bonus(month) and is_dated(credit, month, register)
+  }
+
+  claim every agent: AgentId, month: YearMonth {
+    bonus_total(result, agent, month) == (bonuses.get((agent, month))?.amount() else 0)
+  }
+
+  claim every agent: AgentId, month: YearMonth, id: SaleId {
+    has_part(result, agent, month, id, bonuses.get((agent, month))?.parts else [])
+  }
+
+  var credits = List<Credit>()
+  for key, bonus in bonuses {
+    invariant every credit in credits {
+      credit.kind is :bonus(month) and is_dated(credit, month, register)
+    }
+
+    invariant every agent: AgentId, month: YearMonth {
+      bonus_total(credits, agent, month)
+        == if _rest.has((agent, month)) { 0 } else { bonuses.get((agent, month))?.amount() else 0 }
+    }
+
+    invariant every agent: AgentId, month: YearMonth, id: SaleId {
+      has_part(
+        credits,
+        agent,
+        month,
+        id,
+        if _rest.has((agent, month)) { [] } else { bonuses.get((agent, month))?.parts else [] },
+      )
+    }
+
+    credits.append(bonus_credits(register, key.0, key.1, bonus))
+  }
+
+  credits
+}
+
 fn bonus_credits(
   register: Register,
   agent: AgentId,
   month: YearMonth,
   bonus: Bonus,
 ) -> List<Credit> {
+  proved require has_returns(register, bonus.parts)
   claim result.sum(credit => credit.amount) == bonus.amount()
   claim result.size == bonus.parts.size
-  claim every credit in result { credit.agent == agent and credit.kind == :bonus(month) }
+  claim every credit in result {
+    credit.agent == agent and credit.kind == :bonus(month) and is_dated(credit, month, register)
+  }
+
+  claim every id: SaleId { has_part(result, agent, month, id, bonus.parts) }
   claim every i, part in bonus.parts {
     result[i].sale == part.sale
       and result[i].amount == part.amount
-      and result[i].taken_back() <= part.taken_back
+      and result[i].taken_back() == part.taken_back
   }
 
   var credits = List<Credit>()
   for at, part in bonus.parts {
     invariant credits.sum(credit => credit.amount) == bonus.parts[..at].sum(done => done.amount)
+    invariant every id: SaleId { has_part(credits, agent, month, id, bonus.parts[..at]) }
+    invariant credits.size == at
+      and every i in 0..at { credits[i].taken_back() == bonus.parts[i].taken_back }
 
     back = register.sales[part.sale].reversal()
     reversal = back.map(it => Reversal { on: it.on, amount: part.taken_back })

@@ -6,6 +6,7 @@ import ./register { Register }
 import ./roster { AgentId }
 import ./sale { Sale, SaleId }
 
+pub type Bonuses = Map<(AgentId, YearMonth), Bonus>
 type Counted = Map<(AgentId, YearMonth), List<(SaleId, Percent)>>
 
 // The hundredths of a kit that a sale adds to an agent's count for a month. A kit counts in the
@@ -21,12 +22,7 @@ pub spec fn count_in(register: Register, agent: AgentId, month: YearMonth) -> In
 }
 
 // The bonus goes by the month's tiers, and has just the agent's shares of the month's kits.
-pub spec fn is_bonus_of(
-  register: Register,
-  agent: AgentId,
-  month: YearMonth,
-  bonus: Bonus,
-) -> Bool {
+spec fn is_bonus_of(register: Register, agent: AgentId, month: YearMonth, bonus: Bonus) -> Bool {
   bonus.tiers == register.tiers_in(month)
     and bonus.parts.sum(part => part.percent) == count_in(register, agent, month)
     and every id, sale in register.sales {
@@ -61,16 +57,21 @@ spec fn is_in_order(register: Register, parts: [Part]) -> Bool {
   }
 }
 
-pub fn bonuses(register: Register) -> Map<(AgentId, YearMonth), Bonus> {
-  claim every agent: AgentId, month: YearMonth {
-    match result.get((agent, month)) {
+// An agent has a bonus for each month in which they have a share of a kit.
+pub spec fn are_bonuses_of(register: Register, all: Bonuses) -> Bool {
+  every agent: AgentId, month: YearMonth {
+    match all.get((agent, month)) {
       some(bonus) => is_bonus_of(register, agent, month, bonus)
       none => count_in(register, agent, month) == 0
     }
   }
+}
+
+pub fn bonuses(register: Register) -> Bonuses {
+  claim are_bonuses_of(register, result)
 
   counted = counted_sales(register)
-  var found = Map<(AgentId, YearMonth), Bonus>()
+  var found: Bonuses = Map()
   for key, sales in counted {
     invariant every agent: AgentId, month: YearMonth {
       match found.get((agent, month)) {
