@@ -27,14 +27,45 @@ pub spec fn earned_by_end_of(month: YearMonth, credit: Credit) -> Int {
   gained - lost
 }
 
+// What a credit adds to one item by the end of a month.
+pub spec fn earned_under(item: Item, month: YearMonth, credit: Credit) -> Int {
+  if item.kind != credit.kind { return 0 }
+  if item.is_reversal {
+    taken = credit.reversal else return 0
+    return if item.sale == credit.sale and taken.on.year_month() <= month {
+      -taken.amount
+    } else {
+      0
+    }
+  }
+
+  is_its_line = if credit.kind is :bonus(_) { item.sale is none } else { item.sale == credit.sale }
+  if is_its_line and credit.on.year_month() <= month { credit.amount } else { 0 }
+}
+
+pub spec fn total_under(item: Item, entries: [Entry]) -> Int {
+  entries.sum(entry => if entry.item == item { entry.amount } else { 0 })
+}
+
+pub spec fn difference_under(item: Item, found: [Difference]) -> Int {
+  found.sum(it => if it.item == item { it.earned - it.stated } else { 0 })
+}
+
 // The credits and reversals that fall in `month` or before it.
 pub fn entries_through(month: YearMonth, credits: [Credit]) -> List<Entry> {
   claim result.sum(entry => entry.amount) == credits.sum(credit => earned_by_end_of(month, credit))
+  claim every item: Item {
+    total_under(item, result) == credits.sum(credit => earned_under(item, month, credit))
+  }
 
   var entries = List<Entry>()
   for at, credit in credits {
     invariant entries.sum(entry => entry.amount)
       == credits[..at].sum(done => earned_by_end_of(month, done))
+    invariant every any_item: Item {
+      total_under(any_item, entries)
+        == credits[..at].sum(done => earned_under(any_item, month, done))
+    }
 
     if credit.on.year_month() <= month {
       sale = if credit.kind is :bonus(_) { none } else { some(credit.sale) }
@@ -54,11 +85,18 @@ pub fn entries_through(month: YearMonth, credits: [Credit]) -> List<Entry> {
 pub fn differences(earned: [Entry], stated: [Entry]) -> List<Difference> {
   claim result.sum(it => it.earned - it.stated)
     == earned.sum(entry => entry.amount) - stated.sum(entry => entry.amount)
+  claim every item: Item {
+    difference_under(item, result) == total_under(item, earned) - total_under(item, stated)
+  }
 
   var found = Map<Item, Difference>()
   for at, entry in earned {
     invariant found.values().sum(it => it.earned - it.stated)
       == earned[..at].sum(done => done.amount)
+    invariant every item, difference in found { difference.item == item }
+    invariant every item: Item {
+      difference_under(item, found.values()) == total_under(item, earned[..at])
+    }
 
     found.get_or_insert(entry.item, Difference {
       item: entry.item,
@@ -69,6 +107,11 @@ pub fn differences(earned: [Entry], stated: [Entry]) -> List<Difference> {
   for at, entry in stated {
     invariant found.values().sum(it => it.earned - it.stated)
       == earned.sum(all => all.amount) - stated[..at].sum(done => done.amount)
+    invariant every item, difference in found { difference.item == item }
+    invariant every item: Item {
+      difference_under(item, found.values())
+        == total_under(item, earned) - total_under(item, stated[..at])
+    }
 
     found.get_or_insert(entry.item, Difference {
       item: entry.item,

@@ -3,7 +3,9 @@
 import json { Json }
 import time { Date, YearMonth }
 import ./credit { Credit }
-import ./ledger { Difference, Entry, earned_by_end_of }
+import ./ledger {
+  Difference, Entry, Item, difference_under, earned_by_end_of, earned_under, total_under,
+}
 import ./roster { AgentId }
 import ./sale { SaleId }
 
@@ -34,11 +36,20 @@ pub data Statement is Json {
   calls: List<Call> = [],
 }
 
+// These give a statement's figures for proofs, where no sum can overflow.
+pub spec fn Statement.owed(self) -> Int { @brought_forward + @lines.sum(line => line.entry.amount) }
+pub spec fn Statement.pays(self) -> Int { max(@owed(), 0) }
+pub spec fn Statement.carries(self) -> Int { min(@owed(), 0) }
+
+pub spec fn Statement.gives(self, item: Item) -> Int {
+  @lines.sum(line => if line.entry.item == item { line.entry.amount } else { 0 })
+}
+
 pub fn Statement.net(self) -> Int { @lines.sum(line => line.entry.amount) }
 
 // Nobody is asked to hand money back. A shortfall is carried to their next statement.
 pub fn Statement.payout(self) -> Int {
-  claim result >= 0
+  claim result >= 0 and result == @pays()
 
   max(@brought_forward + @net(), 0)
 }
@@ -46,6 +57,7 @@ pub fn Statement.payout(self) -> Int {
 pub fn Statement.carried_forward(self) -> Int {
   // Nothing that's owed to the agent is ever held over.
   claim result <= 0 and (result == 0 or @payout() == 0)
+  claim result == @carries()
 
   min(@brought_forward + @net(), 0)
 }
@@ -59,8 +71,17 @@ pub type Account { stated: List<Entry> = [], pub readonly paid: Int = 0 }
 
 pub fn Account.new() -> Account { Account {} }
 
+pub spec fn Account.has_given(self, item: Item) -> Int { total_under(item, @stated) }
+
+// What the statements' lines come to, less what they paid.
+pub spec fn Account.balance(self) -> Int { @stated.sum(entry => entry.amount) - @paid }
+
 pub fn Account.add(edit self, statement: Statement) {
-  claim @paid == old @paid + statement.payout()
+  claim @paid == old @paid + statement.pays()
+  claim @balance() == old @balance() - statement.brought_forward + statement.carries()
+  claim every item: Item {
+    @has_given(item) == old @has_given(item) + statement.gives(item)
+  }
 
   @stated.append(statement.lines.map(line => line.entry))
   @paid += statement.payout()
@@ -75,14 +96,26 @@ pub fn Account.draft(
   explain: fn(Difference) -> Wording,
 ) -> Statement {
   // Once it's paid, the agent has had just what they've earned, apart from what's carried forward.
-  claim @paid + result.payout() + result.carried_forward()
+  claim @paid + result.pays() + result.carries()
     == credits.sum(credit => earned_by_end_of(month, credit))
+
+  // That's so item by item too, so each amount is on the line that's about it.
+  claim every item: Item {
+    @has_given(item) + result.gives(item)
+      == credits.sum(credit => earned_under(item, month, credit))
+  }
+
+  claim result.payee == old payee and result.brought_forward == @balance()
 
   var lines = List<Line>()
   differences = ledger.differences(ledger.entries_through(month, credits), @stated)
   for at, difference in differences {
     invariant lines.sum(line => line.entry.amount)
       == differences[..at].sum(it => it.earned - it.stated)
+    invariant every item: Item {
+      lines.sum(line => if line.entry.item == item { line.entry.amount } else { 0 })
+        == difference_under(item, differences[..at])
+    }
 
     entry = Entry { item: difference.item, on: difference.on, amount: difference.amount() }
     lines.push(Line { entry, stated_before: difference.stated, wording: explain(difference) })
