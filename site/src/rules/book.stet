@@ -3,7 +3,8 @@ import json { Json }
 import time { Date, YearMonth }
 import ./bonus { Tier }
 import ./dates { months_after }
-import ./payroll { Payroll }
+import ./earnings { Earnings }
+import ./payroll { Payroll, settles }
 import ./refusal { Refusal }
 import ./register { Register }
 
@@ -38,6 +39,14 @@ pub fn Book.open_months(self, today: Date) -> List<YearMonth> {
 }
 
 pub fn Book.drafts(self, today: Date) -> List<Payroll> {
+  spec earned = Earnings(@register, today).credits
+  claim result.map(draft => draft.month) == @open_months(today)
+  claim every at, draft in result {
+    draft.has_one_each(@register.roster) and every agent, _ in @register.roster.agents {
+      settles(@paid.map(run => run.payroll) + result[..at], draft, agent, earned)
+    }
+  }
+
   payroll.drafts(@register, @paid.map(run => run.payroll), @open_months(today), today)
 }
 
@@ -49,6 +58,22 @@ pub fn Book.pay(edit self, reviewed: Payroll, reference: Str, today: Date) {
   }
 
   claim if fails { @paid == old @paid }
+
+  // Only a month that's over is paid, and it leaves every agent with just what they've earned.
+  claim if succeeds {
+    reviewed.month < today.year_month() and reviewed.has_one_each(@register.roster)
+  }
+
+  claim if succeeds {
+    every agent, _ in @register.roster.agents {
+      settles(
+        (old @paid).map(run => run.payroll),
+        reviewed,
+        agent,
+        Earnings(@register, today).credits,
+      )
+    }
+  }
 
   if @is_paid(reviewed.month) { fail Refusal.month_paid }
   if reviewed.month >= today.year_month() { fail Refusal.month_not_over }

@@ -1,4 +1,3 @@
-import ./earnings { Earnings }
 import ./fixtures { david, on, open_register, sell, year_end }
 import ./ledger { Item }
 import ./plain

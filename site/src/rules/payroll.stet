@@ -2,9 +2,12 @@
 import json { Json }
 import time { Date, YearMonth }
 import ./earnings { Earnings }
+import ./accounts { Accounts }
+import ./credit { Credit }
+import ./ledger { Item, earned_by_end_of, earned_under }
 import ./register { Register }
 import ./roster { AgentId, Roster }
-import ./statement { Account, Call, Payee, Section, Statement, earning_sections }
+import ./statement { Call, Payee, Section, Statement, earning_sections }
 import ./visits { Milestone }
 import ./words
 
@@ -27,6 +30,54 @@ pub fn Payroll.statement_for(self, agent: AgentId) -> Statement? {
   @statements.first_where(statement => statement.payee.agent == agent)
 }
 
+// What a payroll gives an agent under one item, what it pays them, and what it brings forward and
+// carries on.
+pub spec fn Payroll.gives(self, agent: AgentId, item: Item) -> Int {
+  @statements.sum(it => if it.payee.agent == agent { it.gives(item) } else { 0 })
+}
+
+pub spec fn Payroll.pays(self, agent: AgentId) -> Int {
+  @statements.sum(it => if it.payee.agent == agent { it.pays() } else { 0 })
+}
+
+pub spec fn Payroll.brings(self, agent: AgentId) -> Int {
+  @statements.sum(it => if it.payee.agent == agent { it.brought_forward } else { 0 })
+}
+
+pub spec fn Payroll.carries(self, agent: AgentId) -> Int {
+  @statements.sum(it => if it.payee.agent == agent { it.carries() } else { 0 })
+}
+
+// After the earlier payrolls and this one, the agent has had just what their own credits come to by
+// the end of its month, apart from what's carried forward. And each amount is under its own item.
+pub spec fn settles(
+  earlier: [Payroll],
+  payroll: Payroll,
+  agent: AgentId,
+  credits: [Credit],
+) -> Bool {
+  opaque
+  earlier.sum(it => it.pays(agent)) + payroll.pays(agent) + payroll.carries(agent)
+      == credits.sum(it => if it.agent == agent { earned_by_end_of(payroll.month, it) } else { 0 })
+    and payroll.brings(agent) == earlier.sum(it => it.carries(agent) - it.brings(agent))
+    and every item: Item {
+      earlier.sum(it => it.gives(agent, item)) + payroll.gives(agent, item)
+        == credits.sum(it => if it.agent == agent {
+          earned_under(item, payroll.month, it)
+        } else {
+          0
+        })
+    }
+}
+
+// Every statement is for someone in the roster, and nobody has two.
+pub spec fn Payroll.has_one_each(self, roster: Roster) -> Bool {
+  every at, statement in @statements {
+    roster.agents.has(statement.payee.agent)
+      and every other in 0..at { @statements[other].payee.agent != statement.payee.agent }
+  }
+}
+
 // Drafts each of the months in turn, as if those before it had been paid as they stand.
 pub fn drafts(
   register: Register,
@@ -34,33 +85,118 @@ pub fn drafts(
   months: [YearMonth],
   today: Date,
 ) -> List<Payroll> {
-  earnings = Earnings(register, today)
-  milestones = visits.upcoming(register, earnings, today)
-  var payrolls = months.map(month => Payroll { month, statements: [] })
-  for agent in register.roster.agents.keys() {
-    credits = earnings.credits.filter(credit => credit.agent == agent)
-    var account = account_of(agent, paid)
-    for edit payroll in payrolls {
-      month = copy payroll.month
-      context = words.Context { register, earnings, agent, month }
-      payee = payee_for(register.roster, agent, min(month.last_day(), today))
-      var statement = account.draft(payee, month, credits, it => context.explain(it))
-      statement.calls = calls_for(agent, milestones)
-      account.add(statement)
-      if not statement.is_blank() { payroll.statements.push(statement) }
+  spec earned = Earnings(register, today).credits
+  claim result.size == months.size
+  claim every at, payroll in result {
+    payroll.month == months[at] and payroll.has_one_each(register.roster)
+  }
+
+  claim every at, payroll in result {
+    every agent, _ in register.roster.agents {
+      settles(paid + result[..at], payroll, agent, earned)
     }
+  }
+
+  earnings = Earnings(register, today)
+  own_credits = earnings.credits.group_by(credit => credit.agent)
+  milestones = visits.upcoming(register, earnings, today)
+  sources = Sources { register, earnings, own_credits, milestones, today }
+  var accounts = Accounts(), payrolls = List<Payroll>()
+  for at, payroll in paid {
+    invariant accounts.payrolls == paid[..at]
+
+    accounts.enter(payroll)
+  }
+
+  for done, month in months {
+    invariant payrolls.size == done and accounts.payrolls == paid + payrolls
+    invariant every at, payroll in payrolls {
+      payroll.month == months[at] and payroll.has_one_each(register.roster)
+    }
+
+    invariant every at, payroll in payrolls {
+      every agent, _ in register.roster.agents {
+        settles(paid + payrolls[..at], payroll, agent, earnings.credits)
+      }
+    }
+
+    payroll = sources.draft(month, accounts)
+    accounts.enter(payroll)
+    payrolls.push(payroll)
   }
 
   payrolls
 }
 
-fn account_of(agent: AgentId, paid: [Payroll]) -> Account {
-  var account = Account()
-  for payroll in paid {
-    if payroll.statement_for(agent) is some(statement) { account.add(statement) }
+// What every month's statements are drawn up from.
+type Sources {
+  register: read Register,
+  earnings: read Earnings,
+  own_credits: Map<AgentId, List<Credit>>,
+  milestones: List<Milestone>,
+  today: Date,
+}
+  claim every agent: AgentId {
+    (@own_credits.get(agent) else []) == @earnings.credits.filter(it => it.agent == agent)
   }
 
-  account
+fn Sources.draft(self, month: YearMonth, accounts: Accounts) -> Payroll {
+  claim result.month == month and result.has_one_each(@register.roster)
+  claim every agent, _ in @register.roster.agents {
+    settles(accounts.payrolls, result, agent, @earnings.credits)
+  }
+
+  var payroll = Payroll { month, statements: [] }
+  for agent, _ in @register.roster.agents {
+    invariant payroll.month == month and payroll.has_one_each(@register.roster)
+    invariant every statement in payroll.statements { not _rest.has(statement.payee.agent) }
+    invariant every done, _ in @register.roster.agents {
+      _rest.has(done) or settles(accounts.payrolls, payroll, done, @earnings.credits)
+    }
+
+    statement = @statement(agent, month, accounts)
+    proof joins(accounts.payrolls, payroll, statement, @earnings.credits)
+    if not statement.is_blank() { payroll.statements.push(statement) }
+  }
+
+  payroll
+}
+
+fn Sources.statement(self, agent: AgentId, month: YearMonth, accounts: Accounts) -> Statement {
+  claim result.payee.agent == agent
+  claim settles(
+    accounts.payrolls,
+    Payroll { month, statements: [result] },
+    agent,
+    @earnings.credits,
+  )
+
+  context = words.Context { register: @register, earnings: @earnings, agent, month }
+  payee = payee_for(@register.roster, agent, min(month.last_day(), @today))
+  credits = @own_credits.get(agent) else []
+  var statement = accounts.draft(payee, month, credits, it => context.explain(it))
+  statement.calls = calls_for(agent, @milestones)
+  statement
+}
+
+// A statement that settles its agent does so in a payroll too, and unsettles nobody else. If it's
+// blank, they're settled without it.
+proof fn joins(earlier: [Payroll], payroll: Payroll, statement: Statement, credits: [Credit]) {
+  require every it in payroll.statements { it.payee.agent != statement.payee.agent }
+  require settles(
+    earlier,
+    Payroll { ..payroll, statements: [statement] },
+    statement.payee.agent,
+    credits,
+  )
+  claim if statement.is_blank() { settles(earlier, payroll, statement.payee.agent, credits) }
+  claim every agent: AgentId, joined: Payroll {
+    if joined.month == payroll.month
+        and joined.statements == payroll.statements + [statement]
+        and (agent == statement.payee.agent or settles(earlier, payroll, agent, credits)) {
+      settles(earlier, joined, agent, credits)
+    }
+  }
 }
 
 fn payee_for(roster: Roster, agent: AgentId, day: Date) -> Payee {
