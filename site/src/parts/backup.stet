@@ -71,7 +71,7 @@ action restore(file: File) {
     return
   }
 
-  if office.attempt(book => book.restore(backup)) {
+  if office.attempt(book => book.restore(backup, office.today)) {
     toasts.show("Backup restored.", kind: :success)
   }
 }

@@ -6,6 +6,7 @@ with test_tabs
 
 fn offer(tab: BrowserTab, contents: [u8]) {
   tab.add_file("backup.json", "application/json", contents)
+  tab.click("Restore a backup")
   tab.type(css("input[type=file]"), "backup.json")
 }
 
@@ -45,6 +46,20 @@ test "a file that isn't a backup is refused" {
   tab = open_empty("/setup")
   offer(tab, each("Name,Phone", `{}`, `{"register":{"sales":7}}`).bytes)
   expect tab.is_visible("That file isn't a backup of a commission book, or it's damaged.")
+}
+
+test "a backup whose paid statements have been edited is refused, and nothing is saved" {
+  (before, after) = each(
+    (`"brought_forward":0`, `"brought_forward":5000`),
+    (`"month":"2027-01"`, `"month":"2030-01"`),
+    (`"amount":1001`, `"amount":9223372036854775807`),
+  )
+
+  tab = open_empty("/setup")
+  offer(tab, json.encode(small_book()).replace(before, after).bytes)
+  tab.click("Restore")
+  expect tab.is_visible("That file isn't a backup of a commission book, or it's damaged.")
+  expect tab.stored_file("books/own") is none
 }
 
 test "a saved book that can't be read is left alone, and says so" {

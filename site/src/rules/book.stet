@@ -1,6 +1,7 @@
 // The whole book: a register that can always be corrected, and paid statements that never can.
 import json { Json }
 import time { Date, YearMonth }
+import ./audit
 import ./bonus { Tier }
 import ./dates { months_after }
 import ./earnings { Earnings }
@@ -98,8 +99,19 @@ pub fn Book.set_tiers(edit self, from: YearMonth, tiers: [Tier]) {
 }
 
 // Takes everything from a backup, provided that it has all the statements that are paid here.
-pub fn Book.restore(edit self, take backup: Book) {
-  if not backup.register.is_sound() { fail Refusal.not_a_backup }
+pub fn Book.restore(edit self, take backup: Book, today: Date) {
+  claim if succeeds { identical(self, old backup) } else { identical(self, old self) }
+
+  // A backup can't close this month or a later one, so there's always a month to record in.
+  claim if succeeds {
+    every run in @paid { run.payroll.month < today.year_month() }
+  }
+
+  if not backup.register.is_sound() or not audit.is_sound(backup.paid, backup.register) {
+    fail Refusal.not_a_backup
+  }
+
+  if backup.is_paid(today.year_month()) { fail Refusal.backup_from_future }
   if backup.paid.size < @paid.size or backup.paid[..@paid.size] != @paid {
     fail Refusal.backup_lacks_pay
   }

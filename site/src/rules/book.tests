@@ -47,14 +47,14 @@ test "a backup is restored only if it's sound and has every paid statement" {
   var book = one_sale()
   before_paying = copy book
   pay_next(edit book, on(2, 1))
-  expect book.restore(before_paying) fails :backup_lacks_pay
+  expect book.restore(before_paying, year_end) fails :backup_lacks_pay
 
   var damaged = copy book
   damaged.register.sales[SaleId(1)].installed_on = on(1, 1)
-  expect book.restore(damaged) fails :not_a_backup
+  expect book.restore(damaged, year_end) fails :not_a_backup
 
   var elsewhere = Book(Register {})
-  elsewhere.restore(json.decode<Book>(json.encode(book)))
+  elsewhere.restore(json.decode<Book>(json.encode(book)), year_end)
   expect elsewhere == book
 }
 
@@ -135,4 +135,11 @@ test "however records and pay days are mixed, each agent ends up with what they 
       expect direct + parts.sum(it => it.amount) >= 0
     }
   }
+}
+
+test "whatever the office has done, its backup can be restored" (events: List<Event>) {
+  book = book_after(events, (_, _) => {})
+  var elsewhere = Book(Register {})
+  elsewhere.restore(json.decode<Book>(json.encode(book)), year_end)
+  expect elsewhere == book and elsewhere.drafts(year_end) == book.drafts(year_end)
 }

@@ -11,6 +11,9 @@ import ./refusal { Refusal }
 import ./roster { Roster }
 import ./sale { Kit, Return, Sale, SaleId, Share, Visit }
 
+// Each return's number is one more than the last, so no office gets near this.
+const max_return_number = 1_000_000_000
+
 pub data Register is Json {
   roster: Roster = Roster(),
   kits: List<Kit> = [],
@@ -134,8 +137,11 @@ fn Register.check_sale(self, sale: Sale) {
 // Whether a register that was read from a file could have been made by the methods here.
 pub fn Register.is_sound(self) -> Bool {
   recorded = @sales.size + @removed.size
+  if @removed.any((id, _) => Int(id) > recorded) { return false }
   for id, sale in @sales {
     if Int(id) > recorded or @removed.has(id) { return false }
+    if sale.returned is some(back) and not 1 <= back.number <= max_return_number { return false }
+    if sale.visits != sale.visits.sorted_by(visit => visit.on) { return false }
     @check_sale(sale) catch _ { return false }
   }
 

@@ -58,3 +58,28 @@ test "new terms for a kit leave its earlier sales alone" {
   expect register.kits.map(kit => Int(kit.at_stay)) == [1] and register.sales[id].kit == lantern()
   expect register.save_kit(none, lantern()) fails :name_taken
 }
+
+test "a register from a file is unsound if its next sale, return or visit could go wrong" {
+  var register = open_register()
+  (kept, removed) =
+    (sell(edit register, [(amina, 100)], on(3, 1)), sell(edit register, [(amina, 100)], on(3, 1)))
+  register.remove_sale(removed)
+  for day in [2, 3] {
+    register.record_visit(kept, Visit { on: on(3, day), is_at_risk: false, note: "" }, year_end)
+  }
+
+  register.record_return(kept, on(3, 5), "", year_end)
+  expect register.is_sound()
+
+  match each("next number taken", "last return number", "visits unsorted") {
+    "next number taken" => register.removed = Map.of([3], number => (SaleId(number), "Wanjiru"))
+    "last return number" => register.sales[kept].returned = Return {
+      on: on(3, 5),
+      reason: "",
+      number: Int.max_value(),
+    }
+    else => register.sales[kept].visits.reverse()
+  }
+
+  expect not register.is_sound()
+}

@@ -2,6 +2,7 @@
 // day at a time, by the same methods that the office uses, and last month is left ready to pay.
 import random
 import time { Date, YearMonth }
+import ./audit
 import ./bonus { Tier }
 import ./book { Book }
 import ./dates { days_after, months_after }
@@ -187,4 +188,5 @@ test "the sample has last month ready to pay, whatever day it's opened" {
   sample = book(today)
   expect sample.open_months(today) == [months_after(today.year_month(), -1), today.year_month()]
   expect sample.paid.size == 5 and sample.register.is_sound()
+  expect audit.is_sound(sample.paid, sample.register)
 }
