@@ -3,7 +3,7 @@ import locale
 import storage
 import time { Date, YearMonth }
 import widgets/toasts
-import ./rules/book { Book, PayRun }
+import ./rules/book { Book, PayRun, keeps_paid }
 import ./rules/earnings { Earnings }
 import ./rules/payroll { Payroll }
 import ./rules/refusal { Refusal }
@@ -58,10 +58,18 @@ pub fn open_sample(is_wanted: Bool) {
 
 // Every change goes through here. It works on a copy, so one that's refused halfway saves nothing.
 pub fn change<R: Owned>(make_change: fn(edit Book) -> R fails Refusal) -> R fails Refusal {
-  var changed = copy @book
+  opened = @book
+  var changed = copy opened
   outcome = make_change(edit changed)
-  @books.set(@key, changed)
+  save(opened, changed)
   outcome
+}
+
+// Whatever a caller does to its copy, it has to prove that every paid statement is still there.
+fn save(opened: Book, take changed: Book) {
+  proved require keeps_paid(opened.paid, changed.paid)
+
+  @books.set(@key, changed)
 }
 
 // Makes a change that has no form to show a refusal in.

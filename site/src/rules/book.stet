@@ -19,7 +19,7 @@ pub type Book { pub register: Register, pub readonly paid: List<PayRun> = [] }
 
 pub Book is Json
 
-spec fn keeps_paid(was: [PayRun], now: [PayRun]) -> Bool {
+pub spec fn keeps_paid(was: [PayRun], now: [PayRun]) -> Bool {
   was.size <= now.size and every at, run in was { now[at] == run }
 }
 
