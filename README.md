@@ -43,8 +43,9 @@ The brief leaves these open, so they were decided here.
   line on the next statement. Removing a sale or changing its sellers is a correction and not a
   reversal, so it can cost a whole tier.
 - If reversals come to more than a month's earnings, the pay is zero and the rest is carried forward.
-- A customer is worth a visit if the last one found them at risk, or if their milestone is within 21
-  days and nobody has visited in 30. A paid statement keeps the list that it had on pay day.
+- A customer is worth a visit if the last one found them at risk and a return would still be a
+  reversal, or if their milestone is within 21 days and nobody has visited in 30. A statement lists
+  those in whom its agent has money at stake, and a paid one keeps the list that it had on pay day.
 - A backup is restored only if it has every statement that's already paid in this browser.
 
 ## What's proved

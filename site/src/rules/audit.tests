@@ -40,6 +40,10 @@ test "a backup with bonuses, reversals, corrections and shortfalls is restored" 
   expect book.drafts(today)[0].statements.map(it => it.brought_forward) == [-100, -1301, -1001]
 }
 
+test "a backup from before visits could follow the milestone is still restored" {
+  expect restored(edited(`"is_past_stay":false,`, "")) == honest()
+}
+
 test "a backup is refused if its paid statements have been edited" {
   (before, after) = each(
     (`"brought_forward":0`, `"brought_forward":5000`),

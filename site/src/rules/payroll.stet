@@ -214,6 +214,7 @@ fn calls_for(agent: AgentId, milestones: [Milestone]) -> List<Call> {
       sale: milestone.id,
       customer: milestone.sale.customer,
       contact: milestone.sale.contact(),
+      is_past_stay: milestone.is_past_stay,
       due: milestone.due,
       to_earn: stake.to_earn,
       to_lose: stake.to_lose,

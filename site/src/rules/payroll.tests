@@ -1,4 +1,6 @@
 import ./bonus { Tier }
+import ./dates { days_after }
+import ./steps { Fortnight, Step, register_after }
 import ./fixtures { amina, brian, chebet, david, lake, on, open_register, rift, sell, year_end }
 
 fn draft(register: Register, paid: [Payroll], month: Int) -> Payroll {
@@ -158,4 +160,31 @@ test "a bonus reversal that's less than the sale's part says why" {
   (_, amount, why) = lines(draft(register, [january], 2), david)[1]
   expect amount == -100
   expect why.ends_with("was KSh 500, and only the fall to KSh 900 is taken back.")
+}
+
+test "a statement lists just the customers worth a visit whose staying matters to that agent" (
+  steps: List<Step>,
+  after: Fortnight,
+) {
+  (register, today) = (register_after(steps), days_after(on(4, 1), after * 10))
+  earnings = Earnings(register, today)
+  worth = visits.upcoming(register, earnings, today).filter(it => it.advice.is_worth_visit)
+  payroll = drafts(register, [], [today.year_month()], today)[0]
+  for agent in register.roster.agents.keys() {
+    var expected = List<(Int, Int)>()
+    for milestone in worth {
+      var returned = copy register
+      returned.record_return(milestone.id, today, "", today)
+      stake = kept_in_the_end(register, agent) - kept_in_the_end(returned, agent)
+      if stake != 0 { expected.push((Int(milestone.id), stake)) }
+    }
+
+    calls = payroll.statement_for(agent)?.calls else []
+    expect calls.map(call => (Int(call.sale), call.to_earn + call.to_lose)).sorted()
+      == expected.sorted()
+  }
+}
+
+fn kept_in_the_end(register: Register, agent: AgentId) -> Int {
+  Earnings(register, year_end).kept_by(agent)
 }

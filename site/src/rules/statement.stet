@@ -19,6 +19,8 @@ pub data Call is Json {
   key sale: SaleId,
   customer: Text,
   contact: Text,
+  // If the stay milestone has passed, `due` is the day on which the kit is safe from reversal.
+  is_past_stay: Bool = false,
   due: Date,
   to_earn: Int,
   to_lose: Int,

@@ -1,5 +1,6 @@
-// Which customers are worth a visit before their stay milestone, and what rides on each.
-import time { Date }
+// Which customers are worth a visit while a return could still cost anything, and what rides on
+// each.
+import time { Date, days_between }
 import ./commission
 import ./dates { day_text }
 import ./earnings { Earnings }
@@ -26,6 +27,8 @@ pub data Stake { agent: AgentId, to_earn: Int = 0, to_lose: Int = 0 }
 pub data Milestone {
   key id: SaleId,
   sale: Sale,
+  // Once the stay milestone has passed, the next is the day on which the kit is safe from reversal.
+  is_past_stay: Bool,
   due: Date,
   days_left: Int,
   advice: Advice,
@@ -41,38 +44,85 @@ pub fn Milestone.stake_of(self, agent: AgentId) -> Stake? {
   @stakes.first_where(stake => stake.agent == agent and stake.total() > 0)
 }
 
-// The milestones that are still to come. Customers at risk are first, and then those with most at
-// stake.
+spec fn deserves_visit(sale: Sale, today: Date) -> Bool {
+  installed = sale.installed_on else return false
+  age = days_between(installed, today)
+  if sale.returned is not none or age >= sale.kit.return_days { return false }
+  if sale.visits.last()?.is_at_risk == true { return true }
+  0 < sale.kit.stay_days - age <= 21
+    and if sale.visits.last() is some(visit) { days_between(visit.on, today) > 30 }
+}
+
+// The milestones that are still to come. A customer who's at risk stays listed after theirs, for as
+// long as a return would be a reversal. Those at risk are first, and then those with most at stake.
 pub fn upcoming(register: Register, earnings: Earnings, today: Date) -> List<Milestone> {
+  claim every id, sale in register.sales {
+    result.count(it => it.id == id and it.advice.is_worth_visit)
+      == if deserves_visit(sale, today) { 1 } else { 0 }
+  }
+
   var found = List<Milestone>()
   for id, sale in register.sales {
-    if sale.status(today) != :settling { continue }
-    due = sale.due_on(:stay) else continue
-    days_left = time.days_between(today, due)
-    advice = advise(days_left, sale.visits.last(), today)
-    stakes = stakes_in(id, sale, register, earnings)
-    found.push(Milestone { id, sale, due, days_left, advice, stakes })
+    invariant every other, known in register.sales {
+      found.count(it => it.id == other and it.advice.is_worth_visit)
+        == if not _rest.has(other) and deserves_visit(known, today) { 1 } else { 0 }
+    }
+
+    (due, advice) = next_for(sale, today) else continue
+    found.push(Milestone {
+      id,
+      sale,
+      is_past_stay: sale.status(today) == :stayed,
+      due,
+      days_left: days_between(today, due),
+      advice,
+      stakes: stakes_in(id, sale, register, earnings, today),
+    })
   }
 
   found.sort_by(it => (Int(it.advice), -it.at_stake(), it.days_left))
   found
 }
 
+fn next_for(sale: Sale, today: Date) -> (Date, Advice)? {
+  claim (result is some((_, advice)) and advice.is_worth_visit) == deserves_visit(sale, today)
+
+  match sale.status(today) {
+    :settling => {
+      due = try sale.due_on(:stay)
+      (due, advise(days_between(today, due), sale.visits.last(), today))
+    }
+    :stayed if (try sale.visits.last()).is_at_risk => {
+      safe_from = try sale.safe_from()
+      if today < safe_from { (safe_from, :at_risk) } else { none }
+    }
+    else => none
+  }
+}
+
 fn advise(days_left: Int, last_visit: Visit?, today: Date) -> Advice {
   if last_visit is some(visit) and visit.is_at_risk { return :at_risk }
   if days_left > soon_days { return :later }
-  if last_visit is some(visit) and time.days_between(visit.on, today) <= fresh_days {
+  if last_visit is some(visit) and days_between(visit.on, today) <= fresh_days {
     return :seen_lately
   }
 
   :due_soon
 }
 
-fn stakes_in(id: SaleId, sale: Sale, register: Register, earnings: Earnings) -> List<Stake> {
+fn stakes_in(
+  id: SaleId,
+  sale: Sale,
+  register: Register,
+  earnings: Earnings,
+  today: Date,
+) -> List<Stake> {
   month = (sale.installed_on else return []).year_month()
   var stakes = Map<AgentId, Stake>()
+  is_earned = sale.reached_on(:stay, today) is not none
   for agent, amount in commission.payees(sale, register.roster, :stay) {
-    stakes.get_or_insert(agent, Stake { agent }).to_earn += amount
+    edit stake = stakes.get_or_insert(agent, Stake { agent })
+    if is_earned { stake.to_lose += amount } else { stake.to_earn += amount }
   }
 
   for agent, amount in commission.payees(sale, register.roster, :installation) {

@@ -1,5 +1,6 @@
+import ./dates { days_after }
 import ./fixtures { amina, brian, david, on, open_register, sell, year_end }
-import ./steps { Step, register_after }
+import ./steps { Fortnight, Step, register_after }
 
 fn milestones(register: Register, today: Date) -> List<Milestone> {
   upcoming(register, Earnings(register, today), today)
@@ -29,6 +30,20 @@ test "the latest visit decides whether a customer is at risk, whenever it was en
   expect advice_on(register, on(1, 21)) == [:at_risk]
 }
 
+test "a customer who's at risk after their milestone is listed until a return would cost nothing" {
+  var register = open_register()
+  id = sell(edit register, [(brian, 100)], on(1, 1))
+  register.record_visit(id, Visit { on: on(4, 11), is_at_risk: true, note: "" }, year_end)
+  [found] = milestones(register, on(4, 11)) else panic("the customer is listed on day 100")
+  expect (found.advice, found.due, found.days_left) == (:at_risk, on(6, 30), 80)
+  expect found.stakes
+    == [Stake { agent: brian, to_lose: 2501 }, Stake { agent: amina, to_lose: 250 }]
+  expect advice_on(register, on(6, 29)) == [:at_risk] and advice_on(register, on(6, 30)) == []
+
+  register.record_visit(id, Visit { on: on(4, 20), is_at_risk: false, note: "" }, year_end)
+  expect advice_on(register, on(4, 20)) == []
+}
+
 test "the larger stake comes first, and counts the leader and the bonus" {
   var register = open_register()
   alone = sell(edit register, [(david, 100)], on(1, 1))
@@ -41,8 +56,11 @@ test "the larger stake comes first, and counts the leader and the bonus" {
   ]
 }
 
-test "what's said to be at stake is just what a return today would cost" (steps: List<Step>) {
-  today = on(4, 1)
+test "what's said to be at stake is just what a return today would cost" (
+  steps: List<Step>,
+  wait: Fortnight,
+) {
+  today = days_after(on(4, 1), wait * 10)
   register = register_after(steps)
   before = Earnings(register, today)
   for milestone in milestones(register, today) {

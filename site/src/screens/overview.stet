@@ -62,7 +62,10 @@ view NextPay(payroll: Payroll) {
     </div>
     <dl>
       <div><dt>"Waiting on milestones"</dt><dd>{ksh(waiting)}</dd></div>
-      <div><dt>"Customers settling in"</dt><dd>"{office.milestones.size}"</dd></div>
+      <div>
+        <dt>"Customers settling in"</dt>
+        <dd>"{office.milestones.count(it => not it.is_past_stay)}"</dd>
+      </div>
       <div><dt>"Kits to install"</dt><dd>"{to_install}"</dd></div>
     </dl>
   </div>
@@ -82,7 +85,7 @@ view TopVisits() {
         <div>
           <a href="/sales/{Int(milestone.id)}">{milestone.sale.customer}</a>
           <small>
-            "{ksh(milestone.at_stake())} at stake, due in {milestone.days_left.with_noun("day", "days")}"
+            "{ksh(milestone.at_stake())} at stake, {if milestone.is_past_stay { "safe" } else { "due" }} in {milestone.days_left.with_noun("day", "days")}"
           </small>
         </div>
         <AdviceBadge advice={milestone.advice}/>

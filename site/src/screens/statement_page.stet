@@ -112,7 +112,11 @@ view Calls(calls: List<Call>, as_of: Date) {
             <small>{call.reason}</small>
           </div>
           <div class="stake">
-            <span>"{ksh(call.to_earn)} on {day_text(call.due)}"</span>
+            if call.is_past_stay {
+              <span>"Safe from reversal on {day_text(call.due)}"</span>
+            } else {
+              <span>"{ksh(call.to_earn)} on {day_text(call.due)}"</span>
+            }
             <small>"A return would take back {ksh(call.to_lose)}"</small>
           </div>
         </li>

@@ -1,4 +1,5 @@
-// The customers whose stay milestone is still to come, with those worth a visit first.
+// The customers whose stay milestone is still to come, or who are at risk after it, with those
+// worth a visit first.
 import fields
 import extra/data_table { column }
 import widgets/tabs
@@ -38,7 +39,7 @@ fn row_of(milestone: Milestone, roster: Roster) -> Row {
     sellers: sale.seller_names(roster),
     advice: milestone.advice,
     reason: milestone.reason(),
-    due: day_text(milestone.due),
+    due: "{if milestone.is_past_stay { "Safe from reversal on " } else { "" }}{day_text(milestone.due)}",
     days_left: milestone.days_left,
     to_earn: milestone.to_earn(),
     to_lose: milestone.to_lose(),
@@ -55,7 +56,7 @@ view Visits() at "/visits" in Layout {
     <hgroup>
       <h1>"Visits"</h1>
       <p>
-        "A customer is worth a visit if the last one found them at risk, or if their milestone is within {soon_days} days and nobody has seen them in {fresh_days}."
+        "A customer is worth a visit if the last one found them at risk and a return would still be a reversal, or if their milestone is within {soon_days} days and nobody has seen them in {fresh_days}."
       </p>
     </hgroup>
   </header>
@@ -88,7 +89,7 @@ view Customers(milestones: List<Milestone>) {
     column("place", "Place", filter: true, hidden: true),
     column("sellers", "Sold by", cell_class: "wrap"),
     column("advice", "Why", cell_class: "wrap"),
-    column("days_left", "Milestone"),
+    column("days_left", "Milestone", cell_class: "wrap"),
     column("to_earn", "To earn"),
     column("to_lose", "Lost if returned"),
     data_table.actions_column("Actions", width: 96),

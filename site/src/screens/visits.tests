@@ -38,3 +38,21 @@ test "a customer who's found at risk goes to the top, here and on the statement"
   tab.visit("/pay/2027-02/2")
   expect tab.texts(css(".calls a")) == ["Mutua", "Otieno"]
 }
+
+test "a customer who's found at risk after their milestone is listed, with all that they've earned" {
+  tab = open_small("/sales/1")
+  tab.click("Log a visit")
+  tab.type("Visited on", "2027-02-18")
+  tab.click("They might give the kit back")
+  tab.click("Save visit")
+
+  tab.click("Visits")
+  expect rows(tab)[0]
+    == "Wanjiru Bondo Brian At risk At risk when visited on 18 Feb 2027. in 69 days Safe from reversal on 9 May 2027 – 2,751 Log visit"
+  tab.click("Overview")
+  expect tab.texts(css(".top-visits small"))[0] == "KSh 2,751 at stake, safe in 69 days"
+  expect tab.texts(css(".hero dd")) == ["KSh 4,950", "3", "1"]
+  tab.visit("/pay/2027-02/2")
+  expect tab.texts(css(".calls .stake"))[0]
+    == "Safe from reversal on 9 May 2027 A return would take back KSh 2,501"
+}
