@@ -31,6 +31,10 @@ pub fn cuts(sale: Sale, roster: Roster, stage: Stage) -> List<Cut> {
   claim every i, share in sale.shares {
     result[i].seller == share.agent
       and (result[i].amount * 100 - whole * share.percent).abs() < 100
+      and (
+        result[i].leader_amount * 100
+          - money.percent_of(whole, sale.kit.leader_percent) * share.percent
+      ).abs() < 100
       and result[i].leader == leader_of(roster, share.agent, sale.sold_on)
   }
 

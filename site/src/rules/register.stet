@@ -37,6 +37,16 @@ pub data SaleDetails {
 }
 
 pub fn Register.tiers_in(self, month: YearMonth) -> List<Tier> {
+  spec first = month.first_day()
+  claim if every from, _ in @tiers.changes { from > first } { result.is_empty() }
+
+  // The latest table that had started by the month's first day holds for all of it.
+  claim every from, tiers in @tiers.changes {
+    if from <= first and every other, _ in @tiers.changes { other <= from or other > first } {
+      result == tiers
+    }
+  }
+
   @tiers.on(month.first_day()) else []
 }
 
@@ -119,6 +129,11 @@ pub fn Register.record_visit(edit self, id: SaleId, visit: Visit, today: Date) {
 fn Register.sale(self, id: SaleId) -> Sale { @sales.get(id) else fail Refusal.gone }
 
 fn Register.put(edit self, id: SaleId, take sale: Sale, today: Date) {
+  // Statements are only drawn up for the roster's agents, so a seller has to be one of them.
+  claim if succeeds {
+    every share in @sales[id].shares { @roster.agents.has(share.agent) }
+  }
+
   @check_sale(sale)
   latest = sale.returned?.on else sale.installed_on else sale.sold_on
   if latest > today { fail Refusal.in_future }
@@ -136,6 +151,12 @@ fn Register.check_sale(self, sale: Sale) {
 
 // Whether a register that was read from a file could have been made by the methods here.
 pub fn Register.is_sound(self) -> Bool {
+  claim if result {
+    every _, sale in @sales {
+      every share in sale.shares { @roster.agents.has(share.agent) }
+    }
+  }
+
   recorded = @sales.size + @removed.size
   if @removed.any((id, _) => Int(id) > recorded) { return false }
   for id, sale in @sales {

@@ -29,6 +29,10 @@ pub type Roster {
       if to is some(leader) { @agents.has(leader) }
     }
   }
+  // Whoever has been credited with anything goes on getting statements.
+  claim every method {
+    every id, _ in old @agents { @agents.has(id) }
+  }
 
 pub Roster is Json
 
@@ -57,6 +61,13 @@ pub fn Roster.leader_on(self, team: TeamId, day: Date) -> AgentId? {
       and known.leaders.on(day) is some(some(latest)) {
     result == latest
       or any missed: Date { since <= missed <= day and @team_on(latest, missed) != team }
+  }
+
+  // One who has been away for even a day doesn't.
+  claim if result is some(leader) and @teams[team].leaders.since(day) is some(since) {
+    every between: Date {
+      if since <= between <= day { @team_on(leader, between) == team }
+    }
   }
 
   leaders = (try @teams.get(team)).leaders
