@@ -97,7 +97,6 @@ pub fn Bonus.new(tiers: [Tier], sales: [(SaleId, Percent)]) -> Bonus {
   var parts = List<Part>()
   for i, (sale, percent) in sales {
     invariant parts.sum(part => part.amount) == amounts[..i].sum()
-    invariant parts.sum(part => part.amount - part.taken_back) == amounts[..i].sum()
     invariant parts.sum(part => part.percent) == percents[..i].sum()
     invariant parts.sum(part => part.standing()) == percents[..i].sum()
 

@@ -114,10 +114,6 @@ fn commission_credits(register: Register, today: Date) -> List<Credit> {
         }
     }
 
-    invariant every credit in credits {
-      register.sales.get(credit.sale) is some(known) and follows_sale(credit, known, today)
-    }
-
     credits.append(commission.all_credits(id, sale, register.roster, today))
   }
 

@@ -148,6 +148,7 @@ fn Sources.draft(self, month: YearMonth, accounts: Accounts) -> Payroll {
 
   var payroll = Payroll { month, statements: [] }
   for agent, _ in @register.roster.agents {
+    // Only the agents who are done have a statement, and they're all settled.
     invariant payroll.month == month and payroll.has_one_each(@register.roster)
     invariant every statement in payroll.statements { not _rest.has(statement.payee.agent) }
     invariant every done, _ in @register.roster.agents {

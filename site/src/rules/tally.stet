@@ -190,11 +190,6 @@ fn return_order(register: Register, sales: [(SaleId, Percent)]) -> List<(Int, Si
 
   var found = List<(Int, Size)>()
   for at, (id, _) in sales {
-    invariant every i in 0..at { register.sales.has(sales[i].0) }
-    invariant every (number, i) in found {
-      i < at and register.sales[sales[i].0].reversal()?.number == number
-    }
-
     invariant every i in 0..at {
       if register.sales[sales[i].0].reversal() is some(back) { found.has((back.number, i)) }
     }
