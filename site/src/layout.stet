@@ -7,6 +7,7 @@ import widgets/tooltips
 import ./office
 import ./parts/backup { RestoreButton, SampleButton }
 import ./rules/dates { day_text }
+import ./rules/refusal { Refusal }
 
 pub view Layout(children: view()) {
   <div class="shell side">
@@ -38,7 +39,11 @@ pub view Layout(children: view()) {
       } else {
         if office.is_unavailable {
           <p class="alert danger" role="alert">
-            "This browser won't let the page save anything, so changes will be lost."
+            if office.is_sample {
+              "This browser won't let the page save anything, so changes will be lost."
+            } else {
+              {Refusal.book_unread.sentence}
+            }
           </p>
         }
         if office.is_sample { <SampleNotice/> }

@@ -58,6 +58,9 @@ pub fn open_sample(is_wanted: Bool) {
 
 // Every change goes through here. It works on a copy, so one that's refused halfway saves nothing.
 pub fn change<R: Owned>(make_change: fn(edit Book) -> R fails Refusal) -> R fails Refusal {
+  // A book that the browser wouldn't read may have paid statements, which a save would replace.
+  if @is_unavailable and not @is_sample { fail Refusal.book_unread }
+
   opened = @book
   var changed = copy opened
   outcome = make_change(edit changed)
