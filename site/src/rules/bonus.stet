@@ -18,10 +18,10 @@ pub fn Tier.is_reached(self, count: Int) -> Bool { count >= @kits * 100 }
 // Tiers don't add up. An agent gets the best one that they reach.
 pub fn bonus_for(tiers: [Tier], count: Int) -> Shillings {
   claim every tier in tiers {
-    if tier.is_reached(count) { result >= tier.bonus }
+    if count >= tier.kits * 100 { result >= tier.bonus }
   }
 
-  claim result == 0 or any tier in tiers { tier.is_reached(count) and result == tier.bonus }
+  claim result == 0 or any tier in tiers { count >= tier.kits * 100 and result == tier.bonus }
 
   var best: Shillings = 0
   for tier in tiers {
@@ -88,6 +88,7 @@ pub spec fn kept_at(parts: [Part], count: Int) -> Int {
 pub fn Bonus.new(tiers: [Tier], sales: [(SaleId, Percent)]) -> Bonus {
   require not sales.is_empty() and sales.all(sale => sale.1 > 0)
   claim result.tiers == tiers and result.parts.size == sales.size
+  claim result.standing() == sales.sum(sale => sale.1)
   claim every i, part in result.parts {
     (part.sale, part.percent) == sales[i] and part.count_after_return is none
   }

@@ -54,7 +54,7 @@ pub spec fn credited(credits: [Credit], agent: AgentId, sale: SaleId, kind: Kind
 // And all that their reversals take back from that.
 pub spec fn debited(credits: [Credit], agent: AgentId, sale: SaleId, kind: Kind) -> Int {
   credits.sum(it => if it.agent == agent and it.sale == sale and it.kind == kind {
-    it.taken_back()
+    it.reversal?.amount else 0
   } else {
     0
   })

@@ -74,6 +74,7 @@ proof fn keep_apart(commissions: [Credit], parts: [Credit]) {
   }
 }
 
+// A credit of nothing would only be a blank line, and no sum notices that it has gone.
 fn without_zeros(take credits: List<Credit>) -> List<Credit> {
   claim every credit in result { (old credits).has(credit) }
   claim every agent: AgentId, id: SaleId, kind: Kind {

@@ -29,6 +29,8 @@ pub data Kit is Json {
 } where stay_days <= return_days
 
 pub fn Kit.commission(self, stage: Stage) -> Shillings {
+  claim result == if stage == :stay { @at_stay } else { @at_installation }
+
   match stage {
     :installation => @at_installation
     :stay => @at_stay

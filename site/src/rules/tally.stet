@@ -166,6 +166,15 @@ fn after_returns(register: Register, month: YearMonth, sales: [(SaleId, Percent)
 
     invariant is_in_order(register, bonus.parts)
 
+    // The returns that have been taken so far have no higher number than this one.
+    prove every part in bonus.parts {
+      if part.count_after_return is not none {
+        register.sales.get(part.sale)?.returned is some(back) and back.number <= order[done].0
+      }
+    }
+
+    prove register.sales.get(bonus.parts[at].sale)?.returned is some(back)
+      and back.number == order[done].0
     bonus.take_back(at)
   }
 
