@@ -29,6 +29,9 @@ The brief leaves these open, so they were decided here.
   portion on their own sales too, and nobody gets it if the team had no leader.
 - **How late can a return still reverse a sale?** Each kit has its own period, which lasts at least
   until its milestone.
+- **Is a customer worth a visit after their milestone?** The brief only speaks of upcoming
+  milestones. One who's at risk stays listed until the kit is safe from reversal, since a return
+  costs most in that time.
 
 ## The rules
 
@@ -46,46 +49,83 @@ The brief leaves these open, so they were decided here.
 - A customer is worth a visit if the last one found them at risk and a return would still be a
   reversal, or if their milestone is within 21 days and nobody has visited in 30. A statement lists
   those in whom its agent has money at stake, and a paid one keeps the list that it had on pay day.
-- A backup is restored only if it has every statement that's already paid in this browser.
+- A backup is restored only if it has every statement that's already paid in this browser, its paid
+  statements agree with each other and with its records, and its paid months are over.
 
 ## What's proved
 
-These hold for every input, in the files of site/src/rules.
+These hold for every input on which the code returns, so they don't rule out a panic. The claims are
+in the files that are named, in site/src/rules.
 
+- **Everyone is credited with what their sales earn, just once.** Each seller and leader has their
+  own cut of every stage that's been reached, dated that day, and there are no other such credits. A
+  milestone is reached once the customer has had the kit for its full number of days. A month's bonus
+  is the best of that month's tiers that the agent's shares of its installations reach.
+  (sale, commission, tally, earnings)
 - **Shared commissions add up to the exact shilling.** At each stage the sellers' credits come to the
-  kit's commission, and each seller's cut is within a shilling of their exact share. A bonus's parts
-  add up to the bonus. (money, commission, bonus)
-- **A reversal never takes back more than the sale earned.** No credit's reversal is larger than the
-  credit, whether it's commission, a leader's portion or part of a bonus. Taking one sale back from a
-  bonus touches no other sale's part, and leaves the agent at least what the remaining kits would
-  earn alone. Gathering each month's sales, ordering their returns, and the exact sum taken from a
-  bonus are only tested. (credit, bonus, earnings)
+  kit's commission. A bonus's parts add up to the bonus. Each seller's cut, leader's portion and part
+  of a bonus is within a shilling of its exact share, but who gets an odd shilling is only tested.
+  (money, commission, bonus)
+- **A reversal never takes back more than the sale earned, or less than the rules say.** A return is
+  a reversal just when it comes within the kit's period, and then takes all of the commission and
+  leaders' portions. From a bonus it takes its own sale's part, or less if that leaves the agent with
+  just what the remaining kits would earn alone. It touches no other sale's part, and returns are
+  taken in the order of their numbers. That those are given out in order, so that recording one
+  return never changes what another cost, is only tested. (sale, credit, bonus, tally, earnings)
 - **Leaders are credited by the sale date.** A leader's portion goes to whoever led the seller's team
-  on that day, and to nobody else. That's the team's latest appointee, who must be in the team that
-  day, and who keeps it for as long as they stay. No move or appointment changes who led on an
-  earlier day. That a leader who leaves and comes back doesn't lead again is only tested.
-  (commission, roster, history)
+  on that day, and to nobody else. That's the team's latest appointee, if they've been in the team on
+  every day since. No new move or appointment changes who led on an earlier day. Removing one that
+  was a mistake is only tested. (commission, roster, history)
+- **Statements give each agent their own credits, and lose nothing.** In every draft, and every month
+  as it's paid, an agent's earlier pay, this pay and what's carried forward add up to their credits,
+  less reversals, through that month. For each sale and each kind of credit, their lines so far add
+  up to what it earned them. Nobody has two statements in a month, and pay is never negative. This
+  covers the agents in the roster. None of its methods removes anyone, and each sale's sellers are
+  checked against it as the sale is saved or restored. That the shortfall shown as brought forward is
+  the one that the last statement carried is only tested. (ledger, statement, accounts, payroll, book)
 - **Paid statements never change.** No method of the book, including restoring a backup, changes or
-  removes one, and no month is paid twice. That the page saves only such books, and draws a paid
-  statement from its saved words alone, is only tested. (book)
-- **Nothing is lost between statements.** An agent's earlier pay, their next pay and what's carried
-  forward add up to their credits, less reversals, through that month. Pay is never negative. Picking
-  out that agent's credits and earlier statements is only tested. (ledger, statement)
+  removes one. No month is paid twice, or before it's over. Every change that the page makes through
+  `office.change` keeps the paid statements that its tab had, and no other file may open the saved
+  books. Resetting the sample goes around that, and replaces the sample's own. That a month isn't
+  skipped, and that a paid statement is drawn from its saved words alone, is only tested.
+  (book, ../office.stet, and the limit in package.stet)
+- **The customers who are worth a visit are just those that the rule names.** Which visit was the
+  last, the sums at stake, and picking out an agent's own customers for a statement are only tested.
+  (visits)
+
+No claim covers a statement's words or the dates and headings of its lines, which months are open, or
+anything that a screen draws or adds up.
+
+## What's checked at run time
+
+Each backup is checked as it's restored, and the check itself is only tested. Its paid months have to
+follow one another. Each statement has to bring forward what the last one carried, each line has to
+go on from the earlier ones to a sum that the book allows, and all have to name known agents and
+sales. (audit, register)
 
 ## What's only tested
 
-- Generated histories of sales, returns, moves, corrections and pay days check that a return costs
-  nobody more than its sale earned them, that leaders match a day-by-day diary, that every agent ends
-  up with what they earned, and that the sum at stake in a visit is what a return would cost.
-- Examples check the days on which milestones and reversal periods fall, the words on statements, the
-  advice on visits, and what the forms refuse.
+- Generated histories mix four kits, up to four sellers, installations, returns, visits, corrections,
+  new tiers, moves and appointments, the removal of those, and pay days. They check that:
+  - the credits, and each pay day's statements, match a plain model that shares no code with them;
+  - a return costs nobody more than its sale earned them, and leaders match a day-by-day diary;
+  - the sum at stake in a visit is what a return would cost, and it's on the right statements;
+  - a refused step changes nothing, and whatever book results can be backed up and restored.
+- Each number in a backup is changed in turn. It has to be refused, or leave a book that works.
+- Examples check the words on statements, the order of visits, and what the forms refuse.
 - Page tests read back the figures, lists and charts of a small book that was worked out by hand. They
   also try mistakes, two tabs at once, backups, a phone's screen and random clicks.
 
+If the browser refuses to read the office's own book, the page refuses to change it. That's neither
+proved nor tested.
+
 ## Limits
 
-- Clearing the browser's data erases the book, and nothing stops someone from editing it or a backup
-  by hand. If two tabs save at the very same moment, the later save wins.
+- Clearing the browser's data erases the book, and nothing stops someone from editing it by hand. A
+  book that can't be read at all can be replaced by any sound backup.
+- A backup isn't signed, so one that's been edited with care, and still agrees with itself, is taken
+  as true.
+- If two tabs save at the very same moment, the later save wins, even if the other paid a month.
 - Every change saves the whole book. With 5,000 sales and 40 agents, that took about a third of a
   second in Chromium on the machine that it was written on.
 - Each screen has its own address, so a host has to serve the page for every path.
