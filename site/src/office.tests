@@ -1,0 +1,47 @@
+import test_tabs { BrowserTab, css, open_tab }
+import ./desk { open_small }
+
+with test_tabs
+
+fn pay_february(tab: BrowserTab) {
+  tab.click("Pay February")
+  tab.click("Mark as paid")
+}
+
+fn february() -> List<Text> { open_tab("/pay?month=2027-02").texts(css("h1")) }
+
+test "a month isn't shown as paid if the browser couldn't save that, and can be paid once it can" {
+  tab = open_small("/pay")
+  tab.set_storage_full(true)
+  pay_february(tab)
+  expect tab.texts(css("h1")) == ["Pay for February 2027 Ready to pay"]
+  expect tab.has_text(css("dialog .alert"), "couldn't save")
+
+  tab.set_storage_full(false)
+  tab.click("Mark as paid")
+  expect february() == ["Pay for February 2027 Paid"]
+}
+
+test "a tab whose save once failed doesn't undo a month that another tab has paid since" {
+  editing = open_small("/agents/2")
+  editing.set_storage_full(true)
+  editing.click("Edit")
+  editing.type("M-Pesa phone", "0700 000 102")
+  editing.click("Save agent")
+  editing.set_storage_full(false)
+  editing.press("escape")
+
+  pay_february(open_tab("/pay"))
+  editing.click("Edit")
+  editing.type("M-Pesa phone", "0711 000 102")
+  editing.click("Save agent")
+  expect february() == ["Pay for February 2027 Paid"]
+}
+
+test "a yes that's given after the book has become unreadable doesn't save an empty one over it" {
+  tab = open_small("/setup")
+  tab.click("Retire Lantern")
+  tab.store_file("books/own", "from a newer page".bytes)
+  tab.click("Stop selling")
+  expect tab.stored_file("books/own")?.text() == "from a newer page"
+}
