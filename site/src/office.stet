@@ -57,7 +57,10 @@ pub fn open_sample(is_wanted: Bool) {
 }
 
 // Every change goes through here. It works on a copy, so one that's refused halfway saves nothing.
-pub fn change<R: Owned>(make_change: fn(edit Book) -> R fails Refusal) -> R fails Refusal {
+pub fn change<R: Owned + Copy>(make_change: fn(edit Book) -> R fails Refusal) -> R fails Refusal {
+  // A change to the office's own book is only reported as made once it's on disk.
+  claim if succeeds and not old @is_sample { Storage.set_file returned true }
+
   // A book that the browser wouldn't read may have paid statements, which a save would replace.
   if @is_unavailable and not @is_sample { fail Refusal.book_unread }
 

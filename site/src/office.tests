@@ -1,3 +1,4 @@
+import json
 import test_tabs { BrowserTab, css, open_tab }
 import ./desk { open_small }
 
@@ -44,4 +45,47 @@ test "a yes that's given after the book has become unreadable doesn't save an em
   tab.store_file("books/own", "from a newer page".bytes)
   tab.click("Stop selling")
   expect tab.stored_file("books/own")?.text() == "from a newer page"
+}
+
+data Deed { in_second_tab: Bool, is_pay: Bool, is_storage_full: Bool }
+type Deeds = List<Deed> where it.size <= 6
+
+// Returns whether the form closed, which is how the page says that a change has been made.
+fn is_accepted(tab: BrowserTab, button: Str) -> Bool {
+  tab.click(button)
+  if tab.count(css("dialog[open]")) == 0 { return true }
+  tab.click("Close")
+  false
+}
+
+test "whatever two tabs do, just the changes that they accept are in the stored book" (
+  deeds: Deeds,
+) {
+  set_time_limit(120s)
+  tabs = [open_small("/teams"), open_tab("/teams")]
+  var teams: List<Text> = ["Lake", "Rift"], is_paid = false
+  for at, deed in deeds {
+    tab = tabs[if deed.in_second_tab { 1 } else { 0 }]
+    tab.set_storage_full(deed.is_storage_full)
+    if deed.is_pay and not is_paid {
+      tab.click("Pay")
+      tab.click("Pay February")
+      is_paid = is_accepted(tab, "Mark as paid")
+      expect is_paid or deed.is_storage_full
+    } else {
+      tab.click("Teams")
+      tab.click("Add a team")
+      tab.type("Name", "Team {at}")
+      if is_accepted(tab, "Save team") {
+        teams.push("Team {at}")
+      } else {
+        expect deed.is_storage_full
+      }
+    }
+
+    tab.set_storage_full(false)
+    stored = json.decode<Book>(tab.stored_file("books/own")?.text() else "")
+    expect stored.register.roster.teams.map((_, team) => team.name) == teams
+    expect stored.paid.size == if is_paid { 4 } else { 3 }
+  }
 }
