@@ -3,7 +3,7 @@ stet 56 sha384:658c0ceddce032c2ec93ad0d6c2df790ca35b82e3f3ce2910de0543e517042ed5
 // The sites that the page may load from or send to. It checks each address against this as it runs (stet doc NEEDS, Pages).
 limits site
   may connect to self
-  // The office proves that what it saves keeps every paid statement, so nothing else may save a book.
-  only site/src/office may use storage.records, Storage.set_file
+  // Every save of the office's book is proved to keep its paid statements, so there's one way to save.
+  only site/src/drawer may use Storage.set_file
 
 ui site/

@@ -1,5 +1,6 @@
 // Each screen has its own address, and is drawn inside the layout.
 import calls { CallError }
+import ./drawer { BrowserDrawer, Drawer }
 import ./layout { Layout }
 import ./parts/basics { Missing }
 import ./screens/agent_page
@@ -11,5 +12,11 @@ import ./screens/setup
 import ./screens/statement_page
 import ./screens/teams
 import ./screens/visits
+import ./shelf
+
+// Nothing goes around the proof that a save keeps the paid statements.
+claim never uses Drawer.replace except [shelf.save, shelf.recover]
+
+with Drawer = BrowserDrawer {}
 
 view NotFound(_error: CallError) at else in Layout { <Missing what="page"/> }

@@ -38,13 +38,7 @@ pub view Layout(children: view()) {
         <Unreadable/>
       } else {
         if office.is_unavailable {
-          <p class="alert danger" role="alert">
-            if office.is_sample {
-              "This browser won't let the page save anything, so changes will be lost."
-            } else {
-              {Refusal.book_unread.sentence}
-            }
-          </p>
+          <p class="alert danger" role="alert">{Refusal.book_unread.sentence}</p>
         }
         if office.is_sample { <SampleNotice/> }
         children()

@@ -47,8 +47,11 @@ test "a yes that's given after the book has become unreadable doesn't save an em
   expect tab.stored_file("books/own")?.text() == "from a newer page"
 }
 
-data Deed { in_second_tab: Bool, is_pay: Bool, is_storage_full: Bool }
-type Deeds = List<Deed> where it.size <= 6
+data Deed { tab: Size, is_pay: Bool = false, is_storage_full: Bool = false }
+
+fn any_deed(tab: Size) -> Deed {
+  Deed { tab, is_pay: each(false, true), is_storage_full: each(false, true) }
+}
 
 // Returns whether the form closed, which is how the page says that a change has been made.
 fn is_accepted(tab: BrowserTab, button: Str) -> Bool {
@@ -58,34 +61,30 @@ fn is_accepted(tab: BrowserTab, button: Str) -> Bool {
   false
 }
 
-test "whatever two tabs do, just the changes that they accept are in the stored book" (
-  deeds: Deeds,
-) {
+test "whatever two tabs do, just the changes that they accept are in the stored book" {
   set_time_limit(120s)
-  tabs = [open_small("/teams"), open_tab("/teams")]
-  var teams: List<Text> = ["Lake", "Rift"], is_paid = false
+  deeds = [any_deed(0), any_deed(each(0, 1)), Deed { tab: 0 }, Deed { tab: 1 }]
+  tabs = [open_small("/agents/1"), open_tab("/agents/2")]
+  var phones: List<Text> = ["", "", "", ""], is_paid = false
   for at, deed in deeds {
-    tab = tabs[if deed.in_second_tab { 1 } else { 0 }]
+    tab = tabs[deed.tab]
     tab.set_storage_full(deed.is_storage_full)
     if deed.is_pay and not is_paid {
       tab.click("Pay")
       tab.click("Pay February")
       is_paid = is_accepted(tab, "Mark as paid")
-      expect is_paid or deed.is_storage_full
+      expect is_paid == not deed.is_storage_full
+      tab.back()
     } else {
-      tab.click("Teams")
-      tab.click("Add a team")
-      tab.type("Name", "Team {at}")
-      if is_accepted(tab, "Save team") {
-        teams.push("Team {at}")
-      } else {
-        expect deed.is_storage_full
-      }
+      tab.click("Edit")
+      tab.type("M-Pesa phone", "070{at}")
+      expect is_accepted(tab, "Save agent") == not deed.is_storage_full
+      if not deed.is_storage_full { phones[deed.tab] = "070{at}" }
     }
 
     tab.set_storage_full(false)
     stored = json.decode<Book>(tab.stored_file("books/own")?.text() else "")
-    expect stored.register.roster.teams.map((_, team) => team.name) == teams
+    expect stored.register.roster.agents.map((_, agent) => agent.phone) == phones
     expect stored.paid.size == if is_paid { 4 } else { 3 }
   }
 }

@@ -33,7 +33,7 @@ pub view KitForm(kit: Kit?, on.close) {
       leader_percent: percent,
     }
 
-    office.change(book => book.register.save_kit(kit?.name, entered))
+    await office.change(book => book.register.save_kit(kit?.name, entered))
     on.close()
   }
 
@@ -41,7 +41,7 @@ pub view KitForm(kit: Kit?, on.close) {
     title={if kit is none { "Add a kit" } else { "Change this kit" }}
     accept="Save kit"
     refusal={@refusal}
-    on.submit={save() catch reason { @refusal = reason }}
+    on.submit={await save() catch reason { @refusal = reason }}
     on.close={on.close()}
   >
     <label>"Name" <input value={edit @name} autocomplete="off"/></label>
@@ -68,6 +68,6 @@ pub action retire(name: Text) {
     "Its sales stay in the book.",
     accept: "Stop selling",
   ) {
-    _ = office.attempt(book => book.register.remove_kit(name))
+    _ = await office.attempt(book => book.register.remove_kit(name))
   }
 }

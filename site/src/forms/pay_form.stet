@@ -35,7 +35,7 @@ view PayForm(first_shown: Payroll, on.paid, on.close) {
   var refusal: Refusal? = none
 
   fn pay() {
-    office.change(book => book.pay(@shown, @reference.trim(), office.today)) catch reason {
+    await office.change(book => book.pay(@shown, @reference.trim(), office.today)) catch reason {
       @refusal = reason
       @shown = office.payroll_for(@shown.month) else @shown
       return
@@ -50,7 +50,7 @@ view PayForm(first_shown: Payroll, on.paid, on.close) {
     title="Pay {month_text(@shown.month)}"
     accept="Mark as paid"
     refusal={@refusal}
-    on.submit={pay()}
+    on.submit={await pay()}
     on.close={on.close()}
   >
     <p class="preview">

@@ -15,7 +15,7 @@ pub view AgentForm(id: AgentId?, on.close) {
   var refusal: Refusal? = none
 
   fn save() {
-    office.change(book => {
+    await office.change(book => {
       agent = book.register.roster.save_agent(id, @name, @phone)
       if @team is some(chosen) {
         book.register.roster.move_agent(agent, TeamId(chosen), @joined else fail Refusal.no_day)
@@ -29,7 +29,7 @@ pub view AgentForm(id: AgentId?, on.close) {
     title={if id is none { "Add an agent" } else { "Edit this agent" }}
     accept="Save agent"
     refusal={@refusal}
-    on.submit={save() catch reason { @refusal = reason }}
+    on.submit={await save() catch reason { @refusal = reason }}
     on.close={on.close()}
   >
     <label>"Name" <input value={edit @name} autocomplete="off"/></label>
@@ -62,7 +62,7 @@ pub view TeamForm(id: TeamId?, on.close) {
   var refusal: Refusal? = none
 
   fn save() {
-    _ = office.change(book => book.register.roster.save_team(id, @name))
+    _ = await office.change(book => book.register.roster.save_team(id, @name))
     on.close()
   }
 
@@ -70,7 +70,7 @@ pub view TeamForm(id: TeamId?, on.close) {
     title={if id is none { "Add a team" } else { "Rename this team" }}
     accept="Save team"
     refusal={@refusal}
-    on.submit={save() catch reason { @refusal = reason }}
+    on.submit={await save() catch reason { @refusal = reason }}
     on.close={on.close()}
   >
     <label>"Name" <input value={edit @name} autocomplete="off"/></label>
@@ -84,7 +84,9 @@ pub view MoveForm(agent: AgentId, on.close) {
 
   fn save() {
     day = @from else fail Refusal.no_day
-    office.change(book => book.register.roster.move_agent(agent, @team.map(it => TeamId(it)), day))
+    await office.change(
+      book => book.register.roster.move_agent(agent, @team.map(it => TeamId(it)), day)
+    )
     toasts.show("Move recorded.", kind: :success)
     on.close()
   }
@@ -93,7 +95,7 @@ pub view MoveForm(agent: AgentId, on.close) {
     title="Move {office.roster.agent_name(agent)}"
     accept="Save move"
     refusal={@refusal}
-    on.submit={save() catch reason { @refusal = reason }}
+    on.submit={await save() catch reason { @refusal = reason }}
     on.close={on.close()}
   >
     <div class="pair">
@@ -115,7 +117,9 @@ pub view LeaderForm(team: TeamId, on.close) {
 
   fn save() {
     day = @from else fail Refusal.no_day
-    office.change(book => book.register.roster.appoint(team, @leader.map(it => AgentId(it)), day))
+    await office.change(
+      book => book.register.roster.appoint(team, @leader.map(it => AgentId(it)), day)
+    )
     toasts.show("Leader recorded.", kind: :success)
     on.close()
   }
@@ -124,7 +128,7 @@ pub view LeaderForm(team: TeamId, on.close) {
     title="Choose a leader for {office.roster.team_name(team)}"
     accept="Save leader"
     refusal={@refusal}
-    on.submit={save() catch reason { @refusal = reason }}
+    on.submit={await save() catch reason { @refusal = reason }}
     on.close={on.close()}
   >
     <div class="pair">

@@ -45,7 +45,7 @@ action undo_return(id: SaleId) {
 
   detail = "The sale will count again, and anything that was taken back is given back."
   if await dialog.confirm("Undo this cancellation?", detail, accept: "Undo it") {
-    _ = office.attempt(book => book.register.forget_return(id))
+    _ = await office.attempt(book => book.register.forget_return(id))
   }
 }
 
@@ -57,5 +57,5 @@ action remove(id: SaleId) {
     return
   }
 
-  if office.attempt(book => book.register.remove_sale(id)) { router.replace("/sales") }
+  if await office.attempt(book => book.register.remove_sale(id)) { router.replace("/sales") }
 }

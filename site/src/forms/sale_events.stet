@@ -15,7 +15,7 @@ pub view InstallForm(id: SaleId, on.close) {
 
   fn save() {
     installed = @day else fail Refusal.no_day
-    office.change(book => book.register.install(id, installed, office.today))
+    await office.change(book => book.register.install(id, installed, office.today))
     toasts.show("Installation recorded.", kind: :success)
     on.close()
   }
@@ -24,7 +24,7 @@ pub view InstallForm(id: SaleId, on.close) {
     title="Record the installation"
     accept="Save installation"
     refusal={@refusal}
-    on.submit={save() catch reason { @refusal = reason }}
+    on.submit={await save() catch reason { @refusal = reason }}
     on.close={on.close()}
   >
     <label>"Installed on" <input type="date" value={edit @day}/></label>
@@ -38,7 +38,7 @@ pub view ReturnForm(id: SaleId, sale: Sale, on.close) {
 
   fn save() {
     returned = @day else fail Refusal.no_day
-    office.change(book => book.register.record_return(id, returned, @reason, office.today))
+    await office.change(book => book.register.record_return(id, returned, @reason, office.today))
     toasts.show("Cancellation recorded.")
     on.close()
   }
@@ -48,7 +48,7 @@ pub view ReturnForm(id: SaleId, sale: Sale, on.close) {
     accept="Save cancellation"
     is_destructive={true}
     refusal={@refusal}
-    on.submit={save() catch why { @refusal = why }}
+    on.submit={await save() catch why { @refusal = why }}
     on.close={on.close()}
   >
     <label>

@@ -64,7 +64,6 @@ pub view SaleForm(id: SaleId?, sale: Sale?, on.close) {
   var refusal: Refusal? = none
 
   fn save() {
-    if sale != @opened_with { fail Refusal.sale_changed }
     shares = shares_of(@sellers) else fail Refusal.bad_shares
     sold = @sold_on else fail Refusal.no_day
     details = SaleDetails {
@@ -77,7 +76,14 @@ pub view SaleForm(id: SaleId?, sale: Sale?, on.close) {
       installed_on: @installed_on,
     }
 
-    saved = office.change(book => book.register.save_sale(id, details, office.today))
+    saved = await office.change(book => {
+      if id is some(known) and book.register.sales.get(known) != @opened_with {
+        fail Refusal.sale_changed
+      }
+
+      book.register.save_sale(id, details, office.today)
+    })
+
     on.close()
     if id is none { router.push("/sales/{Int(saved)}") }
   }
@@ -86,7 +92,7 @@ pub view SaleForm(id: SaleId?, sale: Sale?, on.close) {
     title={if id is none { "Record a sale" } else { "Correct this sale" }}
     accept="Save sale"
     refusal={@refusal}
-    on.submit={save() catch reason { @refusal = reason }}
+    on.submit={await save() catch reason { @refusal = reason }}
     on.close={on.close()}
   >
     <label>"Customer" <input value={edit @customer} autocomplete="off" autofocus/></label>

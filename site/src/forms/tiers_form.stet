@@ -37,7 +37,7 @@ pub view TiersForm(on.close) {
   live first_open = office.drafts.first()?.month else office.today.year_month()
 
   fn save() {
-    office.change(book => book.set_tiers(@from, tiers_of(@rows)))
+    await office.change(book => book.set_tiers(@from, tiers_of(@rows)))
     on.close()
   }
 
@@ -50,7 +50,7 @@ pub view TiersForm(on.close) {
     title="Set the bonus tiers"
     accept="Save tiers"
     refusal={@refusal}
-    on.submit={save() catch reason { @refusal = reason }}
+    on.submit={await save() catch reason { @refusal = reason }}
     on.close={on.close()}
   >
     <label>

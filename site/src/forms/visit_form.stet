@@ -13,7 +13,7 @@ pub view VisitForm(id: SaleId, customer: Str, on.close) {
 
   fn save() {
     visit = Visit { on: @day else fail Refusal.no_day, is_at_risk: @is_at_risk, note: @note.trim() }
-    office.change(book => book.register.record_visit(id, visit, office.today))
+    await office.change(book => book.register.record_visit(id, visit, office.today))
     toasts.show("Visit recorded.", kind: :success)
     on.close()
   }
@@ -22,7 +22,7 @@ pub view VisitForm(id: SaleId, customer: Str, on.close) {
     title="Visit to {customer}"
     accept="Save visit"
     refusal={@refusal}
-    on.submit={save() catch reason { @refusal = reason }}
+    on.submit={await save() catch reason { @refusal = reason }}
     on.close={on.close()}
   >
     <label>"Visited on" <input type="date" value={edit @day}/></label>

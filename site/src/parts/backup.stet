@@ -9,6 +9,7 @@ import widgets/toasts
 import ../office
 import ../rules/book { Book }
 import ../rules/refusal { Refusal }
+import ../shelf
 
 pub view Backup() {
   <section>
@@ -61,6 +62,7 @@ action restore(file: File) {
     return
   }
 
+  is_recovery = office.is_unreadable
   detail = "It has {contents(backup)}. It replaces this book, which has {contents(office.book)}."
   if not await dialog.confirm(
     "Restore this backup?",
@@ -71,9 +73,18 @@ action restore(file: File) {
     return
   }
 
-  if office.attempt(book => book.restore(backup, office.today)) {
-    toasts.show("Backup restored.", kind: :success)
+  {
+    if is_recovery {
+      await shelf.recover(backup, office.today)
+    } else {
+      await office.change(book => book.restore(backup, office.today))
+    }
+  } catch refusal {
+    toasts.show(refusal.sentence, kind: :error, duration: 0s)
+    return
   }
+
+  toasts.show("Backup restored.", kind: :success)
 }
 
 fn contents(book: Book) -> Text {

@@ -70,6 +70,15 @@ test "a saved book that can't be read is left alone, and says so" {
   expect tab.stored_file("books/own")?.text() == "damaged"
 }
 
+test "a book that can't be read can be replaced by a backup" {
+  tab = open_empty("/sales")
+  tab.store_file("books/own", "damaged".bytes)
+  offer(tab, json.encode(small_book()).bytes)
+  tab.click("Restore")
+  tab.reload()
+  expect rows(tab).size == 6
+}
+
 test "what's done in the sample stays out of one's own book, and can be reset" {
   tab = open_small("/setup")
   tab.click("Look at the sample")

@@ -17,7 +17,7 @@ pub type Book { pub register: Register, pub readonly paid: List<PayRun> = [] }
   // Paid statements never change. This covers every method, including any that's added later.
   claim every method { keeps_paid(old @paid, @paid) }
 
-pub Book is Json
+pub Book is Json { is_saved = true }
 
 pub spec fn keeps_paid(was: [PayRun], now: [PayRun]) -> Bool {
   was.size <= now.size and every at, run in was { now[at] == run }

@@ -23,7 +23,9 @@ pub table Refusal       | sentence: Str {
   no_figure             | "Fill in every figure."
   window_too_short      | "A sale has to stay open to reversal at least until its milestone."
   tiers_out_of_order    | "Each tier needs more kits and a larger bonus than the one before it."
-  book_unread           | "This browser won't let the page read your saved book, so nothing can be changed. Try reloading."
+  book_unread           | "Your saved book can't be read, so nothing can be changed. Try reloading."
+  book_changed          | "The book has just been changed in another tab. Look at it, and try again."
+  not_saved             | "The browser couldn't save that, so nothing has changed. The device may be full."
   not_a_backup          | "That file isn't a backup of a commission book, or it's damaged."
   backup_from_future    | "That backup has paid a month that isn't over yet. Check this computer's date."
   backup_lacks_pay      | "That backup would change or remove statements that have been paid, so it can't be restored here."

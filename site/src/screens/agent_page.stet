@@ -97,7 +97,7 @@ view Moves(id: AgentId, agent: Agent) {
       <Change
         from={day}
         what={team}
-        on.remove={_ = office.attempt(book => book.register.roster.forget_move(id, day))}
+        on.remove={_ = await office.attempt(book => book.register.roster.forget_move(id, day))}
       />
     }
   </ul>

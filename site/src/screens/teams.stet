@@ -80,7 +80,7 @@ view TeamSection(id: TeamId, on.rename, on.appoint) {
               from={day}
               what="{name_or_nobody(team.leaders.changes[day])} to lead"
               on.remove={
-                _ = office.attempt(book => book.register.roster.forget_appointment(id, day))
+                _ = await office.attempt(book => book.register.roster.forget_appointment(id, day))
               }
             />
           }

@@ -1,0 +1,62 @@
+import test_tabs { BrowserTab, css, open_blank_tab }
+import ./desk { small_book }
+
+// No tab hears of another's save in this drawer, so it's as if they all acted at the same instant.
+data SilentDrawer { held: List<u8> = json.encode(small_book()).into_bytes() }
+
+SilentDrawer is Drawer {
+  fn read(self) -> Drawer.read { :found(copy @held) }
+
+  fn replace(edit self, seen: List<u8>?, bytes: List<u8>) -> Drawer.replace {
+    if seen != @held { return :refused }
+    @held = bytes
+    :saved
+  }
+}
+
+with test_tabs, Drawer = SilentDrawer {}
+
+fn open_own(address: Str) -> BrowserTab {
+  tab = open_blank_tab()
+  tab.store(:local, "shows-sample", "false")
+  tab.visit(address)
+  tab
+}
+
+test "when two tabs save at once, the book gets both changes" {
+  (paying, adding) = (open_own("/pay"), open_own("/teams"))
+  paying.click("Pay February")
+  adding.click("Add a team")
+  adding.type("Name", "Coast")
+  saves = [(paying, "Mark as paid"), (adding, "Save team")]
+  for at in each([0, 1], [1, 0]) { saves[at].0.click(saves[at].1) }
+  expect open_own("/pay?month=2027-02").texts(css("h1")) == ["Pay for February 2027 Paid"]
+  expect open_own("/teams").texts(css(".team h2")) == ["Lake", "Rift", "Coast"]
+}
+
+test "when two tabs pay a month at once, the second is refused" {
+  tabs = [open_own("/pay"), open_own("/pay")]
+  for tab in tabs { tab.click("Pay February") }
+  for tab in tabs { tab.click("Mark as paid") }
+  expect tabs[1].texts(css("dialog .alert")) == ["That month has been paid, so it can't change."]
+}
+
+test "a correction doesn't undo an installation that's saved at the same instant" {
+  (correcting, installing) = (open_own("/sales/6"), open_own("/sales/6"))
+  correcting.click("Correct")
+  installing.click("Record installation")
+  installing.click("Save installation")
+  correcting.click("Save sale")
+  expect correcting.has_text(css("dialog .alert"), "has been changed in another tab")
+  expect open_own("/sales/6").texts(css("h1")) == ["Akinyi Settling in"]
+}
+
+test "nothing is saved over a book that the browser refuses to read" {
+  Drawer.read.answer_next(:refused)
+  tab = open_own("/teams")
+  tab.click("Add a team")
+  tab.type("Name", "Coast")
+  tab.click("Save team")
+  expect tab.texts(css("dialog .alert")) == [Refusal.book_unread.sentence]
+  expect Drawer.replace.calls.is_empty()
+}
