@@ -60,3 +60,11 @@ test "nothing is saved over a book that the browser refuses to read" {
   expect tab.texts(css("dialog .alert")) == [Refusal.book_unread.sentence]
   expect Drawer.replace.calls.is_empty()
 }
+
+test "a book that the browser refuses to read isn't offered as an empty backup" {
+  Drawer.read.answer_next(:refused)
+  tab = open_own("/setup")
+  expect not tab.is_visible("Download a backup")
+  tab.reload()
+  expect tab.is_visible("Download a backup")
+}

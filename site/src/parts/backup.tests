@@ -70,11 +70,15 @@ test "a saved book that can't be read is left alone, and says so" {
   expect tab.stored_file("books/own")?.text() == "damaged"
 }
 
-test "a book that can't be read can be replaced by a backup" {
+test "a book that can't be read isn't called empty, and is downloaded before a backup replaces it" {
   tab = open_empty("/sales")
   tab.store_file("books/own", "damaged".bytes)
   offer(tab, json.encode(small_book()).bytes)
+  expect tab.is_visible(
+    "It has 6 sales and 3 paid months. It replaces the book that can't be read, which may have later paid statements. A copy of that is downloaded first."
+  )
   tab.click("Restore")
+  expect tab.downloads().map(file => file.text()) == ["damaged"]
   tab.reload()
   expect rows(tab).size == 6
 }
