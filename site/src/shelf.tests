@@ -68,3 +68,12 @@ test "a book that the browser refuses to read isn't offered as an empty backup" 
   tab.reload()
   expect tab.is_visible("Download a backup")
 }
+
+test "no screen shows anything of a book that wasn't read" {
+  Drawer.read.answer_next(each(:refused, :found(concat(["damaged"]))))
+  tab = open_own("/")
+  for screen in ["Sales", "Visits", "Pay", "Teams", "Setup", "Overview"] {
+    tab.click(screen)
+    expect tab.texts(css("h1")) == ["This book can't be read"]
+  }
+}
