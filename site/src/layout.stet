@@ -7,7 +7,6 @@ import widgets/tooltips
 import ./office
 import ./parts/backup { RestoreButton, SampleButton }
 import ./rules/dates { day_text }
-import ./rules/refusal { Refusal }
 
 pub view Layout(children: view()) {
   <div class="shell side">
@@ -34,12 +33,9 @@ pub view Layout(children: view()) {
     <main class="flow">
       if not office.is_ready {
         <p class="muted" role="status">"Opening the book…"</p>
-      } else if office.is_unreadable {
+      } else if office.is_damaged or office.is_refused {
         <Unreadable/>
       } else {
-        if office.is_unavailable {
-          <p class="alert danger" role="alert">{Refusal.book_unread.sentence}</p>
-        }
         if office.is_sample { <SampleNotice/> }
         children()
       }
@@ -70,11 +66,18 @@ view SampleNotice() {
   </aside>
 }
 
-// No screen is drawn, since its first change would save over what might still be recovered.
+// No screen is drawn, since it would show an empty book in place of the real one.
 view Unreadable() {
   <div class="empty">
     <h1>"This book can't be read"</h1>
-    <p>"It's damaged, or was saved by a newer version of this page. It has been left as it is."</p>
-    <div class="row"><RestoreButton/><SampleButton/></div>
+    if office.is_refused {
+      <p>"This browser won't let the page open it, so nothing can be changed. Try reloading."</p>
+    } else {
+      <p>"It's damaged, or was saved by a newer version of this page. It has been left as it is."</p>
+    }
+    <div class="row">
+      if office.is_damaged { <RestoreButton/> }
+      <SampleButton/>
+    </div>
   </div>
 }

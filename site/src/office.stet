@@ -22,8 +22,8 @@ live last_choice = storage.slot("shows-sample", true)
 pub var is_sample = @last_choice.value
 pub var today = local_today()
 
-pub live is_unreadable = not @is_sample and shelf.stored is :damaged(_)
-pub live is_unavailable = not @is_sample and shelf.stored is :refused
+pub live is_damaged = not @is_sample and shelf.stored is :damaged(_)
+pub live is_refused = not @is_sample and shelf.stored is :refused
 
 pub live is_ready = if @is_sample {
   @saved_sample.value is not none

@@ -67,6 +67,7 @@ pub fn recover(take backup: Book, today: Date) {
   :damaged(bytes) = copy @stored else fail Refusal.book_changed
   var restored = Book(Register {})
   restored.restore(backup, today)
+  Files.download(Files.from_bytes("unreadable-book-{today}.json", "application/json", bytes))
   if not await store(bytes, restored) {
     refresh()
     fail Refusal.not_saved

@@ -51,14 +51,13 @@ test "a correction doesn't undo an installation that's saved at the same instant
   expect open_own("/sales/6").texts(css("h1")) == ["Akinyi Settling in"]
 }
 
-test "nothing is saved over a book that the browser refuses to read" {
+test "a change is given up if it isn't saved and the browser then refuses to read the book" {
+  tab = open_own("/pay")
+  tab.click("Pay February")
+  Drawer.replace.answer_next(:refused)
   Drawer.read.answer_next(:refused)
-  tab = open_own("/teams")
-  tab.click("Add a team")
-  tab.type("Name", "Coast")
-  tab.click("Save team")
-  expect tab.texts(css("dialog .alert")) == [Refusal.book_unread.sentence]
-  expect Drawer.replace.calls.is_empty()
+  tab.click("Mark as paid")
+  expect tab.texts(css("h1")) == ["This book can't be read"] and Drawer.replace.calls.size == 1
 }
 
 test "a book that the browser refuses to read isn't offered as an empty backup" {

@@ -62,8 +62,14 @@ action restore(file: File) {
     return
   }
 
-  is_recovery = office.is_unreadable
-  detail = "It has {contents(backup)}. It replaces this book, which has {contents(office.book)}."
+  is_recovery = office.is_damaged
+  replaced = if is_recovery {
+    "the book that can't be read, which may have later paid statements. A copy of that is downloaded first"
+  } else {
+    "this book, which has {contents(office.book)}"
+  }
+
+  detail = "It has {contents(backup)}. It replaces {replaced}."
   if not await dialog.confirm(
     "Restore this backup?",
     detail,
