@@ -70,6 +70,19 @@ test "a saved book that can't be read is left alone, and says so" {
   expect tab.stored_file("books/own")?.text() == "damaged"
 }
 
+test "a saved book that would be refused as a backup isn't paid from either" {
+  (before, after) = each(
+    (`"brought_forward":0`, `"brought_forward":5000`),
+    (`"month":"2027-01"`, `"month":"2030-01"`),
+    (`"agent":2,"percent":100`, `"agent":9,"percent":100`),
+  )
+
+  tab = open_empty("/pay")
+  tab.store_file("books/own", json.encode(small_book()).replace(before, after).bytes)
+  tab.reload()
+  expect tab.texts(css("h1")) == ["This book can't be read"]
+}
+
 test "a book that can't be read isn't called empty, and is downloaded before a backup replaces it" {
   tab = open_empty("/sales")
   tab.store_file("books/own", "damaged".bytes)
