@@ -73,7 +73,9 @@ view Unreadable() {
     if office.is_refused {
       <p>"This browser won't let the page open it, so nothing can be changed. Try reloading."</p>
     } else {
-      <p>"It's damaged, or was saved by a newer version of this page. It has been left as it is."</p>
+      <p>
+        "It's damaged, or was saved by a newer version of this page. It has been left as it is."
+      </p>
     }
     <div class="row">
       if office.is_damaged { <RestoreButton/> }

@@ -27,6 +27,13 @@ action refresh() {
 }
 
 fn load() -> Stored {
+  // Only the roster's agents get statements, so a book that's opened has no other sellers.
+  claim if result is :sound(version) {
+    every _, sale in version.book.register.sales {
+      every share in sale.shares { version.book.register.roster.agents.has(share.agent) }
+    }
+  }
+
   match await Drawer.read() {
     :found(bytes) => {
       found = json.try_decode<Book>(bytes.utf8() else "") else return :damaged(bytes)
