@@ -37,7 +37,7 @@ fn load() -> Stored {
   match await Drawer.read() {
     :found(bytes) => {
       found = json.try_decode<Book>(bytes.utf8() else "") else return :damaged(bytes)
-      :sound(Version { book: found, bytes })
+      if found.is_sound() { :sound(Version { book: found, bytes }) } else { :damaged(bytes) }
     }
     :missing => :sound(Version { book: Book(Register {}), bytes: none })
     else => :refused

@@ -1,4 +1,5 @@
-// Checks the paid statements in a backup, since every later statement is worked out from them.
+// Checks the paid statements in a saved book or a backup, since later ones are worked out from
+// them.
 //
 // They can't be compared with what the register says was earned, as it may have been corrected
 // since. So this checks that they agree with each other, and only name what the register knows.

@@ -98,6 +98,9 @@ pub fn Book.set_tiers(edit self, from: YearMonth, tiers: [Tier]) {
   @register.tiers.set(from.first_day(), sorted)
 }
 
+// Whether a book that was read from a file or from storage agrees with itself.
+pub fn Book.is_sound(self) -> Bool { @register.is_sound() and audit.is_sound(@paid, @register) }
+
 // Takes everything from a backup, provided that it has all the statements that are paid here.
 pub fn Book.restore(edit self, take backup: Book, today: Date) {
   claim if succeeds { identical(self, old backup) } else { identical(self, old self) }
@@ -107,10 +110,7 @@ pub fn Book.restore(edit self, take backup: Book, today: Date) {
     every run in @paid { run.payroll.month < today.year_month() }
   }
 
-  if not backup.register.is_sound() or not audit.is_sound(backup.paid, backup.register) {
-    fail Refusal.not_a_backup
-  }
-
+  if not backup.is_sound() { fail Refusal.not_a_backup }
   if backup.is_paid(today.year_month()) { fail Refusal.backup_from_future }
   if backup.paid.size < @paid.size or backup.paid[..@paid.size] != @paid {
     fail Refusal.backup_lacks_pay
