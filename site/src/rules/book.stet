@@ -29,14 +29,16 @@ pub fn Book.is_paid(self, month: YearMonth) -> Bool {
   @paid.last() is some(run) and month <= run.payroll.month
 }
 
-// The months that aren't paid yet, up to this one. A book begins with its first installation.
-pub fn Book.open_months(self, today: Date) -> List<YearMonth> {
-  if @paid.last() is some(run) {
-    return months_after(run.payroll.month, 1).through(today.year_month())
-  }
-
+// A book begins with its first installation.
+fn Book.next_to_pay(self, today: Date) -> YearMonth {
+  if @paid.last() is some(run) { return months_after(run.payroll.month, 1) }
   first = @register.sales.values().filter_map(sale => sale.installed_on).min() else today
-  min(first, today).year_month().through(today.year_month())
+  min(first, today).year_month()
+}
+
+// The months that aren't paid yet, up to this one.
+pub fn Book.open_months(self, today: Date) -> List<YearMonth> {
+  @next_to_pay(today).through(today.year_month())
 }
 
 pub fn Book.drafts(self, today: Date) -> List<Payroll> {
@@ -60,6 +62,11 @@ pub fn Book.pay(edit self, reviewed: Payroll, reference: Str, today: Date) {
 
   claim if fails { @paid == old @paid }
 
+  // No month is skipped.
+  claim if succeeds and (old @paid).last() is some(run) {
+    run.payroll.month.plus_months(1) == reviewed.month
+  }
+
   // Only a month that's over is paid, and it leaves every agent with just what they've earned.
   claim if succeeds {
     reviewed.month < today.year_month() and reviewed.has_one_each(@register.roster)
@@ -78,9 +85,9 @@ pub fn Book.pay(edit self, reviewed: Payroll, reference: Str, today: Date) {
 
   if @is_paid(reviewed.month) { fail Refusal.month_paid }
   if reviewed.month >= today.year_month() { fail Refusal.month_not_over }
+  if reviewed.month > @next_to_pay(today) { fail Refusal.earlier_month_unpaid }
   drafted = @drafts(today)
   due = drafted.first() else fail Refusal.month_not_over
-  if due.month < reviewed.month { fail Refusal.earlier_month_unpaid }
   if due != reviewed { fail Refusal.figures_changed }
   @paid.push(PayRun { payroll: reviewed, paid_on: today, reference })
 }
