@@ -33,7 +33,14 @@ pub view KitForm(kit: Kit?, on.close) {
       leader_percent: percent,
     }
 
-    await office.change(book => book.register.save_kit(kit?.name, entered))
+    await office.change(book => {
+      if kit is some(opened_with) and not book.register.kits.has(opened_with) {
+        fail Refusal.form_outdated
+      }
+
+      book.register.save_kit(kit?.name, entered)
+    })
+
     on.close()
   }
 

@@ -8,14 +8,19 @@ import ../rules/roster { AgentId, TeamId }
 
 // With no id, it adds an agent, who can join a team at once.
 pub view AgentForm(id: AgentId?, on.close) {
-  var name = id.map(it => office.roster.agent_name(it)) else ""
-  var phone = id.map(it => office.roster.agents[it].phone) else ""
+  var opened_with = id.map(it => office.roster.agents[it])
+  var name = @opened_with?.name else ""
+  var phone = @opened_with?.phone else ""
   var team: Int? = none
   var joined = Day.of(office.today)
   var refusal: Refusal? = none
 
   fn save() {
     await office.change(book => {
+      if id is some(known) and book.register.roster.agents.get(known) != @opened_with {
+        fail Refusal.form_outdated
+      }
+
       agent = book.register.roster.save_agent(id, @name, @phone)
       if @team is some(chosen) {
         book.register.roster.move_agent(agent, TeamId(chosen), @joined else fail Refusal.no_day)
@@ -58,11 +63,19 @@ view TeamField(edit team: Int?) {
 }
 
 pub view TeamForm(id: TeamId?, on.close) {
-  var name = id.map(it => office.roster.team_name(it)) else ""
+  var opened_with = id.map(it => office.roster.team_name(it))
+  var name = @opened_with else ""
   var refusal: Refusal? = none
 
   fn save() {
-    _ = await office.change(book => book.register.roster.save_team(id, @name))
+    await office.change(book => {
+      if id is some(known) and book.register.roster.teams.get(known)?.name != @opened_with {
+        fail Refusal.form_outdated
+      }
+
+      _ = book.register.roster.save_team(id, @name)
+    })
+
     on.close()
   }
 

@@ -78,7 +78,7 @@ pub view SaleForm(id: SaleId?, sale: Sale?, on.close) {
 
     saved = await office.change(book => {
       if id is some(known) and book.register.sales.get(known) != @opened_with {
-        fail Refusal.sale_changed
+        fail Refusal.form_outdated
       }
 
       book.register.save_sale(id, details, office.today)

@@ -87,7 +87,7 @@ test "a correction doesn't undo what another tab recorded meanwhile" {
   other.click("Record installation")
   other.click("Save installation")
   expect refusal(correcting)
-    == ["This sale has been changed in another tab. Close this form, and open it again."]
+    == ["This has been changed in another tab. Close this form, and open it again."]
   expect other.texts(css("h1")) == ["Akinyi Settling in"]
 }
 

@@ -29,6 +29,7 @@ fn tiers_of(rows: [Row]) -> List<Tier> {
 }
 
 pub view TiersForm(on.close) {
+  var opened_with = office.register.tiers
   var from: YearMonth = office.today.year_month()
   var rows = rows_of(office.register.tiers_in(office.today.year_month()))
   var rows_made = @rows.size
@@ -37,7 +38,11 @@ pub view TiersForm(on.close) {
   live first_open = office.drafts.first()?.month else office.today.year_month()
 
   fn save() {
-    await office.change(book => book.set_tiers(@from, tiers_of(@rows)))
+    await office.change(book => {
+      if book.register.tiers != @opened_with { fail Refusal.form_outdated }
+      book.set_tiers(@from, tiers_of(@rows))
+    })
+
     on.close()
   }
 

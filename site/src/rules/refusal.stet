@@ -5,7 +5,7 @@ pub table Refusal       | sentence: Str {
   name_taken            | "That name is already in the book. Add something to tell the two apart."
   already_there         | "That's how things already stand on that day."
   leader_outside        | "A leader has to be in the team on the day that they take over."
-  sale_changed          | "This sale has been changed in another tab. Close this form, and open it again."
+  form_outdated         | "This has been changed in another tab. Close this form, and open it again."
   no_customer           | "Enter the customer's name."
   no_sellers            | "Choose who made the sale."
   bad_shares            | "The shares have to add up to 100%, with each seller named once."
