@@ -188,3 +188,26 @@ test "a statement lists just the customers worth a visit whose staying matters t
 fn kept_in_the_end(register: Register, agent: AgentId) -> Int {
   Earnings(register, year_end).kept_by(agent)
 }
+
+test "a bonus reversal that's given back because of another kit says so" {
+  var register = open_register()
+  ids = [5, 6, 7].map(day => sell(edit register, [(david, 100)], on(1, day)))
+  register.record_return(ids[0], on(1, 9), "", year_end)
+  january = draft(register, [], 1)
+  _ = sell(edit register, [(david, 100)], on(1, 20))
+  expect lines(draft(register, [january], 2), david)[0]
+    == (
+      "Wanjiru: January 2026 bonus reversed",
+      300,
+      "The kit came back on 9 Jan 2026, within 180 days of its installation. That left 3 kits for the month, worth a bonus of KSh 900. This return takes nothing from your bonus of KSh 900. Earlier statements gave −KSh 300 for this, and it now comes to KSh 0.",
+    )
+}
+
+test "a sale from before the book began doesn't say that its own month was paid" {
+  var register = open_register()
+  _ = sell(edit register, [(david, 100)], on(3, 20))
+  march = draft(register, [], 3)
+  _ = sell(edit register, [(david, 100)], on(2, 20))
+  (_, _, why) = lines(draft(register, [march], 4), david)[0]
+  expect why.ends_with("It's late because the records changed after March 2026 was paid.")
+}
