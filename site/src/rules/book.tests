@@ -1,9 +1,11 @@
+import ./dates { month_text }
 import ./fixtures { david, on, open_register, sell, year_end }
 import ./ledger { Item }
 import ./plain
 import ./roster { AgentId }
 import ./sale { SaleId }
-import ./steps { Step, take_step }
+import ./statement { Line }
+import ./steps { Step, register_after, take_step }
 
 fn one_sale() -> Book {
   var book = Book(open_register())
@@ -108,6 +110,38 @@ test "on each pay day, every item on the paid statements comes to what the plain
     owed.retain((_, amount) => amount != 0)
     expect owed == Map()
   })
+}
+
+// Whether what a line says has changed really has, since the last pay day.
+fn gives_true_reason(line: Line, was: Book, now: Book) -> Bool {
+  why = line.wording.why
+  if why.contains("It's late") {
+    return was.paid.any(run => why.ends_with("after {month_text(run.payroll.month)} was paid."))
+  }
+
+  id = line.entry.item.sale else return true
+  (before, after) = (was.register.sales.get(id), now.register.sales.get(id))
+  if why.contains("has been removed") { return after is none }
+  if why.contains("sellers have been corrected") { return before?.shares != after?.shares }
+  if why.contains("have been corrected") or why.contains("are now recorded") {
+    return before != after
+  }
+
+  true
+}
+
+test "a line only blames a change that was made, and only calls a month paid if it was" (
+  first: List<Step>,
+  later: List<Step>,
+) {
+  var book = Book(register_after(first))
+  today = on(each(3, 6), 1)
+  for _ in book.open_months(today)[1..] { pay_next(edit book, today) }
+  was = copy book
+  for step in later { take_step(edit book, step) }
+  lines = book.drafts(today)[0].statements.flat_map(it => it.lines)
+  expect lines.filter(line => not gives_true_reason(line, was, book)).map(it => it.wording.why)
+    == []
 }
 
 test "however records and pay days are mixed, each agent ends up with what they earned" (
