@@ -3,7 +3,7 @@ import time { YearMonth }
 import ./bonus { Bonus, count_text }
 import ./commission
 import ./credit { Kind }
-import ./dates { day_text, month_text }
+import ./dates { day_text, month_text, months_after }
 import ./earnings { Earnings }
 import ./ledger { Difference }
 import ./money { ksh }
@@ -25,7 +25,7 @@ pub fn Context.explain(self, difference: Difference) -> Wording {
   why = if difference.stated != 0 {
     "{basis} Earlier statements gave {ksh(difference.stated)} for this, and it now comes to {ksh(difference.earned)}."
   } else if difference.on.year_month() < @month {
-    "{basis} It's late because the records changed after {month_text(difference.on.year_month())} was paid."
+    "{basis} It's late because the records changed after {month_text(months_after(@month, -1))} was paid."
   } else {
     basis
   }
@@ -62,13 +62,22 @@ fn Context.basis(self, difference: Difference) -> Text {
   if item.kind is :bonus(month) and item.sale is none { return @bonus_basis(month) }
   id = item.sale else panic("only a bonus has no sale")
   sale = @register.sales.get(id) else return "This sale has been removed from the book."
-  if difference.earned == 0 { return @why_withdrawn(sale, item.kind, item.is_reversal) }
+  if difference.earned == 0 and not @is_taken_from_bonus(sale, item.kind) { return @why_withdrawn(sale, item.kind, item.is_reversal) }
   match item.kind {
     :bonus(month) => "{came_back(sale)} {bonus_taken(@earnings.bonuses[(@agent, month)], id)}"
     _ if item.is_reversal => "{came_back(sale)} This takes back what it earned you, and no more."
     :commission(stage) => "{reached(sale, stage)} {share_of(sale, stage, @agent)}"
     :leading(stage, seller) => @leading_basis(sale, stage, seller)
   }
+}
+
+// Such a return can come to cost nothing just because the month's other kits have changed.
+fn Context.is_taken_from_bonus(self, sale: Sale, kind: Kind) -> Bool {
+  kind is :bonus(month)
+    and sale.installed_on?.year_month() == month
+    and sale.percent_of(@agent) > 0
+    and sale.reversal() is some(back)
+    and back.on.year_month() <= @month
 }
 
 fn reached(sale: Sale, stage: Stage) -> Text {
@@ -117,21 +126,25 @@ fn bonus_taken(bonus: Bonus, sale: SaleId) -> Text {
   left = part.count_after_return else panic("the sale was taken back")
   worth = ksh(bonus.worth(left))
   fall = "That left {count_text(left)} for the month, worth a bonus of {worth}."
+  if part.taken_back == 0 {
+    return "{fall} This return takes nothing from your bonus of {ksh(bonus.amount())}."
+  }
+
   limit = if part.taken_back < part.amount { "only the fall to {worth}" } else { "only that" }
   "{fall} This sale's part of your {ksh(bonus.amount())} was {ksh(part.amount)}, and {limit} is taken back."
 }
 
 // Why an item that an earlier statement had now comes to nothing.
 fn Context.why_withdrawn(self, sale: Sale, kind: Kind, is_reversal: Bool) -> Text {
-  if is_reversal {
-    return "As the sale and its return are now recorded, this reversal doesn't apply."
-  }
-
   seller = if kind is :leading(_, member) { member } else { @agent }
   if sale.percent_of(seller) == 0 { return "The sale's sellers have been corrected." }
   if kind is :leading(_, _)
       and commission.leader_of(@register.roster, seller, sale.sold_on) != @agent {
     return "The corrected records show that you didn't lead the seller's team on {day_text(sale.sold_on)}."
+  }
+
+  if is_reversal {
+    return "As the sale and its return are now recorded, this reversal doesn't apply."
   }
 
   if sale.returned is some(back)
@@ -141,5 +154,5 @@ fn Context.why_withdrawn(self, sale: Sale, kind: Kind, is_reversal: Bool) -> Tex
     return "The kit came back on {day_text(back.on)}, before its milestone on {day_text(due)}."
   }
 
-  "The sale's dates or its kit have been corrected."
+  "The sale's dates, kit or shares have been corrected."
 }
