@@ -26,6 +26,15 @@ test "the chart draws each month to one scale" {
   expect style_of(tab, 4, "reversals").contains("height: 47px")
 }
 
+test "what makes up a month's column can be read with the keyboard alone" {
+  tab = open_small("/")
+  tab.focus(css(".month:nth-child(2)"))
+  tab.press("tab")
+  test_tabs.wait(1s)
+  expect tab.texts(role(:tooltip))
+    == ["Commission: KSh 3,003 · Leader's portions: KSh 300 · Bonus: KSh 900"]
+}
+
 test "a new book leads from its first kit to its first pay" {
   tab = open_empty("/")
   tab.click("Add your kits")
