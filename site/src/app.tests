@@ -18,6 +18,17 @@ test "every screen of the sample fits a phone" {
   }
 }
 
+// A team's chart is let off, since its days are all listed under its appointments and its agents.
+test "every tooltip is on something that the keyboard can reach" {
+  set_time_limit(120s)
+  tab = test_tabs.open_tab("/")
+  expect tab.count(css("[data-tip]")) > 0
+  for address in addresses {
+    tab.visit(address)
+    expect tab.count(css("[data-tip]:not(a, button, [tabindex], .chart *)")) == 0
+  }
+}
+
 test "an address that isn't a screen says so" {
   expect open_small("/nowhere").is_visible("There's no such page in this book")
 }
