@@ -7,6 +7,10 @@ import ../rules/statement { Section, earning_sections }
 // The height in pixels that the tallest column and the deepest one share.
 const plot_height = 190
 
+fn makeup(payroll: Payroll) -> Text {
+  earning_sections.map(section => "{section.label}: {ksh(payroll.total_of(section))}").join(" · ")
+}
+
 pub view MonthChart(payrolls: List<Payroll>) {
   live highest = payrolls.map(it => it.earned()).max() else 0
   live deepest = payrolls.map(it => -it.total_of(:reversals)).max() else 0
@@ -20,15 +24,11 @@ pub view MonthChart(payrolls: List<Payroll>) {
         class="month"
         href="/pay?month={payroll.month}"
         aria-label="{month_text(payroll.month)}: {ksh(payroll.earned())} earned, {ksh(reversed)} reversed"
+        data-tip={makeup(payroll)}
       >
         <span class="above" style.height="{height(@highest) + 24}px">
           for section in earning_sections {
-            amount = payroll.total_of(section)
-            <span
-              class="part {section.name}"
-              style.height="{height(amount)}px"
-              data-tip="{section.label}: {ksh(amount)}"
-            ></span>
+            <span class="part {section.name}" style.height="{height(payroll.total_of(section))}px"></span>
           }
           <small>{figure(payroll.earned())}</small>
         </span>
