@@ -28,7 +28,10 @@ pub view MonthChart(payrolls: List<Payroll>) {
       >
         <span class="above" style.height="{height(@highest) + 24}px">
           for section in earning_sections {
-            <span class="part {section.name}" style.height="{height(payroll.total_of(section))}px"></span>
+            <span
+              class="part {section.name}"
+              style.height="{height(payroll.total_of(section))}px"
+            ></span>
           }
           <small>{figure(payroll.earned())}</small>
         </span>

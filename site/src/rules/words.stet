@@ -62,7 +62,10 @@ fn Context.basis(self, difference: Difference) -> Text {
   if item.kind is :bonus(month) and item.sale is none { return @bonus_basis(month) }
   id = item.sale else panic("only a bonus has no sale")
   sale = @register.sales.get(id) else return "This sale has been removed from the book."
-  if difference.earned == 0 and not @is_taken_from_bonus(sale, item.kind) { return @why_withdrawn(sale, item.kind, item.is_reversal) }
+  if difference.earned == 0 and not @is_taken_from_bonus(sale, item.kind) {
+    return @why_withdrawn(sale, item.kind, item.is_reversal)
+  }
+
   match item.kind {
     :bonus(month) => "{came_back(sale)} {bonus_taken(@earnings.bonuses[(@agent, month)], id)}"
     _ if item.is_reversal => "{came_back(sale)} This takes back what it earned you, and no more."
