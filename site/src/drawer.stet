@@ -41,6 +41,13 @@ fn read_file() -> Drawer.read {
 
 // A lock's callback has no result, so this fails if it doesn't save.
 fn replace_file(seen: List<u8>?, bytes: List<u8>) {
+  claim if succeeds { Storage.set_file returned true }
+
+  // Nothing is overwritten that the caller hasn't seen.
+  claim before Storage.set_file(_, _) {
+    last read_file returned held and held == (seen.map(it => Drawer.read.found(it)) else :missing)
+  }
+
   is_as_seen = match await read_file() {
     :found(held) => seen == held
     :missing => seen is none
