@@ -19,12 +19,20 @@ The page opens on a sample book. **Open my own book** starts an empty one.
 
 ## Questions for the owner
 
-The brief leaves these open, so they were decided here.
+The brief leaves these open, so they were decided here. **Please answer the first before the page is
+used for real pay.**
 
+- **Should an agent keep some of a bonus when every kit has come back?** Today they can. A return
+  takes nothing while the other kits still reach the tier, and its part is never taken later. With
+  KSh 900 for three kits, an agent who installs four and loses them all keeps KSh 225, and with ten
+  keeps KSh 630, so sales that won't last can be made to pay. One cure is to take every returned
+  kit's part at once, which can leave less than the kits that stayed would earn alone. The other is
+  to take the earlier parts when the tier falls, so that one return can cost more than its own part.
+  Either could be read as breaking the brief's limit on reversals.
 - **How much of a bonus can a return take back?** Say that five kits earn KSh 5,000, four earn
   nothing, and one comes back. Here the bonus is shared out among the five sales, so the return takes
-  KSh 1,000. The brief could also be read as allowing the whole 5,000. The smaller sum keeps its rule
-  under either reading, but an agent can then keep most of a tier that a returned kit helped to reach.
+  KSh 1,000, and the agent keeps most of a tier that a returned kit helped to reach. The brief could
+  also be read as allowing the whole 5,000.
 - **Who pays the leader?** The supplier does, on top of the sellers' commission. Leaders get the
   portion on their own sales too, and nobody gets it if the team had no leader.
 - **How late can a return still reverse a sale?** Each kit has its own period, which lasts at least
@@ -32,6 +40,11 @@ The brief leaves these open, so they were decided here.
 - **Is a customer worth a visit after their milestone?** The brief only speaks of upcoming
   milestones. One who's at risk stays listed until the kit is safe from reversal, since a return
   costs most in that time.
+- **Does a backup have to be proof against forgery?** One that's been edited with care, and still
+  agrees with itself, is taken as true, and so is a book that's edited like that in the browser.
+  It can add a paid month that never was. Stopping that needs a password or a server.
+- **Should a visit be removable?** It isn't. A later visit overrides it, but one that's logged for the
+  wrong customer can keep them off the list for 30 days.
 
 ## The rules
 
@@ -51,6 +64,10 @@ The brief leaves these open, so they were decided here.
   those in whom its agent has money at stake, and a paid one keeps the list that it had on pay day.
 - A backup is restored only if it has every statement that's already paid in this browser, its paid
   statements agree with each other and with its records, and its paid months are over.
+- A change to your own book shows only once the browser has stored it. A form is refused if another
+  tab has changed its record since it was opened.
+- A saved book that can't be read, or doesn't agree with itself, isn't shown or changed. A backup
+  can replace a damaged one, which is downloaded first.
 
 ## What's proved
 
@@ -63,9 +80,10 @@ in the files that are named, in site/src/rules.
   is the best of that month's tiers that the agent's shares of its installations reach.
   (sale, commission, tally, earnings)
 - **Shared commissions add up to the exact shilling.** At each stage the sellers' credits come to the
-  kit's commission. A bonus's parts add up to the bonus. Each seller's cut, leader's portion and part
-  of a bonus is within a shilling of its exact share, but who gets an odd shilling is only tested.
-  (money, commission, bonus)
+  kit's commission. A bonus's parts add up to the bonus. Each seller's cut and part of a bonus is
+  within a shilling of its exact share. The leaders' percentage is rounded to a shilling before it's
+  shared out in the same way, so with three or more sellers a portion can be up to a shilling and a
+  half from the exact figure. Who gets an odd shilling is only tested. (money, commission, bonus)
 - **A reversal never takes back more than the sale earned, or less than the rules say.** A return is
   a reversal just when it comes within the kit's period, and then takes all of the commission and
   leaders' portions. From a bonus it takes its own sale's part, or less if that leaves the agent with
@@ -78,17 +96,19 @@ in the files that are named, in site/src/rules.
   was a mistake is only tested. (commission, roster, history)
 - **Statements give each agent their own credits, and lose nothing.** In every draft, and every month
   as it's paid, an agent's earlier pay, this pay and what's carried forward add up to their credits,
-  less reversals, through that month. For each sale and each kind of credit, their lines so far add
-  up to what it earned them. Nobody has two statements in a month, and pay is never negative. This
-  covers the agents in the roster. None of its methods removes anyone, and each sale's sellers are
-  checked against it as the sale is saved or restored. That the shortfall shown as brought forward is
-  the one that the last statement carried is only tested. (ledger, statement, accounts, payroll, book)
+  less reversals, through that month. For each sale and each kind of credit, their lines so far add up
+  to what it earned them. Nobody has two statements in a month, and pay is never negative. This covers
+  the agents in the roster. None of its methods removes anyone, and each sale's sellers are checked
+  against it as the sale is saved, and as the book is opened or restored. That the shortfall shown as
+  brought forward is the one that the last statement carried is only tested. (ledger, statement,
+  accounts, payroll, book)
 - **Paid statements never change.** No method of the book, including restoring a backup, changes or
-  removes one. No month is paid twice, or before it's over. Every change that the page makes through
-  `office.change` keeps the paid statements that its tab had, and no other file may open the saved
-  books. Resetting the sample goes around that, and replaces the sample's own. That a month isn't
-  skipped, and that a paid statement is drawn from its saved words alone, is only tested.
-  (book, ../office.stet, and the limit in package.stet)
+  removes one. No month is paid twice, skipped, or paid before it's over. Every save of your own book
+  keeps the paid statements of the book that it was made from, and a change is only reported as made
+  once the browser has said that it's stored. The one other way to save is to replace a damaged book,
+  whose download is started first. That a paid statement is drawn from its saved words alone is only
+  tested. The sample can be reset, paid statements and all.
+  (book, ../shelf.stet, ../office.stet, ../app.stet, and the limit in package.stet)
 - **The customers who are worth a visit are just those that the rule names.** Which visit was the
   last, the sums at stake, and picking out an agent's own customers for a statement are only tested.
   (visits)
@@ -98,10 +118,15 @@ anything that a screen draws or adds up.
 
 ## What's checked at run time
 
-Each backup is checked as it's restored, and the check itself is only tested. Its paid months have to
-follow one another. Each statement has to bring forward what the last one carried, each line has to
-go on from the earlier ones to a sum that the book allows, and all have to name known agents and
-sales. (audit, register)
+Each save checks that the stored book is still the one that was changed, and if it isn't, the change
+is made again on the newer book. It's proved that nothing is written without that check. A lock keeps
+other tabs out between the check and the write, and that was only tried by hand, in Chromium, since
+the tests of two tabs saving at the same instant use a stand-in for the storage. (../drawer.stet)
+
+The book is checked whenever it's opened or restored, and the check itself is only tested. Its paid
+months have to follow one another. Each statement has to bring forward what the last one carried, each
+line has to go on from the earlier ones to a sum that the book allows, and all have to name known
+agents and sales. (audit, register)
 
 ## What's only tested
 
@@ -110,22 +135,20 @@ sales. (audit, register)
   - the credits, and each pay day's statements, match a plain model that shares no code with them;
   - a return costs nobody more than its sale earned them, and leaders match a day-by-day diary;
   - the sum at stake in a visit is what a return would cost, and it's on the right statements;
+  - a correction's line only blames a change that was made;
   - a refused step changes nothing, and whatever book results can be backed up and restored.
 - Each number in a backup is changed in turn. It has to be refused, or leave a book that works.
 - Examples check the words on statements, the order of visits, and what the forms refuse.
 - Page tests read back the figures, lists and charts of a small book that was worked out by hand. They
-  also try mistakes, two tabs at once, backups, a phone's screen and random clicks.
-
-If the browser refuses to read the office's own book, the page refuses to change it. That's neither
-proved nor tested.
+  also try mistakes, two tabs at once, a full device, a book that can't be read, backups, a phone's
+  screen and random clicks.
 
 ## Limits
 
-- Clearing the browser's data erases the book, and nothing stops someone from editing it by hand. A
-  book that can't be read at all can be replaced by any sound backup.
-- A backup isn't signed, so one that's been edited with care, and still agrees with itself, is taken
-  as true.
-- If two tabs save at the very same moment, the later save wins, even if the other paid a month.
+- Clearing the browser's data erases the book, and a browser may do that by itself if the device is
+  short of space or the page goes unused. So keep backups.
+- Serve the page by HTTPS, or from the same computer. Otherwise the browser has no lock, and if two
+  tabs save at the same moment the later save wins, even if the other paid a month.
 - Every change saves the whole book. With 5,000 sales and 40 agents, that took about a third of a
   second in Chromium on the machine that it was written on.
 - Each screen has its own address, so a host has to serve the page for every path.
@@ -133,12 +156,14 @@ proved nor tested.
 ## The code
 
 site/src/rules has the rules, with no vars or views. office.stet holds the open book, and screens/,
-forms/ and parts/ draw it. Tests are beside what they test.
+forms/ and parts/ draw it. shelf.stet opens and saves the office's own book, in the file that
+drawer.stet keeps. Tests are beside what they test.
 
 It uses Stet's look, data tables, dialogs, toasts, tabs, menus, tooltips, MultiSelect, avatars, icons
 and file button. It leaves these parts:
 
 - data_table for a statement's lines, which are a document to print whole, with a sentence under each.
 - tree_view and sortable for teams, since a membership has dates that a tree can't show or a drag give.
-- undo, since each record is corrected where it's shown, and paying must never be undone.
+- storage.records, which shows a change before it's stored, and lets the later of two saves win.
+- undo, since a mistake is corrected where it's shown, and paying must never be undone.
 - shortcuts, since there are six screens and few commands.

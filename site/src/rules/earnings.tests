@@ -24,6 +24,15 @@ test "a return takes the commission, the leader's portion and the sale's part of
   expect earnings.kept_by(amina) == 2 * 100
 }
 
+// README.md asks the owner about this, with these figures.
+test "the parts of kits that came back while the tier still stood are never taken" {
+  (kits, kept) = each((3, 0), (4, 225), (10, 630))
+  var register = open_register()
+  ids = List.filled_by(kits, _ => sell(edit register, [(david, 100)], on(2, 1)))
+  for id in ids { register.record_return(id, on(2, 2), "", year_end) }
+  expect Earnings(register, year_end).kept_by(david) == kept
+}
+
 test "a small return that's entered late doesn't make an earlier one cost more" {
   var register = open_register()
   ids = [1, 2, 3].map(day => sell(edit register, [(david, 100)], on(2, day)))
