@@ -1,5 +1,5 @@
 import ./dates { month_text }
-import ./fixtures { david, on, open_register, sell, year_end }
+import ./fixtures { amina, brian, chebet, david, on, open_register, sell, year_end }
 import ./ledger { Item }
 import ./plain
 import ./roster { AgentId }
@@ -58,6 +58,57 @@ test "a backup is restored only if it's sound and has every paid statement" {
   var elsewhere = Book(Register {})
   elsewhere.restore(json.decode<Book>(json.encode(book)), year_end)
   expect elsewhere == book
+}
+
+// Each of the lines on an agent's next statement, as its sale's number and its amount.
+fn next_lines(book: Book, agent: AgentId, today: Date) -> List<(Int, Int)> {
+  lines = book.drafts(today)[0].statement_for(agent)?.lines else []
+  lines.map(line => (line.entry.item.sale.map(id => Int(id)) else 0, line.entry.amount))
+}
+
+// Brian is paid for four kits in January, and then this many of them come back.
+fn four_kits(returned: Size) -> Book {
+  var book = Book(open_register())
+  ids = [4, 5, 6, 7].map(day => sell(edit book.register, [(brian, 100)], on(1, day)))
+  pay_next(edit book, on(2, 1))
+  for at, id in ids[..returned] {
+    book.register.record_return(id, on(2, 11 + at), "", on(3, 1))
+  }
+
+  book
+}
+
+test "when every kit comes back, so does all of the bonus, with the return that lost the tier" {
+  book = four_kits(4)
+  expect book.paid[0].payroll.statement_for(brian)?.payout() == 4904
+  expect next_lines(book, brian, on(3, 1))
+    == [(1, -1001), (2, -1001), (2, -900), (3, -1001), (4, -1001)]
+  expect book.drafts(on(3, 1))[0].statements.map(it => (it.payee.agent, it.carried_forward()))
+    == [(amina, -400), (brian, -4904)]
+}
+
+test "undoing one return gives back the bonus that a later one took" {
+  var book = four_kits(2)
+  pay_next(edit book, on(3, 1))
+  expect book.paid[1].payroll.statement_for(brian)?.carried_forward() == -2902
+  book.register.forget_return(SaleId(1))
+  expect next_lines(book, brian, on(3, 1)) == [(1, 1001), (2, 900)]
+  expect book.drafts(on(3, 1))[0].statement_for(brian)?.carried_forward() == -1001
+}
+
+test "a small share of a kit can cost a whole step of the bonus" {
+  var book = Book(open_register())
+  book.set_tiers(on(1, 1).year_month(), [
+    Tier { kits: 3, bonus: 900 },
+    Tier { kits: 5, bonus: 2000 },
+  ])
+  for day in 4..8 { _ = sell(edit book.register, [(brian, 100)], on(1, day)) }
+  _ = sell(edit book.register, [(brian, 60), (chebet, 40)], on(1, 8))
+  small = sell(edit book.register, [(brian, 40), (chebet, 60)], on(1, 9))
+  pay_next(edit book, on(2, 1))
+  expect book.paid[0].payroll.statement_for(brian)?.total_of(:bonus) == 2000
+  book.register.record_return(small, on(2, 10), "", on(3, 1))
+  expect next_lines(book, brian, on(3, 1)) == [(6, -400), (6, -1100)]
 }
 
 type Event = record(Step) | pay
