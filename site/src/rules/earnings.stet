@@ -7,7 +7,7 @@ import ./credit { Credit, Kind, Reversal, credited, debited }
 import ./register { Register }
 import ./roster { AgentId }
 import ./sale { SaleId }
-import ./tally { Bonuses, are_bonuses_of, count_in, has_returns }
+import ./tally { Bonuses, are_bonuses_of, count_in, has_returns, standing_in }
 
 pub data Earnings { credits: List<Credit>, bonuses: Bonuses }
 
@@ -35,6 +35,12 @@ pub fn Earnings.new(register: Register, today: Date) -> Earnings {
   claim every agent: AgentId, month: YearMonth {
     bonus_total(result.credits, agent, month)
       == bonus_for(register.tiers_in(month), count_in(register, agent, month))
+  }
+
+  // After reversals, an agent has just the bonus that their unreversed kits earn by themselves.
+  claim every agent: AgentId, month: YearMonth {
+    bonus_kept(result.credits, agent, month)
+      == bonus_for(register.tiers_in(month), standing_in(register, agent, month))
   }
 
   // Each sale is credited with its own part of that, and loses what its return took from the bonus.
@@ -123,6 +129,14 @@ fn commission_credits(register: Register, today: Date) -> List<Credit> {
 
 spec fn bonus_total(credits: [Credit], agent: AgentId, month: YearMonth) -> Int {
   credits.sum(it => if it.agent == agent and it.kind == :bonus(month) { it.amount } else { 0 })
+}
+
+spec fn bonus_kept(credits: [Credit], agent: AgentId, month: YearMonth) -> Int {
+  credits.sum(it => if it.agent == agent and it.kind == :bonus(month) {
+    it.amount - (it.reversal?.amount else 0)
+  } else {
+    0
+  })
 }
 
 spec fn has_part(

@@ -73,6 +73,18 @@ test "nobody keeps less than if the returned sales had never been made" (steps: 
   }
 }
 
+test "everyone has earned just what they would have if the reversed sales had never been made" (
+  steps: List<Step>,
+  returns: List<(Pick, Fortnight)>,
+) {
+  register = register_after(steps + returns.map(((pick, after)) => Step.give_back(pick, after)))
+  var without = copy register
+  without.sales.retain((_, sale) => sale.reversal() is none)
+  for agent in register.roster.agents.keys() {
+    expect Earnings(register, year_end).kept_by(agent) == Earnings(without, year_end).kept_by(agent)
+  }
+}
+
 test "leaders' portions go to those whom a diary would name" (steps: List<Step>) {
   register = register_after(steps)
   credits = Earnings(register, year_end).credits

@@ -21,6 +21,12 @@ pub spec fn count_in(register: Register, agent: AgentId, month: YearMonth) -> In
   register.sales.values().sum(sale => counts_as(sale, agent, month))
 }
 
+// What that count would be if the reversed sales had never been made.
+pub spec fn standing_in(register: Register, agent: AgentId, month: YearMonth) -> Int {
+  register.sales.values()
+    .sum(sale => if sale.reversal() is none { counts_as(sale, agent, month) } else { 0 })
+}
+
 // The bonus goes by the month's tiers, and has just the agent's shares of the month's kits.
 spec fn is_bonus_of(register: Register, agent: AgentId, month: YearMonth, bonus: Bonus) -> Bool {
   bonus.tiers == register.tiers_in(month)
