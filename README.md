@@ -19,20 +19,8 @@ The page opens on a sample book. **Open my own book** starts an empty one.
 
 ## Questions for the owner
 
-The brief leaves these open, so they were decided here. **Please answer the first before the page is
-used for real pay.**
+The brief leaves these open, so they were decided here.
 
-- **Should an agent keep some of a bonus when every kit has come back?** Today they can. A return
-  takes nothing while the other kits still reach the tier, and its part is never taken later. With
-  KSh 900 for three kits, an agent who installs four and loses them all keeps KSh 225, and with ten
-  keeps KSh 630, so sales that won't last can be made to pay. One cure is to take every returned
-  kit's part at once, which can leave less than the kits that stayed would earn alone. The other is
-  to take the earlier parts when the tier falls, so that one return can cost more than its own part.
-  Either could be read as breaking the brief's limit on reversals.
-- **How much of a bonus can a return take back?** Say that five kits earn KSh 5,000, four earn
-  nothing, and one comes back. Here the bonus is shared out among the five sales, so the return takes
-  KSh 1,000, and the agent keeps most of a tier that a returned kit helped to reach. The brief could
-  also be read as allowing the whole 5,000.
 - **Who pays the leader?** The supplier does, on top of the sellers' commission. Leaders get the
   portion on their own sales too, and nobody gets it if the team had no leader.
 - **How late can a return still reverse a sale?** Each kit has its own period, which lasts at least
@@ -51,13 +39,19 @@ used for real pay.**
 - A kit pays one sum at installation, and another once the customer has kept it for a set number of
   days. A sale keeps the terms that its kit had when it was recorded.
 - A bonus goes by the kits installed in a month, where a 30% share is 0.3 of a kit. An agent gets the
-  highest tier that they reach. A returned kit still counts, and its return is a separate reversal.
-- A return within the kit's period reverses its commission and its leaders' portions. It also takes
-  back its part of each seller's bonus, but never leaves them less than the other kits would earn.
+  highest tier that they reach. A statement gives the bonus for all of the month's kits, and each
+  return is a separate reversal.
+- What a sale earned is its commission, its leaders' portions and the difference that it makes to a
+  bonus. Its page and the list of sales show that difference, or the one that it made when it came
+  back. A tier may need each of several sales, or none of them, so these don't add up to the bonus.
+- A return within the kit's period takes back all that the sale earned, so an agent keeps just the
+  bonus that the month's unreversed kits earn by themselves. It takes the whole fall in the bonus,
+  which may be nothing or a whole step. Returns are taken in the order that they were recorded, so
+  undoing one can change what a later one costs.
 - A leader has to be in their team, and stops leading it on moving away.
 - Months are paid in order, once they're over. Anything that's recorded or corrected afterward is a
   line on the next statement. Removing a sale or changing its sellers is a correction and not a
-  reversal, so it can cost a whole tier.
+  reversal.
 - If reversals come to more than a month's earnings, the pay is zero and the rest is carried forward.
 - A customer is worth a visit if the last one found them at risk and a return would still be a
   reversal, or if their milestone is within 21 days and nobody has visited in 30. A statement lists

@@ -8,7 +8,7 @@
 //   5 Mutua    Brian              installed 7 Jan
 //   6 Akinyi   David              sold 25 Feb, not installed
 //
-// November, December and January are paid.
+// November, December and January are paid. Kamau's return takes all of January's bonus.
 import json
 import test_tabs { BrowserTab, css, open_blank_tab }
 import time { Date }
@@ -42,6 +42,13 @@ pub fn small_book() -> Book {
 
   book.register.record_return(SaleId(4), day("2027-02-20"), "Moved away", day("2027-03-01"))
   sell(edit book, "Akinyi", [(david, 100)], "2027-02-25", "")
+  book
+}
+
+// The small book with Kamau's cancellation undone, so that January's tier needs each of its kits.
+pub fn all_standing() -> Book {
+  var book = small_book()
+  book.register.forget_return(SaleId(4))
   book
 }
 

@@ -6,7 +6,7 @@ with test_tabs
 test "paying a month freezes it, and a return that's recorded afterward goes on the next" {
   tab = open_small("/pay")
   tab.click("Pay February")
-  expect tab.is_visible("KSh 249 to 2 agents")
+  expect tab.is_visible("KSh 50 to 1 agent")
   tab.type("Payment reference, if any", "Batch 7")
   tab.click("Mark as paid")
   expect tab.texts(css("h1")) == ["Pay for February 2027 Paid"]
@@ -20,7 +20,7 @@ test "paying a month freezes it, and a return that's recorded afterward goes on 
   tab.visit("/pay?month=2027-02")
   expect rows(tab) == paid
   tab.type("Month", "2027-03")
-  expect rows(tab)[1] == "B Brian – – – −1,301 – – – −KSh 1,301 carried on"
+  expect rows(tab)[1] == "B Brian – – – −1,001 – −401 – −KSh 1,402 carried on"
 }
 
 test "a month can be paid once it's over, even in a page that was left open" {
@@ -52,19 +52,19 @@ test "figures that change in another tab have to be agreed to again" {
   other.click("Save installation")
   paying.click("Mark as paid")
   expect paying.has_text(css("dialog .alert"), "The figures have changed")
-  expect paying.is_visible("KSh 1,250 to 3 agents")
+  expect paying.is_visible("KSh 1,051 to 2 agents")
   paying.click("Mark as paid")
-  expect paying.texts(css(".stats dd"))[3] == "KSh 1,250"
+  expect paying.texts(css(".stats dd"))[4] == "KSh 1,051"
 }
 
 test "the payment list has those who get something, and says if it's a draft" {
-  tab = open_small("/agents/2")
+  tab = open_small("/agents/1")
   tab.click("Edit")
-  tab.type("M-Pesa phone", "0700 000 102")
+  tab.type("M-Pesa phone", "0700 000 101")
   tab.click("Save agent")
   tab.click("Pay")
   tab.click("Payment list")
   file = tab.downloads()[0]
   expect file.name == "pay-2027-02-draft.csv"
-  expect file.text().lines()[1..] == ["Amina,,50", "Brian,0700 000 102,199"]
+  expect file.text().lines()[1..] == ["Amina,0700 000 101,50"]
 }

@@ -43,7 +43,7 @@ pub view SaleActions(id: SaleId, sale: Sale) {
 action undo_return(id: SaleId) {
   skip if running
 
-  detail = "The sale will count again, and anything that was taken back is given back."
+  detail = "The sale will count again. Any commission that was taken back is given back, and bonuses are worked out again with it."
   if await dialog.confirm("Undo this cancellation?", detail, accept: "Undo it") {
     _ = await office.attempt(book => book.register.forget_return(id))
   }

@@ -1,5 +1,5 @@
 import test_tabs { css, open_tab }
-import ../desk { open_small, rows }
+import ../desk { all_standing, open_small, open_with, rows }
 
 with test_tabs
 
@@ -17,15 +17,15 @@ test "an installation earns the first part, but can't come before the sale" {
 }
 
 test "a cancellation says what it will take back, takes just that, and can be undone" {
-  tab = open_small("/sales/3")
+  tab = open_with(all_standing(), "/sales/3")
   before = rows(tab)
   tab.click("Record cancellation")
-  expect tab.texts(css(".preview li")) == ["Amina −100", "Brian −1,301"]
+  expect tab.texts(css(".preview li")) == ["Amina −100", "Brian −1,901"]
   tab.click("Save cancellation")
   expect rows(tab) == [
     "B Brian Seller, at installation 1,001 −1,001 –",
     "A Amina Leader, on Brian's installation 100 −100 –",
-    "B Brian Part of January 2027 bonus 300 −300 –",
+    "B Brian Difference to January 2027 bonus 900 −900 –",
   ]
 
   tab.click("Undo cancellation")

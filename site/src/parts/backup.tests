@@ -24,7 +24,7 @@ test "a backup carries the book to another browser" {
   )
   other.click("Restore")
   other.click("Pay")
-  expect other.texts(css(".stats dd"))[3] == "KSh 249"
+  expect other.texts(css(".stats dd"))[3..] == ["KSh 401", "KSh 50"]
 }
 
 test "a backup from before a pay day can't unpay it" {

@@ -37,7 +37,7 @@ fn edited(before: Str, after: Str) -> Text {
 test "a backup with bonuses, reversals, corrections and shortfalls is restored" {
   book = restored(json.encode(honest()))
   expect book == honest()
-  expect book.drafts(today)[0].statements.map(it => it.brought_forward) == [-100, -1301, -1001]
+  expect book.drafts(today)[0].statements.map(it => it.brought_forward) == [-100, -1901, -1001]
 }
 
 test "a backup from before visits could follow the milestone is still restored" {

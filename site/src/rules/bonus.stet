@@ -1,8 +1,7 @@
 // An agent's bonus for one month, and what happens to it when kits come back.
 //
-// Tiers are steps, so one return can cost a whole step. But a reversal may never take back more
-// than its sale earned. So the bonus is shared out among the sales that made it, and a return takes
-// back its own sale's part at most.
+// Tiers are steps, so a return may cost nothing or a whole step. Either way it takes just the
+// difference that its sale was making to the bonus.
 import json { Json }
 import ./money { Percent, Shillings }
 import ./sale { SaleId }
@@ -39,36 +38,30 @@ pub fn next_tier(tiers: [Tier], count: Int) -> Tier? {
 pub data Part {
   sale: SaleId,
   percent: Percent,
-  amount: Shillings,
   taken_back: Shillings = 0,
   // Once the kit has come back, this is the count that its return left.
   count_after_return: Int? = none,
 }
 
-fn Part.standing(self) -> Int {
+pub fn Part.standing(self) -> Int {
   if @count_after_return is none { @percent } else { 0 }
 }
 
 pub type Bonus { pub readonly tiers: List<Tier>, pub readonly parts: List<Part> }
-  // The parts add up to the tier's bonus exactly.
-  claim @parts.sum(part => part.amount) == bonus_for(@tiers, @parts.sum(part => part.percent))
-  // Each is within a shilling of its exact share.
+  // Returns leave the agent with just what the kits that stayed would have earned by themselves.
+  claim bonus_for(@tiers, @parts.sum(part => part.percent)) - @parts.sum(part => part.taken_back)
+    == bonus_for(@tiers, @parts.sum(part => part.standing()))
+  // Each takes the whole fall that it caused, and a kit that stays loses nothing.
   claim every part in @parts {
-    (part.amount * @parts.sum(it => it.percent) - @parts.sum(it => it.amount) * part.percent).abs()
-      < @parts.sum(it => it.percent)
-  }
-  // No return takes back more than its own sale's part, and a kit that stays loses nothing.
-  claim every part in @parts {
-    part.taken_back <= if part.count_after_return is none { 0 } else { part.amount }
-  }
-  // The agent always keeps at least what the kits that stayed would have earned by themselves.
-  claim @parts.sum(part => part.amount - part.taken_back)
-    >= bonus_for(@tiers, @parts.sum(part => part.standing()))
-  // But a return takes all of its part, unless it has brought the bonus down to just that.
-  claim every part in @parts {
-    if part.count_after_return is some(left) {
-      part.taken_back == part.amount or kept_at(@parts, left) == bonus_for(@tiers, left)
+    match part.count_after_return {
+      some(left) => left + part.percent <= @parts.sum(it => it.percent)
+        and part.taken_back == bonus_for(@tiers, left + part.percent) - bonus_for(@tiers, left)
+      none => part.taken_back == 0
     }
+  }
+  // The count that a return left is that of the kits that stayed or came back after it.
+  claim every part in @parts {
+    if part.count_after_return is some(left) { left == count_after(@parts, left) }
   }
   // Every return lowers the count, so the counts that they left give their order.
   claim every part in @parts {
@@ -76,12 +69,8 @@ pub type Bonus { pub readonly tiers: List<Tier>, pub readonly parts: List<Part> 
       and if part.count_after_return is some(left) { left >= @parts.sum(it => it.standing()) }
   }
 
-// What was left of a bonus once returns had brought its count down to `count`.
-pub spec fn kept_at(parts: [Part], count: Int) -> Int {
-  parts.sum(
-    part => part.amount
-      - if part.count_after_return is some(left) and left >= count { part.taken_back } else { 0 }
-  )
+spec fn count_after(parts: [Part], left: Int) -> Int {
+  parts.sum(it => if it.count_after_return is some(own) and own >= left { 0 } else { it.percent })
 }
 
 // `sales` has the agent's share of each kit that was installed in the month.
@@ -93,33 +82,22 @@ pub fn Bonus.new(tiers: [Tier], sales: [(SaleId, Percent)]) -> Bonus {
     (part.sale, part.percent) == sales[i] and part.count_after_return is none
   }
 
-  percents = sales.map(sale => sale.1)
-  amounts = money.split(bonus_for(tiers, percents.sum()), percents)
-  var parts = List<Part>()
-  for i, (sale, percent) in sales {
-    invariant parts.sum(part => part.amount) == amounts[..i].sum()
-    invariant parts.sum(part => part.percent) == percents[..i].sum()
-    invariant parts.sum(part => part.standing()) == percents[..i].sum()
-
-    parts.push(Part { sale, percent, amount: amounts[i] })
-  }
-
+  parts = sales.map(((sale, percent)) => Part { sale, percent })
   Bonus { tiers: copy tiers, parts }
 }
 
 pub fn Bonus.count(self) -> Int { @parts.sum(part => part.percent) }
 pub fn Bonus.worth(self, count: Int) -> Shillings { bonus_for(@tiers, count) }
 pub fn Bonus.amount(self) -> Shillings { @worth(@count()) }
-pub fn Bonus.kept(self) -> Int { @parts.sum(part => part.amount - part.taken_back) }
 pub fn Bonus.standing(self) -> Int { @parts.sum(part => part.standing()) }
+pub fn Bonus.kept(self) -> Shillings { @worth(@standing()) }
 
-// What the agent would lose if the kit at this position came back now.
-pub fn Bonus.cost_of_return(self, at: Size) -> Shillings {
-  require at < @parts.size
+// What the agent would lose if this many hundredths of a kit came back now.
+pub fn Bonus.cost_of_return(self, count: Int) -> Shillings {
+  require count >= 0
 
-  part = @parts[at]
-  if part.count_after_return is not none { return 0 }
-  min(part.amount, @kept() - bonus_for(@tiers, @standing() - part.percent))
+  standing = @standing()
+  @worth(standing) - @worth(standing - count)
 }
 
 pub fn Bonus.take_back(edit self, at: Size) {
@@ -130,7 +108,7 @@ pub fn Bonus.take_back(edit self, at: Size) {
   claim every i, part in old @parts { i == at or @parts[i] == part }
   claim @tiers == old @tiers
 
-  // The kit stops counting, and the bonus falls toward what the others earn, by its part at most.
+  // The kit stops counting.
   spec was = old @parts[at]
   claim @parts[at] == Part {
     ..was,
@@ -139,16 +117,14 @@ pub fn Bonus.take_back(edit self, at: Size) {
   }
 
   claim if was.count_after_return is none {
-    @standing() == old @standing() - was.percent
-      and @parts[at].count_after_return == @standing()
-      and @kept() == max(old @kept() - was.amount, @worth(@standing()))
+    @standing() == old @standing() - was.percent and @parts[at].count_after_return == @standing()
   } else {
     @parts[at] == was
   }
 
   part = copy @parts[at]
   if part.count_after_return is not none { return }
-  taken_back = @cost_of_return(at)
+  taken_back = @cost_of_return(part.percent)
   count_after_return = @standing() - part.percent
   @parts[at] = Part { ..part, taken_back, count_after_return }
 }

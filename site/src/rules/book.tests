@@ -141,7 +141,7 @@ test "on each pay day, every item on the paid statements comes to what the plain
     var owed = Map<(AgentId, Item), Int>()
     for due in plain.dues(book.register, today) {
       if due.on.year_month() <= month {
-        sale = if due.kind is :bonus(_) { none } else { some(due.sale) }
+        sale = if due.kind is :bonus(_) { none } else { due.sale }
         item = Item { sale, kind: due.kind, is_reversal: false }
         owed.get_or_insert((due.agent, item), 0) += due.amount
       }

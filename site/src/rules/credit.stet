@@ -1,4 +1,4 @@
-// Everything that anyone earns is a credit, and every credit belongs to one sale.
+// Everything that anyone earns is a credit.
 import json { Json }
 import time { Date, YearMonth }
 import ./money { Shillings }
@@ -8,7 +8,8 @@ import ./sale { SaleId, Stage }
 pub type Kind =
   | commission(stage: Stage)
   | leading(stage: Stage, seller: AgentId)
-  // The sale's part of its seller's bonus for the month in which it was installed.
+  // What a month's unreversed kits earn together is one credit, which names no sale. Each reversed
+  // sale has another, for the difference that it made when it came back.
   | bonus(month: YearMonth)
 
 pub Kind is Json
@@ -18,7 +19,7 @@ pub data Reversal { on: Date, amount: Shillings }
 // A reversal exists only inside the credit that it reverses, and can't be larger.
 pub type Credit {
   pub readonly agent: AgentId,
-  pub readonly sale: SaleId,
+  pub readonly sale: SaleId?,
   pub readonly kind: Kind,
   pub readonly on: Date,
   pub readonly amount: Shillings,
@@ -28,7 +29,7 @@ pub type Credit {
 
 pub fn Credit.new(
   agent: AgentId,
-  sale: SaleId,
+  sale: SaleId?,
   kind: Kind,
   on: Date,
   amount: Shillings,

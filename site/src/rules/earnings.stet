@@ -6,7 +6,7 @@ import ./commission { due, follows_sale }
 import ./credit { Credit, Kind, Reversal, credited, debited }
 import ./register { Register }
 import ./roster { AgentId }
-import ./sale { SaleId }
+import ./sale { Sale, SaleId }
 import ./tally { Bonuses, are_bonuses_of, count_in, has_returns, standing_in }
 
 pub data Earnings { credits: List<Credit>, bonuses: Bonuses }
@@ -27,7 +27,9 @@ pub fn Earnings.new(register: Register, today: Date) -> Earnings {
 
   claim every credit in result.credits {
     if credit.kind is not :bonus(_) {
-      register.sales.get(credit.sale) is some(sale) and follows_sale(credit, sale, today)
+      credit.sale is some(id)
+        and register.sales.get(id) is some(sale)
+        and follows_sale(credit, sale, today)
     }
   }
 
@@ -43,7 +45,7 @@ pub fn Earnings.new(register: Register, today: Date) -> Earnings {
       == bonus_for(register.tiers_in(month), standing_in(register, agent, month))
   }
 
-  // Each sale is credited with its own part of that, and loses what its return took from the bonus.
+  // A reversed sale is credited with the fall that its return caused, and loses just that.
   claim are_bonuses_of(register, result.bonuses)
   claim every agent: AgentId, month: YearMonth, id: SaleId {
     has_part(result.credits, agent, month, id, result.bonuses.get((agent, month))?.parts else [])
@@ -77,6 +79,7 @@ proof fn keep_apart(commissions: [Credit], parts: [Credit]) {
 
   claim every agent: AgentId, month: YearMonth {
     bonus_total(commissions + parts, agent, month) == bonus_total(parts, agent, month)
+      and bonus_kept(commissions + parts, agent, month) == bonus_kept(parts, agent, month)
   }
 }
 
@@ -90,6 +93,7 @@ fn without_zeros(take credits: List<Credit>) -> List<Credit> {
 
   claim every agent: AgentId, month: YearMonth {
     bonus_total(result, agent, month) == bonus_total(old credits, agent, month)
+      and bonus_kept(result, agent, month) == bonus_kept(old credits, agent, month)
   }
 
   credits.retain(credit => credit.amount > 0)
@@ -107,7 +111,9 @@ fn commission_credits(register: Register, today: Date) -> List<Credit> {
   }
 
   claim every credit in result {
-    register.sales.get(credit.sale) is some(sale) and follows_sale(credit, sale, today)
+    credit.sale is some(id)
+      and register.sales.get(id) is some(sale)
+      and follows_sale(credit, sale, today)
   }
 
   var credits = List<Credit>()
@@ -146,17 +152,17 @@ spec fn has_part(
   id: SaleId,
   parts: [Part],
 ) -> Bool {
-  credited(credits, agent, id, :bonus(month))
-      == parts.sum(part => if part.sale == id { part.amount } else { 0 })
-    and debited(credits, agent, id, :bonus(month))
-      == parts.sum(part => if part.sale == id { part.taken_back } else { 0 })
+  fall = parts.sum(part => if part.sale == id { part.taken_back } else { 0 })
+  credited(credits, agent, id, :bonus(month)) == fall
+    and debited(credits, agent, id, :bonus(month)) == fall
 }
 
-// A bonus is earned as its month ends, and a part is reversed on the day that its kit comes back.
+// A bonus is earned as its month ends, and falls only on a day when a kit comes back.
 spec fn is_dated(credit: Credit, month: YearMonth, register: Register) -> Bool {
-  credit.on == month.last_day()
-    and register.sales.get(credit.sale) is some(sale)
-    and credit.reversal?.on == sale.reversal()?.on
+  credit.on == month.last_day() and match credit.sale {
+    some(id) => register.sales.get(id) is some(sale) and credit.reversal?.on == sale.reversal()?.on
+    none => credit.reversal is none
+  }
 }
 
 fn all_bonus_credits(register: Register, bonuses: Bonuses) -> List<Credit> {
@@ -167,6 +173,7 @@ fn all_bonus_credits(register: Register, bonuses: Bonuses) -> List<Credit> {
 
   claim every agent: AgentId, month: YearMonth {
     bonus_total(result, agent, month) == (bonuses.get((agent, month))?.amount() else 0)
+      and bonus_kept(result, agent, month) == (bonuses.get((agent, month))?.kept() else 0)
   }
 
   claim every agent: AgentId, month: YearMonth, id: SaleId {
@@ -182,6 +189,11 @@ fn all_bonus_credits(register: Register, bonuses: Bonuses) -> List<Credit> {
     invariant every agent: AgentId, month: YearMonth {
       bonus_total(credits, agent, month)
         == if _rest.has((agent, month)) { 0 } else { bonuses.get((agent, month))?.amount() else 0 }
+    }
+
+    invariant every agent: AgentId, month: YearMonth {
+      bonus_kept(credits, agent, month)
+        == if _rest.has((agent, month)) { 0 } else { bonuses.get((agent, month))?.kept() else 0 }
     }
 
     invariant every agent: AgentId, month: YearMonth, id: SaleId {
@@ -208,28 +220,24 @@ fn bonus_credits(
 ) -> List<Credit> {
   proved require has_returns(register, bonus.parts)
   claim result.sum(credit => credit.amount) == bonus.amount()
-  claim result.size == bonus.parts.size
+  claim bonus_kept(result, agent, month) == bonus.kept()
   claim every credit in result {
     credit.agent == agent and credit.kind == :bonus(month) and is_dated(credit, month, register)
   }
 
   claim every id: SaleId { has_part(result, agent, month, id, bonus.parts) }
-  claim every i, part in bonus.parts {
-    result[i].sale == part.sale
-      and result[i].amount == part.amount
-      and result[i].taken_back() == part.taken_back
-  }
 
-  var credits = List<Credit>()
+  (kind, on) = (Kind.bonus(month), month.last_day())
+  var credits: List<Credit> = [Credit(agent, none, kind, on, bonus.kept(), none)]
   for at, part in bonus.parts {
-    invariant credits.sum(credit => credit.amount) == bonus.parts[..at].sum(done => done.amount)
+    invariant credits.sum(credit => credit.amount)
+      == bonus.kept() + bonus.parts[..at].sum(done => done.taken_back)
+    invariant bonus_kept(credits, agent, month) == bonus.kept()
     invariant every id: SaleId { has_part(credits, agent, month, id, bonus.parts[..at]) }
-    invariant credits.size == at
-      and every i in 0..at { credits[i].taken_back() == bonus.parts[i].taken_back }
 
-    back = register.sales[part.sale].reversal()
-    reversal = back.map(it => Reversal { on: it.on, amount: part.taken_back })
-    credits.push(Credit(agent, part.sale, :bonus(month), month.last_day(), part.amount, reversal))
+    back = register.sales[part.sale].reversal() else continue
+    reversal = Reversal { on: back.on, amount: part.taken_back }
+    credits.push(Credit(agent, part.sale, kind, on, part.taken_back, reversal))
   }
 
   credits
@@ -240,8 +248,10 @@ pub fn Earnings.kept_by(self, agent: AgentId) -> Int {
   @credits.sum(credit => if credit.agent == agent { credit.kept() } else { 0 })
 }
 
-// What an agent would lose from a month's bonus if this sale's kit came back now.
-pub fn Earnings.bonus_at_stake(self, agent: AgentId, month: YearMonth, sale: SaleId) -> Int {
+// The difference that a sale makes to an agent's bonus, which they'd lose if it were reversed now.
+pub fn Earnings.bonus_at_stake(self, agent: AgentId, sale: Sale) -> Int {
+  if sale.reversal() is not none { return 0 }
+  month = (sale.installed_on else return 0).year_month()
   bonus = @bonuses.get((agent, month)) else return 0
-  bonus.cost_of_return(bonus.parts.find_where(part => part.sale == sale) else return 0)
+  bonus.cost_of_return(sale.percent_of(agent))
 }

@@ -2,6 +2,7 @@ import ./bonus { Tier }
 import ./dates { days_after }
 import ./fixtures { amina, brian, david, on, open_register, sell, year_end }
 import ./plain { Due, leader_by_diary }
+import ./story
 import ./steps { Fortnight, Pick, Step, later_day, picked, register_after }
 
 test "a bonus goes by the month of installation, and by that month's tiers" {
@@ -15,21 +16,28 @@ test "a bonus goes by the month of installation, and by that month's tiers" {
   expect bonuses.map((_, bonus) => Int(bonus.amount())) == [0, 900, 1200]
 }
 
-test "a return takes the commission, the leader's portion and the sale's part of the bonus" {
+test "a return takes the commission, the leader's portion and the fall in the bonus" {
   var register = open_register()
   ids = [1, 2, 3].map(day => sell(edit register, [(brian, 100)], on(2, day)))
   register.record_return(ids[0], on(3, 5), "", year_end)
   earnings = Earnings(register, on(3, 31))
-  expect earnings.kept_by(brian) == 2 * 1001 + 900 - 300
+  expect earnings.kept_by(brian) == 2 * 1001
   expect earnings.kept_by(amina) == 2 * 100
 }
 
-// README.md asks the owner about this, with these figures.
-test "the parts of kits that came back while the tier still stood are never taken" {
-  (kits, kept) = each((3, 0), (4, 225), (10, 630))
+test "nothing is kept when every kit has come back, however many there were" {
+  kits = each(3, 4, 10)
   var register = open_register()
   ids = List.filled_by(kits, _ => sell(edit register, [(david, 100)], on(2, 1)))
   for id in ids { register.record_return(id, on(2, 2), "", year_end) }
+  expect Earnings(register, year_end).kept_by(david) == 0
+}
+
+test "a return after the kit's period takes nothing from the bonus" {
+  (back_on, kept) = each((on(6, 29), 2 * 2501), (on(6, 30), 3 * 2501 + 900))
+  var register = open_register()
+  ids = List.filled_by(3, _ => sell(edit register, [(david, 100)], on(1, 1)))
+  register.record_return(ids[0], back_on, "", year_end)
   expect Earnings(register, year_end).kept_by(david) == kept
 }
 
@@ -42,7 +50,7 @@ test "a small return that's entered late doesn't make an earlier one cost more" 
   register.record_return(small, on(3, 1), "", year_end)
   parts = Earnings(register, on(3, 31)).bonuses[(david, on(2, 1).year_month())].parts
   expect parts.filter(part => part.taken_back > 0).map(part => (part.sale, Int(part.taken_back)))
-    == [(small, 22)]
+    == [(small, 900)]
 }
 
 test "recording a return costs nobody more than that sale had earned them" (
@@ -53,15 +61,34 @@ test "recording a return costs nobody more than that sale had earned them" (
   var register = register_after(steps)
   id = picked(register, pick) else return
   before = Earnings(register, year_end)
+  shown = story.portions(id, register, before, year_end)
   register.record_return(id, later_day(register, id, after), "", year_end) catch _ { return }
   now = Earnings(register, year_end)
   for agent in register.roster.agents.keys() {
-    earned =
-      before.credits.sum(it => if it.agent == agent and it.sale == id { it.amount } else { 0 })
+    earned = shown.sum(it => if it.agent == agent { it.earned } else { 0 })
     expect 0 <= before.kept_by(agent) - now.kept_by(agent) <= earned
   }
 
-  expect now.credits.filter(it => it.sale != id) == before.credits.filter(it => it.sale != id)
+  expect now.credits.filter(it => it.sale is some(other) and other != id)
+    == before.credits.filter(it => it.sale is some(other) and other != id)
+}
+
+test "a sale's page shows what each person would lack without it, and no more taken back" (
+  steps: List<Step>,
+) {
+  register = register_after(steps)
+  earnings = Earnings(register, year_end)
+  for id in register.sales.keys() {
+    var without = copy register
+    without.remove_sale(id)
+    others = Earnings(without, year_end)
+    shown = story.portions(id, register, earnings, year_end)
+    expect shown.all(it => it.taken_back <= it.earned)
+    for agent in register.roster.agents.keys() {
+      expect shown.sum(it => if it.agent == agent { it.earned - it.taken_back } else { 0 })
+        == earnings.kept_by(agent) - others.kept_by(agent)
+    }
+  }
 }
 
 test "nobody keeps less than if the returned sales had never been made" (steps: List<Step>) {

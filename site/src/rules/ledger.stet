@@ -68,7 +68,7 @@ pub fn entries_through(month: YearMonth, credits: [Credit]) -> List<Entry> {
     }
 
     if credit.on.year_month() <= month {
-      sale = if credit.kind is :bonus(_) { none } else { some(credit.sale) }
+      sale = if credit.kind is :bonus(_) { none } else { credit.sale }
       item = Item { sale, kind: credit.kind, is_reversal: false }
       entries.push(Entry { item, on: credit.on, amount: credit.amount })
     }

@@ -41,7 +41,7 @@ test "a shared sale is explained to a seller and to their leader" {
   ]
 }
 
-test "a bonus is explained, and so is the limit on its reversal" {
+test "a bonus is explained, and so is its reversal" {
   var register = open_register()
   ids = [5, 6, 7].map(day => sell(edit register, [(david, 100)], on(1, day)))
   january = draft(register, [], 1)
@@ -62,8 +62,8 @@ test "a bonus is explained, and so is the limit on its reversal" {
     ),
     (
       "Wanjiru: January 2026 bonus reversed",
-      -300,
-      "{back} That left 2 kits for the month, worth a bonus of KSh 0. This sale's part of your KSh 900 was KSh 300, and only that is taken back.",
+      -900,
+      "{back} That took the month's count from 3 kits to 2 kits, and your bonus from KSh 900 to KSh 0.",
     ),
   ]
 }
@@ -151,15 +151,16 @@ test "an agent's visits go by their own stake, and not by everyone's" {
   expect calls.map(call => call.sale) == [large, small]
 }
 
-test "a bonus reversal that's less than the sale's part says why" {
+test "a bonus reversal gives the count and the bonus as earlier returns had left them" {
   var register = open_register()
   register.tiers.set(on(1, 1), [Tier { kits: 1, bonus: 900 }, Tier { kits: 2, bonus: 1000 }])
   ids = [5, 6].map(day => sell(edit register, [(david, 100)], on(1, day)))
   january = draft(register, [], 1)
-  register.record_return(ids[0], on(2, 9), "", year_end)
-  (_, amount, why) = lines(draft(register, [january], 2), david)[1]
-  expect amount == -100
-  expect why.ends_with("was KSh 500, and only the fall to KSh 900 is taken back.")
+  for id in ids { register.record_return(id, on(2, 9), "", year_end) }
+  [_, _, first, second] = lines(draft(register, [january], 2), david) else panic("four lines")
+  expect (first.1, second.1) == (-100, -900)
+  expect first.2.ends_with("from 2 kits to 1 kit, and your bonus from KSh 1,000 to KSh 900.")
+  expect second.2.ends_with("from 1 kit to 0 kits, and your bonus from KSh 900 to KSh 0.")
 }
 
 test "a statement lists just the customers worth a visit whose staying matters to that agent" (
@@ -198,8 +199,8 @@ test "a bonus reversal that's given back because of another kit says so" {
   expect lines(draft(register, [january], 2), david)[0]
     == (
       "Wanjiru: January 2026 bonus reversed",
-      300,
-      "The kit came back on 9 Jan 2026, within 180 days of its installation. That left 3 kits for the month, worth a bonus of KSh 900. This return takes nothing from your bonus of KSh 900. Earlier statements gave −KSh 300 for this, and it now comes to KSh 0.",
+      900,
+      "The kit came back on 9 Jan 2026, within 180 days of its installation. That took the month's count from 4 kits to 3 kits, and left your bonus at KSh 900. Earlier statements gave −KSh 900 for this, and it now comes to KSh 0.",
     )
 }
 

@@ -9,7 +9,7 @@ import ./sale { Sale, SaleId, Stage }
 
 pub data Due {
   agent: AgentId,
-  sale: SaleId,
+  sale: SaleId?,
   kind: Kind,
   on: Date,
   amount: Int,
@@ -58,33 +58,33 @@ fn commissions(register: Register, id: SaleId, today: Date) -> List<Due> {
   found
 }
 
+// The agent keeps what the unreversed kits earn. Each reversed sale earned the difference between
+// the bonus with it and without it, once the returns that were recorded before it had gone.
 fn bonus(register: Register, agent: AgentId, month: YearMonth) -> List<Due> {
-  var ids = List<SaleId>(), percents = List<Int>()
-  for id, sale in register.sales {
-    if sale.installed_on?.year_month() != month { continue }
-    ids.push(id)
-    percents.push(sale.shares.sum(share => if share.agent == agent { share.percent } else { 0 }))
-  }
-
-  whole = worth(register, month, percents.sum())
-  if whole == 0 { return [] }
-  var found = List.filled_by(ids.size, at => Due {
-    agent,
-    sale: ids[at],
-    kind: :bonus(month),
-    on: month.last_day(),
-    amount: part_of(whole, percents, at),
-    back_on: reversed_on(register.sales[ids[at]]),
-    taken_back: 0,
+  ids = register.sales.keys().filter(id => register.sales[id].installed_on?.year_month() == month)
+  reversed = ids
+    .filter(id => reversed_on(register.sales[id]) is not none)
+    .sorted_by(id => register.sales[id].returned?.number else 0)
+  bonuses = List.filled_by(reversed.size + 1, gone => {
+    shares =
+      ids.filter(id => not reversed[..gone].has(id)).flat_map(id => register.sales[id].shares)
+    worth(register, month, shares.sum(it => if it.agent == agent { it.percent } else { 0 }))
   })
 
-  var kept = whole, count = percents.sum()
-  positions = List.filled_by(ids.size, at => at)
-  for at in positions.sorted_by(it => register.sales[ids[it]].returned?.number else 0) {
-    if found[at].back_on is none { continue }
-    count -= percents[at]
-    left = max(kept - found[at].amount, worth(register, month, count))
-    (found[at].taken_back, kept) = (kept - left, left)
+  kept = Due {
+    agent,
+    sale: none,
+    kind: :bonus(month),
+    on: month.last_day(),
+    amount: bonuses[reversed.size],
+    back_on: none,
+    taken_back: 0,
+  }
+
+  var found: List<Due> = [kept]
+  for at, id in reversed {
+    (fall, back_on) = (bonuses[at] - bonuses[at + 1], reversed_on(register.sales[id]))
+    found.push(Due { ..kept, sale: id, amount: fall, back_on, taken_back: fall })
   }
 
   found

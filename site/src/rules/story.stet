@@ -59,6 +59,14 @@ pub fn portions(id: SaleId, register: Register, earnings: Earnings, today: Date)
   })
 
   sale = register.sales[id]
+  if sale.installed_on is some(day) {
+    label = words.role(:bonus(day.year_month()), register.roster)
+    for share in sale.shares {
+      earned = earnings.bonus_at_stake(share.agent, sale)
+      found.push(Portion { agent: share.agent, label, earned })
+    }
+  }
+
   for stage in Stage.all {
     if sale.returned is not none or sale.reached_on(stage, today) is not none { continue }
     for cut in commission.cuts(sale, register.roster, stage) {

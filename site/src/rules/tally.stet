@@ -10,8 +10,8 @@ pub type Bonuses = Map<(AgentId, YearMonth), Bonus>
 type Counted = Map<(AgentId, YearMonth), List<(SaleId, Percent)>>
 
 // The hundredths of a kit that a sale adds to an agent's count for a month. A kit counts in the
-// month of its installation, even if it has come back since. Its return is then a reversal like any
-// other, which can't cost more than the sale earned.
+// month of its installation, even if it has come back since. Its return is then a reversal, which
+// takes back the difference that it made.
 spec fn counts_as(sale: Sale, agent: AgentId, month: YearMonth) -> Int {
   if sale.installed_on?.year_month() != month { return 0 }
   sale.shares.sum(share => if share.agent == agent { share.percent } else { 0 })
@@ -31,6 +31,7 @@ pub spec fn standing_in(register: Register, agent: AgentId, month: YearMonth) ->
 spec fn is_bonus_of(register: Register, agent: AgentId, month: YearMonth, bonus: Bonus) -> Bool {
   bonus.tiers == register.tiers_in(month)
     and bonus.parts.sum(part => part.percent) == count_in(register, agent, month)
+    and bonus.parts.sum(part => part.standing()) == standing_in(register, agent, month)
     and every id, sale in register.sales {
       bonus.parts.sum(part => if part.sale == id { part.percent } else { 0 })
         == counts_as(sale, agent, month)
@@ -68,7 +69,7 @@ pub spec fn are_bonuses_of(register: Register, all: Bonuses) -> Bool {
   every agent: AgentId, month: YearMonth {
     match all.get((agent, month)) {
       some(bonus) => is_bonus_of(register, agent, month, bonus)
-      none => count_in(register, agent, month) == 0
+      none => count_in(register, agent, month) == 0 and standing_in(register, agent, month) == 0
     }
   }
 }
@@ -101,7 +102,15 @@ spec fn gathered(counted: Counted, agent: AgentId, month: YearMonth, from: SaleI
   }
 }
 
+spec fn unreversed(register: Register, sales: [(SaleId, Percent)]) -> Int {
+  sales.sum(sale => if register.sales.get(sale.0)?.reversal() is none { sale.1 } else { 0 })
+}
+
 fn counted_sales(register: Register) -> Counted {
+  claim every agent: AgentId, month: YearMonth {
+    unreversed(register, result.get((agent, month)) else []) == standing_in(register, agent, month)
+  }
+
   claim every agent: AgentId, month: YearMonth {
     gathered(result, agent, month, none) == count_in(register, agent, month)
       and every id, sale in register.sales {
@@ -115,6 +124,12 @@ fn counted_sales(register: Register) -> Counted {
       gathered(counted, agent, month, none)
         == register.sales.values()[..register.sales.size - _rest.size()]
           .sum(done => counts_as(done, agent, month))
+    }
+
+    invariant every agent: AgentId, month: YearMonth {
+      unreversed(register, counted.get((agent, month)) else [])
+        == register.sales.values()[..register.sales.size - _rest.size()]
+          .sum(done => if done.reversal() is none { counts_as(done, agent, month) } else { 0 })
     }
 
     invariant every agent: AgentId, month: YearMonth {
@@ -136,8 +151,24 @@ fn count_sale(edit counted: Counted, id: SaleId, sale: Sale) {
       == if from is none or from == id { counts_as(sale, agent, month) } else { 0 }
   }
 
+  claim every register: Register, agent: AgentId, month: YearMonth {
+    unreversed(register, counted.get((agent, month)) else [])
+        - unreversed(register, (old counted).get((agent, month)) else [])
+      == if register.sales.get(id)?.reversal() is none { counts_as(sale, agent, month) } else { 0 }
+  }
+
   installed = (sale.installed_on else return).year_month()
   for at, share in sale.shares {
+    invariant every register: Register, agent: AgentId, month: YearMonth {
+      unreversed(register, counted.get((agent, month)) else [])
+          - unreversed(register, (old counted).get((agent, month)) else [])
+        == if month == installed and register.sales.get(id)?.reversal() is none {
+          sale.shares[..at].sum(done => if done.agent == agent { done.percent } else { 0 })
+        } else {
+          0
+        }
+    }
+
     invariant every agent: AgentId, month: YearMonth, from: SaleId? {
       gathered(counted, agent, month, from) - gathered(old counted, agent, month, from)
         == if month == installed and (from is none or from == id) {
@@ -154,6 +185,7 @@ fn count_sale(edit counted: Counted, id: SaleId, sale: Sale) {
 fn after_returns(register: Register, month: YearMonth, sales: [(SaleId, Percent)]) -> Bonus {
   claim result.tiers == register.tiers_in(month)
   claim result.parts.sum(part => part.percent) == sales.sum(sale => sale.1)
+  claim result.parts.sum(part => part.standing()) == unreversed(register, sales)
   claim every id: SaleId {
     result.parts.sum(part => if part.sale == id { part.percent } else { 0 })
       == sales.sum(sale => if sale.0 == id { sale.1 } else { 0 })

@@ -76,7 +76,7 @@ pub fn upcoming(register: Register, earnings: Earnings, today: Date) -> List<Mil
       due,
       days_left: days_between(today, due),
       advice,
-      stakes: stakes_in(id, sale, register, earnings, today),
+      stakes: stakes_in(sale, register, earnings, today),
     })
   }
 
@@ -110,14 +110,7 @@ fn advise(days_left: Int, last_visit: Visit?, today: Date) -> Advice {
   :due_soon
 }
 
-fn stakes_in(
-  id: SaleId,
-  sale: Sale,
-  register: Register,
-  earnings: Earnings,
-  today: Date,
-) -> List<Stake> {
-  month = (sale.installed_on else return []).year_month()
+fn stakes_in(sale: Sale, register: Register, earnings: Earnings, today: Date) -> List<Stake> {
   var stakes = Map<AgentId, Stake>()
   is_earned = sale.reached_on(:stay, today) is not none
   for agent, amount in commission.payees(sale, register.roster, :stay) {
@@ -126,7 +119,7 @@ fn stakes_in(
   }
 
   for agent, amount in commission.payees(sale, register.roster, :installation) {
-    from_bonus = earnings.bonus_at_stake(agent, month, id)
+    from_bonus = earnings.bonus_at_stake(agent, sale)
     stakes.get_or_insert(agent, Stake { agent }).to_lose += amount + from_bonus
   }
 

@@ -51,7 +51,7 @@ test "the larger stake comes first, and counts the leader and the bonus" {
   found = milestones(register, on(3, 20))
   expect found.map(it => it.id) == ids + [alone]
   expect found[0].stakes == [
-    Stake { agent: brian, to_earn: 1500, to_lose: 1001 + 300 },
+    Stake { agent: brian, to_earn: 1500, to_lose: 1001 + 900 },
     Stake { agent: amina, to_earn: 150, to_lose: 100 },
   ]
 }

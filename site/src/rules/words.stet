@@ -45,7 +45,7 @@ pub fn role(kind: Kind, roster: Roster) -> Text {
   match kind {
     :commission(stage) => "Seller, at {stage.label}"
     :leading(stage, seller) => "Leader, on {roster.agent_name(seller)}'s {stage.label}"
-    :bonus(month) => "Part of {month_text(month)} bonus"
+    :bonus(month) => "Difference to {month_text(month)} bonus"
   }
 }
 
@@ -127,14 +127,11 @@ fn came_back(sale: Sale) -> Text {
 fn bonus_taken(bonus: Bonus, sale: SaleId) -> Text {
   part = bonus.parts.first_where(it => it.sale == sale) else panic("the sale is in its bonus")
   left = part.count_after_return else panic("the sale was taken back")
-  worth = ksh(bonus.worth(left))
-  fall = "That left {count_text(left)} for the month, worth a bonus of {worth}."
-  if part.taken_back == 0 {
-    return "{fall} This return takes nothing from your bonus of {ksh(bonus.amount())}."
-  }
-
-  limit = if part.taken_back < part.amount { "only the fall to {worth}" } else { "only that" }
-  "{fall} This sale's part of your {ksh(bonus.amount())} was {ksh(part.amount)}, and {limit} is taken back."
+  was = left + part.percent
+  count = "That took the month's count from {count_text(was)} to {count_text(left)}"
+  (before, after) = (ksh(bonus.worth(was)), ksh(bonus.worth(left)))
+  if part.taken_back == 0 { return "{count}, and left your bonus at {after}." }
+  "{count}, and your bonus from {before} to {after}."
 }
 
 // Why an item that an earlier statement had now comes to nothing.

@@ -7,18 +7,22 @@ test "an agent's page adds up what they've earned, been paid and have to come" {
   tab = open_small("/agents/2")
   expect tab.texts(css("hgroup")) == ["Brian Member of Lake"]
   expect tab.texts(css(".stats div")) == [
-    "Earned, after reversals KSh 5,704",
+    "Earned, after reversals KSh 5,104",
     "Paid out KSh 5,505",
-    "Still to pay KSh 199",
+    "To come off later pay KSh 401",
     "Waiting on milestones KSh 3,900",
   ]
   expect tab.texts(css(".statements li")) == [
     "March 2027 Still running KSh 0",
-    "February 2027 Ready to pay KSh 199",
+    "February 2027 Ready to pay KSh 0",
     "January 2027 Paid KSh 3,903",
     "December 2026 Paid KSh 601",
     "November 2026 Paid KSh 1,001",
   ]
+
+  tab.visit("/agents/1")
+  expect tab.texts(css(".stats div"))[2] == "Still to pay KSh 50"
+  expect tab.texts(css(".statements li"))[1] == "February 2027 Ready to pay KSh 50"
 }
 
 test "an agent's earlier sales stay with their old leader when they move" {

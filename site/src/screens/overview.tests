@@ -5,7 +5,7 @@ with test_tabs
 
 test "the overview says what's due, what's waiting and whom to visit" {
   tab = open_small("/")
-  expect tab.texts(css(".due p, .due strong")) == ["February 2027 is ready to pay", "KSh 249"]
+  expect tab.texts(css(".due p, .due strong")) == ["February 2027 is ready to pay", "KSh 50"]
   expect tab.texts(css(".hero dd")) == ["KSh 4,950", "3", "1"]
   expect tab.texts(css(".top-visits li")) == ["Otieno KSh 2,751 at stake, due in 11 days Due soon"]
 }
@@ -17,13 +17,13 @@ fn style_of(tab: BrowserTab, month: Int, part: Str) -> Text {
 test "the chart draws each month to one scale" {
   tab = open_small("/")
   expect tab.texts(css(".month"))
-    == ["1,101 Nov", "1,101 Dec", "4,203 Jan", "1,650 −1,401 Feb", "0 Mar"]
+    == ["1,101 Nov", "1,101 Dec", "4,203 Jan", "1,650 −2,001 Feb", "0 Mar"]
 
-  // 190 pixels stand for January's 4,203 and February's 1,401 together.
-  expect style_of(tab, 3, "commission").contains("height: 101px")
-  expect style_of(tab, 3, "leading").contains("height: 10px")
-  expect style_of(tab, 3, "bonus").contains("height: 30px")
-  expect style_of(tab, 4, "reversals").contains("height: 47px")
+  // 190 pixels stand for January's 4,203 and February's 2,001 together.
+  expect style_of(tab, 3, "commission").contains("height: 91px")
+  expect style_of(tab, 3, "leading").contains("height: 9px")
+  expect style_of(tab, 3, "bonus").contains("height: 27px")
+  expect style_of(tab, 4, "reversals").contains("height: 61px")
 }
 
 test "what makes up a month's column can be read with the keyboard alone" {

@@ -1,5 +1,5 @@
 import test_tabs { css }
-import ../desk { open_small, rows }
+import ../desk { all_standing, open_small, open_with, rows }
 
 with test_tabs
 
@@ -31,7 +31,7 @@ test "a reversed sale shows what was taken back, and where its journey ended" {
   expect rows(tab) == [
     "B Brian Seller, at installation 1,001 −1,001 –",
     "A Amina Leader, on Brian's installation 100 −100 –",
-    "B Brian Part of January 2027 bonus 300 −300 –",
+    "B Brian Difference to January 2027 bonus 900 −900 –",
   ]
   expect tab.texts(css(".journey li")) == [
     "Sold 6 Jan 2027",
@@ -40,6 +40,19 @@ test "a reversed sale shows what was taken back, and where its journey ended" {
     "90-day milestone Not reached",
     "Safe from reversal Not reached",
   ]
+}
+
+test "a sale shows the difference that it makes to a bonus, if it makes any" {
+  tab = open_with(all_standing(), "/sales/3")
+  expect rows(tab)[2] == "B Brian Difference to January 2027 bonus 900 – –"
+  expect tab.texts(css(".sum-up")) == ["KSh 2,001 earned and kept, and KSh 1,650 still to come."]
+
+  tab.visit("/sales/4")
+  tab.click("Record cancellation")
+  tab.click("Save cancellation")
+  tab.visit("/sales/3")
+  expect rows(tab)[2] == "B Brian Seller, at stay milestone – – 1,500"
+  expect tab.texts(css(".sum-up")) == ["KSh 1,101 earned and kept, and KSh 1,650 still to come."]
 }
 
 test "an address that names no sale says so" {

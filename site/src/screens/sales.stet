@@ -26,7 +26,10 @@ Row is fields.Fields
 
 fn rows_of(register: Register, earnings: Earnings, today: Date) -> List<Row> {
   var kept = Map<SaleId, Int>()
-  for credit in earnings.credits { kept.get_or_insert(credit.sale, 0) += credit.kept() }
+  for credit in earnings.credits {
+    if credit.sale is some(id) { kept.get_or_insert(id, 0) += credit.kept() }
+  }
+
   register.sales
     .map((id, sale) => Row {
       id: Int(id),
@@ -36,7 +39,8 @@ fn rows_of(register: Register, earnings: Earnings, today: Date) -> List<Row> {
       sellers: sale.seller_names(register.roster),
       sold_on: sale.sold_on,
       status: sale.status(today),
-      earned: kept.get(id) else 0,
+      earned: (kept.get(id) else 0)
+        + sale.shares.sum(it => earnings.bonus_at_stake(it.agent, sale)),
     })
     .reversed()
 }

@@ -1,17 +1,22 @@
 import test_tabs { css, open_tab }
-import ../desk { open_empty, open_small, rows }
+import ../desk { all_standing, open_empty, open_small, open_with, rows }
 
 with test_tabs
 
 test "sales are listed newest first, with what each has earned everyone" {
   expect rows(open_small("/sales")) == [
     "Akinyi Bondo Lantern David 25 Feb 2027 To install –",
-    "Mutua Bondo Lantern Brian 7 Jan 2027 Settling in 1,401",
+    "Mutua Bondo Lantern Brian 7 Jan 2027 Settling in 1,101",
     "Kamau Bondo Lantern Brian 6 Jan 2027 Reversed –",
-    "Njeri Bondo Lantern Brian 5 Jan 2027 Settling in 1,401",
+    "Njeri Bondo Lantern Brian 5 Jan 2027 Settling in 1,101",
     "Otieno Bondo Lantern Brian, Chebet 10 Dec 2026 Settling in 1,101",
     "Wanjiru Bondo Lantern Brian 10 Nov 2026 Stayed 2,751",
   ]
+}
+
+test "what a sale has earned includes the difference that it makes to a bonus" {
+  expect open_with(all_standing(), "/sales").texts(css("tbody .amount"))
+    == ["–", "2,001", "2,001", "2,001", "1,101", "2,751"]
 }
 
 test "a search finds a seller's sales" {

@@ -110,7 +110,7 @@ view Tiers() {
       <button on.click={@is_open = true}>"Set the tiers"</button>
     </header>
     <p class="muted">
-      "An agent gets the highest tier that their month's installations reach, and a 50% share counts as half a kit. The bonus is shared out among those sales, so a kit that comes back costs its own part at most."
+      "An agent gets the highest tier that their month's installations reach, and a 50% share counts as half a kit. When a sale is reversed, they keep just the bonus that the month's other kits earn."
     </p>
     if office.register.tiers.changes.is_empty() {
       <p>"There are no tiers, so no bonuses are paid."</p>

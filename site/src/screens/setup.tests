@@ -33,7 +33,7 @@ test "changing or retiring a kit changes nobody's pay" {
   tab.click("Stop selling")
   expect tab.is_visible("Add each kit that you sell, with its commission.")
   tab.click("Pay")
-  expect tab.texts(css(".stats dd"))[3] == "KSh 249"
+  expect tab.texts(css(".stats dd")) == ["KSh 1,650", "−KSh 2,001", "KSh 0", "KSh 401", "KSh 50"]
 }
 
 test "new tiers start in a month that isn't paid, and have to rise" {
@@ -52,7 +52,7 @@ test "new tiers start in a month that isn't paid, and have to rise" {
   expect tab.texts(css(".tiers li"))
     == ["From March 2027 1 kit KSh 950", "From January 2026 3 kits KSh 900"]
   tab.click("Pay")
-  expect tab.texts(css(".stats dd"))[3] == "KSh 249"
+  expect tab.texts(css(".stats dd")) == ["KSh 1,650", "−KSh 2,001", "KSh 0", "KSh 401", "KSh 50"]
 }
 
 test "tiers can start in a month that's over but not yet paid" {

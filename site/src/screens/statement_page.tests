@@ -7,14 +7,15 @@ test "a statement explains every line, and adds them up" {
   tab = open_small("/pay")
   tab.click("Brian")
   back = "The kit came back on 20 Feb 2027 (Moved away), within 180 days of its installation."
-  expect tab.texts(css(".lines h2")) == ["Commission 1,500", "Reversals −1,301"]
+  expect tab.texts(css(".lines h2")) == ["Commission 1,500", "Reversals −1,901"]
   expect tab.texts(css(".lines li")) == [
     "8 Feb 2027 Wanjiru: stay milestone The customer kept the Lantern for 90 days from 10 Nov 2026. You get all of the KSh 1,500. 1,500",
     "20 Feb 2027 Kamau: installation reversed {back} This takes back what it earned you, and no more. −1,001",
-    "20 Feb 2027 Kamau: January 2027 bonus reversed {back} That left 2 kits for the month, worth a bonus of KSh 0. This sale's part of your KSh 900 was KSh 300, and only that is taken back. −300",
+    "20 Feb 2027 Kamau: January 2027 bonus reversed {back} That took the month's count from 3 kits to 2 kits, and your bonus from KSh 900 to KSh 0. −900",
   ]
-  expect tab.texts(css(".balance div")) == ["This month's lines KSh 199", "Pay KSh 199"]
-  expect tab.texts(css(".payout strong")) == ["KSh 199"] and tab.count(css(".stamp.paid")) == 0
+  expect tab.texts(css(".balance div"))
+    == ["This month's lines −KSh 401", "Pay KSh 0", "Shortfall, to come off later pay −KSh 401"]
+  expect tab.texts(css(".payout strong")) == ["KSh 0"] and tab.count(css(".stamp.paid")) == 0
 }
 
 test "a statement names the customers who are worth a visit, with this agent's own stake" {

@@ -53,8 +53,10 @@ test "a handover in a paid month moves only the portions of sales made since, an
     "Leader",
   ]
   tab.click("Pay")
-  expect rows(tab)[..2]
-    == ["A Amina – 150 – −100 −100 – – −KSh 50 carried on", "B Brian 1,500 100 – −1,301 – – 299"]
+  expect rows(tab)[..2] == [
+    "A Amina – 150 – −100 −100 – – −KSh 50 carried on",
+    "B Brian 1,500 100 – −1,901 – – – −KSh 301 carried on",
+  ]
 
   tab.click("Teams")
   tab.click("Appointments in Lake")

@@ -15,7 +15,7 @@ test "only the customer whose milestone is near is worth a visit, until they've 
 
   tab.click("All upcoming (3)")
   expect tab.texts(css("tbody .badge")) == ["Seen lately", "Not yet", "Not yet"]
-  expect tab.texts(css(".at-stake strong")) == ["KSh 8,853"]
+  expect tab.texts(css(".at-stake strong")) == ["KSh 8,253"]
 }
 
 test "a customer who's found at risk goes to the top, here and on the statement" {
@@ -33,7 +33,7 @@ test "a customer who's found at risk goes to the top, here and on the statement"
   tab.click("Visits")
   expect tab.texts(css("tbody a")) == ["Mutua", "Otieno"]
   expect rows(tab)[0].contains(
-    "At risk when visited on 26 Feb 2027: Flat battery. in 37 days 7 Apr 2027 1,650 1,401"
+    "At risk when visited on 26 Feb 2027: Flat battery. in 37 days 7 Apr 2027 1,650 1,101"
   )
   tab.visit("/pay/2027-02/2")
   expect tab.texts(css(".calls a")) == ["Mutua", "Otieno"]
