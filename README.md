@@ -47,7 +47,8 @@ The brief leaves these open, so they were decided here.
 - A return within the kit's period takes back all that the sale earned, so an agent keeps just the
   bonus that the month's unreversed kits earn by themselves. It takes the whole fall in the bonus,
   which may be nothing or a whole step. Returns are taken in the order that they were recorded, so
-  undoing one can change what a later one costs.
+  undoing one can change what a later one costs. The race for this month's bonus leaves out reversed
+  kits.
 - A leader has to be in their team, and stops leading it on moving away.
 - Months are paid in order, once they're over. Anything that's recorded or corrected afterward is a
   line on the next statement. Removing a sale or changing its sellers is a correction and not a

@@ -14,7 +14,7 @@ pub view BonusRace() {
   live runners = office.roster.agents.keys()
     .map(agent => {
       bonus = office.earnings.bonuses.get((agent, @month)) else return Runner { agent }
-      Runner { agent, count: bonus.count(), kept: bonus.kept() }
+      Runner { agent, count: bonus.standing(), kept: bonus.kept() }
     })
     .sorted_by(runner => -runner.count)
 

@@ -25,7 +25,7 @@ test "agents are ranked by this month's kits, with what the next tier needs" {
   expect (tab.attribute(css(".won"), "style") else "").contains("width: 62.5%")
 }
 
-test "a kit that has come back still counts, but the bonus is gone" {
+test "a reversed kit is out of the race, and has to be made up" {
   var book = small_book()
   today = day("2027-03-01")
   for _ in 0..3 {
@@ -33,5 +33,5 @@ test "a kit that has come back still counts, but the bonus is gone" {
   }
 
   book.register.record_return(SaleId(7), today, "", today)
-  expect open_with(book, "/").texts(css(".lane"))[0] == "D David 3 kits"
+  expect open_with(book, "/").texts(css(".lane"))[0] == "D David 2 kits · 1 more for KSh 900"
 }
