@@ -57,6 +57,9 @@ The brief leaves these open, so they were decided here.
 - A customer is worth a visit if the last one found them at risk and a return would still be a
   reversal, or if their milestone is within 21 days and nobody has visited in 30. A statement lists
   those in whom its agent has money at stake, and a paid one keeps the list that it had on pay day.
+- The sum at stake for a customer is what their return would cost today, with their milestone. The
+  total on Visits is what would be lost if everyone on that tab came back, whatever is searched for,
+  so no step of a bonus counts twice. It can be more or less than its rows add up to.
 - A backup is restored only if it has every statement that's already paid in this browser, its paid
   statements agree with each other and with its records, and its paid months are over.
 - A change to your own book shows only once the browser has stored it. A form is refused if another

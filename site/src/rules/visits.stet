@@ -1,6 +1,6 @@
 // Which customers are worth a visit while a return could still cost anything, and what rides on
 // each.
-import time { Date, days_between }
+import time { Date, YearMonth, days_between }
 import ./commission
 import ./dates { day_text }
 import ./earnings { Earnings }
@@ -42,6 +42,24 @@ pub fn Milestone.at_stake(self) -> Int { @to_earn() + @to_lose() }
 
 pub fn Milestone.stake_of(self, agent: AgentId) -> Stake? {
   @stakes.first_where(stake => stake.agent == agent and stake.total() > 0)
+}
+
+// What would be lost, with their milestones, if all of these kits came back today. A step of a
+// bonus may hang on each of them, or only on several, so each bonus's fall is worked out once.
+pub fn at_stake_together(milestones: [Milestone], earnings: Earnings) -> Int {
+  var total = 0, counts = Map<(AgentId, YearMonth), Int>()
+  for milestone in milestones {
+    sale = milestone.sale
+    month = (sale.installed_on else panic("only an installed kit has a milestone")).year_month()
+    total += milestone.at_stake()
+    for share in sale.shares {
+      total -= earnings.bonus_at_stake(share.agent, sale)
+      counts.get_or_insert((share.agent, month), 0) += share.percent
+    }
+  }
+
+  for key, count in counts { total += earnings.bonuses[key].cost_of_return(count) }
+  total
 }
 
 spec fn deserves_visit(sale: Sale, today: Date) -> Bool {

@@ -72,3 +72,25 @@ test "what's said to be at stake is just what a return today would cost" (
     }
   }
 }
+
+test "a step of a bonus counts once in the total, even if no one return would lose it" {
+  (kits, listed, step) = each((3, 0, 0), (3, 1, 900), (3, 3, 900), (4, 1, 0), (4, 2, 900))
+  var register = open_register()
+  for _ in 0..kits { _ = sell(edit register, [(david, 100)], on(1, 1)) }
+  found = milestones(register, on(3, 20))[..listed]
+  expect at_stake_together(found, Earnings(register, on(3, 20))) == listed * 2501 + step
+}
+
+test "the total is what everyone would lose in the end if all of those listed came back today" (
+  steps: List<Step>,
+  wait: Fortnight,
+) {
+  today = days_after(on(3, 15), wait * 5)
+  register = register_after(steps)
+  shows_all = each(false, true)
+  listed = milestones(register, today).filter(it => shows_all or it.advice.is_worth_visit)
+  var after = copy register
+  for milestone in listed { after.record_return(milestone.id, today, "", today) }
+  kept = [register, after].map(it => Earnings(it, year_end).credits.sum(credit => credit.kept()))
+  expect at_stake_together(listed, Earnings(register, today)) == kept[0] - kept[1]
+}

@@ -11,7 +11,7 @@ import ../rules/dates { day_text }
 import ../rules/money { ksh }
 import ../rules/roster { Roster }
 import ../rules/sale { SaleId }
-import ../rules/visits { Advice, Milestone, fresh_days, soon_days }
+import ../rules/visits { Advice, Milestone, at_stake_together, fresh_days, soon_days }
 
 data Row {
   id: Int,
@@ -99,8 +99,8 @@ view Customers(milestones: List<Milestone>) {
 
   if not milestones.is_empty() {
     <p class="at-stake">
-      <strong>{ksh(milestones.sum(it => it.at_stake()))}</strong>
-      " rides on these customers, for their sellers and leaders."
+      <strong>{ksh(at_stake_together(milestones, office.earnings))}</strong>
+      " rides on these customers together, for their sellers and leaders."
     </p>
   }
   <data_table.DataTable table={@table} label="Customers" empty="There's nobody to visit just now.">

@@ -56,3 +56,25 @@ test "a customer who's found at risk after their milestone is listed, with all t
   expect tab.texts(css(".calls .stake"))[0]
     == "Safe from reversal on 9 May 2027 A return would take back KSh 2,501"
 }
+
+test "each customer's stake has the bonus that hangs on them, and the total has it once" {
+  tab = open_small("/sales/4")
+  tab.click("Undo cancellation")
+  tab.click("Undo it")
+  for address in ["/sales/3", "/sales/5"] {
+    tab.visit(address)
+    tab.click("Log a visit")
+    tab.click("They might give the kit back")
+    tab.click("Save visit")
+  }
+
+  tab.click("Visits")
+  expect tab.texts(css("tbody a")) == ["Njeri", "Mutua", "Otieno"]
+  expect tab.texts(css("tbody .amount")) == ["1,650", "2,001", "1,650", "2,001", "1,650", "1,101"]
+  expect tab.texts(css(".at-stake strong")) == ["KSh 9,153"]
+  tab.visit("/pay/2027-02/2")
+  expect tab.texts(css(".calls .stake"))[..2] == [
+    "KSh 1,500 on 5 Apr 2027 A return would take back KSh 1,901",
+    "KSh 1,500 on 7 Apr 2027 A return would take back KSh 1,901",
+  ]
+}
