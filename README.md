@@ -53,6 +53,9 @@ The brief leaves these open, so they were decided here.
 - Months are paid in order, once they're over. Anything that's recorded or corrected afterward is a
   line on the next statement. Removing a sale or changing its sellers is a correction and not a
   reversal.
+- Earlier versions of the page took only a sale's own share of a bonus. Statements that were paid
+  like that stay as they are, and the difference is on the next one. Its line says what was taken
+  before and what the return now costs.
 - If reversals come to more than a month's earnings, the pay is zero and the rest is carried forward.
 - A customer is worth a visit if the last one found them at risk and a return would still be a
   reversal, or if their milestone is within 21 days and nobody has visited in 30. A statement lists

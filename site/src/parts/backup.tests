@@ -1,8 +1,12 @@
 import json
 import test_tabs { BrowserTab, css, open_tab }
-import ../desk { open_empty, open_small, rows, small_book }
+import ../desk { day, open_empty, open_small, rows, small_book }
 
 with test_tabs
+
+// The small book with February paid, byte for byte as the page saved it and backed it up when a
+// return cost only its own share of a bonus.
+const old_rule_book: [u8] = embed "old_rule_book.json"
 
 fn offer(tab: BrowserTab, contents: [u8]) {
   tab.add_file("backup.json", "application/json", contents)
@@ -109,4 +113,38 @@ test "what's done in the sample stays out of one's own book, and can be reset" {
   tab.click("Open my own book")
   tab.click("Sales")
   expect rows(tab).size == 6
+}
+
+test "a book that was paid by the old rule opens as it was, and its next statement makes it up" {
+  tab = open_empty("/setup")
+  if each("saved", "backup") == "saved" {
+    tab.store_file("books/own", old_rule_book)
+  } else {
+    offer(tab, old_rule_book)
+    tab.click("Restore")
+  }
+
+  back = "The kit came back on 20 Feb 2027 (Moved away), within 180 days of its installation."
+  tab.visit("/pay/2027-02/2")
+  expect tab.texts(css(".payout")) == ["Paid 1 Mar 2027 KSh 199"]
+  expect tab.texts(css(".lines h2")) == ["Commission 1,500", "Reversals −1,301"]
+  expect tab.texts(css(".lines li"))[2]
+    == "20 Feb 2027 Kamau: January 2027 bonus reversed {back} That left 2 kits for the month, worth a bonus of KSh 0. This sale's part of your KSh 900 was KSh 300, and only that is taken back. −300"
+  expect tab.texts(css(".calls li")) == [
+    "Otieno Bondo No visit since the installation. KSh 900 on 12 Mar 2027 A return would take back KSh 601",
+  ]
+
+  tab.visit("/pay/2027-03/2")
+  expect tab.texts(css(".lines li")) == [
+    "20 Feb 2027 Kamau: January 2027 bonus reversed {back} That took the month's count from 3 kits to 2 kits, and your bonus from KSh 900 to KSh 0. Earlier statements took KSh 300 for this, and it now costs KSh 900. −600",
+  ]
+}
+
+test "once the difference from the old rule is paid, the book is sound and it isn't taken again" {
+  old_book = json.decode<Book>(old_rule_book.utf8_lossy())
+  var book = copy old_book
+  april = day("2027-04-01")
+  book.pay(book.drafts(april)[0], "", april)
+  expect book.is_sound() and book.paid[..4] == old_book.paid
+  expect book.drafts(april)[0].statements.all(it => it.lines.is_empty())
 }

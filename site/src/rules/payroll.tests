@@ -1,5 +1,8 @@
 import ./bonus { Tier }
 import ./dates { days_after }
+import ./money { ksh }
+import ./sale { SaleId }
+import ./statement { Line, Wording }
 import ./steps { Fortnight, Step, register_after }
 import ./fixtures { amina, brian, chebet, david, lake, on, open_register, rift, sell, year_end }
 
@@ -200,7 +203,7 @@ test "a bonus reversal that's given back because of another kit says so" {
     == (
       "Wanjiru: January 2026 bonus reversed",
       900,
-      "The kit came back on 9 Jan 2026, within 180 days of its installation. That took the month's count from 4 kits to 3 kits, and left your bonus at KSh 900. Earlier statements gave −KSh 900 for this, and it now comes to KSh 0.",
+      "The kit came back on 9 Jan 2026, within 180 days of its installation. That took the month's count from 4 kits to 3 kits, and left your bonus at KSh 900. Earlier statements took KSh 900 for this, and it now costs KSh 0.",
     )
 }
 
@@ -211,4 +214,47 @@ test "a sale from before the book began doesn't say that its own month was paid"
   _ = sell(edit register, [(david, 100)], on(2, 20))
   (_, _, why) = lines(draft(register, [march], 4), david)[0]
   expect why.ends_with("It's late because the records changed after March 2026 was paid.")
+}
+
+// A payroll as it would be if an earlier rule had taken these sums from David's January bonus.
+fn with_taken(take payroll: Payroll, taken: [(SaleId, Int)]) -> Payroll {
+  edit statement = payroll.statements[0]
+  statement.lines.retain(
+    line => not (line.entry.item.is_reversal and line.entry.item.kind is :bonus(_))
+  )
+  for (sale, amount) in taken {
+    if amount == 0 { continue }
+    item = Item { sale, kind: :bonus(on(1, 1).year_month()), is_reversal: true }
+    entry = ledger.Entry { item, on: on(2, 9), amount: -amount }
+    statement.lines.push(Line { entry, wording: Wording { title: "", why: "" } })
+  }
+
+  payroll
+}
+
+test "whatever an earlier rule took for each return, the next statement just gives the difference" {
+  var register = open_register()
+  ids = [4, 5, 6, 7].map(day => sell(edit register, [(david, 100)], on(1, day)))
+  january = draft(register, [], 1)
+  for id in ids[..3] { register.record_return(id, on(2, 9), "", year_end) }
+
+  // A small enough share of a bonus came to nothing, and had no line.
+  taken = List.filled_by(3, at => (ids[at], each(0, 225, 900)))
+  february = with_taken(draft(register, [january], 2), taken)
+  back = "The kit came back on 9 Feb 2026, within 180 days of its installation."
+  falls = [
+    (0, "from 4 kits to 3 kits, and left your bonus at KSh 900"),
+    (900, "from 3 kits to 2 kits, and your bonus from KSh 900 to KSh 0"),
+    (0, "from 2 kits to 1 kit, and left your bonus at KSh 0"),
+  ]
+
+  var expected = List<(Text, Int, Text)>()
+  for at, (cost, fall) in falls {
+    was = taken[at].1
+    if was == cost { continue }
+    why = "{back} That took the month's count {fall}. Earlier statements took {ksh(was)} for this, and it now costs {ksh(cost)}."
+    expected.push(("Wanjiru: January 2026 bonus reversed", was - cost, why))
+  }
+
+  expect lines(draft(register, [january, february], 3), david).sorted() == expected.sorted()
 }

@@ -22,9 +22,15 @@ pub data Context {
 
 pub fn Context.explain(self, difference: Difference) -> Wording {
   basis = @basis(difference)
-  why = if difference.stated != 0 {
+  is_late = difference.on.year_month() < @month
+  is_bonus_reversal = difference.item.is_reversal and difference.item.kind is :bonus(_)
+  why = if is_bonus_reversal and (difference.stated != 0 or is_late) {
+    // This blames nothing, since a statement that was paid when a return cost only its own share of
+    // the bonus can differ with no change to the records.
+    "{basis} Earlier statements took {ksh(-difference.stated)} for this, and it now costs {ksh(-difference.earned)}."
+  } else if difference.stated != 0 {
     "{basis} Earlier statements gave {ksh(difference.stated)} for this, and it now comes to {ksh(difference.earned)}."
-  } else if difference.on.year_month() < @month {
+  } else if is_late {
     "{basis} It's late because the records changed after {month_text(months_after(@month, -1))} was paid."
   } else {
     basis
