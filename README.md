@@ -31,8 +31,6 @@ The brief leaves these open, so they were decided here.
 - **Does a backup have to be proof against forgery?** One that's been edited with care, and still
   agrees with itself, is taken as true, and so is a book that's edited like that in the browser.
   It can add a paid month that never was. Stopping that needs a password or a server.
-- **Should a visit be removable?** It isn't. A later visit overrides it, but one that's logged for the
-  wrong customer can keep them off the list for 30 days.
 
 ## The rules
 
@@ -60,6 +58,8 @@ The brief leaves these open, so they were decided here.
 - A customer is worth a visit if the last one found them at risk and a return would still be a
   reversal, or if their milestone is within 21 days and nobody has visited in 30. A statement lists
   those in whom its agent has money at stake, and a paid one keeps the list that it had on pay day.
+- A visit that was logged by mistake can be removed on the sale's page, after confirming. The lists
+  then go by the visits that remain. That's refused if another tab has changed the sale's visits.
 - The sum at stake for a customer is what their return would cost today, with their milestone. The
   total on Visits is what would be lost if everyone on that tab came back, whatever is searched for,
   so no step of a bonus counts twice. It can be more or less than its rows add up to.

@@ -126,6 +126,19 @@ pub fn Register.record_visit(edit self, id: SaleId, visit: Visit, today: Date) {
   sale.visits.sort_by(each => each.on)
 }
 
+// Removes one of the visits that the office was shown. Two can be alike, so it goes by position,
+// and is refused if the list has changed since.
+pub fn Register.forget_visit(edit self, id: SaleId, shown: [Visit], at: Size) {
+  require at < shown.size
+  claim succeeds == (old @sales.get(id)?.visits == shown)
+  claim if fails { identical(self, old self) }
+  claim if succeeds { @sales[id].visits == shown[..at] + shown[at + 1..] }
+
+  edit sale = @sales.get(id) else fail Refusal.gone
+  if sale.visits != shown { fail Refusal.book_changed }
+  _ = sale.visits.remove(at)
+}
+
 fn Register.sale(self, id: SaleId) -> Sale { @sales.get(id) else fail Refusal.gone }
 
 fn Register.put(edit self, id: SaleId, take sale: Sale, today: Date) {

@@ -34,6 +34,7 @@ pub type Step =
   | give_back(sale: Pick, after: Fortnight)
   | forget_return(sale: Pick)
   | visit(sale: Pick, after: Fortnight, is_at_risk: Bool)
+  | forget_visit(sale: Pick, entry: Pick)
   | remove(sale: Pick)
   | reassign(sale: Pick, who: Who, month: Which, model: Model)
   | set_tiers(month: Which, ladder: Ladder)
@@ -97,6 +98,12 @@ fn try_step(edit book: Book, step: Step) {
       id = picked(register, pick) else return
       visit = Visit { on: later_day(register, id, after), is_at_risk, note: "" }
       register.record_visit(id, visit, year_end)
+    }
+    :forget_visit(pick, entry) => {
+      visited = register.sales.keys().filter(id => not register.sales[id].visits.is_empty())
+      id = one_of(visited, pick) else return
+      shown = copy register.sales[id].visits
+      register.forget_visit(id, shown, entry % shown.size)
     }
     :remove(pick) => register.remove_sale(picked(register, pick) else return)
     :reassign(pick, who, month, model) => {

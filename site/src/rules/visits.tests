@@ -1,6 +1,6 @@
 import ./dates { days_after }
 import ./fixtures { amina, brian, david, on, open_register, sell, year_end }
-import ./steps { Fortnight, Step, register_after }
+import ./steps { Fortnight, Step, later_day, register_after }
 
 fn milestones(register: Register, today: Date) -> List<Milestone> {
   upcoming(register, Earnings(register, today), today)
@@ -28,6 +28,16 @@ test "the latest visit decides whether a customer is at risk, whenever it was en
   register.record_visit(id, Visit { on: on(1, 20), is_at_risk: true, note: "" }, year_end)
   register.record_visit(id, Visit { on: on(1, 10), is_at_risk: false, note: "" }, year_end)
   expect advice_on(register, on(1, 21)) == [:at_risk]
+}
+
+test "once a visit is removed, the advice goes by those that remain, even on the same day" {
+  (removed, advice) = each((0, Advice.later), (1, Advice.later), (2, Advice.at_risk))
+  var register = open_register()
+  id = sell(edit register, [(david, 100)], on(1, 1))
+  logged = [false, true, false].map(is_at_risk => Visit { on: on(1, 20), is_at_risk, note: "" })
+  for visit in logged { register.record_visit(id, visit, year_end) }
+  register.forget_visit(id, logged, removed)
+  expect advice_on(register, on(1, 21)) == [advice]
 }
 
 test "a customer who's at risk after their milestone is listed until a return would cost nothing" {
@@ -90,7 +100,16 @@ test "the total is what everyone would lose in the end if all of those listed ca
   shows_all = each(false, true)
   listed = milestones(register, today).filter(it => shows_all or it.advice.is_worth_visit)
   var after = copy register
-  for milestone in listed { after.record_return(milestone.id, today, "", today) }
+  for milestone in listed {
+    // The steps may install a kit after today, and it can't come back before that.
+    after.record_return(
+      milestone.id,
+      max(today, later_day(register, milestone.id, 0)),
+      "",
+      year_end,
+    )
+  }
+
   kept = [register, after].map(it => Earnings(it, year_end).credits.sum(credit => credit.kept()))
   expect at_stake_together(listed, Earnings(register, today)) == kept[0] - kept[1]
 }

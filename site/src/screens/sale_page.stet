@@ -2,6 +2,7 @@
 import fields
 import icons { Icon }
 import extra/data_table { column }
+import widgets/dialog
 import ../forms/sale_actions { SaleActions }
 import ../layout { Layout }
 import ../office
@@ -10,7 +11,7 @@ import ../rules/commission
 import ../rules/dates { day_text }
 import ../rules/money { ksh }
 import ../rules/roster { AgentId, Roster }
-import ../rules/sale { Sale, SaleId }
+import ../rules/sale { Sale, SaleId, Visit }
 import ../rules/story { Progress }
 
 view SalePage(number: Int) at "/sales/{number}" in Layout {
@@ -40,7 +41,7 @@ view Details(id: SaleId, sale: Sale) {
   </section>
   <div class="columns">
     <section><h2>"Sold by"</h2><Sellers sale={sale}/></section>
-    <section><h2>"Visits"</h2><Visits sale={sale}/></section>
+    <section><h2>"Visits"</h2><Visits id={id} sale={sale}/></section>
   </div>
 }
 
@@ -148,7 +149,7 @@ fn team_on_sale_day(roster: Roster, seller: AgentId, sale: Sale) -> Text {
   "{roster.team_name(team)}, led by {leader else "nobody"} on the sale date"
 }
 
-view Visits(sale: Sale) {
+view Visits(id: SaleId, sale: Sale) {
   if sale.visits.is_empty() { <p class="muted">"Nobody has visited this customer yet."</p> }
   <ul class="list visits">
     for i, visit in sale.visits.reversed() key i {
@@ -159,7 +160,24 @@ view Visits(sale: Sale) {
         } else {
           <span class="badge success">"All well"</span>
         }
+        <button
+          class="ghost small screen-only"
+          aria-label="Remove the visit on {day_text(visit.on)}"
+          on.click={remove_visit(id, sale.visits, sale.visits.size - 1 - i)}
+        >
+          "Remove"
+        </button>
       </li>
     }
   </ul>
+}
+
+action remove_visit(id: SaleId, shown: List<Visit>, at: Size) {
+  skip if running
+
+  question = "Remove the visit on {day_text(shown[at].on)}?"
+  detail = "This is for a visit that was logged by mistake. Whether the customer is worth a visit then goes by those that remain. Statements that are paid stay as they are."
+  if await dialog.confirm(question, detail, accept: "Remove", is_destructive: true) {
+    _ = await office.attempt(book => book.register.forget_visit(id, shown, at))
+  }
 }

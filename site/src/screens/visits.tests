@@ -1,4 +1,4 @@
-import test_tabs { css }
+import test_tabs { BrowserTab, css, open_tab }
 import ../desk { open_small, rows }
 
 with test_tabs
@@ -28,7 +28,7 @@ test "a customer who's found at risk goes to the top, here and on the statement"
   expect tab.is_visible("A visit can't come before the installation.")
   tab.type("Visited on", "2027-02-26")
   tab.click("Save visit")
-  expect tab.texts(css(".visits li")) == ["26 Feb 2027 Flat battery. At risk"]
+  expect tab.texts(css(".visits li")) == ["26 Feb 2027 Flat battery. At risk Remove"]
 
   tab.click("Visits")
   expect tab.texts(css("tbody a")) == ["Mutua", "Otieno"]
@@ -77,4 +77,51 @@ test "each customer's stake has the bonus that hangs on them, and the total has 
     "KSh 1,500 on 5 Apr 2027 A return would take back KSh 1,901",
     "KSh 1,500 on 7 Apr 2027 A return would take back KSh 1,901",
   ]
+}
+
+fn log_visit(tab: BrowserTab, day: Str) {
+  tab.click("Log a visit")
+  tab.type("Visited on", day)
+  tab.click("Save visit")
+}
+
+fn answer(tab: BrowserTab, button: Str) { tab.click(css("dialog button", text: button)) }
+
+test "a visit is removed only after a yes, and its customer is then worth one again" {
+  (tab, list) = (open_small("/sales/2"), open_tab("/visits"))
+  log_visit(tab, "2027-03-01")
+  for button in ["Cancel", "Remove"] {
+    expect list.is_visible("There's nobody to visit just now.")
+    tab.click("Remove the visit on 1 Mar 2027")
+    answer(tab, button)
+  }
+
+  expect tab.is_visible("Nobody has visited this customer yet.")
+  expect rows(list) == [
+    "Otieno Bondo Brian, Chebet Due soon No visit since the installation. in 11 days 12 Mar 2027 1,650 1,101 Log visit",
+  ]
+}
+
+test "removing a visit changes the open statements' lists, and not a paid one's" {
+  tab = open_small("/sales/2")
+  for day in ["2027-01-10", "2027-01-20"] { log_visit(tab, day) }
+  tab.click("Pay")
+  tab.click("Pay February")
+  tab.click("Mark as paid")
+  tab.visit("/sales/2")
+  tab.click("Remove the visit on 20 Jan 2027")
+  answer(tab, "Remove")
+  for (month, last) in [("02", 20), ("03", 10)] {
+    tab.visit("/pay/2027-{month}/2")
+    expect tab.texts(css(".calls small"))[1] == "All was well on {last} Jan 2027."
+  }
+}
+
+test "when two tabs remove the same visit, the second doesn't take another with it" {
+  tabs = [open_small("/sales/2"), open_tab("/sales/2")]
+  for day in ["2027-02-10", "2027-02-20"] { log_visit(tabs[0], day) }
+  for tab in tabs { tab.click("Remove the visit on 10 Feb 2027") }
+  for tab in tabs { answer(tab, "Remove") }
+  expect tabs[1].has_text(css(".toast[data-kind=error]"), "changed in another tab")
+  expect tabs[1].texts(css(".visits li")) == ["20 Feb 2027 All well Remove"]
 }
