@@ -52,6 +52,15 @@ pub fn all_standing() -> Book {
   book
 }
 
+// February is paid, with Brian 401 short, and he sells and installs a lantern on 1 March.
+pub fn after_shortfall() -> Book {
+  var book = small_book()
+  today = day("2027-03-01")
+  book.pay(book.drafts(today)[0], "", today)
+  sell(edit book, "Zawadi", [(brian, 100)], "2027-03-01", "2027-03-01")
+  book
+}
+
 pub fn open_with(book: Book?, address: Str) -> BrowserTab {
   tab = open_blank_tab()
   tab.store(:local, "shows-sample", "false")

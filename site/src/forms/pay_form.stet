@@ -66,6 +66,16 @@ view PayForm(first_shown: Payroll, on.paid, on.close) {
 }
 
 fn download(payroll: Payroll) {
+  // Below its heading, the list only has rows that give an agent just what their statement pays.
+  claim before csv.Writer.write_row(_, row) {
+    not csv.Writer.write_row called or any statement in payroll.statements {
+      row == [statement.payee.name, statement.payee.phone, "{statement.pays()}"]
+    }
+  }
+
+  // It has as many of those as there are agents to pay.
+  claim csv.Writer.write_row.calls.size == 1 + payroll.statements.count(it => it.pays() > 0)
+
   // Phones are written just as they were typed. As codes they'd get a ', which a bulk payment can't
   // use.
   var sheet = csv.Writer.for_people(',')

@@ -1,5 +1,5 @@
 import test_tabs { css, open_tab, wait }
-import ../desk { open_small, rows }
+import ../desk { after_shortfall, open_small, open_with, rows }
 
 with test_tabs
 
@@ -67,4 +67,10 @@ test "the payment list has those who get something, and says if it's a draft" {
   file = tab.downloads()[0]
   expect file.name == "pay-2027-02-draft.csv"
   expect file.text().lines()[1..] == ["Amina,0700 000 101,50"]
+}
+
+test "the payment list has an agent's pay, which is less than their lines after a shortfall" {
+  tab = open_with(after_shortfall(), "/pay")
+  tab.click("Payment list")
+  expect tab.downloads()[0].text().lines()[1..] == ["Amina,,100", "Brian,,600"]
 }
