@@ -1,5 +1,5 @@
 import test_tabs { css }
-import ../desk { open_small }
+import ../desk { after_shortfall, day, open_small, open_with }
 
 with test_tabs
 
@@ -16,6 +16,31 @@ test "a statement explains every line, and adds them up" {
   expect tab.texts(css(".balance div"))
     == ["This month's lines −KSh 401", "Pay KSh 0", "Shortfall, to come off later pay −KSh 401"]
   expect tab.texts(css(".payout strong")) == ["KSh 0"] and tab.count(css(".stamp.paid")) == 0
+}
+
+test "the figure at the head of a statement is its pay, after the shortfall that it makes up" {
+  tab = open_with(after_shortfall(), "/pay/2027-03/2")
+  expect tab.texts(css(".payout strong")) == ["KSh 600"]
+  expect tab.texts(css(".balance div"))
+    == ["This month's lines KSh 1,001", "Shortfall from the last statement −KSh 401", "Pay KSh 600"]
+}
+
+test "every statement's head, its last sum and the payment list agree, whether it's paid or not" {
+  book = after_shortfall()
+  payroll = each(book.paid.map(run => run.payroll) + book.drafts(day("2027-03-01")))
+  tab = open_with(book, "/")
+  var expected = List<Text>()
+  for statement in payroll.statements {
+    tab.visit("/pay/{payroll.month}/{Int(statement.payee.agent)}")
+    [head] = tab.texts(css(".payout strong")) else panic("a statement has one head")
+    expect tab.texts(css(".total dd")) == [head]
+    amount = head.replace("KSh ", "").replace(",", "")
+    if amount != "0" { expected.push("{statement.payee.name},,{amount}") }
+  }
+
+  tab.visit("/pay?month={payroll.month}")
+  tab.click("Payment list")
+  expect tab.downloads()[0].text().lines()[1..].join("\n") == expected.join("\n")
 }
 
 test "a statement names the customers who are worth a visit, with this agent's own stake" {
