@@ -6,6 +6,7 @@ browser. It's written in Stet, whose pages are experimental.
 
     stet run --watch    # serves it at http://127.0.0.1:8080
     stet test           # checks the code and runs the tests, some of them in Chromium
+    stet test --scripts # also has two tabs save at once, which needs Python 3
     stet prove          # proves the claims
     stet release        # writes the site to site/dist
 
@@ -17,25 +18,14 @@ The page opens on a sample book. **Open my own book** starts an empty one.
 4. In **Pay**, read last month's statements, mark them paid, and print them or download the payment
    list. The page sends no money. Then download a backup from **Setup**.
 
-## Questions for the owner
-
-The brief leaves these open, so they were decided here.
-
-- **Who pays the leader?** The supplier does, on top of the sellers' commission. Leaders get the
-  portion on their own sales too, and nobody gets it if the team had no leader.
-- **How late can a return still reverse a sale?** Each kit has its own period, which lasts at least
-  until its milestone.
-- **Is a customer worth a visit after their milestone?** The brief only speaks of upcoming
-  milestones. One who's at risk stays listed until the kit is safe from reversal, since a return
-  costs most in that time.
-- **Does a backup have to be proof against forgery?** One that's been edited with care, and still
-  agrees with itself, is taken as true, and so is a book that's edited like that in the browser.
-  It can add a paid month that never was. Stopping that needs a password or a server.
-
 ## The rules
 
 - A kit pays one sum at installation, and another once the customer has kept it for a set number of
   days. A sale keeps the terms that its kit had when it was recorded.
+- The supplier pays a leader's portion on top of the sellers' commission. Leaders get it on their own
+  sales too, and nobody gets it if the team had no leader.
+- Each kit has its own period for returns, which lasts at least until its milestone. A return after
+  that takes nothing.
 - A bonus goes by the kits installed in a month, where a 30% share is 0.3 of a kit. An agent gets the
   highest tier that they reach. A statement gives the bonus for all of the month's kits, and each
   return is a separate reversal.
@@ -44,9 +34,9 @@ The brief leaves these open, so they were decided here.
   back. A tier may need each of several sales, or none of them, so these don't add up to the bonus.
 - A return within the kit's period takes back all that the sale earned, so an agent keeps just the
   bonus that the month's unreversed kits earn by themselves. It takes the whole fall in the bonus,
-  which may be nothing or a whole step. Returns are taken in the order that they were recorded, so
-  undoing one can change what a later one costs. The race for this month's bonus leaves out reversed
-  kits.
+  which may be nothing or a whole step. The race for this month's bonus leaves out reversed kits.
+- Returns are taken in the order that they were recorded, and each is on the statement for its own
+  date. So undoing one can change what a later one costs.
 - A leader has to be in their team, and stops leading it on moving away.
 - Months are paid in order, once they're over. Anything that's recorded or corrected afterward is a
   line on the next statement. Removing a sale or changing its sellers is a correction and not a
@@ -56,8 +46,9 @@ The brief leaves these open, so they were decided here.
   before and what the return now costs.
 - If reversals come to more than a month's earnings, the pay is zero and the rest is carried forward.
 - A customer is worth a visit if the last one found them at risk and a return would still be a
-  reversal, or if their milestone is within 21 days and nobody has visited in 30. A statement lists
-  those in whom its agent has money at stake, and a paid one keeps the list that it had on pay day.
+  reversal, even after their milestone, or if that's within 21 days and nobody has visited in 30. A
+  statement lists those in whom its agent has money at stake, and a paid one keeps the list that it
+  had on pay day.
 - A visit that was logged by mistake can be removed on the sale's page, after confirming. The lists
   then go by the visits that remain. That's refused if another tab has changed the sale's visits.
 - The sum at stake for a customer is what their return would cost today, with their milestone. The
@@ -81,16 +72,16 @@ in the files that are named, in site/src/rules.
   is the best of that month's tiers that the agent's shares of its installations reach.
   (sale, commission, tally, earnings)
 - **Shared commissions add up to the exact shilling.** At each stage the sellers' credits come to the
-  kit's commission. A bonus's parts add up to the bonus. Each seller's cut and part of a bonus is
-  within a shilling of its exact share. The leaders' percentage is rounded to a shilling before it's
-  shared out in the same way, so with three or more sellers a portion can be up to a shilling and a
-  half from the exact figure. Who gets an odd shilling is only tested. (money, commission, bonus)
-- **A reversal never takes back more than the sale earned, or less than the rules say.** A return is
-  a reversal just when it comes within the kit's period, and then takes all of the commission and
-  leaders' portions. From a bonus it takes its own sale's part, or less if that leaves the agent with
-  just what the remaining kits would earn alone. It touches no other sale's part, and returns are
-  taken in the order of their numbers. That those are given out in order, so that recording one
-  return never changes what another cost, is only tested. (sale, credit, bonus, tally, earnings)
+  kit's commission. Each seller's cut is within a shilling of its exact share. The leaders' percentage
+  is rounded to a shilling before it's shared out in the same way, so with three or more sellers a
+  portion can be up to a shilling and a half from the exact figure. Who gets an odd shilling is only
+  tested. (money, commission)
+- **A reversal takes back just what the sale earned.** A return is a reversal just when it comes
+  within the kit's period, and then takes all of the commission and leaders' portions. After
+  reversals, an agent has exactly the bonus that the month's unreversed kits earn by themselves. Each
+  return takes the fall in the bonus that it causes, in the order of their numbers. That those are
+  given out in order, so that recording one return never changes what another cost, is only tested.
+  (sale, credit, bonus, tally, earnings)
 - **Leaders are credited by the sale date.** A leader's portion goes to whoever led the seller's team
   on that day, and to nobody else. That's the team's latest appointee, if they've been in the team on
   every day since. No new move or appointment changes who led on an earlier day. Removing one that
@@ -103,6 +94,10 @@ in the files that are named, in site/src/rules.
   against it as the sale is saved, and as the book is opened or restored. That the shortfall shown as
   brought forward is the one that the last statement carried is only tested. (ledger, statement,
   accounts, payroll, book)
+- **The payment list gives each agent their statement's pay.** Each row below its heading has the
+  name, phone and pay of one of the month's statements, and there are as many rows as agents to pay.
+  That none is repeated in place of another, and that those rows are what's downloaded, is only
+  tested. (../forms/pay_form.stet)
 - **Paid statements never change.** No method of the book, including restoring a backup, changes or
   removes one. No month is paid twice, skipped, or paid before it's over. Every save of your own book
   keeps the paid statements of the book that it was made from, and a change is only reported as made
@@ -112,17 +107,19 @@ in the files that are named, in site/src/rules.
   (book, ../shelf.stet, ../office.stet, ../app.stet, and the limit in package.stet)
 - **The customers who are worth a visit are just those that the rule names.** Which visit was the
   last, the sums at stake, and picking out an agent's own customers for a statement are only tested.
-  (visits)
+  Removing a visit takes just that one from its sale, and is refused only if the sale has gone or its
+  visits aren't those that were shown. (visits, register)
 
 No claim covers a statement's words or the dates and headings of its lines, which months are open, or
-anything that a screen draws or adds up.
+anything that a screen draws or adds up, such as the difference that an unreversed sale makes to a
+bonus.
 
 ## What's checked at run time
 
 Each save checks that the stored book is still the one that was changed, and if it isn't, the change
 is made again on the newer book. It's proved that nothing is written without that check. A lock keeps
-other tabs out between the check and the write, and that was only tried by hand, in Chromium, since
-the tests of two tabs saving at the same instant use a stand-in for the storage. (../drawer.stet)
+other tabs out between the check and the write, and that's only tested: test/two_tabs.py has two tabs
+save at the same instant in Chromium, with its real storage and locks. (../drawer.stet)
 
 The book is checked whenever it's opened or restored, and the check itself is only tested. Its paid
 months have to follow one another. Each statement has to bring forward what the last one carried, each
@@ -131,11 +128,14 @@ agents and sales. (audit, register)
 
 ## What's only tested
 
-- Generated histories mix four kits, up to four sellers, installations, returns, visits, corrections,
-  new tiers, moves and appointments, the removal of those, and pay days. They check that:
+- Generated histories mix four kits, up to four sellers, installations, returns, corrections, new
+  tiers, visits, moves and appointments, the removal of those, and pay days. They check that:
   - the credits, and each pay day's statements, match a plain model that shares no code with them;
   - a return costs nobody more than its sale earned them, and leaders match a day-by-day diary;
+  - everyone has earned just what they would have if the reversed sales had never been made;
+  - a sale's page shows what each person would lack without it, and no more taken back than earned;
   - the sum at stake in a visit is what a return would cost, and it's on the right statements;
+  - the total on Visits is what would be lost if all of those listed came back;
   - a correction's line only blames a change that was made;
   - a refused step changes nothing, and whatever book results can be backed up and restored.
 - Each number in a backup is changed in turn. It has to be refused, or leave a book that works.
@@ -143,11 +143,15 @@ agents and sales. (audit, register)
 - Page tests read back the figures, lists and charts of a small book that was worked out by hand. They
   also try mistakes, two tabs at once, a full device, a book that can't be read, backups, a phone's
   screen and random clicks.
+- The head of each of that book's statements is compared with the payment list. A book that was saved
+  under the old rule for bonuses is opened, restored and paid on from.
 
 ## Limits
 
 - Clearing the browser's data erases the book, and a browser may do that by itself if the device is
   short of space or the page goes unused. So keep backups.
+- A backup or a saved book that agrees with itself is trusted. One that's been edited with care can
+  add a paid month that never was, and stopping that needs a password or a server.
 - Serve the page by HTTPS, or from the same computer. Otherwise the browser has no lock, and if two
   tabs save at the same moment the later save wins, even if the other paid a month.
 - Every change saves the whole book. With 5,000 sales and 40 agents, that took about a third of a

@@ -19,7 +19,7 @@ pub data Register is Json {
   kits: List<Kit> = [],
   // Each table of tiers starts on the first day of a month.
   tiers: History<List<Tier>> = History {},
-  // These stay in the order that they were recorded, which decides who gets an odd shilling.
+  // These stay in the order that they were recorded.
   sales: Map<SaleId, Sale> = Map(),
   // Paid statements refer to sales by number, so a removed sale keeps its number and its customer.
   removed: Map<SaleId, Text> = Map(),
