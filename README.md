@@ -46,9 +46,9 @@ The page opens on a sample book. **Open my own book** starts an empty one.
   before and what the return now costs.
 - If reversals come to more than a month's earnings, the pay is zero and the rest is carried forward.
 - A customer is worth a visit if the last one found them at risk and a return would still be a
-  reversal, even after their milestone, or if that's within 21 days and nobody has visited in 30. A
-  statement lists those in whom its agent has money at stake, and a paid one keeps the list that it
-  had on pay day.
+  reversal, even after their milestone. So is one whose milestone is within 21 days, if nobody has
+  visited in 30. A statement lists those in whom its agent has money at stake, and a paid one keeps
+  the list that it had on pay day.
 - A visit that was logged by mistake can be removed on the sale's page, after confirming. The lists
   then go by the visits that remain. That's refused if another tab has changed the sale's visits.
 - The sum at stake for a customer is what their return would cost today, with their milestone. The
@@ -88,15 +88,15 @@ in the files that are named, in site/src/rules.
   was a mistake is only tested. (commission, roster, history)
 - **Statements give each agent their own credits, and lose nothing.** In every draft, and every month
   as it's paid, an agent's earlier pay, this pay and what's carried forward add up to their credits,
-  less reversals, through that month. For each sale and each kind of credit, their lines so far add up
-  to what it earned them. Nobody has two statements in a month, and pay is never negative. This covers
-  the agents in the roster. None of its methods removes anyone, and each sale's sellers are checked
-  against it as the sale is saved, and as the book is opened or restored. That the shortfall shown as
-  brought forward is the one that the last statement carried is only tested. (ledger, statement,
-  accounts, payroll, book)
+  less reversals, through that month. For each commission, portion, month's bonus and reversal, their
+  lines so far add up to its amount. Nobody has two statements in a month, and pay is never negative.
+  This covers the agents in the roster. None of its methods removes anyone, and each sale's sellers
+  are checked against it as the sale is saved, and as the book is opened or restored. That the
+  shortfall shown as brought forward is the one that the last statement carried is only tested.
+  (ledger, statement, accounts, payroll, book)
 - **The payment list gives each agent their statement's pay.** Each row below its heading has the
   name, phone and pay of one of the month's statements, and there are as many rows as agents to pay.
-  That none is repeated in place of another, and that those rows are what's downloaded, is only
+  That they're the right agents, each once, and that those rows are what's downloaded, is only
   tested. (../forms/pay_form.stet)
 - **Paid statements never change.** No method of the book, including restoring a backup, changes or
   removes one. No month is paid twice, skipped, or paid before it's over. Every save of your own book
