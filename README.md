@@ -13,7 +13,8 @@ browser. It's written in Stet, whose pages are experimental.
 The page opens on a sample book. **Open my own book** starts an empty one.
 
 1. In **Setup**, add your kits and bonus tiers. In **Teams**, add teams, agents and leaders.
-2. In **Sales**, record each sale, and later its installation or its cancellation.
+2. In **Sales**, record each sale, and later its installation or its cancellation, or **Import** them
+   from a spreadsheet. To number your old sales, **Download** them, fill in Account, and import that.
 3. **Visits** lists the customers worth seeing before their milestone, and the money at stake.
 4. In **Pay**, read last month's statements, mark them paid, and print them or download the payment
    list. The page sends no money. Then download a backup from **Setup**.
@@ -60,6 +61,43 @@ The page opens on a sample book. **Open my own book** starts an empty one.
   tab has changed its record since it was opened.
 - A saved book that can't be read, or doesn't agree with itself, isn't shown or changed. A backup
   can replace a damaged one, which is downloaded first.
+
+### Account numbers
+
+- A sale may have an account number, which is kept as it was typed. Case and spaces don't count, but
+  leading zeros do. No two sales share one, even if one is cancelled, and a book in which two do is
+  damaged.
+- It's on the sale's page, in the list of sales, and on its lines in statements that aren't paid yet.
+  A removed sale keeps its number, until somebody gives that to a sale by hand.
+
+### Importing
+
+- The file is a UTF-8 CSV. Its headings, in any order or case, are Account, Customer, Phone, Place,
+  Kit, Sold by, Sold on, Installed on, Cancelled on and Reason. Others are ignored, and named. A file
+  that's unreadable, lacks Account or repeats one of those headings is refused.
+- Dates are 2027-02-05 or 5/2/2027, day first. Sellers are `Brian`, `Brian 60%; Chebet 40%`, or
+  `Brian; Chebet` for the form's equal shares. Names match whatever their case.
+- An unknown account is a **new** sale, on its kit's present terms. But if a sale without a number has
+  the same customer, kit and sale date, the row is about that sale, and gives it the number.
+- A known sale is **updated** with what it lacks, or is **unchanged**. Nothing is erased. It keeps its
+  visits, and its terms unless it's corrected to another kit, even if its own is retired.
+- A row that contradicts the book offers a **correction**, which is made only if it's ticked. One tick
+  covers the row. Unticked, the row still fills in what's lacking, or is left out if the forms would
+  refuse that without the correction, which the preview says. The same shares in another order
+  contradict nothing, and nor does a difference of case, or of spaces in a phone number.
+- A removed sale's account is **skipped**.
+- A row is a **problem**, and is left out whole, if it has no account, shares one with another row,
+  matches sales without numbers other than one to one, names an unknown agent or kit, has an
+  unreadable cell, or would save something that the forms refuse. That includes a correction that
+  they'd refuse, a reason with no cancellation, and more cells than headings. Empty rows are ignored.
+- A file's cancellations are recorded after the book's, by date and then by row. One whose date is
+  corrected keeps its place. Anything that's dated in a paid month goes on the next statement.
+- The preview lists every row, and for each open month the agents whose pay or shortfall would change.
+  Confirming saves all of it or nothing. If the book has changed so that the preview is no longer
+  right, there's a fresh one, in which a correction stays ticked only if it's the same.
+- Importing a file again with nothing ticked changes nothing, and nor does importing a download.
+- A download puts a ' before dates, accounts, phones and anything like a formula, so that Excel won't
+  drop a zero, swap a day and a month, or run it. An import takes those marks off.
 
 ## What's proved
 
