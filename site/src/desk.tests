@@ -52,6 +52,13 @@ pub fn all_standing() -> Book {
   book
 }
 
+// Gives a sale an account number, as its form would.
+pub fn give_number(edit book: Book, sale: Int, account: Str) {
+  known = copy book.register.sales[SaleId(sale)]
+  details = SaleDetails { ..details_of(known), account, phone: known.phone, place: known.place }
+  _ = book.register.save_sale(SaleId(sale), details, day("2027-03-01"))
+}
+
 // February is paid, with Brian 401 short, and he sells and installs a lantern on 1 March.
 pub fn after_shortfall() -> Book {
   var book = small_book()

@@ -52,6 +52,7 @@ fn shares_of(sellers: [Seller]) -> List<Share>? {
 
 pub view SaleForm(id: SaleId?, sale: Sale?, on.close) {
   var opened_with = sale
+  var account = sale?.account else ""
   var customer = sale?.customer else ""
   var phone = sale?.phone else ""
   var place = sale?.place else ""
@@ -67,6 +68,7 @@ pub view SaleForm(id: SaleId?, sale: Sale?, on.close) {
     shares = shares_of(@sellers) else fail Refusal.bad_shares
     sold = @sold_on else fail Refusal.no_day
     details = SaleDetails {
+      account: @account,
       customer: @customer,
       phone: @phone,
       place: @place,
@@ -95,7 +97,10 @@ pub view SaleForm(id: SaleId?, sale: Sale?, on.close) {
     on.submit={await save() catch reason { @refusal = reason }}
     on.close={on.close()}
   >
-    <label>"Customer" <input value={edit @customer} autocomplete="off" autofocus/></label>
+    <div class="pair">
+      <label>"Customer" <input value={edit @customer} autocomplete="off" autofocus/></label>
+      <label>"Account number" <input value={edit @account} autocomplete="off"/></label>
+    </div>
     <div class="pair">
       <label>"Village or town" <input value={edit @place}/></label>
       <label>"Phone" <input type="tel" value={edit @phone} autocomplete="off"/></label>

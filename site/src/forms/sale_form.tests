@@ -108,3 +108,18 @@ test "a sale earns by the kit that's chosen" {
   tab.click("Save sale")
   expect tab.texts(css(".sum-up")) == ["KSh 0 earned and kept, and KSh 100 still to come."]
 }
+
+test "an account number is shown on its sale's page, kept by a correction, and not given twice" {
+  tab = open_small("/sales/2")
+  tab.click("Correct")
+  tab.type("Account number", " A-7 ")
+  tab.click("Save sale")
+  tab.click("Correct")
+  tab.click("Save sale")
+  expect tab.texts(css("hgroup p")) == ["Sale 2 · Account A-7 · Lantern · Bondo"]
+
+  tab.visit("/sales/3")
+  tab.click("Correct")
+  tab.type("Account number", "a-7")
+  expect refusal(tab) == ["Another sale already has that account number."]
+}

@@ -7,6 +7,7 @@ pub table Refusal       | sentence: Str {
   leader_outside        | "A leader has to be in the team on the day that they take over."
   form_outdated         | "This has been changed in another tab. Close this form, and open it again."
   no_customer           | "Enter the customer's name."
+  account_taken         | "Another sale already has that account number."
   no_sellers            | "Choose who made the sale."
   bad_shares            | "The shares have to add up to 100%, with each seller named once."
   no_day                | "Enter the date."

@@ -3,6 +3,7 @@
 import json { Json }
 import time { Date, YearMonth }
 import unicode
+import ./account_number
 import ./bonus { Tier }
 import ./dates { Day }
 import ./history { History }
@@ -23,10 +24,13 @@ pub data Register is Json {
   sales: Map<SaleId, Sale> = Map(),
   // Paid statements refer to sales by number, so a removed sale keeps its number and its customer.
   removed: Map<SaleId, Text> = Map(),
+  // It keeps its account too, so that an import doesn't bring it back, until a sale is given that.
+  removed_accounts: Map<SaleId, Text> = Map(),
 }
 
 // What the office types in about a sale, before it has been checked.
 pub data SaleDetails {
+  account: Text = "",
   customer: Text,
   phone: Text = "",
   place: Text = "",
@@ -70,6 +74,7 @@ pub fn Register.save_sale(edit self, id: SaleId?, details: SaleDetails, today: D
 
   // allow(slow-guard): A sale has only a few sellers.
   var sale = Sale {
+    account: account_number.tidied(details.account),
     customer: unicode.trim(details.customer),
     phone: details.phone.trim(),
     place: unicode.trim(details.place),
@@ -85,12 +90,20 @@ pub fn Register.save_sale(edit self, id: SaleId?, details: SaleDetails, today: D
   }
 
   saved = id else SaleId(@sales.size + @removed.size + 1)
+  key = sale.account_key()
+  if key != "" and @sales.any((other, known) => other != saved and known.account_key() == key) {
+    fail Refusal.account_taken
+  }
+
   @put(saved, sale, today)
+  @removed_accounts.retain((_, account) => account_number.key_of(account) != key)
   saved
 }
 
 pub fn Register.remove_sale(edit self, id: SaleId) {
-  @removed[id] = @sale(id).customer
+  sale = @sale(id)
+  @removed[id] = sale.customer
+  if sale.account != "" { @removed_accounts[id] = sale.account }
   @sales.retain((other, _) => other != id)
 }
 
@@ -162,6 +175,16 @@ fn Register.check_sale(self, sale: Sale) {
   if sale.returned is some(back) and back.on < start { fail Refusal.returned_too_early }
 }
 
+fn have_own_accounts(sales: Map<SaleId, Sale>) -> Bool {
+  var seen = Set<Text>()
+  for _, sale in sales {
+    key = sale.account_key()
+    if key != "" and not seen.add(key) { return false }
+  }
+
+  true
+}
+
 // Whether a register that was read from a file could have been made by the methods here.
 pub fn Register.is_sound(self) -> Bool {
   claim if result {
@@ -179,5 +202,5 @@ pub fn Register.is_sound(self) -> Bool {
     @check_sale(sale) catch _ { return false }
   }
 
-  Set.of(@kits.map(kit => kit.name)).size == @kits.size
+  have_own_accounts(@sales) and Set.of(@kits.map(kit => kit.name)).size == @kits.size
 }

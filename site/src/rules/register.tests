@@ -83,3 +83,31 @@ test "a register from a file is unsound if its next sale, return or visit could 
 
   expect not register.is_sound()
 }
+
+fn numbered(edit register: Register, id: SaleId?, account: Str) -> SaleId {
+  register.save_sale(id, SaleDetails { ..usual(), account }, year_end)
+}
+
+test "no two sales share an account, even if one is cancelled, but any number can have none" {
+  var register = open_register()
+  first = numbered(edit register, none, "A-07")
+  register.record_return(first, on(3, 11), "", year_end)
+  [second, _, _] = ["", " ", "A-7"].map(it => numbered(edit register, none, it)) else panic("three")
+  before = copy register
+  expect numbered(edit register, each(none, some(second)), "a - 07") fails :account_taken
+  expect register == before
+
+  _ = numbered(edit register, first, "a-07")
+  expect register.sales.map((_, sale) => sale.account) == ["a-07", "", "", "A-7"]
+  expect register.is_sound()
+  register.sales[second].account = "A -07"
+  expect not register.is_sound()
+}
+
+test "a removed sale keeps its account until a sale is given it" {
+  var register = open_register()
+  for account in ["A-7", "", "A-8"] { register.remove_sale(numbered(edit register, none, account)) }
+  expect register.removed_accounts.values() == ["A-7", "A-8"]
+  _ = numbered(edit register, none, "a-7")
+  expect register.removed_accounts.values() == ["A-8"]
+}

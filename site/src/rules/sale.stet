@@ -1,6 +1,7 @@
 // A sale, from the day that it's agreed to the day that the kit stays or comes back.
 import json { Json }
 import time { Date, days_between }
+import ./account_number
 import ./dates { Day, days_after }
 import ./money { Percent, Shillings }
 import ./roster { AgentId, Roster }
@@ -44,6 +45,8 @@ pub data Return is Json { on: Day, reason: Text, number: Int }
 pub data Visit is Json { on: Day, is_at_risk: Bool, note: Text }
 
 pub data Sale is Json {
+  // This is empty if the sale has no account number.
+  account: Text = "",
   customer: Text,
   phone: Text = "",
   place: Text = "",
@@ -55,6 +58,8 @@ pub data Sale is Json {
   returned: Return? = none,
   visits: List<Visit> = [],
 } where shares.sum(share => share.percent) == 100
+
+pub fn Sale.account_key(self) -> Text { account_number.key_of(@account) }
 
 pub fn Sale.percent_of(self, agent: AgentId) -> Percent {
   @shares.first_where(share => share.agent == agent)?.percent else 0

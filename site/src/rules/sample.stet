@@ -139,6 +139,7 @@ fn make_sale(edit register: Register, edit chance: random.Rng, seller: Size, day
   }
 
   details = SaleDetails {
+    account: "SK-{1001 + number}",
     customer: "{first_names[number % first_names.size]} {family_names[number % family_names.size]}",
     phone: "0700 001 {number.zero_pad(3)}",
     place: places[people[seller].team - 1][chance.below(4)],
@@ -188,5 +189,6 @@ test "the sample has last month ready to pay, whatever day it's opened" {
   sample = book(today)
   expect sample.open_months(today) == [months_after(today.year_month(), -1), today.year_month()]
   expect sample.paid.size == 5 and sample.register.is_sound()
+  expect sample.register.sales.all((_, sale) => sale.account != "")
   expect audit.is_sound(sample.paid, sample.register)
 }

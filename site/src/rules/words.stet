@@ -43,7 +43,9 @@ fn Context.title(self, difference: Difference) -> Text {
   item = difference.item
   id = item.sale else return label(item.kind, @register.roster)
   customer = @register.sales.get(id)?.customer else @register.removed.get(id) else "Sale {id}"
-  "{customer}: {label(item.kind, @register.roster)}{if item.is_reversal { " reversed" } else { "" }}"
+  account = @register.sales.get(id)?.account else @register.removed_accounts.get(id) else ""
+  whose = if account == "" { customer } else { "{customer} ({account})" }
+  "{whose}: {label(item.kind, @register.roster)}{if item.is_reversal { " reversed" } else { "" }}"
 }
 
 // What someone did to earn a credit, for a sale's own page.

@@ -23,11 +23,14 @@ view SalePage(number: Int) at "/sales/{number}" in Layout {
 }
 
 view Details(id: SaleId, sale: Sale) {
+  account = if sale.account == "" { "" } else { "Account {sale.account}" }
+  facts = ["Sale {Int(id)}", account, sale.kit.name, sale.contact()]
+
   <title>"{sale.customer} · Commission Book"</title>
   <header>
     <hgroup>
       <h1>"{sale.customer} " <StatusBadge status={sale.status(office.today)}/></h1>
-      <p>{["Sale {Int(id)}", sale.kit.name, sale.contact()].filter(it => it != "").join(" · ")}</p>
+      <p>{facts.filter(it => it != "").join(" · ")}</p>
     </hgroup>
     <SaleActions id={id} sale={sale}/>
   </header>

@@ -15,6 +15,9 @@ data Row {
   id: Int,
   customer: Text,
   place: Text,
+  account: Text,
+  // A search finds the number by this too, without its spaces.
+  account_key: Text,
   kit: Text,
   sellers: Text,
   sold_on: Date,
@@ -35,6 +38,8 @@ fn rows_of(register: Register, earnings: Earnings, today: Date) -> List<Row> {
       id: Int(id),
       customer: sale.customer,
       place: sale.place,
+      account: sale.account,
+      account_key: sale.account_key(),
       kit: sale.kit.name,
       sellers: sale.seller_names(register.roster),
       sold_on: sale.sold_on,
@@ -49,6 +54,7 @@ view Sales() at "/sales" in Layout {
   live rows = rows_of(office.register, office.earnings, office.today)
   live columns = [
     column("customer", "Customer", also_shows: ["place"]),
+    column("account", "Account", also_shows: ["account_key"]),
     column("kit", "Kit", filter: true),
     column("sellers", "Sold by", cell_class: "wrap"),
     column("sold_on", "Sold on"),

@@ -1,5 +1,5 @@
 import test_tabs { css, open_tab }
-import ../desk { all_standing, open_empty, open_small, open_with, rows }
+import ../desk { all_standing, give_number, open_empty, open_small, open_with, rows, small_book }
 
 with test_tabs
 
@@ -28,4 +28,12 @@ test "a search finds a seller's sales" {
 test "a first visit shows the sample, and a book of one's own says that it's empty" {
   expect rows(open_tab("/sales", browser: "new")).size == 25
   expect open_empty("/sales").is_visible("No sales have been recorded yet.")
+}
+
+test "a search finds an account, whatever its case and spaces" {
+  var book = small_book()
+  give_number(edit book, 3, "SK 41")
+  tab = open_with(book, "/sales")
+  tab.type("Search", each("SK 41", "sk41"))
+  expect rows(tab) == ["Njeri Bondo SK 41 Lantern Brian 5 Jan 2027 Settling in 1,101"]
 }

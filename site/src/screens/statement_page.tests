@@ -1,5 +1,6 @@
 import test_tabs { css }
-import ../desk { after_shortfall, day, open_small, open_with }
+import ../desk { after_shortfall, day, give_number, open_small, open_with, small_book }
+import ../rules/sale { SaleId }
 
 with test_tabs
 
@@ -72,4 +73,20 @@ test "a paid statement reads the same after its sale is corrected, and the next 
 
 test "an agent with nothing to report has no statement" {
   expect open_small("/pay/2027-02/4").is_visible("There's no such statement in this book")
+}
+
+test "an account number is on a draft's lines, even once its sale is removed, but not on paid ones" {
+  var book = small_book()
+  for sale in [3, 4] { give_number(edit book, sale, "A-{sale}") }
+  book.register.remove_sale(SaleId(3))
+  tab = open_with(book, "/pay/2027-02/1")
+  expect tab.texts(css(".lines a")) == [
+    "Wanjiru: Brian's stay milestone",
+    "Kamau (A-4): Brian's installation reversed",
+    "Njeri (A-3): Brian's installation",
+  ]
+
+  tab.visit("/pay/2027-01/2")
+  expect tab.texts(css(".lines a"))
+    == ["Njeri: installation", "Kamau: installation", "Mutua: installation"]
 }
