@@ -1,4 +1,4 @@
-.chart { --names: 12rem; display: grid; gap: 0.35rem; }
+.chart { --names: 12rem; display: grid; gap: 0.5rem; }
 .member { display: grid; grid-template-columns: var(--names) 1fr; align-items: center; }
 .axis { position: relative; height: 1.2rem; margin-inline-start: var(--names); }
 .axis span { position: absolute; padding-inline-start: 0.3rem; border-inline-start: 1px solid var(--border); color: var(--muted-foreground); font-size: 0.75rem; }
@@ -17,7 +17,7 @@
   white-space: nowrap;
 }
 .bar.leader { background: var(--sun); color: #2b2000; font-weight: 600; }
-.now { position: absolute; inset-block: -0.18rem; border-inline-start: 2px solid var(--primary); }
+.now { position: absolute; inset-block: -0.3rem; border-inline-start: 2px solid var(--primary); }
 
 @media (width < 40rem) {
   .chart { --names: 0rem; gap: 0.6rem; }

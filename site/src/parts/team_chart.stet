@@ -47,8 +47,9 @@ pub view TeamChart(team: TeamId) {
       <div class="member">
         <AgentLink id={agent}/>
         <div class="track">
-          for stint in found key "{stint.first}" { <Bar stint={stint} span={@span}/> }
+          // This comes first, so that it passes behind the bars and their words.
           <span class="now" data-tip="Today" style.left="{@span.place(office.today)}%"></span>
+          for stint in found key "{stint.first}" { <Bar stint={stint} span={@span}/> }
         </div>
       </div>
     }

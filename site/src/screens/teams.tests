@@ -64,3 +64,8 @@ test "a handover in a paid month moves only the portions of sales made since, an
   tab.click(css("dialog button", text: "Remove"))
   expect tab.texts(css(".bar")) == ["Leader", "Member", "Leader"]
 }
+
+test "the line for today is drawn behind every bar" {
+  tab = open_small("/teams")
+  expect tab.count(css(".bar")) == 3 and tab.count(css(".now ~ .bar")) == 3
+}
