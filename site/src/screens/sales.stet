@@ -1,5 +1,7 @@
 // The list of all sales.
+import browser
 import fields
+import icons { Icon }
 import time { Date }
 import extra/data_table { DataTable, FilterOption, column }
 import ../forms/sale_form { RecordSale }
@@ -10,6 +12,7 @@ import ../rules/dates { day_text }
 import ../rules/earnings { Earnings }
 import ../rules/register { Register }
 import ../rules/sale { SaleId, Status }
+import ../rules/sheet
 
 data Row {
   id: Int,
@@ -50,6 +53,10 @@ fn rows_of(register: Register, earnings: Earnings, today: Date) -> List<Row> {
     .reversed()
 }
 
+fn download() {
+  Files.download(File([sheet.write(office.register)], "sales-{office.today}.csv"))
+}
+
 view Sales() at "/sales" in Layout {
   live rows = rows_of(office.register, office.earnings, office.today)
   live columns = [
@@ -73,7 +80,10 @@ view Sales() at "/sales" in Layout {
       <h1>"Sales"</h1>
       <p>"Every kit sold, and what it has earned its sellers and their leaders so far."</p>
     </hgroup>
-    <RecordSale/>
+    <div class="row">
+      <button on.click={download()}><Icon name={icons.download}/>"Download"</button>
+      <RecordSale/>
+    </div>
   </header>
   <DataTable table={@table} label="Sales" empty="No sales have been recorded yet.">
     view cell(row, field) {

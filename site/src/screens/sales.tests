@@ -1,3 +1,4 @@
+import csv
 import test_tabs { css, open_tab }
 import ../desk { all_standing, give_number, open_empty, open_small, open_with, rows, small_book }
 
@@ -36,4 +37,26 @@ test "a search finds an account, whatever its case and spaces" {
   tab = open_with(book, "/sales")
   tab.type("Search", each("SK 41", "sk41"))
   expect rows(tab) == ["Njeri Bondo SK 41 Lantern Brian 5 Jan 2027 Settling in 1,101"]
+}
+
+test "the download has every sale, whatever is searched for, and nothing that Excel would change" {
+  var book = small_book()
+  give_number(edit book, 4, "007")
+  book.register.sales[SaleId(6)].customer = `=Ngũgĩ "Junior"`
+  book.register.sales[SaleId(6)].phone = "+254 700 000 001"
+  tab = open_with(book, "/sales")
+  tab.type("Search", "chebet")
+  tab.click("Download")
+  file = tab.downloads()[0]
+  expect file.name == "sales-2027-03-01.csv"
+  expect file.body.starts_with("\u{feff}")
+  expect csv.rows(file.text(), ',').map(row => row.join(",")) == [
+    "Account,Customer,Phone,Place,Kit,Sold by,Sold on,Installed on,Cancelled on,Reason",
+    ",Wanjiru,,Bondo,Lantern,Brian,'2026-11-10,'2026-11-10,,",
+    ",Otieno,,Bondo,Lantern,Brian 60%; Chebet 40%,'2026-12-10,'2026-12-12,,",
+    ",Njeri,,Bondo,Lantern,Brian,'2027-01-05,'2027-01-05,,",
+    "'007,Kamau,,Bondo,Lantern,Brian,'2027-01-06,'2027-01-06,'2027-02-20,Moved away",
+    ",Mutua,,Bondo,Lantern,Brian,'2027-01-07,'2027-01-07,,",
+    `,'=Ngũgĩ "Junior",'+254 700 000 001,Bondo,Lantern,David,'2027-02-25,,,`,
+  ]
 }
