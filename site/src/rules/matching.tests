@@ -1,0 +1,62 @@
+import ./fixtures { amina, details_of, on, open_register, sale_by, year_end }
+import ./register { SaleDetails }
+
+// Wanjiru buys a lantern on 5 March for each of these accounts.
+fn register_with(accounts: [Str]) -> Register {
+  var register = open_register()
+  usual = details_of(sale_by([(amina, 100)], on(3, 5)))
+  for account in accounts {
+    _ = register.save_sale(none, SaleDetails { ..usual, account }, year_end)
+  }
+
+  register
+}
+
+fn subjects_of(lines: [Str], register: Register) -> List<Subject> {
+  subjects(sheet.read("Account,Customer,Kit,Sold on\n{lines.join("\n")}").rows, register)
+}
+
+const first = Subject.known(SaleId(1))
+
+test "a row is about the sale with its account, whatever the case and spaces but not the zeros" {
+  expect subjects_of(["a - 07", "A-7,Wanjiru,Lantern,5/3/2026"], register_with(["A-07"]))
+    == [first, :new]
+}
+
+test "an unknown account goes to the sale with no number and the same customer, kit and date" {
+  lines = [
+    "1,WANJIRU,lantern,5/3/2026", "2,Njeri,Lantern,5/3/2026", "3,Wanjiru,Radio,5/3/2026",
+    "4,Wanjiru,Lantern,3/5/2026", "A-2,Wanjiru,Lantern,5/3/2026", ",Wanjiru,Lantern,5/3/2026",
+  ]
+
+  expect subjects_of(lines, register_with(["", "A-2"]))
+    == [first, :new, :new, :new, :known(SaleId(2)), unclear("It has no account.")]
+}
+
+test "a match that isn't one to one is unclear" {
+  lines = ["1,Wanjiru,Lantern,5/3/2026", "2,Wanjiru,Lantern,2026-03-05"]
+  two_rows = unclear(
+    "Rows 2 and 3 have the customer, kit and sale date of sale 1, which has no account. Number it by hand."
+  )
+  two_sales = unclear(
+    "Sales 1 and 2 have this customer, kit and sale date, and no account. Number them by hand."
+  )
+
+  expect subjects_of(lines, register_with([""])) == [two_rows, two_rows]
+  expect subjects_of(lines[..1], register_with(["", ""])) == [two_sales]
+  expect subjects_of(lines, register_with(["", ""])) == [two_sales, two_sales]
+  expect subjects_of(lines, register_with([])) == [:new, :new]
+}
+
+test "rows that share an account are all unclear, even if it's a known one" {
+  shared = unclear("The same account is in rows 2 and 4.")
+  expect subjects_of(["C-5", "C-6", "c-5"], register_with(each(["C-5"], ["C-7"])))
+    == [shared, :new, shared]
+}
+
+test "a removed sale's account isn't given to a sale that's like it" {
+  var register = register_with(["", "A-2"])
+  register.remove_sale(SaleId(2))
+  expect subjects_of(["a-2,Wanjiru,Lantern,5/3/2026", "A-1,Wanjiru,Lantern,5/3/2026"], register)
+    == [:removed, first]
+}
