@@ -34,7 +34,7 @@ pub fn Reader.new(register: Register) -> Reader {
 }
 
 // `known` is the sale that the row is about, unless it's new.
-pub fn Reader.facts(self, row: Row, known: Sale?) -> Facts fails Problem {
+pub fn Reader.facts(self, row: Row, known: read Sale?) -> Facts fails Problem {
   if row.has_extra_cells {
     fail Problem { sentence: "It has more cells than there are headings. Is a comma out of place?" }
   }
@@ -58,14 +58,14 @@ pub fn is_same_name(one: Str, other: Str) -> Bool {
 }
 
 // A sale's own kit means the terms that it was sold on, even if those have changed or been retired.
-fn Reader.kit(self, name: Str, known: Sale?) -> Kit? fails Problem {
+fn Reader.kit(self, name: Str, known: read Sale?) -> Kit? fails Problem {
   if name == "" { return none }
   if known is some(sale) and is_same_name(sale.kit.name, name) { return sale.kit }
   @kits.get(unicode.name_key(name))
     else fail Problem { sentence: "No kit that's on sale is called “{name}”." }
 }
 
-fn Reader.shares(self, cell: Str, known: Sale?) -> Shares? fails Problem {
+fn Reader.shares(self, cell: Str, known: read Sale?) -> Shares? fails Problem {
   if cell == "" { return none }
 
   // A name may itself have a semicolon or a percentage, so it's tried whole before it's split.

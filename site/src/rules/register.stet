@@ -100,6 +100,30 @@ pub fn Register.save_sale(edit self, id: SaleId?, details: SaleDetails, today: D
   saved
 }
 
+// Saves an import's sales, of which those with no id are new. Its new cancellations come after the
+// book's, by date and then as they're listed. Saving them one by one would search the whole book
+// for each.
+pub fn Register.save_together(edit self, saves: [(SaleId?, Sale)], today: Date) {
+  var sales = copy @sales, cancelled = List<(Day, SaleId)>()
+  for (known, sale) in saves {
+    @check_on(sale, today)
+    id = known else SaleId(sales.size + @removed.size + 1)
+    if sale.returned is some(back) and @sales.get(id)?.returned is none {
+      cancelled.push((back.on, id))
+    }
+
+    sales[id] = sale
+  }
+
+  latest = @latest_return()
+  for at, (_, id) in cancelled.sorted_by(it => it.0) {
+    if edit sales[id].returned is some(back) { back.number = latest + 1 + at }
+  }
+
+  if not have_own_accounts(sales) { fail Refusal.account_taken }
+  @sales = sales
+}
+
 pub fn Register.remove_sale(edit self, id: SaleId) {
   sale = @sale(id)
   @removed[id] = sale.customer
@@ -118,9 +142,12 @@ pub fn Register.install(edit self, id: SaleId, on: Day, today: Date) {
 pub fn Register.record_return(edit self, id: SaleId, on: Day, reason: Str, today: Date) {
   sale = @sale(id)
   if sale.returned is not none { fail Refusal.already_returned }
-  latest = @sales.map((_, other) => other.returned?.number else 0).max() else 0
-  returned = Return { on, reason: unicode.trim(reason), number: latest + 1 }
+  returned = Return { on, reason: unicode.trim(reason), number: @latest_return() + 1 }
   @put(id, Sale { ..sale, returned }, today)
+}
+
+fn Register.latest_return(self) -> Int {
+  @sales.map((_, sale) => sale.returned?.number else 0).max() else 0
 }
 
 pub fn Register.forget_return(edit self, id: SaleId) {
@@ -160,10 +187,15 @@ fn Register.put(edit self, id: SaleId, take sale: Sale, today: Date) {
     every share in @sales[id].shares { @roster.agents.has(share.agent) }
   }
 
+  @check_on(sale, today)
+  @sales[id] = sale
+}
+
+// Refuses a sale whose sellers or dates couldn't be saved today.
+pub fn Register.check_on(self, sale: Sale, today: Date) {
   @check_sale(sale)
   latest = sale.returned?.on else sale.installed_on else sale.sold_on
   if latest > today { fail Refusal.in_future }
-  @sales[id] = sale
 }
 
 fn Register.check_sale(self, sale: Sale) {
