@@ -15,10 +15,12 @@ import time { Date }
 import ./rules/book { Book }
 import ./rules/dates { Day }
 import ./rules/fixtures { brian, chebet, david, details_of, open_register, sale_by }
+import ./rules/importing
 import ./rules/money { Percent }
 import ./rules/register { SaleDetails }
 import ./rules/roster { AgentId }
 import ./rules/sale { SaleId }
+import ./rules/sheet
 
 pub fn day(text: Str) -> Day { Date.parse(text) else panic("no such day") }
 
@@ -65,6 +67,28 @@ pub fn after_shortfall() -> Book {
   today = day("2027-03-01")
   book.pay(book.drafts(today)[0], "", today)
   sell(edit book, "Zawadi", [(brian, 100)], "2027-03-01", "2027-03-01")
+  book
+}
+
+// It installs Akinyi's kit, and adds two sales.
+pub const february_file = """
+  Account,Customer,Kit,Sold by,Sold on,Installed on,Balance
+  A-6,Akinyi,Lantern,David,25/2/2027,27/2/2027,300
+  A-7,"Ouma, Grace",lantern,Brian 60%; Chebet 40%,2027-02-03,05/02/2027,0
+  007,Zawadi,Lantern,brian,2027-02-10,2027-02-10,0
+  """
+
+// Previews a file and confirms it, and returns the preview.
+pub fn import_into(edit book: Book, text: Str, ticks: [Int] = []) -> importing.Preview {
+  (rows, today) = (sheet.read(text).rows, day("2027-03-01"))
+  shown = importing.preview(book, rows, Set.of(ticks), today)
+  importing.confirm(edit book, rows, Set.of(ticks), shown, today)
+  shown
+}
+
+pub fn after_import() -> Book {
+  var book = small_book()
+  _ = import_into(edit book, february_file)
   book
 }
 

@@ -21,6 +21,7 @@ pub table Refusal       | sentence: Str {
   month_not_over        | "A month can't be paid until it's over."
   earlier_month_unpaid  | "Months are paid in order, and an earlier one is still open."
   figures_changed       | "The figures have changed since you looked at them. Check them and try again."
+  preview_outdated      | "The book has changed since you looked, so nothing was saved. This is a fresh preview."
   no_figure             | "Fill in every figure."
   window_too_short      | "A sale has to stay open to reversal at least until its milestone."
   tiers_out_of_order    | "Each tier needs more kits and a larger bonus than the one before it."
