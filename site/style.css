@@ -60,6 +60,9 @@ h2 { font-family: var(--font-heading); font-size: 1.35rem; }
 /* On a phone a row becomes a card, where a line with only a dash is just in the way. */
 @media screen and (width < 40rem) {
   td:not(.card-top):has(> .amount.muted) { display: none; }
+
+  /* What an import does with a row needs the card's whole width. */
+  .outcomes td:nth-child(4) { flex-basis: 100%; grid-column: 1 / -1; }
 }
 
 @media print {

@@ -4,6 +4,7 @@ import ./drawer { BrowserDrawer, Drawer }
 import ./layout { Layout }
 import ./parts/basics { Missing }
 import ./screens/agent_page
+import ./screens/import_page
 import ./screens/overview
 import ./screens/pay
 import ./screens/sale_page

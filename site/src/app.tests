@@ -4,7 +4,8 @@ import ./desk { open_small }
 with test_tabs
 
 const addresses = [
-  "/", "/sales", "/sales/150", "/visits", "/pay", "/pay/2027-02/5", "/teams", "/agents/3", "/setup",
+  "/", "/sales", "/sales/150", "/sales/import", "/visits", "/pay", "/pay/2027-02/5", "/teams",
+  "/agents/3", "/setup",
 ]
 
 test "every screen of the sample fits a phone" {

@@ -82,6 +82,7 @@ view Sales() at "/sales" in Layout {
     </hgroup>
     <div class="row">
       <button on.click={download()}><Icon name={icons.download}/>"Download"</button>
+      <a class="button" href="/sales/import"><Icon name={icons.upload}/>"Import"</a>
       <RecordSale/>
     </div>
   </header>

@@ -1,0 +1,149 @@
+import json
+import test_tabs { BrowserTab, css, open_tab }
+import ../desk { after_import, february_file, open_small, open_with, small_book }
+import ../rules/book { Book }
+
+with test_tabs
+
+fn choose(tab: BrowserTab, contents: [u8]) {
+  tab.add_file("accounts.csv", "text/csv", contents)
+  tab.click("Choose a file")
+  tab.type(css("input[type=file]"), "accounts.csv")
+}
+
+fn offer(tab: BrowserTab, contents: [u8]) {
+  tab.visit("/sales")
+  tab.click("Import")
+  choose(tab, contents)
+}
+
+fn previewing(book: Book, text: Str) -> BrowserTab {
+  tab = open_with(book, "/sales/import")
+  choose(tab, text.bytes)
+  tab
+}
+
+// Problems, corrections, new, updated, skipped and unchanged.
+fn counts(tab: BrowserTab) -> Text { tab.texts(css(".stats dd")).join(" ") }
+
+fn listed(tab: BrowserTab, kind: Str) -> List<Text> { tab.texts(css(".rows-{kind} tbody tr")) }
+fn pay(tab: BrowserTab) -> List<Text> { tab.texts(css(".pay-changes tbody tr")) }
+
+fn stored(tab: BrowserTab) -> Book {
+  json.decode<Book>(tab.stored_file("books/own")?.text() else "")
+}
+
+test "a file is previewed, saved only when it's confirmed, and unchanged the second time" {
+  text = each(Text(february_file), "\u{feff}{february_file.replace("\n", "\r\n")}\r\n")
+  tab = previewing(small_book(), text)
+  expect counts(tab) == "0 0 2 1 0 0" and tab.is_visible("Ignored columns: Balance.")
+  expect listed(tab, "new") == [
+    "3 A-7 Ouma, Grace Kit: Lantern · Sold by: Brian 60%; Chebet 40% · Sold on: 3 Feb 2027 · Installed on: 5 Feb 2027",
+    "4 007 Zawadi Kit: Lantern · Sold by: Brian · Sold on: 10 Feb 2027 · Installed on: 10 Feb 2027",
+  ]
+  expect tab.texts(css(".terms")) == [
+    "Lantern now pays KSh 1,001, then KSh 1,500 after 90 days, and 10% to leaders. It's open to reversal for 180 days.",
+  ]
+  expect listed(tab, "updated") == ["2 A-6 Akinyi Sale 6 Account: A-6 · Installed on: 27 Feb 2027"]
+  expect pay(tab) == [
+    "Amina February 2027 50 210 – –",
+    "Brian February 2027 – 1,201 401 –",
+    "Chebet February 2027 – 440 – –",
+    "David February 2027 – 1,001 – –",
+    "Brian March 2027 – – 401 –",
+  ]
+
+  tab.click("Cancel")
+  expect stored(tab) == small_book()
+  choose(tab, text.bytes)
+  tab.click("Confirm import")
+  expect tab.is_visible("Imported 3 rows.") and tab.count(css("tbody tr")) == 8
+  tab.visit("/pay")
+  expect tab.texts(css(".stats dd")).last() == "KSh 2,852"
+
+  offer(tab, text.bytes)
+  expect counts(tab) == "0 0 0 0 0 3" and tab.is_disabled("Confirm import")
+  expect tab.is_visible("Nobody's pay or shortfall changes in February 2027, March 2027.")
+}
+
+test "a correction shows both values, and the pay and what's saved follow its tick" {
+  tab = previewing(after_import(), "Account,Sold by,Cancelled on\na - 7,Brian; Chebet,1/3/2027")
+  expect listed(tab, "correction") == [
+    "2 a - 7 Ouma, Grace Sale 7 Sold by: Brian 60%; Chebet 40% → Brian 50%; Chebet 50% Ticked or not, it adds Cancelled on: 1 Mar 2027",
+  ]
+  unticked: List<Text> = [
+    "Amina March 2027 – – – 60",
+    "Brian March 2027 – – – 601",
+    "Chebet March 2027 – – – 440",
+  ]
+  expect pay(tab) == unticked
+
+  tab.click("Tick all")
+  expect tab.is_checked("Correct row 2")
+    and pay(tab) == [
+      "Amina February 2027 210 200 – –",
+      "Brian February 2027 1,201 1,101 – –",
+      "Chebet February 2027 440 550 – –",
+      "Amina March 2027 – – – 50",
+      "Brian March 2027 – – – 501",
+      "Chebet March 2027 – – – 550",
+    ]
+  tab.click(each("Untick all", "Correct row 2"))
+  expect pay(tab) == unticked
+
+  is_ticked = each(false, true)
+  if is_ticked { tab.click("Correct row 2") }
+  tab.click("Confirm import")
+  tab.visit("/sales/7")
+  expect tab.has_text(css(".sellers"), if is_ticked { "50%" } else { "60%" })
+  expect tab.texts(css("h1")) == ["Ouma, Grace Reversed"]
+}
+
+test "a row that needs its correction says so, and saves nothing without it" {
+  tab = previewing(after_import(), "Account,Installed on,Cancelled on\nA-7,3/2/2027,4/2/2027")
+  expect tab.texts(css(".correction small")) == [
+    "If it's ticked, it also adds Cancelled on: 4 Feb 2027",
+    "Otherwise the row is left out. A return can't come before the sale or its installation.",
+  ]
+  expect tab.is_disabled("Confirm import")
+  tab.click("Correct row 2")
+  expect not tab.is_disabled("Confirm import")
+}
+
+test "problems come first, each with its reason, and the other rows go in" {
+  tab = previewing(small_book(), """
+    Account,Customer,Kit,Sold by,Sold on,Installed on,Cancelled on
+    C-1,One,Lantern,Davd,10/2/2027,10/2/2027,
+    C-2,Two,Lantern,David,30/2/2027,10/2/2027,
+    C-3,Three,Lantern,Brian 60%; Chebet 30%,10/2/2027,10/2/2027,
+    C-4,Four,Lantern,David,10/2/2027,10/2/2027,2/3/2027
+    C-5,Five,Lantern,David,10/2/2027,10/2/2027,
+    c-5,Six,Lantern,David,10/2/2027,10/2/2027,
+    ,Seven,Lantern,David,10/2/2027,10/2/2027,
+    C-8,Eight,Lantern,David,10/2/2027,10/2/2027,
+    """)
+  expect tab.texts(css("main h2")) == ["Problems", "Pay, in KSh", "New"]
+  expect listed(tab, "problem") == [
+    "2 C-1 One No agent is called “Davd”.",
+    "3 C-2 Two Sold on isn't a date: “30/2/2027”. Write one such as 2027-02-05 or 5/2/2027, day first.",
+    "4 C-3 Three The shares have to add up to 100%, with each seller named once.",
+    "5 C-4 Four That day hasn't come yet.",
+    "6 C-5 Five The same account is in rows 6 and 7.",
+    "7 c-5 Six The same account is in rows 6 and 7.",
+    "8 Seven It has no account.",
+  ]
+  expect counts(tab) == "7 0 1 0 0 0" and pay(tab) == ["David February 2027 – 1,001 – –"]
+  tab.click("Confirm import")
+  expect stored(tab).register.sales.map((_, sale) => sale.account)[6..] == ["C-8"]
+}
+
+test "a file that's refused says why, and another can be chosen" {
+  tab = open_small("/sales/import")
+  choose(tab, concat(["Account,Customer\nA-1,Ng", [u8(0xfb)], "gi"]))
+  expect tab.texts(css(".alert"))
+    == ["That file can't be read as UTF-8 text. In Excel, save it as CSV UTF-8."]
+  choose(tab, "Customer\nAkinyi".bytes)
+  expect tab.texts(css(".alert")) == ["That file has no Account heading in its first row."]
+  choose(tab, "Account".bytes)
+  expect counts(tab) == "0 0 0 0 0 0" and tab.count(css(".alert")) == 0
+}
