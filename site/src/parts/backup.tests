@@ -1,6 +1,6 @@
 import json
 import test_tabs { BrowserTab, css, open_tab }
-import ../desk { day, open_empty, open_small, rows, small_book }
+import ../desk { after_import, day, open_empty, open_small, rows, small_book }
 
 with test_tabs
 
@@ -61,6 +61,14 @@ test "a backup whose paid statements have been edited is refused, and nothing is
 
   tab = open_empty("/setup")
   offer(tab, json.encode(small_book()).replace(before, after).bytes)
+  tab.click("Restore")
+  expect tab.is_visible("That file isn't a backup of a commission book, or it's damaged.")
+  expect tab.stored_file("books/own") is none
+}
+
+test "a backup in which two sales share an account is refused" {
+  tab = open_empty("/setup")
+  offer(tab, json.encode(after_import()).replace(`"007"`, each(`"A-7"`, `"a - 7"`)).bytes)
   tab.click("Restore")
   expect tab.is_visible("That file isn't a backup of a commission book, or it's damaged.")
   expect tab.stored_file("books/own") is none

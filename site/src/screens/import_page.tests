@@ -1,5 +1,6 @@
+import csv
 import json
-import test_tabs { BrowserTab, css, open_tab }
+import test_tabs { BrowserTab, css, open_tab, role }
 import ../desk { after_import, february_file, open_small, open_with, small_book }
 import ../rules/book { Book }
 
@@ -146,4 +147,111 @@ test "a file that's refused says why, and another can be chosen" {
   expect tab.texts(css(".alert")) == ["That file has no Account heading in its first row."]
   choose(tab, "Account".bytes)
   expect counts(tab) == "0 0 0 0 0 0" and tab.count(css(".alert")) == 0
+}
+
+fn record_sale(tab: BrowserTab, account: Str, customer: Str, phone: Str) {
+  tab.visit("/sales")
+  tab.click("Record a sale")
+  for (field, text) in [("Account number", account), ("Customer", customer), ("Phone", phone)] {
+    tab.type(field, text)
+  }
+
+  tab.type("Sold by", "David")
+  tab.click(role(:option, "David"))
+  tab.click("Save sale")
+}
+
+test "an imported account can't be typed again, and a removed one isn't imported again" {
+  tab = open_with(after_import(), "/sales")
+  record_sale(tab, "a-7", "Baraka", "")
+  expect tab.texts(css("dialog .alert")) == ["Another sale already has that account number."]
+  tab.type("Account number", "7")
+  tab.click("Save sale")
+  expect tab.address() == "/sales/9"
+
+  tab.visit("/sales/8")
+  tab.click("More")
+  tab.click("Remove this sale")
+  tab.click("Remove")
+  offer(tab, february_file.bytes)
+  expect counts(tab) == "0 0 0 0 1 2" and listed(tab, "skipped") == ["4 007 Zawadi"]
+}
+
+test "a preview that another tab has made wrong is replaced, and a full device saves nothing" {
+  tab = previewing(small_book(), february_file)
+  other = open_tab("/pay")
+  other.click("Pay February")
+  other.click("Mark as paid")
+  paid = stored(other)
+  tab.click("Confirm import")
+  expect tab.texts(css(".alert")) == [Refusal.preview_outdated.sentence] and stored(tab) == paid
+  expect pay(tab) == [
+    "Amina March 2027 – 160 – –",
+    "Brian March 2027 – 1,201 401 –",
+    "Chebet March 2027 – 440 – –",
+    "David March 2027 – 1,001 – –",
+  ]
+
+  tab.set_storage_full(true)
+  tab.click("Confirm import")
+  expect tab.has_text(css(".alert"), "The device may be full.") and stored(tab) == paid
+  other.visit("/sales")
+  expect other.count(css("tbody tr")) == 6
+
+  tab.set_storage_full(false)
+  tab.click("Confirm import")
+  expect stored(tab).register.sales.size == 8 and stored(tab).paid == paid.paid
+}
+
+test "two tabs that confirm the same file add its sales once" {
+  (first, second) = (previewing(small_book(), february_file), open_tab("/sales/import"))
+  choose(second, february_file.bytes)
+  for tab in [first, second] { tab.click("Confirm import") }
+  expect counts(second) == "0 0 0 0 0 3" and stored(second) == after_import()
+}
+
+test "a fresh preview keeps only the ticks whose corrections are the same" {
+  tab = previewing(after_import(), "Account,Customer\nA-6,Achieng\nA-7,Grace")
+  tab.click("Tick all")
+  other = open_tab("/sales/7")
+  other.click("Correct")
+  other.type("Customer", "Grace Ouma")
+  other.click("Save sale")
+  tab.click("Confirm import")
+  expect tab.is_checked("Correct row 2") and not tab.is_checked("Correct row 3")
+  expect tab.texts(css("del")) == ["Akinyi", "Grace Ouma"]
+}
+
+test "a download changes nothing, and numbers the old sales once their accounts are filled in" {
+  tab = open_with(after_import(), "/sales")
+  record_sale(tab, "A-10", `=Ngũgĩ "Junior"`, "+254 700 000 001")
+  before = stored(tab)
+  tab.visit("/sales")
+  tab.click("Download")
+  file = copy tab.downloads()[0]
+  offer(tab, file.body)
+  expect counts(tab) == "5 0 0 0 0 4" and tab.is_disabled("Confirm import")
+
+  var numbered = csv.Writer.for_programs(',')
+  for at, row in csv.rows(file.text(), ',') {
+    numbered.write_row([if row[0] == "" { "OLD-{at}" } else { copy row[0] }] + row[1..])
+  }
+
+  offer(tab, numbered.take_text().bytes)
+  expect counts(tab) == "0 0 0 5 0 4" and pay(tab) == []
+  tab.click("Confirm import")
+  expect stored(tab).register.sales.map((_, sale) => sale.account)
+    == ["OLD-1", "OLD-2", "OLD-3", "OLD-4", "OLD-5", "A-6", "A-7", "007", "A-10"]
+  expect stored(tab).paid == before.paid
+  tab.visit("/pay")
+  expect tab.texts(css(".stats dd")).last() == "KSh 2,852"
+  tab.visit("/pay/2027-01/2")
+  expect tab.texts(css(".lines a"))
+    == ["Njeri: installation", "Kamau: installation", "Mutua: installation"]
+}
+
+test "a preview fits a phone" {
+  tab = previewing(after_import(), "{february_file}\nA-3,Njeri,Lantern,David,5/1/2027\nA-4,,Radio")
+  tab.resize(360, 740)
+  expect counts(tab) == "1 1 0 0 0 3" and not tab.overflows_horizontally(css("html"))
 }
