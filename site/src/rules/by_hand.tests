@@ -1,0 +1,282 @@
+// Generated files, imported into generated books, beside a clerk who types each row into the forms.
+// The clerk follows README.md, and shares no code with the import.
+import ./book { Book }
+import ./dates { Day, days_after }
+import ./fixtures { amina, brian, details_of, lantern, on, open_register, year_end }
+import ./importing
+import ./register { Register, SaleDetails }
+import ./sale { Kit, Sale, SaleId, Share }
+import ./sheet
+import ./steps { Step, Which, take_step }
+
+// There are few of everything, so that rows meet each other and the book's sales.
+type Number = Int where 0 <= it <= 7
+type Wait = Int where 0 <= it <= 3
+type Name = wanjiru | njeri | kamau
+type Product = lantern | radio | torch
+
+table Sellers | cell: Str              | brians: Int {
+  brian       | "brian"                | 100
+  even        | "Brian; Amina"         | 50
+  uneven      | "Brian 60%; Amina 40%" | 60
+  reversed    | "Amina 40%; Brian 60%" | 60
+}
+
+// Account 0 is a blank.
+data Line {
+  account: Number,
+  is_whole: Bool,
+  customer: Name?,
+  phone: Which?,
+  kit: Product?,
+  sellers: Sellers?,
+  sold: Which?,
+  installed: Wait?,
+  cancelled: Wait?,
+  reason: Which?,
+  is_ticked: Bool,
+}
+
+// Chance alone would seldom give a row all that a new sale needs.
+fn Line.completed(self) -> Line {
+  if not @is_whole { return self }
+  Line {
+    ..self,
+    customer: @customer else :wanjiru,
+    kit: @kit else :lantern,
+    sellers: @sellers else :brian,
+    sold: @sold else 1,
+    reason: if @cancelled is none { none } else { @reason },
+  }
+}
+
+fn Line.sold_on(self) -> Day? { on(try @sold, 16) }
+fn Line.installed_on(self) -> Day? { days_after(on(1, 16), 12 * try @installed) }
+fn Line.cancelled_on(self) -> Day? { days_after(on(2, 9), 15 * try @cancelled) }
+
+fn date_cell(date: Day?) -> Text { date.map(it => "{it.day}/{it.month}/{it.year}") else "" }
+
+fn file_of(lines: [Line]) -> Text {
+  var text = "Account,Customer,Phone,Kit,Sold by,Sold on,Installed on,Cancelled on,Reason,Other\n"
+  for line in lines {
+    cells: List<Text> = [
+      if line.account == 0 { "" } else { "a-{line.account}" },
+      line.customer?.name else "",
+      line.phone.map(it => "07{it}") else "",
+      line.kit?.name else "",
+      line.sellers?.cell else "",
+      date_cell(line.sold_on()),
+      date_cell(line.installed_on()),
+      date_cell(line.cancelled_on()),
+      line.reason.map(it => "Reason {it}") else "",
+      "x\n",
+    ]
+
+    text.add(cells.join(","))
+  }
+
+  text
+}
+
+// A sale's id picks its customer and whether it has an account. Sale 2 is removed once it has one.
+fn book_after(history: [Step]) -> Book {
+  var book = Book(open_register())
+  for step in history { take_step(edit book, step) }
+  edit register = book.register
+  register.save_kit(none, Kit { ..lantern(), name: "Radio", at_installation: 77 })
+  for id in register.sales.keys() {
+    account = if Int(id) % 2 == 0 { "a-{Int(id)}" } else { "" }
+    customer = Name.all[Int(id) % 3].name
+    details = SaleDetails { ..details_of(register.sales[id]), account, customer }
+    _ = register.save_sale(id, details, year_end)
+  }
+
+  if register.sales.has(SaleId(2)) { register.remove_sale(SaleId(2)) }
+  book
+}
+
+fn is_like(line: Line, sale: Sale) -> Bool {
+  sale.account == ""
+    and line.customer?.name == sale.customer
+    and line.kit?.name == sale.kit.name.lower_ascii()
+    and line.sold_on() == sale.sold_on
+}
+
+fn has_account(register: Register, line: Line) -> Bool {
+  account = "a-{line.account}"
+  register.sales.any((_, sale) => sale.account == account)
+    or register.removed_accounts.values().has(account)
+}
+
+type LeftOut {}
+
+fn sale_for(line: Line, lines: [Line], register: Register) -> SaleId? {
+  if line.account == 0 or lines.count(it => it.account == line.account) > 1 { fail LeftOut {} }
+  ids = register.sales.keys()
+  if has_account(register, line) {
+    return ids.first_where(id => register.sales[id].account == "a-{line.account}")
+      else fail LeftOut {}
+  }
+
+  alike = ids.filter(id => is_like(line, register.sales[id]))
+  id = try alike.first()
+  rivals = lines.filter(it => it.account != 0 and not has_account(register, it))
+  if alike.size > 1 or rivals.count(it => is_like(it, register.sales[id])) > 1 { fail LeftOut {} }
+  id
+}
+
+fn shares_of(sellers: Sellers) -> List<Share> {
+  var shares: List<Share> = [Share { agent: brian, percent: sellers.brians }]
+  if sellers != :brian {
+    shares.push(Share { agent: amina, percent: 100 - sellers.brians })
+  }
+
+  if sellers == :reversed { shares.reverse() }
+  shares
+}
+
+// What the clerk leaves in a field.
+fn typed<T: Copy + Owned>(in_book: T?, in_row: T?, corrects: Bool) -> T? {
+  if in_row is none or in_book is not none and not corrects { in_book } else { in_row }
+}
+
+fn present(text: Text?) -> Text? {
+  if text == "" { none } else { text }
+}
+
+// Types a row in, cancellation and all. One that the book had already keeps its place.
+fn type_in(edit register: Register, id: SaleId?, line: Line, corrects: Bool) -> SaleId {
+  sale = id.map(it => copy register.sales[it])
+  var kit = sale?.kit, shares = sale?.shares
+  if line.kit is some(named) and named.name != kit?.name.lower_ascii() {
+    on_sale = register.kits.first_where(it => it.name.lower_ascii() == named.name)
+    kit = typed(kit, on_sale else fail LeftOut {}, corrects)
+  }
+
+  if line.sellers is some(named) and Set.of(shares_of(named)) != Set.of(shares else []) {
+    shares = typed(shares, shares_of(named), corrects)
+  }
+
+  details = SaleDetails {
+    account: "a-{line.account}",
+    customer: typed(sale?.customer, line.customer.map(it => Text(it.name)), corrects) else "",
+    phone: typed(present(sale?.phone), line.phone.map(it => "07{it}"), corrects) else "",
+    kit: kit else fail LeftOut {},
+    shares: shares else [],
+    sold_on: typed(sale?.sold_on, line.sold_on(), corrects) else fail LeftOut {},
+    installed_on: typed(sale?.installed_on, line.installed_on(), corrects),
+  }
+
+  if id is some(known) { register.forget_return(known) }
+  saved = register.save_sale(id, details, year_end)
+  reason = typed(present(sale?.returned?.reason), line.reason.map(it => "Reason {it}"), corrects)
+  match typed(sale?.returned?.on, line.cancelled_on(), corrects) {
+    some(date) => register.record_return(saved, date, reason else "", year_end)
+    none => if reason is not none { fail LeftOut {} }
+  }
+
+  if sale?.returned is some(earlier) and edit register.sales[saved].returned is some(back) {
+    back.number = earlier.number
+  }
+
+  saved
+}
+
+fn typed_by_hand(start: Register, lines: [Line]) -> Register {
+  var register = copy start, cancellations = List<(Day, SaleId, Text)>()
+  for line in lines {
+    id = sale_for(line, lines, start) catch _ { continue }
+
+    // A row whose correction would be refused is left out even if it isn't ticked.
+    var trial = copy register
+    _ = type_in(edit trial, id, line, true) catch _ { continue }
+    trial = copy register
+    saved = type_in(edit trial, id, line, line.is_ticked) catch _ { continue }
+    if start.sales.get(saved)?.returned is none and copy trial.sales[saved].returned is some(back) {
+      cancellations.push((back.on, saved, back.reason))
+      trial.forget_return(saved)
+    }
+
+    register = trial
+  }
+
+  for (date, id, reason) in cancellations.sorted_by(it => it.0) {
+    register.record_return(id, date, reason, year_end)
+  }
+
+  register
+}
+
+fn import_file(edit book: Book, text: Str, ticks: [Int]) -> importing.Preview {
+  rows = sheet.read(text).rows
+  shown = importing.preview(book, rows, Set.of(ticks), year_end)
+  importing.confirm(edit book, rows, Set.of(ticks), shown, year_end)
+  shown
+}
+
+// Longer files would have little but rows that share an account.
+type Lines = List<Line> where it.size <= 6
+
+fn ticks_in(lines: [Line]) -> List<Int> {
+  List.filled_by(lines.size, at => at + 2).filter(row => lines[row - 2].is_ticked)
+}
+
+test "an import leaves the records that typing it would, and again it changes nothing" (
+  history: List<Step>,
+  drawn: Lines,
+) {
+  lines = drawn.map(line => line.completed())
+  var book = book_after(history)
+  expected = typed_by_hand(book.register, lines)
+  _ = import_file(edit book, file_of(lines), ticks_in(lines))
+  expect book.register == expected and book.is_sound()
+
+  again = import_file(edit book, file_of(lines), [])
+  expect book.register == expected and again.months.all(it => it.changes.is_empty())
+}
+
+test "the pay that a preview doesn't list stays as it was, and the rest becomes what it lists" (
+  history: List<Step>,
+  drawn: Lines,
+  has_paid: Bool,
+) {
+  lines = drawn.map(line => line.completed())
+  var book = book_after(history)
+  if has_paid and book.open_months(year_end).size > 1 {
+    book.pay(book.drafts(year_end)[0], "", year_end)
+  }
+
+  var owed = figures_of(book)
+  for month in import_file(edit book, file_of(lines), ticks_in(lines)).months {
+    for change in month.changes {
+      key = "{month.month} {change.name}"
+      expect (owed.get(key) else (0, 0)) == (change.before.pay, change.before.shortfall)
+      owed[key] = (change.after.pay, change.after.shortfall)
+    }
+  }
+
+  owed.retain((_, figures) => figures != (0, 0))
+  expect figures_of(book) == owed
+}
+
+fn figures_of(book: Book) -> Map<Text, (Int, Int)> {
+  var found = Map<Text, (Int, Int)>()
+  for draft in book.drafts(year_end) {
+    for it in draft.statements {
+      found["{draft.month} {it.payee.name}"] = (it.payout(), -it.carried_forward())
+    }
+  }
+
+  found.retain((_, figures) => figures != (0, 0))
+  found
+}
+
+test "importing a download changes nothing, even with every row ticked" (history: List<Step>) {
+  var book = book_after(history)
+  before = copy book
+  ticks = List.filled_by(book.register.sales.size, at => at + 2)
+  shown = import_file(edit book, sheet.write(book.register), ticks)
+  expect book == before
+  expect shown.outcomes.map(it => it.kind == :unchanged)
+    == book.register.sales.map((_, sale) => sale.account != "")
+}
