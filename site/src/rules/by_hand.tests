@@ -78,7 +78,8 @@ fn file_of(lines: [Line]) -> Text {
   text
 }
 
-// A sale's id picks its customer and whether it has an account. Sale 2 is removed once it has one.
+// A sale's id picks its customer, whether it has an account, and whether its sellers are ones that
+// a row can name. Sale 2 is removed once it has its account.
 fn book_after(history: [Step]) -> Book {
   var book = Book(open_register())
   for step in history { take_step(edit book, step) }
@@ -87,7 +88,8 @@ fn book_after(history: [Step]) -> Book {
   for id in register.sales.keys() {
     account = if Int(id) % 2 == 0 { "a-{Int(id)}" } else { "" }
     customer = Name.all[Int(id) % 3].name
-    details = SaleDetails { ..details_of(register.sales[id]), account, customer }
+    var details = SaleDetails { ..details_of(register.sales[id]), account, customer }
+    if Int(id) % 3 == 1 { details.shares = shares_of(:uneven) }
     _ = register.save_sale(id, details, year_end)
   }
 
