@@ -39,7 +39,7 @@ table note_for(kind: Kind) -> Str {
 }
 
 // `at` is the outcome's place among those of its kind.
-data Row { at: Int, row: Int, account: Text, customer: Text }
+data Row { at: Int, row: Int, account: Text, customer: Text, problem: Text }
 
 Row is fields.Fields
 
@@ -47,7 +47,7 @@ view Rows(kind: Kind, all: List<Outcome>, edit ticks: Set<Int>) {
   live outcomes = all.filter(it => it.kind == kind)
   live rows = List.filled_by(@outcomes.size, at => {
     it = @outcomes[at]
-    Row { at, row: it.row, account: it.account, customer: it.customer }
+    Row { at, row: it.row, account: it.account, customer: it.customer, problem: it.problem }
   })
 
   live columns = columns_for(kind)
@@ -82,7 +82,7 @@ view Rows(kind: Kind, all: List<Outcome>, edit ticks: Set<Int>) {
             if outcome.sale is some(id) { <small>"Sale {Int(id)}"</small> }
           }
           "details" => <Details outcome={outcome} ticks={edit @ticks}/>
-          else => "{row.account}"
+          else => "{@table.cell_text(row, field)}"
         }
       }
     </data_table.Table>
@@ -103,7 +103,7 @@ fn columns_for(kind: Kind) -> List<data_table.Column> {
   ]
 
   heading = match kind {
-    :problem => "Why it's left out"
+    :problem => return columns + [column("problem", "Why it's left out", cell_class: "wrap")]
     :correction => "From the book's value to the file's"
     :new | :updated => "Adds"
     :skipped | :unchanged => return columns
@@ -123,7 +123,6 @@ view Details(outcome: Outcome, edit ticks: Set<Int>) {
   }
 
   match outcome.kind {
-    :problem => "{outcome.problem}"
     :correction => <div class="correction">
       <input
         type="checkbox"
@@ -168,6 +167,7 @@ fn in_words(column: Column, cell: Str) -> Text {
 
 data PayRow {
   month: Date,
+  month_name: Text,
   agent: Int,
   name: Text,
   pay_before: Int,
@@ -181,6 +181,7 @@ PayRow is fields.Fields
 fn pay_rows(month: Month) -> List<PayRow> {
   month.changes.map(it => PayRow {
     month: month.month.first_day(),
+    month_name: month_text(month.month),
     agent: Int(it.agent),
     name: it.name,
     pay_before: it.before.pay,
@@ -195,7 +196,7 @@ view PayChanges(months: List<Month>) {
   live quiet = months.filter(it => it.changes.is_empty()).map(it => month_text(it.month))
   live columns = [
     column("name", "Agent"),
-    column("month", "Month"),
+    column("month", "Month", also_shows: ["month_name"]),
     column("pay_before", "Pay before"),
     column("pay_after", "Pay after"),
     column("short_before", "Shortfall before"),
@@ -210,14 +211,16 @@ view PayChanges(months: List<Month>) {
         <h2>"Pay, in KSh"</h2>
         <p>"Paid statements don't change. Anything dated in a paid month goes on the next one."</p>
       </hgroup>
-      if @rows.size > 25 { <data_table.Search table={@table} label="Search Pay"/> }
+      if @rows.size > 25 {
+        <div class="row"><data_table.Search table={@table} label="Search Pay"/></div>
+      }
     </header>
     if not @rows.is_empty() {
       <data_table.Table table={@table} label="Pay">
         view cell(row, field) {
           match field {
             "name" => "{row.name}"
-            "month" => "{month_text(row.month.year_month())}"
+            "month" => "{row.month_name}"
             "pay_before" => <Amount of={row.pay_before}/>
             "pay_after" => <strong><Amount of={row.pay_after}/></strong>
             "short_before" => <Amount of={row.short_before}/>
@@ -228,7 +231,8 @@ view PayChanges(months: List<Month>) {
     }
     if @rows.size > 25 { <data_table.Footer table={@table} label="Pages of Pay"/> }
     if not @quiet.is_empty() {
-      <p class="quiet muted">"Nobody's pay or shortfall changes in {@quiet.join(", ")}."</p>
+      named = if @quiet.size <= 6 { @quiet.join(", ") } else { "{@quiet.size} of the open months" }
+      <p class="quiet muted">"Nobody's pay or shortfall changes in {named}."</p>
     }
   </section>
 }

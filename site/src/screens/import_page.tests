@@ -1,7 +1,7 @@
 import csv
 import json
 import test_tabs { BrowserTab, css, open_tab, role }
-import ../desk { after_import, february_file, open_small, open_with, small_book }
+import ../desk { after_import, february_file, import_into, open_small, open_with, small_book }
 import ../rules/book { Book }
 
 with test_tabs
@@ -254,4 +254,21 @@ test "a preview fits a phone" {
   tab = previewing(after_import(), "{february_file}\nA-3,Njeri,Lantern,David,5/1/2027\nA-4,,Radio")
   tab.resize(360, 740)
   expect counts(tab) == "1 1 0 0 0 3" and not tab.overflows_horizontally(css("html"))
+}
+
+test "a long list is in pages, and a search narrows it and what Tick all ticks" {
+  var book = small_book()
+  rows = List.filled_by(30, at => "B-{10 + at},Baraka,Lantern,David,1/2/2027")
+  text = "Account,Customer,Kit,Sold by,Sold on\n{rows.join("\n")}"
+  _ = import_into(edit book, text)
+  tab = previewing(book, text.replace("David", "Brian"))
+  expect counts(tab) == "0 30 0 0 0 0" and listed(tab, "correction").size == 25
+  tab.type("Search Corrections", "B-39")
+  tab.click("Tick all")
+  tab.click("Confirm import")
+  expect stored(tab).register.sales
+      .keys()
+      .filter(id => stored(tab).register.sales[id] != book.register.sales[id])
+      .map(id => Int(id))
+    == [36]
 }
