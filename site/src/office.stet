@@ -31,7 +31,7 @@ pub live is_ready = if @is_sample {
   shelf.stored is not :loading
 }
 
-pub live book = (if @is_sample { @saved_sample.value } else { shelf.book }) else Book(Register {})
+pub live book = (if @is_sample { @saved_sample.value } else { shelf.book }) else Book(Register())
 pub live register = @book.register
 pub live roster = @register.roster
 pub live earnings = Earnings(@register, @today)

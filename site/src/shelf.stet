@@ -6,7 +6,7 @@ import time { Date }
 import ./drawer { Drawer }
 import ./rules/book { Book, keeps_paid }
 import ./rules/refusal { Refusal }
-import ./rules/register { Register }
+import ./rules/register { Register, share_no_account }
 
 // A book, and the bytes that it's stored as. A new one has none until its first change.
 pub type Version { book: Book, bytes: List<u8>? }
@@ -34,12 +34,14 @@ fn load() -> Stored {
     }
   }
 
+  claim if result is :sound(version) { share_no_account(version.book.register.sales) }
+
   match await Drawer.read() {
     :found(bytes) => {
       found = json.try_decode<Book>(bytes.utf8() else "") else return :damaged(bytes)
       if found.is_sound() { :sound(Version { book: found, bytes }) } else { :damaged(bytes) }
     }
-    :missing => :sound(Version { book: Book(Register {}), bytes: none })
+    :missing => :sound(Version { book: Book(Register()), bytes: none })
     else => :refused
   }
 }
@@ -72,7 +74,7 @@ pub fn recover(take backup: Book, today: Date) {
   }
 
   :damaged(bytes) = copy @stored else fail Refusal.book_changed
-  var restored = Book(Register {})
+  var restored = Book(Register())
   restored.restore(backup, today)
   Files.download(Files.from_bytes("unreadable-book-{today}.json", "application/json", bytes))
   if not await store(bytes, restored) {

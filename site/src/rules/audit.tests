@@ -23,7 +23,7 @@ fn honest() -> Book {
 
 // Restores a backup's text into a book with nothing paid.
 fn restored(text: Str) -> Book {
-  var book = Book(Register {})
+  var book = Book(Register())
   book.restore(json.try_decode<Book>(text) else fail Refusal.not_a_backup, today)
   book
 }
@@ -55,7 +55,7 @@ test "a backup is refused if its paid statements have been edited" {
 }
 
 test "a backup can't have paid a month that isn't over" {
-  var book = Book(Register {})
+  var book = Book(Register())
   expect book.restore(honest(), on(3, 31)) fails :backup_from_future
   book.restore(honest(), on(4, 1))
   expect book.open_months(on(4, 1)) == [on(4, 1).year_month()]

@@ -7,7 +7,7 @@ import ./dates { months_after }
 import ./earnings { Earnings }
 import ./payroll { Payroll, settles }
 import ./refusal { Refusal }
-import ./register { Register }
+import ./register { Register, share_no_account }
 
 pub data PayRun is Json { payroll: Payroll, paid_on: Date, reference: Text }
 
@@ -116,6 +116,8 @@ pub fn Book.restore(edit self, take backup: Book, today: Date) {
   claim if succeeds {
     every run in @paid { run.payroll.month < today.year_month() }
   }
+
+  claim if succeeds { share_no_account(@register.sales) }
 
   if not backup.is_sound() { fail Refusal.not_a_backup }
   if backup.is_paid(today.year_month()) { fail Refusal.backup_from_future }

@@ -2,6 +2,7 @@ import ./dates { month_text }
 import ./fixtures { amina, brian, chebet, david, on, open_register, sell, year_end }
 import ./ledger { Item }
 import ./plain
+import ./register { tamper }
 import ./roster { AgentId }
 import ./sale { SaleId }
 import ./statement { Line }
@@ -52,10 +53,10 @@ test "a backup is restored only if it's sound and has every paid statement" {
   expect book.restore(before_paying, year_end) fails :backup_lacks_pay
 
   var damaged = copy book
-  damaged.register.sales[SaleId(1)].installed_on = on(1, 1)
+  tamper(edit damaged.register, sales => sales[SaleId(1)].installed_on = on(1, 1))
   expect book.restore(damaged, year_end) fails :not_a_backup
 
-  var elsewhere = Book(Register {})
+  var elsewhere = Book(Register())
   elsewhere.restore(json.decode<Book>(json.encode(book)), year_end)
   expect elsewhere == book
 }
@@ -224,7 +225,7 @@ test "however records and pay days are mixed, each agent ends up with what they 
 
 test "whatever the office has done, its backup can be restored" (events: List<Event>) {
   book = book_after(events, (_, _) => {})
-  var elsewhere = Book(Register {})
+  var elsewhere = Book(Register())
   elsewhere.restore(json.decode<Book>(json.encode(book)), year_end)
   expect elsewhere == book and elsewhere.drafts(year_end) == book.drafts(year_end)
 }

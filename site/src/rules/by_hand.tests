@@ -4,7 +4,7 @@ import ./book { Book }
 import ./dates { Day, days_after }
 import ./fixtures { amina, brian, details_of, lantern, on, open_register, year_end }
 import ./importing
-import ./register { Register, SaleDetails }
+import ./register { Register, SaleDetails, tamper }
 import ./sale { Kit, Sale, SaleId, Share }
 import ./sheet
 import ./steps { Step, Which, take_step }
@@ -177,8 +177,10 @@ fn type_in(edit register: Register, id: SaleId?, line: Line, corrects: Bool) -> 
     none => if reason is not none { fail LeftOut {} }
   }
 
-  if sale?.returned is some(earlier) and edit register.sales[saved].returned is some(back) {
-    back.number = earlier.number
+  if sale?.returned?.number is some(place) {
+    tamper(edit register, sales => if edit sales[saved].returned is some(back) {
+      back.number = place
+    })
   }
 
   saved

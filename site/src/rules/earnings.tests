@@ -2,6 +2,7 @@ import ./bonus { Tier }
 import ./dates { days_after }
 import ./fixtures { amina, brian, david, on, open_register, sell, year_end }
 import ./plain { Due, leader_by_diary }
+import ./register { tamper }
 import ./story
 import ./steps { Fortnight, Pick, Step, later_day, picked, register_after }
 
@@ -94,7 +95,7 @@ test "a sale's page shows what each person would lack without it, and no more ta
 test "nobody keeps less than if the returned sales had never been made" (steps: List<Step>) {
   register = register_after(steps)
   var without = copy register
-  without.sales.retain((_, sale) => sale.returned is none)
+  tamper(edit without, sales => sales.retain((_, sale) => sale.returned is none))
   for agent in register.roster.agents.keys() {
     expect Earnings(register, year_end).kept_by(agent) >= Earnings(without, year_end).kept_by(agent)
   }
@@ -106,7 +107,7 @@ test "everyone has earned just what they would have if the reversed sales had ne
 ) {
   register = register_after(steps + returns.map(((pick, after)) => Step.give_back(pick, after)))
   var without = copy register
-  without.sales.retain((_, sale) => sale.reversal() is none)
+  tamper(edit without, sales => sales.retain((_, sale) => sale.reversal() is none))
   for agent in register.roster.agents.keys() {
     expect Earnings(register, year_end).kept_by(agent) == Earnings(without, year_end).kept_by(agent)
   }

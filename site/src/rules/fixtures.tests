@@ -51,7 +51,8 @@ pub fn sale_by(sellers: [(AgentId, Percent)], day: Day) -> Sale {
 
 // The two teams, with a bonus of 900 for three kits in a month.
 pub fn open_register() -> Register {
-  var register = Register { roster: two_teams(), kits: [lantern()] }
+  var register = Register()
+  (register.roster, register.kits) = (two_teams(), [lantern()])
   register.tiers.set(on(1, 1), [Tier { kits: 3, bonus: 900 }])
   register
 }

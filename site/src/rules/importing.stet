@@ -4,6 +4,7 @@ import ./book { Book }
 import ./payroll { Payroll }
 import ./plan { Outcome, Step }
 import ./refusal { Refusal }
+import ./register { share_no_account }
 import ./roster { AgentId, Roster }
 import ./sheet { Row }
 
@@ -32,6 +33,16 @@ pub fn preview_from(
 
 // `reviewed` is what the office was shown, and has to still be right.
 pub fn confirm(edit book: Book, rows: [Row], ticks: Set<Int>, reviewed: Preview, today: Date) {
+  claim succeeds == (preview(old book, rows, ticks, today) == reviewed)
+  claim if fails { identical(book, old book) }
+  claim book.paid == old book.paid
+  claim if succeeds { share_no_account(book.register.sales) }
+
+  // The pay that was shown is worked out from the very book that's left.
+  claim if succeeds {
+    reviewed.months == compared((old book).drafts(today), book.drafts(today), book.register.roster)
+  }
+
   steps = plan.steps(rows, book.register, today)
   changed = imported(book, steps, ticks, today)
   if shown_for(steps, book.drafts(today), changed, today) != reviewed {

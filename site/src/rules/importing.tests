@@ -123,7 +123,7 @@ test "a tick is dropped if its row now offers another correction" {
   var book = after_import()
   rows = sheet.read("Account,Customer\nA-6,Achieng\nA-7,Grace").rows
   shown = preview(book, rows, Set(), today())
-  book.register.sales[SaleId(7)].customer = "Grace Ouma"
+  _ = import_into(edit book, "Account,Customer\nA-7,Grace Ouma", ticks: [2])
   fresh = preview(book, rows, Set(), today())
   expect ticks_kept(Set.of([2, 3]), shown.outcomes, fresh.outcomes) == Set.of([2])
 }

@@ -20,6 +20,8 @@ pub fn new_sale(facts: Facts) -> Sale? {
 }
 
 pub fn filled(take sale: Sale, facts: Facts) -> Sale {
+  claim keeps_all(old sale, result)
+
   if sale.account_key() == "" { sale.account = facts.account }
   if sale.customer == "" { sale.customer = facts.customer }
   if sale.phone == "" { sale.phone = facts.phone }
@@ -33,8 +35,34 @@ pub fn filled(take sale: Sale, facts: Facts) -> Sale {
   sale
 }
 
+// Everything that the sale had is still there.
+spec fn keeps_all(was: Sale, now: Sale) -> Bool {
+  now.kit == was.kit
+    and now.shares == was.shares
+    and now.sold_on == was.sold_on
+    and now.visits == was.visits
+    and (was.account_key() == "" or now.account == was.account)
+    and (was.customer == "" or now.customer == was.customer)
+    and (was.phone == "" or now.phone == was.phone)
+    and (was.place == "" or now.place == was.place)
+    and (was.installed_on is none or now.installed_on == was.installed_on)
+    and if was.returned is some(back) {
+      now.returned is some(kept)
+        and kept.on == back.on
+        and kept.number == back.number
+        and (back.reason == "" or kept.reason == back.reason)
+    }
+}
+
 // Where the facts contradict a sale whose gaps have been filled, they win.
 pub fn corrected(take sale: Sale, facts: Facts) -> Sale {
+  claim result.account == old sale.account and result.visits == old sale.visits
+  claim result.returned?.number == (old sale).returned?.number
+  claim if (old sale).installed_on is not none { result.installed_on is not none }
+
+  // Its terms change only with its kit.
+  claim result.kit == old sale.kit or not is_same_name(result.kit.name, old sale.kit.name)
+
   if contradicts(facts.customer, sale.customer) { sale.customer = facts.customer }
   if contradicts(facts.place, sale.place) { sale.place = facts.place }
   if facts.phone != "" and not is_same_phone(facts.phone, sale.phone) { sale.phone = facts.phone }

@@ -3,7 +3,7 @@
 import json { Json }
 import time { Date, YearMonth }
 import unicode
-import ./account_number
+import ./account_number { key_of }
 import ./bonus { Tier }
 import ./dates { Day }
 import ./history { History }
@@ -15,17 +15,33 @@ import ./sale { Kit, Return, Sale, SaleId, Share, Visit }
 // Each return's number is one more than the last, so no office gets near this.
 const max_return_number = 1_000_000_000
 
-pub data Register is Json {
-  roster: Roster = Roster(),
-  kits: List<Kit> = [],
+pub type Register {
+  pub roster: Roster = Roster(),
+  pub kits: List<Kit> = [],
   // Each table of tiers starts on the first day of a month.
-  tiers: History<List<Tier>> = History {},
+  pub tiers: History<List<Tier>> = History {},
   // These stay in the order that they were recorded.
-  sales: Map<SaleId, Sale> = Map(),
+  pub readonly sales: Map<SaleId, Sale> = Map(),
   // Paid statements refer to sales by number, so a removed sale keeps its number and its customer.
-  removed: Map<SaleId, Text> = Map(),
+  pub removed: Map<SaleId, Text> = Map(),
   // It keeps its account too, so that an import doesn't bring it back, until a sale is given that.
-  removed_accounts: Map<SaleId, Text> = Map(),
+  pub removed_accounts: Map<SaleId, Text> = Map(),
+}
+  // No method gives two sales one account, including any that's added later.
+  claim every method {
+    if share_no_account(old @sales) { share_no_account(@sales) }
+  }
+
+pub Register is Json
+
+pub fn Register.new() -> Register { Register {} }
+
+pub spec fn share_no_account(sales: Map<SaleId, Sale>) -> Bool {
+  every id, sale in sales {
+    every other, known in sales {
+      id == other or key_of(sale.account) == "" or key_of(sale.account) != key_of(known.account)
+    }
+  }
 }
 
 // What the office types in about a sale, before it has been checked.
@@ -90,13 +106,7 @@ pub fn Register.save_sale(edit self, id: SaleId?, details: SaleDetails, today: D
   }
 
   saved = id else SaleId(@sales.size + @removed.size + 1)
-  key = sale.account_key()
-  if key != "" and @sales.any((other, known) => other != saved and known.account_key() == key) {
-    fail Refusal.account_taken
-  }
-
   @put(saved, sale, today)
-  @removed_accounts.retain((_, account) => account_number.key_of(account) != key)
   saved
 }
 
@@ -104,6 +114,17 @@ pub fn Register.save_sale(edit self, id: SaleId?, details: SaleDetails, today: D
 // book's, by date and then as they're listed. Saving them one by one would search the whole book
 // for each.
 pub fn Register.save_together(edit self, saves: [(SaleId?, Sale)], today: Date) {
+  claim if fails { identical(self, old self) } else { share_no_account(@sales) }
+
+  // No sale is lost.
+  claim every id, _ in old @sales { @sales.has(id) }
+
+  // As for a form, every seller that it saves is in the roster.
+  claim every id, sale in @sales {
+    (old @sales).get(id)?.shares == sale.shares
+      or every share in sale.shares { @roster.agents.has(share.agent) }
+  }
+
   var sales = copy @sales, cancelled = List<(Day, SaleId)>()
   for (known, sale) in saves {
     @check_on(sale, today)
@@ -188,6 +209,15 @@ fn Register.put(edit self, id: SaleId, take sale: Sale, today: Date) {
   }
 
   @check_on(sale, today)
+  key = sale.account_key()
+  if key != "" and @sales.get(id)?.account != sale.account {
+    if @sales.any((other, known) => other != id and known.account_key() == key) {
+      fail Refusal.account_taken
+    }
+
+    @removed_accounts.retain((_, account) => key_of(account) != key)
+  }
+
   @sales[id] = sale
 }
 
@@ -208,10 +238,22 @@ fn Register.check_sale(self, sale: Sale) {
 }
 
 fn have_own_accounts(sales: Map<SaleId, Sale>) -> Bool {
-  var seen = Set<Text>()
-  for _, sale in sales {
+  claim result == share_no_account(sales)
+
+  var owners = Map<Text, SaleId>()
+  for id, sale in sales {
+    invariant every done, known in sales {
+      _rest.has(done) or key_of(known.account) == "" or owners.get(key_of(known.account)) == done
+    }
+
+    invariant every account, owner in owners {
+      not _rest.has(owner) and sales.get(owner) is some(known) and key_of(known.account) == account
+    }
+
     key = sale.account_key()
-    if key != "" and not seen.add(key) { return false }
+    if key == "" { continue }
+    if owners.has(key) { return false }
+    owners[key] = id
   }
 
   true
@@ -219,6 +261,7 @@ fn have_own_accounts(sales: Map<SaleId, Sale>) -> Bool {
 
 // Whether a register that was read from a file could have been made by the methods here.
 pub fn Register.is_sound(self) -> Bool {
+  claim if result { share_no_account(@sales) }
   claim if result {
     every _, sale in @sales {
       every share in sale.shares { @roster.agents.has(share.agent) }

@@ -1,5 +1,10 @@
 import ./fixtures { amina, brian, details_of, lantern, on, open_register, sale_by, sell, year_end }
 
+// Lets another file's tests change the sales in a way that no method would.
+pub fn tamper(edit register: Register, change: fn(edit Map<SaleId, Sale>)) {
+  change(edit register.sales)
+}
+
 fn usual() -> SaleDetails { details_of(sale_by([(amina, 100)], on(3, 10))) }
 
 fn refusal_of(details: SaleDetails) -> Refusal? {

@@ -69,12 +69,11 @@ pub fn book(today: Date) -> Book {
 }
 
 fn opening_register(start: Date) -> Register {
-  var register = Register {
-    kits: [
-      kit("Taa Lantern", 450, 650, 60), kit("Nyumba 60", 1250, 1800, 90),
-      kit("Nyumba TV", 2400, 3350, 90),
-    ],
-  }
+  var register = Register()
+  register.kits = [
+    kit("Taa Lantern", 450, 650, 60), kit("Nyumba 60", 1250, 1800, 90),
+    kit("Nyumba TV", 2400, 3350, 90),
+  ]
 
   register.tiers.set(start, [
     Tier { kits: 4, bonus: 2000 },

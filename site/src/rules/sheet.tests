@@ -1,4 +1,5 @@
 import ./fixtures { amina, on, open_register, sell }
+import ./register { tamper }
 
 fn cells_in(text: Str) -> List<(Int, Text, Text)> {
   read(text).rows.map(row => (row.number, row.cell(:account), row.cell(:sold_by)))
@@ -55,8 +56,12 @@ type Piece = Int where 0 <= it < 16
 test "whatever was typed reads back from a download" (picks: List<Piece>, other: Text) {
   typed = each(picks.map(pick => Text(pieces[pick])).join(""), other)
   var register = open_register()
-  edit sale = register.sales[sell(edit register, [(amina, 100)], on(3, 1))]
-  (sale.account, sale.customer, sale.phone) = (typed, typed, typed)
+  id = sell(edit register, [(amina, 100)], on(3, 1))
+  tamper(edit register, sales => {
+    edit sale = sales[id]
+    (sale.account, sale.customer, sale.phone) = (typed, typed, typed)
+  })
+
   row = read(write(register)).rows[0]
   expect [Column.account, :customer, :phone].all(column => row.cell(column) == unicode.trim(typed))
 }

@@ -1,6 +1,7 @@
 import csv
 import test_tabs { css, open_tab }
 import ../desk { all_standing, give_number, open_empty, open_small, open_with, rows, small_book }
+import ../rules/register { tamper }
 
 with test_tabs
 
@@ -42,8 +43,11 @@ test "a search finds an account, whatever its case and spaces" {
 test "the download has every sale, whatever is searched for, and nothing that Excel would change" {
   var book = small_book()
   give_number(edit book, 4, "007")
-  book.register.sales[SaleId(6)].customer = `=Ngũgĩ "Junior"`
-  book.register.sales[SaleId(6)].phone = "+254 700 000 001"
+  tamper(edit book.register, sales => {
+    edit sale = sales[SaleId(6)]
+    (sale.customer, sale.phone) = (`=Ngũgĩ "Junior"`, "+254 700 000 001")
+  })
+
   tab = open_with(book, "/sales")
   tab.type("Search", "chebet")
   tab.click("Download")
