@@ -6,7 +6,7 @@ import ./fixtures { amina, brian, details_of, lantern, on, open_register, year_e
 import ./importing
 import ./register { Register, SaleDetails, tamper }
 import ./sale { Kit, Sale, SaleId, Share }
-import ./sheet
+import ./sheet { Column }
 import ./steps { Step, Which, take_step }
 
 // There are few of everything, so that rows meet each other and the book's sales.
@@ -237,6 +237,40 @@ test "an import leaves the records that typing it would, and again it changes no
 
   again = import_file(edit book, file_of(lines), [])
   expect book.register == expected and again.months.all(it => it.changes.is_empty())
+}
+
+test "the cells that change in a book are just those that the preview showed" (
+  history: List<Step>,
+  drawn: Lines,
+) {
+  lines = drawn.map(line => line.completed())
+  var book = book_after(history)
+  var expected = cells_of(book.register)
+  var next_id = book.register.sales.size + book.register.removed.size
+  for outcome in import_file(edit book, file_of(lines), ticks_in(lines)).outcomes {
+    is_ticked = outcome.kind == :correction and lines[outcome.row - 2].is_ticked
+    if outcome.problem != "" and not is_ticked { continue }
+    if outcome.kind == :new { next_id += 1 }
+    for change in outcome.additions + if is_ticked { outcome.corrections } else { [] } {
+      key = (outcome.sale else SaleId(next_id), change.column)
+      expect (expected.get(key) else "") == change.was
+      expected[key] = change.now
+    }
+  }
+
+  expect cells_of(book.register) == expected
+}
+
+fn cells_of(register: Register) -> Map<(SaleId, Column), Text> {
+  var cells = Map<(SaleId, Column), Text>()
+  for id, sale in register.sales {
+    for column in Column.all {
+      cells[(id, column)] = sheet.cell_for(sale, column, register.roster)
+    }
+  }
+
+  cells.retain((_, cell) => cell != "")
+  cells
 }
 
 test "the pay that a preview doesn't list stays as it was, and the rest becomes what it lists" (
