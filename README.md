@@ -6,7 +6,7 @@ browser. It's written in Stet, whose pages are experimental.
 
     stet run --watch    # serves it at http://127.0.0.1:8080
     stet test           # checks the code and runs the tests, some of them in Chromium
-    stet test --scripts # also has two tabs save at once, which needs Python 3
+    stet test --scripts # also has two tabs save at once and imports 5,000 rows, which needs Python 3
     stet prove          # proves the claims
     stet release        # writes the site to site/dist
 
@@ -147,6 +147,17 @@ in the files that are named, in site/src/rules.
   last, the sums at stake, and picking out an agent's own customers for a statement are only tested.
   Removing a visit takes just that one from its sale, and is refused only if the sale has gone or its
   visits aren't those that were shown. (visits, register)
+- **No two sales share an account number.** Only the register's methods can change its sales, and none
+  of them gives two sales one number. For an import that's because it's checked on every call, as it
+  is when your own book is opened or a backup is restored. That case and spaces don't count, and that
+  a number that's free is accepted, is only tested. (register, book, ../shelf.stet)
+- **An import is saved whole, and only while its preview is right.** It's refused just when a preview
+  made then would differ from the one that it's given, and a refusal leaves the book as it was. The
+  preview's pay is worked out from the very book that's left. No sale is lost and no paid statement
+  changes. Filling in a sale overwrites nothing. A correction keeps its account, its visits and its
+  cancellation's place, and its terms unless the kit is another. Reading the file, finding each row's
+  sale, following the ticks, and that the preview lists every change, are only tested.
+  (importing, merge, register)
 
 No claim covers a statement's words or the dates and headings of its lines, which months are open, or
 anything that a screen draws or adds up, such as the difference that an unreversed sale makes to a
@@ -176,6 +187,10 @@ agents and sales. (audit, register)
   - the total on Visits is what would be lost if all of those listed came back;
   - a correction's line only blames a change that was made;
   - a refused step changes nothing, and whatever book results can be backed up and restored.
+- Generated files are imported into generated books. They check that:
+  - the records, and so everyone's earnings, are what a clerk would leave by typing each row;
+  - the cells and the pay that change are just those that the preview showed;
+  - importing the file again with nothing ticked changes nothing, and nor does importing a download.
 - Each number in a backup is changed in turn. It has to be refused, or leave a book that works.
 - Examples check the words on statements, the order of visits, and what the forms refuse.
 - Page tests read back the figures, lists and charts of a small book that was worked out by hand. They
@@ -194,19 +209,29 @@ agents and sales. (audit, register)
   tabs save at the same moment the later save wins, even if the other paid a month.
 - Every change saves the whole book. With 5,000 sales and 40 agents, that took about a third of a
   second in Chromium on the machine that it was written on.
+- With 5,000 rows and 40 agents, a preview took up to two seconds there, a tick half a second, and
+  confirming one. test/large_import.py times those.
+- An import knows a sale only by its account, or by its customer, kit and sale date while it has none.
+  A row that spells an unnumbered sale's customer differently is a new sale, and so is one whose
+  account has lost a leading zero in Excel. So number your old sales first, and read the new ones.
+- An earlier version of the page drops account numbers when it saves, so reload any tab that's open.
+  A sample that was made by one has no numbers until it's reset in **Setup**.
 - Each screen has its own address, so a host has to serve the page for every path.
 
 ## The code
 
 site/src/rules has the rules, with no vars or views. office.stet holds the open book, and screens/,
 forms/ and parts/ draw it. shelf.stet opens and saves the office's own book, in the file that
-drawer.stet keeps. Tests are beside what they test.
+drawer.stet keeps. An import goes through rules/sheet, matching, facts, merge, plan and importing, in
+that order. Tests are beside what they test.
 
 It uses Stet's look, data tables, dialogs, toasts, tabs, menus, tooltips, MultiSelect, avatars, icons
 and file button. It leaves these parts:
 
 - data_table for a statement's lines, which are a document to print whole, with a sentence under each.
+- data_table's own selection for an import's ticks, which are dropped one by one when a fresh preview
+  offers a different correction, and diff_view for corrections, which are single values.
 - tree_view and sortable for teams, since a membership has dates that a tree can't show or a drag give.
 - storage.records, which shows a change before it's stored, and lets the later of two saves win.
 - undo, since a mistake is corrected where it's shown, and paying must never be undone.
-- shortcuts, since there are six screens and few commands.
+- shortcuts, since there are six main screens and few commands.
