@@ -151,12 +151,13 @@ in the files that are named, in site/src/rules.
   of them gives two sales one number. For an import that's because it's checked on every call, as it
   is when your own book is opened or a backup is restored. That case and spaces don't count, and that
   a number that's free is accepted, is only tested. (register, book, ../shelf.stet)
-- **An import is saved whole, and only while its preview is right.** It's refused just when a preview
-  made then would differ from the one that it's given, and a refusal leaves the book as it was. The
-  preview's pay is worked out from the very book that's left. No sale is lost and no paid statement
-  changes. Filling in a sale overwrites nothing. A correction keeps its account, its visits and its
+- **An import is saved whole, and only while its preview is right.** The book takes it just when a
+  preview made then would equal the one that it's given, and otherwise stays as it was. The preview's
+  pay is worked out from the very book that's left. No sale is lost and no paid statement changes.
+  Filling in a sale overwrites nothing. A correction keeps its account, its visits and its
   cancellation's place, and its terms unless the kit is another. Reading the file, finding each row's
-  sale, following the ticks, and that the preview lists every change, are only tested.
+  sale, following the ticks, and that the preview lists every change to a sale or to pay, are only
+  tested.
   (importing, merge, register)
 
 No claim covers a statement's words or the dates and headings of its lines, which months are open, or
@@ -214,6 +215,8 @@ agents and sales. (audit, register)
 - An import knows a sale only by its account, or by its customer, kit and sale date while it has none.
   A row that spells an unnumbered sale's customer differently is a new sale, and so is one whose
   account has lost a leading zero in Excel. So number your old sales first, and read the new ones.
+- On a full device, the sample shows an import until it's reloaded, and says that it wasn't saved.
+  Your own book doesn't show one until it's stored.
 - An earlier version of the page drops account numbers when it saves, so reload any tab that's open.
   A sample that was made by one has no numbers until it's reset in **Setup**.
 - Each screen has its own address, so a host has to serve the page for every path.

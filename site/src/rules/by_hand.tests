@@ -1,5 +1,5 @@
 // Generated files, imported into generated books, beside a clerk who types each row into the forms.
-// The clerk follows README.md, and shares no code with the import.
+// The clerk follows README.md, and shares only the forms' own checks with the import.
 import ./book { Book }
 import ./dates { Day, days_after }
 import ./fixtures { amina, brian, details_of, lantern, on, open_register, year_end }

@@ -36,6 +36,7 @@ pub fn confirm(edit book: Book, rows: [Row], ticks: Set<Int>, reviewed: Preview,
   claim succeeds == (preview(old book, rows, ticks, today) == reviewed)
   claim if fails { identical(book, old book) }
   claim book.paid == old book.paid
+  claim every id, _ in old book.register.sales { book.register.sales.has(id) }
   claim if succeeds { share_no_account(book.register.sales) }
 
   // The pay that was shown is worked out from the very book that's left.
