@@ -15,6 +15,7 @@ The page opens on a sample book. **Open my own book** starts an empty one.
 1. In **Setup**, add your kits and bonus tiers. In **Teams**, add teams, agents and leaders.
 2. In **Sales**, record each sale, and later its installation or its cancellation, or **Import** them
    from a spreadsheet. To number your old sales, **Download** them, fill in Account, and import that.
+   If it was the wrong file, **Undo import** takes it back.
 3. **Visits** lists the customers worth seeing before their milestone, and the money at stake.
 4. In **Pay**, read last month's statements, mark them paid, and print them or download the payment
    list. The page sends no money. Then download a backup from **Setup**.
@@ -98,6 +99,22 @@ The page opens on a sample book. **Open my own book** starts an empty one.
 - Importing a file again with nothing ticked changes nothing, and nor does importing a download.
 - A download puts a ' before dates, accounts, phones and anything like a formula, so that Excel won't
   drop a zero, swap a day and a month, or run it. An import takes those marks off.
+
+### Undoing an import
+
+- Sales offers to undo the latest import, once, and names its file and its day. It asks first, and
+  says how many sales will go and how many will be put back.
+- The sales that it added go, and their accounts are free. As with any removed sale, their numbers
+  ("Sale 7") aren't used again. Those that it updated or corrected are just as they were before it.
+  Changes to agents, teams, kits and tiers are kept.
+- The offer lasts until a sale is recorded, changed or removed, a visit is logged or removed, or
+  another import replaces it. Taking that change back doesn't bring it back. A form that's refused,
+  or saved with nothing changed, doesn't end it.
+- Paying a month doesn't end it either, but paid statements never change. So that month still shows
+  the import, and the difference goes on the next statements. The question says so.
+- The offer is part of the book, so it outlasts the page, and a backup brings its own or none.
+- If it has ended or been replaced since the question was asked, or the browser can't save, nothing
+  changes and the page says why. That goes for the sample too.
 
 ## What's proved
 
