@@ -81,8 +81,8 @@ pub const february_file = """
 // Previews a file and confirms it, and returns the preview.
 pub fn import_into(edit book: Book, text: Str, ticks: [Int] = []) -> importing.Preview {
   (rows, today) = (sheet.read(text).rows, day("2027-03-01"))
-  shown = importing.preview(book, rows, Set.of(ticks), today)
-  importing.confirm(edit book, rows, Set.of(ticks), shown, today)
+  shown = importing.preview(book, "accounts.csv", rows, Set.of(ticks), today)
+  importing.confirm(edit book, "accounts.csv", rows, Set.of(ticks), shown, today)
   shown
 }
 

@@ -8,6 +8,9 @@ with test_tabs
 // return cost only its own share of a bonus.
 const old_rule_book: [u8] = embed "old_rule_book.json"
 
+// The small book after an import and the removal of sale 8, from before an import could be undone.
+const before_undo_book: [u8] = embed "before_undo_book.json"
+
 fn offer(tab: BrowserTab, contents: [u8]) {
   tab.add_file("backup.json", "application/json", contents)
   tab.click("Restore a backup")
@@ -155,4 +158,17 @@ test "once the difference from the old rule is paid, the book is sound and it is
   book.pay(book.drafts(april)[0], "", april)
   expect book.is_sound() and book.paid[..4] == old_book.paid
   expect book.drafts(april)[0].statements.all(it => it.lines.is_empty())
+}
+
+test "a book from before imports could be undone opens as it was, and offers no undo" {
+  tab = open_empty("/setup")
+  if each("saved", "backup") == "saved" {
+    tab.store_file("books/own", before_undo_book)
+  } else {
+    offer(tab, before_undo_book)
+    tab.click("Restore")
+  }
+
+  tab.visit("/sales")
+  expect rows(tab).size == 7 and not tab.is_visible("Undo import")
 }

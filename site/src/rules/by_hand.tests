@@ -4,7 +4,7 @@ import ./book { Book }
 import ./dates { Day, days_after }
 import ./fixtures { amina, brian, details_of, lantern, on, open_register, year_end }
 import ./importing
-import ./register { Register, SaleDetails, tamper }
+import ./register { Register, SaleDetails, records_of, tamper }
 import ./sale { Kit, Sale, SaleId, Share }
 import ./sheet { Column }
 import ./steps { Step, Which, take_step }
@@ -213,8 +213,8 @@ fn typed_by_hand(start: Register, lines: [Line]) -> Register {
 
 fn import_file(edit book: Book, text: Str, ticks: [Int]) -> importing.Preview {
   rows = sheet.read(text).rows
-  shown = importing.preview(book, rows, Set.of(ticks), year_end)
-  importing.confirm(edit book, rows, Set.of(ticks), shown, year_end)
+  shown = importing.preview(book, "accounts.csv", rows, Set.of(ticks), year_end)
+  importing.confirm(edit book, "accounts.csv", rows, Set.of(ticks), shown, year_end)
   shown
 }
 
@@ -233,10 +233,11 @@ test "an import leaves the records that typing it would, and again it changes no
   var book = book_after(history)
   expected = typed_by_hand(book.register, lines)
   _ = import_file(edit book, file_of(lines), ticks_in(lines))
-  expect book.register == expected and book.is_sound()
+  expect records_of(book.register) == expected and book.is_sound()
 
+  once = copy book
   again = import_file(edit book, file_of(lines), [])
-  expect book.register == expected and again.months.all(it => it.changes.is_empty())
+  expect book == once and again.months.all(it => it.changes.is_empty())
 }
 
 test "the cells that change in a book are just those that the preview showed" (

@@ -16,24 +16,32 @@ pub data Month { month: YearMonth, changes: List<PayChange> }
 
 pub data Preview { outcomes: List<Outcome>, months: List<Month> }
 
-pub fn preview(book: Book, rows: [Row], ticks: Set<Int>, today: Date) -> Preview {
-  preview_from(book, book.drafts(today), plan.steps(rows, book.register, today), ticks, today)
+pub fn preview(book: Book, file: Str, rows: [Row], ticks: Set<Int>, today: Date) -> Preview {
+  preview_from(book, book.drafts(today), file, plan.steps(rows, book.register, today), ticks, today)
 }
 
 // The book's drafts and the rows' steps don't follow the ticks, so a screen works them out once.
 pub fn preview_from(
   book: Book,
   drafts: [Payroll],
+  file: Str,
   steps: [Step],
   ticks: Set<Int>,
   today: Date,
 ) -> Preview {
-  shown_for(steps, drafts, imported(book, steps, ticks, today), today)
+  shown_for(steps, drafts, imported(book, file, steps, ticks, today), today)
 }
 
 // `reviewed` is what the office was shown, and has to still be right.
-pub fn confirm(edit book: Book, rows: [Row], ticks: Set<Int>, reviewed: Preview, today: Date) {
-  claim succeeds == (preview(old book, rows, ticks, today) == reviewed)
+pub fn confirm(
+  edit book: Book,
+  file: Str,
+  rows: [Row],
+  ticks: Set<Int>,
+  reviewed: Preview,
+  today: Date,
+) {
+  claim succeeds == (preview(old book, file, rows, ticks, today) == reviewed)
   claim if fails { identical(book, old book) }
   claim book.paid == old book.paid
   claim every id, _ in old book.register.sales { book.register.sales.has(id) }
@@ -45,7 +53,7 @@ pub fn confirm(edit book: Book, rows: [Row], ticks: Set<Int>, reviewed: Preview,
   }
 
   steps = plan.steps(rows, book.register, today)
-  changed = imported(book, steps, ticks, today)
+  changed = imported(book, file, steps, ticks, today)
   if shown_for(steps, book.drafts(today), changed, today) != reviewed {
     fail Refusal.preview_outdated
   }
@@ -53,8 +61,8 @@ pub fn confirm(edit book: Book, rows: [Row], ticks: Set<Int>, reviewed: Preview,
   book.register = changed.register
 }
 
-fn imported(take book: Book, steps: [Step], ticks: Set<Int>, today: Date) -> Book {
-  book.register.save_together(plan.saves(steps, ticks), today) catch refusal {
+fn imported(take book: Book, file: Str, steps: [Step], ticks: Set<Int>, today: Date) -> Book {
+  book.register.save_together(file, plan.saves(steps, ticks), today) catch refusal {
     panic("a row that should be a problem wasn't: {refusal.sentence}")
   }
 

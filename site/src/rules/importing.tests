@@ -96,7 +96,7 @@ type Meanwhile = paid | terms | numbered | installed | bonus_kit
 test "nothing is saved if the book has changed so that the preview is no longer right" {
   var book = small_book()
   rows = sheet.read(february_file).rows
-  shown = preview(book, rows, Set(), today())
+  shown = preview(book, "accounts.csv", rows, Set(), today())
   match each(Meanwhile.all) {
     :paid => book.pay(book.drafts(today())[0], "", today())
     :terms => book.register.save_kit("Lantern", Kit { ..lantern(), at_stay: 1 })
@@ -106,24 +106,24 @@ test "nothing is saved if the book has changed so that the preview is no longer 
   }
 
   before = copy book
-  expect confirm(edit book, rows, Set(), shown, today()) fails :preview_outdated
+  expect confirm(edit book, "accounts.csv", rows, Set(), shown, today()) fails :preview_outdated
   expect book == before
 }
 
 test "a change that leaves the preview right is kept, and doesn't stop the import" {
   var book = small_book()
   rows = sheet.read(february_file).rows
-  shown = preview(book, rows, Set(), today())
+  shown = preview(book, "accounts.csv", rows, Set(), today())
   book.register.record_visit(SaleId(3), Visit { on: today(), is_at_risk: true, note: "" }, today())
-  confirm(edit book, rows, Set(), shown, today())
+  confirm(edit book, "accounts.csv", rows, Set(), shown, today())
   expect book.register.sales.size == 8 and book.register.sales[SaleId(3)].visits.size == 1
 }
 
 test "a tick is dropped if its row now offers another correction" {
   var book = after_import()
   rows = sheet.read("Account,Customer\nA-6,Achieng\nA-7,Grace").rows
-  shown = preview(book, rows, Set(), today())
+  shown = preview(book, "accounts.csv", rows, Set(), today())
   _ = import_into(edit book, "Account,Customer\nA-7,Grace Ouma", ticks: [2])
-  fresh = preview(book, rows, Set(), today())
+  fresh = preview(book, "accounts.csv", rows, Set(), today())
   expect ticks_kept(Set.of([2, 3]), shown.outcomes, fresh.outcomes) == Set.of([2])
 }

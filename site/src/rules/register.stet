@@ -7,6 +7,7 @@ import ./account_number { key_of }
 import ./bonus { Tier }
 import ./dates { Day }
 import ./history { History }
+import ./last_import { LastImport }
 import ./names
 import ./refusal { Refusal }
 import ./roster { Roster }
@@ -26,6 +27,9 @@ pub type Register {
   pub removed: Map<SaleId, Text> = Map(),
   // It keeps its account too, so that an import doesn't bring it back, until a sale is given that.
   pub removed_accounts: Map<SaleId, Text> = Map(),
+  // This can be undone, so it's forgotten as soon as any sale changes.
+  pub readonly last_import: LastImport? = none,
+  import_count: Int = 0,
 }
   // No method gives two sales one account, including any that's added later.
   claim every method {
@@ -112,8 +116,8 @@ pub fn Register.save_sale(edit self, id: SaleId?, details: SaleDetails, today: D
 
 // Saves an import's sales, of which those with no id are new. Its new cancellations come after the
 // book's, by date and then as they're listed. Saving them one by one would search the whole book
-// for each.
-pub fn Register.save_together(edit self, saves: [(SaleId?, Sale)], today: Date) {
+// for each. If that changes anything, it becomes the import that can be undone.
+pub fn Register.save_together(edit self, file: Str, saves: [(SaleId?, Sale)], today: Date) {
   claim if fails { identical(self, old self) } else { share_no_account(@sales) }
 
   // No sale is lost.
@@ -142,6 +146,9 @@ pub fn Register.save_together(edit self, saves: [(SaleId?, Sale)], today: Date) 
   }
 
   if not have_own_accounts(sales) { fail Refusal.account_taken }
+  if sales == @sales { return }
+  @import_count += 1
+  @last_import = LastImport.between(@sales, sales, @import_count, file, today)
   @sales = sales
 }
 
@@ -150,6 +157,7 @@ pub fn Register.remove_sale(edit self, id: SaleId) {
   @removed[id] = sale.customer
   if sale.account != "" { @removed_accounts[id] = sale.account }
   @sales.retain((other, _) => other != id)
+  @last_import = none
 }
 
 pub fn Register.install(edit self, id: SaleId, on: Day, today: Date) {
@@ -173,7 +181,9 @@ fn Register.latest_return(self) -> Int {
 
 pub fn Register.forget_return(edit self, id: SaleId) {
   edit sale = @sales.get(id) else fail Refusal.gone
+  if sale.returned is none { return }
   sale.returned = none
+  @last_import = none
 }
 
 pub fn Register.record_visit(edit self, id: SaleId, visit: Visit, today: Date) {
@@ -185,6 +195,7 @@ pub fn Register.record_visit(edit self, id: SaleId, visit: Visit, today: Date) {
 
   sale.visits.push(visit)
   sale.visits.sort_by(each => each.on)
+  @last_import = none
 }
 
 // Removes one of the visits that the office was shown. Two can be alike, so it goes by position,
@@ -198,6 +209,7 @@ pub fn Register.forget_visit(edit self, id: SaleId, shown: [Visit], at: Size) {
   edit sale = @sales.get(id) else fail Refusal.gone
   if sale.visits != shown { fail Refusal.book_changed }
   _ = sale.visits.remove(at)
+  @last_import = none
 }
 
 fn Register.sale(self, id: SaleId) -> Sale { @sales.get(id) else fail Refusal.gone }
@@ -218,6 +230,7 @@ fn Register.put(edit self, id: SaleId, take sale: Sale, today: Date) {
     @removed_accounts.retain((_, account) => key_of(account) != key)
   }
 
+  if @sales.get(id) != sale { @last_import = none }
   @sales[id] = sale
 }
 

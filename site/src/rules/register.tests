@@ -5,6 +5,11 @@ pub fn tamper(edit register: Register, change: fn(edit Map<SaleId, Sale>)) {
   change(edit register.sales)
 }
 
+// The register without what it remembers of imports.
+pub fn records_of(register: Register) -> Register {
+  Register { ..register, last_import: none, import_count: 0 }
+}
+
 fn usual() -> SaleDetails { details_of(sale_by([(amina, 100)], on(3, 10))) }
 
 fn refusal_of(details: SaleDetails) -> Refusal? {

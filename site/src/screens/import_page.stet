@@ -105,13 +105,13 @@ view Review(name: Str, sheet: Sheet, on.cancel) {
 
   live drafts = @book.drafts(@today)
   live steps = plan.steps(sheet.rows, @book.register, @today)
-  live preview = importing.preview_from(@book, @drafts, @steps, @ticks, @today)
+  live preview = importing.preview_from(@book, @drafts, name, @steps, @ticks, @today)
   live saved_count = plan.saves(@steps, @ticks).size
 
   fn confirm() {
     (ticked, shown, count) = (copy @ticks, copy @preview, @saved_count)
     await office.change(
-      latest => importing.confirm(edit latest, sheet.rows, ticked, shown, office.today)
+      latest => importing.confirm(edit latest, name, sheet.rows, ticked, shown, office.today)
     ) catch reason {
       @refusal = reason
       if reason == :preview_outdated {
