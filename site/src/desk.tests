@@ -86,6 +86,10 @@ pub fn import_into(edit book: Book, text: Str, ticks: [Int] = []) -> importing.P
   shown
 }
 
+pub fn undo_in(edit book: Book) {
+  book.register.undo_import(copy book.register.last_import else panic("no undo is offered"))
+}
+
 pub fn after_import() -> Book {
   var book = small_book()
   _ = import_into(edit book, february_file)

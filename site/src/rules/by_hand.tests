@@ -1,5 +1,6 @@
 // Generated files, imported into generated books, beside a clerk who types each row into the forms.
 // The clerk follows README.md, and shares only the forms' own checks with the import.
+import json
 import ./book { Book }
 import ./dates { Day, days_after }
 import ./fixtures { amina, brian, details_of, lantern, on, open_register, year_end }
@@ -318,4 +319,88 @@ test "importing a download changes nothing, even with every row ticked" (history
   expect book == before
   expect shown.outcomes.map(it => it.kind == :unchanged)
     == book.register.sales.map((_, sale) => sale.account != "")
+}
+
+fn pay_months(edit book: Book, count: Int) {
+  for _ in 0..min(count, book.open_months(year_end).size - 1) {
+    book.pay(book.drafts(year_end)[0], "", year_end)
+  }
+}
+
+test "an import that's undone straight away leaves every sale and statement as it was" (
+  history: List<Step>,
+  first: Lines,
+  second: Lines,
+  paid_months: Wait,
+) {
+  var book = book_after(history)
+  _ = import_file(edit book, file_of(first.map(line => line.completed())), ticks_in(first))
+  pay_months(edit book, paid_months)
+  before = copy book
+  text = file_of(second.map(line => line.completed()))
+  shown = import_file(edit book, text, ticks_in(second))
+  if book == before { return }
+
+  book = json.decode<Book>(json.encode(book))
+  expect book.is_sound()
+  last = copy book.register.last_import else panic("it's offered")
+  (was, now) = (before.register.sales, copy book.register.sales)
+  expect last.added.size == now.size - was.size
+  expect last.replaced.size == was.count((id, sale) => now[id] != sale)
+
+  book.register.undo_import(last)
+  expect book.register.sales.keys() == was.keys() and book.register.sales == was
+  expect book.drafts(year_end) == before.drafts(year_end) and book.is_sound()
+  expect import_file(edit book, text, ticks_in(second)) == shown
+}
+
+fn is_about_sales(step: Step) -> Bool {
+  step is not :set_tiers(_, _)
+    | :move(_, _, _)
+    | :appoint(_, _, _)
+    | :forget_move(_, _)
+    | :forget_appointment(_, _)
+}
+
+// Longer lists would nearly always end the offer.
+type Few = List<Step> where it.size <= 3
+
+test "a later undo is refused if a sale has changed, and otherwise it's as if there was no import" (
+  history: List<Step>,
+  drawn: Lines,
+  later: Few,
+  paid_months: Wait,
+) {
+  var book = book_after(history)
+  var without = copy book
+  _ = import_file(edit book, file_of(drawn.map(line => line.completed())), ticks_in(drawn))
+  last = copy book.register.last_import else return
+  imported = copy book.register.sales
+  var has_changed = false
+  for step in later {
+    take_step(edit book, step)
+    if not is_about_sales(step) { take_step(edit without, step) }
+    if book.register.sales != imported { has_changed = true }
+  }
+
+  pay_months(edit book, paid_months)
+  before = copy book
+  if has_changed {
+    expect book.register.undo_import(last) fails :import_ended
+    expect book == before
+    return
+  }
+
+  book.register.undo_import(last)
+  expect book.is_sound() and book.paid == before.paid
+  expect book.register.sales == without.register.sales
+  expect totals_of(book) == totals_of(without)
+  if book.paid.is_empty() { expect book.drafts(year_end) == without.drafts(year_end) }
+}
+
+// What each agent's lines come to, on their paid statements and their drafts together.
+fn totals_of(book: Book) -> List<Int> {
+  payrolls = book.paid.map(run => run.payroll) + book.drafts(year_end)
+  book.register.roster.agents.keys()
+    .map(agent => payrolls.sum(it => it.statement_for(agent)?.net() else 0))
 }

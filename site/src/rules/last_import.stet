@@ -30,3 +30,15 @@ pub fn LastImport.between(
 
   found
 }
+
+// The sales as they were, given those that the import left.
+pub fn LastImport.sales_before(self, take sales: Map<SaleId, Sale>) -> Map<SaleId, Sale> {
+  sales.retain((id, _) => not @added.has(id))
+  for id, was in @replaced { sales[id] = was }
+  sales
+}
+
+// Whether it could have left these sales.
+pub fn LastImport.fits(self, sales: Map<SaleId, Sale>) -> Bool {
+  @added.all(id => sales.has(id)) and @replaced.all((id, _) => sales.has(id) and not @added.has(id))
+}

@@ -22,6 +22,8 @@ pub table Refusal       | sentence: Str {
   earlier_month_unpaid  | "Months are paid in order, and an earlier one is still open."
   figures_changed       | "The figures have changed since you looked at them. Check them and try again."
   preview_outdated      | "The book has changed since you looked, so nothing was saved. This is a fresh preview."
+  import_ended          | "That import can't be undone any more. In another tab, it has been undone already, or a sale or a visit has changed."
+  import_replaced       | "Another tab has replaced that import with a different one, so nothing was undone."
   no_figure             | "Fill in every figure."
   window_too_short      | "A sale has to stay open to reversal at least until its milestone."
   tiers_out_of_order    | "Each tier needs more kits and a larger bonus than the one before it."

@@ -16,6 +16,9 @@ import ./sale { Kit, Return, Sale, SaleId, Share, Visit }
 // Each return's number is one more than the last, so no office gets near this.
 const max_return_number = 1_000_000_000
 
+// Nor does one make this many imports.
+const max_import_count = 1_000_000_000
+
 pub type Register {
   pub roster: Roster = Roster(),
   pub kits: List<Kit> = [],
@@ -152,6 +155,20 @@ pub fn Register.save_together(edit self, file: Str, saves: [(SaleId?, Sale)], to
   @sales = sales
 }
 
+// `shown` is the import that the office was asked about, and has to still be on offer.
+pub fn Register.undo_import(edit self, shown: LastImport) {
+  if @last_import is none { fail Refusal.import_ended }
+  if @last_import != shown { fail Refusal.import_replaced }
+  sales = shown.sales_before(@sales)
+  if not have_own_accounts(sales) { fail Refusal.account_taken }
+
+  // A statement that's been paid since, or a question that's open in another tab, may name one of
+  // these, so it keeps its number. Its account is left free.
+  for id in shown.added { @removed[id] = @sales[id].customer }
+  @sales = sales
+  @last_import = none
+}
+
 pub fn Register.remove_sale(edit self, id: SaleId) {
   sale = @sale(id)
   @removed[id] = sale.customer
@@ -281,6 +298,17 @@ pub fn Register.is_sound(self) -> Bool {
     }
   }
 
+  if not @has_sound_records() or not 0 <= @import_count <= max_import_count { return false }
+  last = @last_import else return true
+  if last.number != @import_count or not last.fits(@sales) { return false }
+
+  // An undo mustn't leave a book that can't be opened.
+  var undone = copy self
+  undone.undo_import(last) catch _ { return false }
+  undone.has_sound_records()
+}
+
+fn Register.has_sound_records(self) -> Bool {
   recorded = @sales.size + @removed.size
   if @removed.any((id, _) => Int(id) > recorded) { return false }
   for id, sale in @sales {
