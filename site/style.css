@@ -49,6 +49,7 @@ h2 { font-family: var(--font-heading); font-size: 1.35rem; }
 
 /* Forms */
 
+dialog h2 { overflow-wrap: anywhere; }
 .pair { display: grid; grid-template-columns: repeat(auto-fit, minmax(9rem, 1fr)); align-items: start; gap: 1rem; }
 .field { display: grid; gap: 0.4rem; }
 .shares { display: grid; grid-template-columns: 1fr 5.5rem 6rem; align-items: center; gap: 0.4rem 0.75rem; }

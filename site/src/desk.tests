@@ -110,3 +110,14 @@ pub fn open_empty(address: Str) -> BrowserTab { open_with(none, address) }
 
 // A row that names an agent begins with the initial in their avatar.
 pub fn rows(tab: BrowserTab) -> List<Text> { tab.texts(css("tbody tr")) }
+
+pub fn stored(tab: BrowserTab) -> Book {
+  json.decode<Book>(tab.stored_file("books/own")?.text() else "")
+}
+
+// Chooses a file on the import's screen.
+pub fn choose(tab: BrowserTab, contents: [u8], name: Str = "accounts.csv") {
+  tab.add_file(name, "text/csv", contents)
+  tab.click("Choose a file")
+  tab.type(css("input[type=file]"), name)
+}

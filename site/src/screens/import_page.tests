@@ -1,16 +1,11 @@
 import csv
-import json
 import test_tabs { BrowserTab, css, open_tab, role }
-import ../desk { after_import, february_file, import_into, open_small, open_with, small_book }
+import ../desk {
+  after_import, choose, february_file, import_into, open_small, open_with, small_book, stored,
+}
 import ../rules/book { Book }
 
 with test_tabs
-
-fn choose(tab: BrowserTab, contents: [u8]) {
-  tab.add_file("accounts.csv", "text/csv", contents)
-  tab.click("Choose a file")
-  tab.type(css("input[type=file]"), "accounts.csv")
-}
 
 fn offer(tab: BrowserTab, contents: [u8]) {
   tab.visit("/sales")
@@ -29,10 +24,6 @@ fn counts(tab: BrowserTab) -> Text { tab.texts(css(".stats dd")).join(" ") }
 
 fn listed(tab: BrowserTab, kind: Str) -> List<Text> { tab.texts(css(".rows-{kind} tbody tr")) }
 fn pay(tab: BrowserTab) -> List<Text> { tab.texts(css(".pay-changes tbody tr")) }
-
-fn stored(tab: BrowserTab) -> Book {
-  json.decode<Book>(tab.stored_file("books/own")?.text() else "")
-}
 
 test "a file is previewed, saved only when it's confirmed, and unchanged the second time" {
   text = each(Text(february_file), "\u{feff}{february_file.replace("\n", "\r\n")}\r\n")

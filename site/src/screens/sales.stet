@@ -8,6 +8,7 @@ import ../forms/sale_form { RecordSale }
 import ../layout { Layout }
 import ../office
 import ../parts/basics { Amount, StatusBadge }
+import ../parts/undo_import { UndoImport }
 import ../rules/dates { day_text }
 import ../rules/earnings { Earnings }
 import ../rules/register { Register }
@@ -86,6 +87,7 @@ view Sales() at "/sales" in Layout {
       <RecordSale/>
     </div>
   </header>
+  if office.register.last_import is some(last) { <UndoImport last={last}/> }
   <DataTable table={@table} label="Sales" empty="No sales have been recorded yet.">
     view cell(row, field) {
       match field {
