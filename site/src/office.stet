@@ -63,21 +63,31 @@ pub fn open_sample(is_wanted: Bool) {
 }
 
 // Every change goes through here. It works on a copy, so one that's refused halfway saves nothing.
-pub fn change<R: Owned + Copy>(make_change: fn(edit Book) -> R fails Refusal) -> R fails Refusal {
+// The sample goes on showing a change that the browser couldn't save, unless it `needs_saving`.
+pub fn change<R: Owned + Copy>(
+  make_change: fn(edit Book) -> R fails Refusal,
+  needs_saving: Bool = false,
+) -> R fails Refusal {
   // A change to the office's own book is only reported as made once it's on disk.
   claim if succeeds and not old @is_sample { Drawer.replace returned :saved }
 
   if not @is_sample { return await shelf.change(make_change) }
 
-  var changed = copy @book
+  before = copy @book
+  var changed = copy before
   outcome = make_change(edit changed)
   @saved_sample.set(changed)
+  if needs_saving and @saved_sample.has_failed {
+    @saved_sample.set(before)
+    fail Refusal.not_saved
+  }
+
   outcome
 }
 
 // Makes a change that has no form to show a refusal in.
-pub fn attempt(make_change: fn(edit Book) fails Refusal) -> Bool {
-  await change(make_change) catch refusal {
+pub fn attempt(make_change: fn(edit Book) fails Refusal, needs_saving: Bool = false) -> Bool {
+  await change(make_change, needs_saving: needs_saving) catch refusal {
     toasts.show(refusal.sentence, kind: :error, duration: 0s)
     return false
   }

@@ -1,5 +1,5 @@
 import test_tabs { BrowserTab, css, open_blank_tab }
-import ./desk { small_book }
+import ./desk { choose, february_file, rows, small_book }
 
 // No tab hears of another's save in this drawer, so it's as if they all acted at the same instant.
 data SilentDrawer { held: List<u8> = json.encode(small_book()).into_bytes() }
@@ -49,6 +49,39 @@ test "a correction doesn't undo an installation that's saved at the same instant
   correcting.click("Save sale")
   expect correcting.has_text(css("dialog .alert"), "has been changed in another tab")
   expect open_own("/sales/6").texts(css("h1")) == ["Akinyi Settling in"]
+}
+
+test "an undo doesn't lose a cancellation that's saved at the same instant" {
+  undoing = open_own("/sales/import")
+  choose(undoing, february_file.bytes)
+  undoing.click("Confirm import")
+  undoing.click("Undo import")
+  cancelling = open_own("/sales/8")
+  cancelling.click("Record cancellation")
+  if each("cancellation first", "undo first") == "cancellation first" {
+    cancelling.click("Save cancellation")
+    undoing.click("Undo it")
+    expect undoing.has_text(css(".toast[data-kind=error]"), Refusal.import_ended.sentence)
+    expect open_own("/sales/8").texts(css("h1")) == ["Zawadi Reversed"]
+  } else {
+    undoing.click("Undo it")
+    cancelling.click("Save cancellation")
+    expect cancelling.is_visible("There's no such sale in this book")
+    expect rows(open_own("/sales")).size == 6
+  }
+}
+
+test "an undo keeps a month that's paid at the same instant" {
+  undoing = open_own("/sales/import")
+  choose(undoing, february_file.bytes)
+  undoing.click("Confirm import")
+  undoing.click("Undo import")
+  paying = open_own("/pay")
+  paying.click("Pay February")
+  paying.click("Mark as paid")
+  undoing.click("Undo it")
+  expect rows(open_own("/sales")).size == 6
+  expect open_own("/pay?month=2027-02").texts(css("h1")) == ["Pay for February 2027 Paid"]
 }
 
 test "a change is given up if it isn't saved and the browser then refuses to read the book" {

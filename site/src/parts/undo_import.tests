@@ -263,3 +263,28 @@ test "an offer with a long name fits a phone, and so does its question" {
   expect not tab.overflows_horizontally(css("html"))
     and not tab.overflows_horizontally(css("dialog"))
 }
+
+test "the sample isn't changed either by an undo that can't be saved" {
+  set_time_limit(120s)
+  tab = open_tab("/sales")
+  before = rows(tab)
+  preview(
+    tab,
+    "accounts.csv",
+    "Account,Customer,Kit,Sold by,Sold on\nZ-1,Zawadi,Taa Lantern,Halima Yusuf,1/3/2027",
+  )
+  tab.click("Confirm import")
+  after = rows(tab)
+  expect after != before
+
+  tab.set_storage_full(true)
+  undo(tab)
+  expect errors(tab, :not_saved) == 1 and not tab.is_visible("Import undone.")
+  expect rows(tab) == after
+
+  tab.set_storage_full(false)
+  if each(false, true) { tab.reload() }
+  tab.click("Undo import")
+  tab.click("Undo it")
+  expect tab.is_visible("Import undone.") and offer(tab) == [] and rows(tab) == before
+}
