@@ -1,5 +1,5 @@
 #!/usr/bin/env python3
-"""Imports 5,000 rows for 40 agents into the built site, then corrects them all, and times each step."""
+"""Imports 5,000 rows for 40 agents into the built site, corrects them all, undoes both, and times each step."""
 import contextlib
 import datetime
 import json
@@ -70,9 +70,23 @@ def confirm(tab):
         wait_for_words(tab, "Imported 5,000 rows.")
 
 
+def undo(browser, what, counts, left):
+    with timed("opening a book with an undo on offer"):
+        tab = Tab(browser, "/sales")
+        wait_for_words(tab, "Undo import")
+    with timed(what):
+        tab.click("Undo import")
+        wait_for_words(tab, counts)
+        tab.click("Undo it")
+        wait_for_words(tab, "Import undone.")
+        wait_for_words(tab, left)
+
+
 with fresh_browser() as browser:
     Tab(browser, "/setup").restore(empty_book())
     confirm(preview(browser, "previewing new sales", spreadsheet(40), "0 0 5,000 0 0 0"))
+    undo(browser, "undoing new sales", "5,000 sales will go, and no sale", "No sales have been recorded yet.")
+    confirm(preview(browser, "previewing them afresh", spreadsheet(40), "0 0 5,000 0 0 0"))
 
     tab = preview(browser, "previewing corrections", spreadsheet(30), "0 5,000 0 0 0 0")
     with timed("ticking one"):
@@ -84,3 +98,5 @@ with fresh_browser() as browser:
     confirm(tab)
 
     preview(browser, "previewing the same file again", spreadsheet(30), "0 0 0 0 0 5,000")
+    undo(browser, "undoing corrections", "No sale will go, and 5,000 sales", "1–25 of 5,000")
+    preview(browser, "previewing the first file again", spreadsheet(40), "0 0 0 0 0 5,000")
