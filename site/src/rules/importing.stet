@@ -47,6 +47,12 @@ pub fn confirm(
   claim every id, _ in old book.register.sales { book.register.sales.has(id) }
   claim if succeeds { share_no_account(book.register.sales) }
 
+  // Undoing it would leave every sale as it was.
+  claim if book.register.sales != old book.register.sales {
+    book.register.last_import is some(last)
+      and last.sales_before(book.register.sales) == old book.register.sales
+  }
+
   // The pay that was shown is worked out from the very book that's left.
   claim if succeeds {
     reviewed.months == compared((old book).drafts(today), book.drafts(today), book.register.roster)

@@ -20,6 +20,14 @@ pub fn LastImport.between(
   file: Str,
   on: Date,
 ) -> LastImport {
+  claim if every id, _ in before { after.has(id) } { result.sales_before(after) == before }
+  claim (result.number, result.file, result.on) == (number, file, on)
+  claim every id: SaleId {
+    result.added.has(id) == (after.has(id) and not before.has(id))
+      and result.replaced.get(id)
+        == if after.has(id) and after.get(id) != before.get(id) { before.get(id) } else { none }
+  }
+
   var found = LastImport { number, file, on }
   for id, sale in after {
     match before.get(id) {
@@ -33,6 +41,17 @@ pub fn LastImport.between(
 
 // The sales as they were, given those that the import left.
 pub fn LastImport.sales_before(self, take sales: Map<SaleId, Sale>) -> Map<SaleId, Sale> {
+  claim every id: SaleId {
+    result.get(id)
+      == if @replaced.has(id) {
+        @replaced.get(id)
+      } else if @added.has(id) {
+        none
+      } else {
+        (old sales).get(id)
+      }
+  }
+
   sales.retain((id, _) => not @added.has(id))
   for id, was in @replaced { sales[id] = was }
   sales

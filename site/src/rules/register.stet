@@ -38,6 +38,15 @@ pub type Register {
   claim every method {
     if share_no_account(old @sales) { share_no_account(@sales) }
   }
+  // An undo never loses a later change. An offer that outlasts a method is the one that was there,
+  // and every sale is still as its import left it.
+  claim every method except [save_together] {
+    if @last_import is not none { @last_import == old @last_import and @sales == old @sales }
+  }
+  // And it lasts for as long as they are.
+  claim every method except [undo_import] {
+    if @sales == old @sales { @last_import == old @last_import }
+  }
 
 pub Register is Json
 
@@ -123,6 +132,13 @@ pub fn Register.save_sale(edit self, id: SaleId?, details: SaleDetails, today: D
 pub fn Register.save_together(edit self, file: Str, saves: [(SaleId?, Sale)], today: Date) {
   claim if fails { identical(self, old self) } else { share_no_account(@sales) }
 
+  // Undoing it would leave every sale as it was.
+  claim if @sales != old @sales {
+    @last_import is some(last)
+      and (last.file, last.on) == (file, today)
+      and last.sales_before(@sales) == old @sales
+  }
+
   // No sale is lost.
   claim every id, _ in old @sales { @sales.has(id) }
 
@@ -157,6 +173,21 @@ pub fn Register.save_together(edit self, file: Str, saves: [(SaleId?, Sale)], to
 
 // `shown` is the import that the office was asked about, and has to still be on offer.
 pub fn Register.undo_import(edit self, shown: LastImport) {
+  spec earlier = shown.sales_before(old @sales)
+  claim succeeds == (old @last_import == shown and share_no_account(earlier))
+  claim if fails { identical(self, old self) } else { @sales == earlier and @last_import is none }
+
+  // It leaves the agents, teams, kits and tiers, and has no account skipped.
+  claim identical(self, Register {
+    ..old self,
+    sales: @sales,
+    removed: @removed,
+    last_import: @last_import,
+  })
+
+  // Every sale that a paid statement could name is still known.
+  claim every id, _ in old @sales { @sales.has(id) or @removed.has(id) }
+
   if @last_import is none { fail Refusal.import_ended }
   if @last_import != shown { fail Refusal.import_replaced }
   sales = shown.sales_before(@sales)
@@ -309,6 +340,13 @@ pub fn Register.is_sound(self) -> Bool {
 }
 
 fn Register.has_sound_records(self) -> Bool {
+  claim if result { share_no_account(@sales) }
+  claim if result {
+    every _, sale in @sales {
+      every share in sale.shares { @roster.agents.has(share.agent) }
+    }
+  }
+
   recorded = @sales.size + @removed.size
   if @removed.any((id, _) => Int(id) > recorded) { return false }
   for id, sale in @sales {
