@@ -6,7 +6,7 @@ browser. It's written in Stet, whose pages are experimental.
 
     stet run --watch    # serves it at http://127.0.0.1:8080
     stet test           # checks the code and runs the tests, some of them in Chromium
-    stet test --scripts # also has two tabs save at once and imports 5,000 rows, which needs Python 3
+    stet test --scripts # also has two tabs save at once, and imports and undoes 5,000 rows (Python 3)
     stet prove          # proves the claims
     stet release        # writes the site to site/dist
 
@@ -165,9 +165,9 @@ in the files that are named, in site/src/rules.
   Removing a visit takes just that one from its sale, and is refused only if the sale has gone or its
   visits aren't those that were shown. (visits, register)
 - **No two sales share an account number.** Only the register's methods can change its sales, and none
-  of them gives two sales one number. For an import that's because it's checked on every call, as it
-  is when your own book is opened or a backup is restored. That case and spaces don't count, and that
-  a number that's free is accepted, is only tested. (register, book, ../shelf.stet)
+  of them gives two sales one number. For an import or its undo that's because it's checked on every
+  call, as it is when your own book is opened or a backup is restored. That case and spaces don't
+  count, and that a number that's free is accepted, is only tested. (register, book, ../shelf.stet)
 - **An import is saved whole, and only while its preview is right.** The book takes it just when a
   preview made then would equal the one that it's given, and otherwise stays as it was. The preview's
   pay is worked out from the very book that's left. No sale is lost and no paid statement changes.
@@ -176,6 +176,14 @@ in the files that are named, in site/src/rules.
   sale, following the ticks, and that the preview lists every change to a sale or to pay, are only
   tested.
   (importing, merge, register)
+- **An undo puts every sale back, whole, and loses no later change.** An import that changes a sale
+  is offered under its file and day, and undoing it leaves just the sales that there were before,
+  each as it was. Any other method that changes a sale or its visits ends the offer, and one that
+  changes none leaves it. An undo is made just when the import that was asked about is still on offer
+  and it would give no two sales one account, and otherwise nothing changes. It ends the offer, leaves
+  the agents, teams, kits and tiers, and marks no account to be skipped. That the sales keep their
+  order, that pay is then as it was, and that two imports of one file are told apart, are only
+  tested. (last_import, register, importing)
 
 No claim covers a statement's words or the dates and headings of its lines, which months are open, or
 anything that a screen draws or adds up, such as the difference that an unreversed sale makes to a
@@ -191,7 +199,8 @@ save at the same instant in Chromium, with its real storage and locks. (../drawe
 The book is checked whenever it's opened or restored, and the check itself is only tested. Its paid
 months have to follow one another. Each statement has to bring forward what the last one carried, each
 line has to go on from the earlier ones to a sum that the book allows, and all have to name known
-agents and sales. (audit, register)
+agents and sales. An undo that's on offer has to leave sales that pass the same checks.
+(audit, register)
 
 ## What's only tested
 
@@ -208,14 +217,18 @@ agents and sales. (audit, register)
 - Generated files are imported into generated books. They check that:
   - the records, and so everyone's earnings, are what a clerk would leave by typing each row;
   - the cells and the pay that change are just those that the preview showed;
-  - importing the file again with nothing ticked changes nothing, and nor does importing a download.
+  - importing the file again with nothing ticked changes nothing, and nor does importing a download;
+  - an undo straight away leaves every sale and statement as it was, and the file previews as before;
+  - a later one is refused if a sale has changed, and otherwise everyone has earned what they would
+    have without the import, even if months have been paid since.
 - Each number in a backup is changed in turn. It has to be refused, or leave a book that works.
 - Examples check the words on statements, the order of visits, and what the forms refuse.
 - Page tests read back the figures, lists and charts of a small book that was worked out by hand. They
   also try mistakes, two tabs at once, a full device, a book that can't be read, backups, a phone's
   screen and random clicks.
 - The head of each of that book's statements is compared with the payment list. A book that was saved
-  under the old rule for bonuses is opened, restored and paid on from.
+  under the old rule for bonuses is opened, restored and paid on from. One from before imports could
+  be undone is opened and restored.
 
 ## Limits
 
@@ -228,14 +241,15 @@ agents and sales. (audit, register)
 - Every change saves the whole book. With 5,000 sales and 40 agents, that took about a third of a
   second in Chromium on the machine that it was written on.
 - With 5,000 rows and 40 agents, a preview took up to two seconds there, a tick half a second, and
-  confirming one. test/large_import.py times those.
+  confirming one. An undo took under a second. test/large_import.py times those.
 - An import knows a sale only by its account, or by its customer, kit and sale date while it has none.
   A row that spells an unnumbered sale's customer differently is a new sale, and so is one whose
   account has lost a leading zero in Excel. So number your old sales first, and read the new ones.
 - On a full device, the sample shows an import until it's reloaded, and says that it wasn't saved.
   Your own book doesn't show one until it's stored.
-- An earlier version of the page drops account numbers when it saves, so reload any tab that's open.
-  A sample that was made by one has no numbers until it's reset in **Setup**.
+- An earlier version of the page drops the offer to undo when it saves, and a still earlier one drops
+  account numbers, so reload any tab that's open. A sample that was made before there were numbers
+  has none until it's reset in **Setup**. An import that an earlier version made can't be undone.
 - Each screen has its own address, so a host has to serve the page for every path.
 
 ## The code
@@ -243,7 +257,7 @@ agents and sales. (audit, register)
 site/src/rules has the rules, with no vars or views. office.stet holds the open book, and screens/,
 forms/ and parts/ draw it. shelf.stet opens and saves the office's own book, in the file that
 drawer.stet keeps. An import goes through rules/sheet, matching, facts, merge, plan and importing, in
-that order. Tests are beside what they test.
+that order, and rules/last_import keeps what undoes it. Tests are beside what they test.
 
 It uses Stet's look, data tables, dialogs, toasts, tabs, menus, tooltips, MultiSelect, avatars, icons
 and file button. It leaves these parts:
@@ -253,5 +267,6 @@ and file button. It leaves these parts:
   offers a different correction, and diff_view for corrections, which are single values.
 - tree_view and sortable for teams, since a membership has dates that a tree can't show or a drag give.
 - storage.records, which shows a change before it's stored, and lets the later of two saves win.
-- undo, since a mistake is corrected where it's shown, and paying must never be undone.
+- undo, whose history is lost with the page and puts back a whole value. Undoing an import has to
+  outlast the page and keep other changes, and paying must never be undone.
 - shortcuts, since there are six main screens and few commands.
