@@ -30,6 +30,20 @@ pub fn LastImport.between(
 
   var found = LastImport { number, file, on }
   for id, sale in after {
+    invariant (found.number, found.file, found.on) == (number, file, on)
+    invariant every done: SaleId {
+      found.added.has(done) == (after.has(done) and not _rest.has(done) and not before.has(done))
+    }
+
+    invariant every done: SaleId {
+      found.replaced.get(done)
+        == if after.has(done) and not _rest.has(done) and after.get(done) != before.get(done) {
+          before.get(done)
+        } else {
+          none
+        }
+    }
+
     match before.get(id) {
       none => _ = found.added.add(id)
       some(was) => if was != sale { found.replaced[id] = was }
