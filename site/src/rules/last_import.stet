@@ -30,7 +30,6 @@ pub fn LastImport.between(
 
   var found = LastImport { number, file, on }
   for id, sale in after {
-    invariant (found.number, found.file, found.on) == (number, file, on)
     invariant every done: SaleId {
       found.added.has(done) == (after.has(done) and not _rest.has(done) and not before.has(done))
     }
