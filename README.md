@@ -118,76 +118,76 @@ The page opens on a sample book. **Open my own book** starts an empty one.
 
 ## What's proved
 
-These hold for every input on which the code returns, so they don't rule out a panic. The claims are
-in the files that are named, in site/src/rules.
+Each rule is in bold, followed by the part of it that's proved. A proof holds for every input, but
+doesn't rule out a panic. The claims are in the files that are named, in site/src/rules.
 
-- **Everyone is credited with what their sales earn, just once.** Each seller and leader has their
-  own cut of every stage that's been reached, dated that day, and there are no other such credits. A
-  milestone is reached once the customer has had the kit for its full number of days. A month's bonus
-  is the best of that month's tiers that the agent's shares of its installations reach.
+No proof covers these, for any of the rules:
+
+- What a form hands to the rules, and anything that a screen draws or adds up, such as the difference
+  that an unreversed sale makes to a bonus.
+- That the book is written to storage or a backup in full, and reads back the same.
+- A statement's words, the dates and headings of its lines, and which months are open.
+
+The rules:
+
+- **Everyone is credited with what their sales earn, just once.** Each seller and leader gets their
+  own cut of an installation or a milestone, dated the day that it's reached, and nobody else gets
+  any. A milestone is reached once the customer has had the kit for its full number of days. A month's
+  bonus is the best of that month's tiers that the agent's shares of its installations reach.
   (sale, commission, tally, earnings)
-- **Shared commissions add up to the exact shilling.** At each stage the sellers' credits come to the
-  kit's commission. Each seller's cut is within a shilling of its exact share. The leaders' percentage
-  is rounded to a shilling before it's shared out in the same way, so with three or more sellers a
-  portion can be up to a shilling and a half from the exact figure. Who gets an odd shilling is only
-  tested. (money, commission)
-- **A reversal takes back just what the sale earned.** A return is a reversal just when it comes
-  within the kit's period, and then takes all of the commission and leaders' portions. After
-  reversals, an agent has exactly the bonus that the month's unreversed kits earn by themselves. Each
-  return takes the fall in the bonus that it causes, in the order of their numbers. That those are
-  given out in order, so that recording one return never changes what another cost, is only tested.
-  (sale, credit, bonus, tally, earnings)
+- **Shared commissions add up to the exact shilling.** The sellers' cuts come to the kit's commission,
+  at installation and at the milestone. Each is within a shilling of its exact share. The leaders'
+  percentage is rounded to a shilling before it's shared out in the same way, so with three or more
+  sellers a portion can be up to a shilling and a half from the exact figure. Who gets an odd shilling
+  is only tested. (money, commission)
+- **A reversal takes back just what the sale earned.** A return within the kit's period takes all of
+  the commission and leaders' portions, and a later one takes nothing. After reversals, an agent has
+  exactly the bonus that the month's unreversed kits earn by themselves. Returns are taken in turn,
+  and each takes the fall in the bonus that it causes. That a new return goes last, so that it never
+  changes what another cost, is only tested. (sale, credit, bonus, tally, earnings)
 - **Leaders are credited by the sale date.** A leader's portion goes to whoever led the seller's team
-  on that day, and to nobody else. That's the team's latest appointee, if they've been in the team on
-  every day since. No new move or appointment changes who led on an earlier day. Removing one that
-  was a mistake is only tested. (commission, roster, history)
-- **Statements give each agent their own credits, and lose nothing.** In every draft, and every month
-  as it's paid, an agent's earlier pay, this pay and what's carried forward add up to their credits,
-  less reversals, through that month. For each commission, portion, month's bonus and reversal, their
-  lines so far add up to its amount. Nobody has two statements in a month, and pay is never negative.
-  This covers the agents in the roster. None of its methods removes anyone, and each sale's sellers
-  are checked against it as the sale is saved, and as the book is opened or restored. That the
-  shortfall shown as brought forward is the one that the last statement carried is only tested.
-  (ledger, statement, accounts, payroll, book)
-- **The payment list gives each agent their statement's pay.** Each row below its heading has the
-  name, phone and pay of one of the month's statements, and there are as many rows as agents to pay.
-  That they're the right agents, each once, and that those rows are what's downloaded, is only
-  tested. (../forms/pay_form.stet)
-- **Paid statements never change.** No method of the book, including restoring a backup, changes or
-  removes one. No month is paid twice, skipped, or paid before it's over. Every save of your own book
-  keeps the paid statements of the book that it was made from, and a change is only reported as made
-  once the browser has said that it's stored. The one other way to save is to replace a damaged book,
-  whose download is started first. That a paid statement is drawn from its saved words alone is only
-  tested. The sample can be reset, paid statements and all.
+  on that day, and to nobody else. That's whoever had last been appointed by then, if they'd been in
+  the team on every day since. A move or an appointment never changes who led before the day that it
+  starts. Removing one that was a mistake isn't proved, and doesn't yet bring back one that it
+  replaced on the same day (REVIEWS.md). (commission, roster, history)
+- **Statements give each agent all that they've earned, and no more.** In every draft, and every month
+  as it's paid, an agent's pay so far, less any shortfall that's carried forward, is what they've
+  earned after reversals. Their lines for each commission, portion, bonus and reversal add up to its
+  amount. Nobody has two statements in a month, and pay is never negative. No agent is ever removed,
+  and a sale's sellers have to be agents in the book. That the shortfall shown as brought forward is
+  the one that the last statement carried is only tested. (ledger, statement, accounts, payroll, book)
+- **The payment list gives each agent their statement's pay.** Each row has the name, phone and pay
+  from one statement, and there are as many rows as agents to pay. That they're the right agents, each
+  once, and that those rows are what's downloaded, is only tested. (../forms/pay_form.stet)
+- **Paid statements never change.** No change to the book alters or removes one, and nor does
+  restoring a backup. There are two exceptions: a backup can replace a damaged book, whose download is
+  started first, and the sample can be reset. Paying never repeats or skips a month, and waits until
+  the month is over by the computer's clock. A change to your own book counts as made only once the
+  browser says that it's stored. That a paid statement still looks the same on screen is only tested.
   (book, ../shelf.stet, ../office.stet, ../app.stet, and the limit in package.stet)
 - **The customers who are worth a visit are just those that the rule names.** Which visit was the
   last, the sums at stake, and picking out an agent's own customers for a statement are only tested.
-  Removing a visit takes just that one from its sale, and is refused only if the sale has gone or its
+  Removing a visit leaves the sale's other visits, and is refused only if the sale has gone or its
   visits aren't those that were shown. (visits, register)
-- **No two sales share an account number.** Only the register's methods can change its sales, and none
-  of them gives two sales one number. For an import or its undo that's because it's checked on every
-  call, as it is when your own book is opened or a backup is restored. That case and spaces don't
-  count, and that a number that's free is accepted, is only tested. (register, book, ../shelf.stet)
-- **An import is saved whole, and only while its preview is right.** The book takes it just when a
-  preview made then would equal the one that it's given, and otherwise stays as it was. The preview's
-  pay is worked out from the very book that's left. No sale is lost and no paid statement changes.
-  Filling in a sale overwrites nothing. A correction keeps its account, its visits and its
-  cancellation's place, and its terms unless the kit is another. Reading the file, finding each row's
-  sale, following the ticks, and that the preview lists every change to a sale or to pay, are only
-  tested.
-  (importing, merge, register)
+- **No two sales share an account number.** No change to the sales gives two of them one number. For
+  an import or its undo, that's because it's checked on every call, as it is when your own book is
+  opened or a backup is restored. That case and spaces don't count, and that a number that's free is
+  accepted, is only tested. (register, book, ../shelf.stet)
+- **An import is saved whole, and only while its preview is right.** It's accepted just when a fresh
+  preview would be the same as the one that you saw, and otherwise nothing changes. The preview's pay
+  is worked out from the book as the import leaves it, and no paid statement changes. As a row is
+  worked out, filling in a sale overwrites nothing. A correction keeps the sale's account, its visits,
+  its cancellation's place in the order, and its terms unless the kit changes. Saving those rows is
+  only tested: that each is saved as it was shown, and that a new sale never replaces an old one. So
+  are reading the file, finding each row's sale, following the ticks, and that the preview shows every
+  change rightly. (importing, merge, register)
 - **An undo puts every sale back, whole, and loses no later change.** An import that changes a sale
-  is offered under its file and day, and undoing it leaves just the sales that there were before,
-  each as it was. Any other method that changes a sale or its visits ends the offer, and one that
-  changes none leaves it. An undo is made just when the import that was asked about is still on offer
-  and it would give no two sales one account, and otherwise nothing changes. It ends the offer, leaves
-  the agents, teams, kits and tiers, and marks no account to be skipped. That the sales keep their
-  order, that pay is then as it was, and that two imports of one file are told apart, are only
-  tested. (last_import, register, importing)
-
-No claim covers a statement's words or the dates and headings of its lines, which months are open, or
-anything that a screen draws or adds up, such as the difference that an unreversed sale makes to a
-bonus.
+  can be undone, which leaves just the sales that there were before, each as it was. The offer lasts
+  until a sale or a visit changes, or a backup is restored. An undo goes ahead just when the import
+  that you were asked about is still on offer and no two sales would share an account, and otherwise
+  nothing changes. It ends the offer, keeps the agents, teams, kits and tiers, and marks no account to
+  be skipped. That the sales keep their order, that pay is then as it was, and that two imports of one
+  file are told apart, are only tested. (last_import, register, importing)
 
 ## What's checked at run time
 
