@@ -78,3 +78,73 @@ I saw each of these. Most are named in README.md, and may be what you want.
   the sale was then saved at 1,001.
 - **Backdating the day that an agent joined leaves the first entry in force.** Add Esther to Lake today,
   then put her in Lake from 1 January, and move her to Rift from 1 February. She's back in Lake today.
+
+## 9 January 2027, a second look, at 3b06a1d
+
+I drove the built site in Chromium with real keys and clicks, and looked where the review above
+didn't. The code is the same, so its bugs stand, and these are numbered after them. Cases start as they
+do above, unless they say otherwise.
+
+**Tried, and found right.** A full device, plain HTTP in one tab, and killing the browser just after
+paying. Closing a form during its save, Back with a form open, a frozen tab, and odd addresses. A kit
+and a tier at their largest sums, through two pay days and a restore. Six browser languages, phones
+that start with +254 in the payment list, files with old Mac line endings, and printing in dark mode.
+With 15,000 sales and 100 agents, each of three years' pay days that I timed took under five seconds,
+and screens then opened in under two.
+
+### Bugs
+
+**4. A seller whose name is typed but not picked is dropped, and the other gets all the commission.**
+
+- Input: in **Record a sale**, enter Zawadi, sold and installed on 10 February. Under Sold by, pick
+  David. Then type `Chebet` in full, and leave the field by Tab. Save.
+- Right: the sale is shared, so that February pays David 501 and Chebet 550, as it does if Enter is
+  pressed after her name. Or else the form says that she hasn't been added. It still shows both names
+  under Sold by when it's saved.
+- Seen: it's saved as David's alone, with no warning. February pays him 1,001 and her nothing. It's the
+  same if the field is left by a click.
+
+**5. An impossible installation date is blanked by a click on Sold by, and saving erases the real one.**
+
+- Input: **Correct** Njeri's sale, which was installed on 5 January. Type 29 February 2027 under
+  Installed on. Click in Sold by, then in Phone, and save.
+- Right: it's refused until the date is mended, as it is without the click on Sold by. Nobody asked for
+  the installation to be taken away.
+- Seen: the date goes blank behind the list of agents, with no message, and the save is accepted. Njeri
+  is "To install", and her paid commission is taken back. Brian is 1,402 short in February and not 401,
+  and Amina is 50 short in place of being paid 50.
+- Adding a second seller does the same, and a new sale is saved as not installed. A year typed as `27`
+  is blanked and saved too, though then a notice quotes it.
+
+**More of bug 2.** Ask to remove Brian's move to "no team" from 1 February. In another tab, move him to
+Rift from that day. A yes in the first removes the move to Rift, which it never asked about. **Remove
+this sale** also goes ahead after another tab has recorded the sale's installation.
+
+### For the owner to decide
+
+I saw each of these, and none is in the list above.
+
+- **Following README.md's steps in a new book underpays past sales.** Tiers can't start before this
+  month until there's an earlier installation, and memberships and leaders start today unless that's
+  changed. I set up a 3-kit tier and a team, and imported three February sales. They earned no bonus and
+  no leader's portion, with no warning. Once February was paid, it could never be given tiers.
+- **Equal thirds aren't equal.** They're 34%, 33% and 33%, and the first name always gets the 34. With
+  nine kits sold by `Chebet; David; Amina`, Chebet got 3,060 and the 900 bonus. The others got 2,979 and
+  2,970, and missed the 3-kit tier.
+- **An import brings back a cancellation that was undone, with no tick.** Import Njeri's cancellation,
+  undo it on her page, and preview the file again. It's under Updated, and would take Brian from 401
+  short to 1,402. A removed sale is remembered and skipped, but an undone cancellation isn't.
+- **A paid month's payment list keeps a wrong phone.** I paid February, corrected Amina's M-Pesa number
+  and downloaded the list, which had the old one. README.md has the list downloaded after paying.
+- **The sample's payment list looks real.** It's named like your own, as in pay-2027-01.csv, and has
+  plausible phones and nothing to say that it's made up.
+- **Changing a later month's tiers starts from this month's.** I set two tiers for April, reopened the
+  form and chose April. It showed March's one tier, and saving replaced April's without asking.
+- **A March return can lower February's pay.** Give Brian four standing January kits. Record one return
+  for 1 March, and then one for 20 February. February takes the 900 bonus and says that the count went
+  "from 3 kits to 2", though three still stood at its end. His total over both months is right.
+- **An appointment that can't take effect still ousts the leader.** Appoint Brian to lead Lake from
+  1 April, and then move him to Rift from 15 March. From April nobody leads Lake, with no warning.
+- **A heading with a line break or two spaces in it is ignored.** With `Installed on` wrapped in its
+  cell, accounts.csv adds no installations. The preview says "Ignored columns: Installed on.", which
+  looks just like the right heading.
