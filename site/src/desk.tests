@@ -14,7 +14,7 @@ import test_tabs { BrowserTab, css, open_blank_tab }
 import time { Date }
 import ./rules/book { Book }
 import ./rules/dates { Day }
-import ./rules/fixtures { brian, chebet, david, details_of, open_register, sale_by }
+import ./rules/fixtures { amina, brian, chebet, david, details_of, open_register, sale_by }
 import ./rules/importing
 import ./rules/money { Percent }
 import ./rules/register { SaleDetails }
@@ -113,6 +113,13 @@ pub fn rows(tab: BrowserTab) -> List<Text> { tab.texts(css("tbody tr")) }
 
 pub fn stored(tab: BrowserTab) -> Book {
   json.decode<Book>(tab.stored_file("books/own")?.text() else "")
+}
+
+// What the stored book pays Amina, Brian, Chebet and David for February. A shortfall is negative.
+pub fn february_pay(tab: BrowserTab) -> List<Int> {
+  draft = stored(tab).drafts(day("2027-03-01"))[0]
+  [amina, brian, chebet, david]
+    .map(agent => draft.statement_for(agent).map(it => it.payout() + it.carried_forward()) else 0)
 }
 
 // Chooses a file on the import's screen.

@@ -1,5 +1,5 @@
 import test_tabs { BrowserTab, css, open_tab, role }
-import ../desk { open_empty, open_small, open_with, rows, small_book }
+import ../desk { february_pay, open_empty, open_small, open_with, rows, small_book, stored }
 import ../rules/fixtures { lantern }
 import ../rules/sale { Kit }
 
@@ -122,4 +122,24 @@ test "an account number is shown on its sale's page, kept by a correction, and n
   tab.click("Correct")
   tab.type("Account number", "a-7")
   expect refusal(tab) == ["Another sale already has that account number."]
+}
+
+const installed_on = "Installed on, if it has been"
+
+test "a seller who is typed but not picked stops the save, until they're picked or cleared" {
+  tab = begin_sale("Zawadi")
+  for field in ["Sold on", installed_on] { tab.type(field, "2027-02-10") }
+  add_seller(tab, "David")
+  tab.type("Sold by", "Chebet")
+  if each("by Tab", "by a click") == "by Tab" { tab.press("tab") } else { tab.click("Phone") }
+  expect refusal(tab) == [
+    "“Chebet” is typed under Sold by, but hasn't been picked. Pick an agent from the list, or clear it.",
+  ]
+  expect stored(tab) == small_book()
+
+  is_picked = each(true, false)
+  if is_picked { add_seller(tab, "Chebet") } else { tab.type("Sold by", "") }
+  tab.click("Phone")
+  expect refusal(tab) == []
+  expect february_pay(tab)[2..] == if is_picked { [550, 501] } else { [0, 1001] }
 }
