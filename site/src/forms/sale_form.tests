@@ -1,7 +1,7 @@
 import test_tabs { BrowserTab, css, open_tab, role }
 import ../desk { february_pay, open_empty, open_small, open_with, rows, small_book, stored }
-import ../rules/fixtures { lantern }
-import ../rules/sale { Kit }
+import ../rules/fixtures { lantern, two_teams }
+import ../rules/sale { Kit, Sale, SaleId }
 
 with test_tabs
 
@@ -142,4 +142,42 @@ test "a seller who is typed but not picked stops the save, until they're picked 
   tab.click("Phone")
   expect refusal(tab) == []
   expect february_pay(tab)[2..] == if is_picked { [550, 501] } else { [0, 1001] }
+}
+
+// A new sale by Brian, or a correction of the one that he made to Njeri.
+fn open_form(is_new: Bool) -> BrowserTab {
+  tab = if is_new { begin_sale("Zawadi") } else { open_small("/sales/3") }
+  if is_new { add_seller(tab, "Brian") } else { tab.click("Correct") }
+  tab
+}
+
+fn saved_sale(tab: BrowserTab, is_new: Bool) -> Sale {
+  stored(tab).register.sales[SaleId(if is_new { 7 } else { 3 })]
+}
+
+type Next = leave | tab | erase | pick_another | remove_seller
+
+test "a sale is saved with just the sellers that its form shows, or else it's refused" {
+  set_time_limit(120s)
+  is_new = each(true, false)
+  tab = open_form(is_new)
+  tab.type("Sold by", each("C", "Chebbet", "Brian", " "))
+  match each(Next.all) {
+    :leave => {}
+    :tab => tab.press("tab")
+    :erase => tab.press("backspace")
+    :pick_another => add_seller(tab, "Amina")
+    :remove_seller => tab.click("Remove: Brian")
+  }
+
+  tab.click("Phone")
+  picked = two_teams().agents.map((_, it) => it.name).filter(it => tab.is_visible("Remove: {it}"))
+  typed = Text(tab.value("Sold by").trim())
+  said = refusal(tab)
+  if typed != "" or picked.is_empty() {
+    expect stored(tab) == small_book() and said.size == 1 and said[0].contains(typed)
+  } else {
+    sellers = saved_sale(tab, is_new).shares.map(it => two_teams().agent_name(it.agent))
+    expect said == [] and sellers.sorted() == picked
+  }
 }
