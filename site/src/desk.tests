@@ -118,8 +118,9 @@ pub fn stored(tab: BrowserTab) -> Book {
 // What the stored book pays Amina, Brian, Chebet and David for February. A shortfall is negative.
 pub fn february_pay(tab: BrowserTab) -> List<Int> {
   draft = stored(tab).drafts(day("2027-03-01"))[0]
-  [amina, brian, chebet, david]
-    .map(agent => draft.statement_for(agent).map(it => it.payout() + it.carried_forward()) else 0)
+  [amina, brian, chebet, david].map(
+    agent => draft.statement_for(agent).map(it => it.payout() + it.carried_forward()) else 0
+  )
 }
 
 // Chooses a file on the import's screen.

@@ -88,7 +88,7 @@ pub fn change<R: Owned + Copy>(
 // Makes a change that has no form to show a refusal in.
 pub fn attempt(make_change: fn(edit Book) fails Refusal, needs_saving: Bool = false) -> Bool {
   await change(make_change, needs_saving: needs_saving) catch refusal {
-    toasts.show(refusal.sentence, kind: :error, duration: 0s)
+    toasts.show(refusal.sentence(), kind: :error, duration: 0s)
     return false
   }
 

@@ -61,7 +61,7 @@ test "an undo doesn't lose a cancellation that's saved at the same instant" {
   if each("cancellation first", "undo first") == "cancellation first" {
     cancelling.click("Save cancellation")
     undoing.click("Undo it")
-    expect undoing.has_text(css(".toast[data-kind=error]"), Refusal.import_ended.sentence)
+    expect undoing.has_text(css(".toast[data-kind=error]"), Refusal.import_ended.sentence())
     expect open_own("/sales/8").texts(css("h1")) == ["Zawadi Reversed"]
   } else {
     undoing.click("Undo it")

@@ -58,7 +58,7 @@ action restore(file: File) {
 
   text = await Files.read_text(file)
   backup = json.try_decode<Book>(text else "") else {
-    toasts.show(Refusal.not_a_backup.sentence, kind: :error, duration: 0s)
+    toasts.show(Refusal.not_a_backup.sentence(), kind: :error, duration: 0s)
     return
   }
 
@@ -86,7 +86,7 @@ action restore(file: File) {
       await office.change(book => book.restore(backup, office.today))
     }
   } catch refusal {
-    toasts.show(refusal.sentence, kind: :error, duration: 0s)
+    toasts.show(refusal.sentence(), kind: :error, duration: 0s)
     return
   }
 

@@ -16,7 +16,9 @@ pub view FormDialog(
     <form on.submit={on.submit()}>
       <h2>{title}</h2>
       children()
-      if refusal is some(reason) { <p class="alert danger" role="alert">{reason.sentence}</p> }
+      if refusal is some(reason) {
+        <p class="alert danger" role="alert">{reason.sentence()}</p>
+      }
       <footer>
         <button type="button" on.click={on.close()}>"Close"</button>
         <button class={if is_destructive { "danger" } else { "primary" }}>

@@ -194,7 +194,7 @@ test "a sale's form that's saved with nothing changed leaves the offer" {
 }
 
 fn errors(tab: BrowserTab, refusal: Refusal) -> Int {
-  tab.texts(css(".toast[data-kind=error]")).count(text => text.contains(refusal.sentence))
+  tab.texts(css(".toast[data-kind=error]")).count(text => text.contains(refusal.sentence()))
 }
 
 test "a yes is refused, with the reason, once another tab has ended or replaced the offer" {

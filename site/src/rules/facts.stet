@@ -103,7 +103,7 @@ fn name_and_share(seller: Str, cell: Str) -> (Str, Int) fails Problem {
   }
 }
 
-pub fn refused(refusal: Refusal) -> Problem { Problem { sentence: refusal.sentence } }
+pub fn refused(refusal: Refusal) -> Problem { Problem { sentence: refusal.sentence() } }
 
 fn day_in(row: Row, column: Column) -> Day? fails Problem {
   cell = row.cells.get(column) else return none

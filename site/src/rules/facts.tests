@@ -32,7 +32,7 @@ test "sellers that are unknown, unreadable or don't add up are a problem" {
   expect sellers_in(each("Brian 60%; Chebet", "Brian 60.5%; Chebet 39.5%", "Brian -1%", "100%"))
     .starts_with("Sold by can't be read")
   expect sellers_in(each("Brian 60%; Chebet 30%", "Brian 100%; Chebet 0%", "Brian 101%", ";"))
-    == Refusal.bad_shares.sentence
+    == Refusal.bad_shares.sentence()
 }
 
 test "an agent's name may look like a list of sellers" {

@@ -69,7 +69,7 @@ pub fn confirm(
 
 fn imported(take book: Book, file: Str, steps: [Step], ticks: Set<Int>, today: Date) -> Book {
   book.register.save_together(file, plan.saves(steps, ticks), today) catch refusal {
-    panic("a row that should be a problem wasn't: {refusal.sentence}")
+    panic("a row that should be a problem wasn't: {refusal.sentence()}")
   }
 
   book

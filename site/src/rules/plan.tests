@@ -23,11 +23,11 @@ fn after(text: Str, take register: Register, ticks: [Int] = []) -> Register {
 
 test "a row that the forms would refuse is left out whole, ticked or not" {
   (line, sentence) = each(
-    ("A-6,Molo,,24/2/2027,,", Refusal.installed_before_sale.sentence),
-    ("A-6,Molo,,2/3/2027,,", Refusal.in_future.sentence),
-    ("A-3,Molo,,,4/1/2027,", Refusal.returned_too_early.sentence),
-    ("A-4,Molo,,21/2/2027,,", Refusal.returned_too_early.sentence),
-    ("A-3,Molo,Brian; brian,,,", Refusal.bad_shares.sentence),
+    ("A-6,Molo,,24/2/2027,,", Refusal.installed_before_sale.sentence()),
+    ("A-6,Molo,,2/3/2027,,", Refusal.in_future.sentence()),
+    ("A-3,Molo,,,4/1/2027,", Refusal.returned_too_early.sentence()),
+    ("A-4,Molo,,21/2/2027,,", Refusal.returned_too_early.sentence()),
+    ("A-3,Molo,Brian; brian,,,", Refusal.bad_shares.sentence()),
     ("A-3,Molo,,,,Moved away", "It has a Reason, but no Cancelled on."),
     ("A-3,Molo,,,,,x", "It has more cells than there are headings. Is a comma out of place?"),
     ("A-9,Molo,Brian,,,", "No sale has this account, and a new one needs: Customer, Kit, Sold on."),
@@ -42,7 +42,7 @@ test "a row that the forms would refuse is left out whole, ticked or not" {
 test "a row whose installation fits only its corrected sale date goes in only if it's ticked" {
   text = "Account,Phone,Sold on,Installed on\nA-6,0711,20/2/2027,22/2/2027"
   outcome = steps_for(text, numbered())[0].outcome
-  expect outcome.kind == :correction and outcome.problem == Refusal.installed_before_sale.sentence
+  expect outcome.kind == :correction and outcome.problem == Refusal.installed_before_sale.sentence()
   expect after(text, numbered()) == numbered()
   sale = after(text, numbered(), ticks: [2]).sales[SaleId(6)]
   expect sale.phone == "0711" and sale.installed_on == day("2027-02-22")

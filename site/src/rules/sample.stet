@@ -62,7 +62,7 @@ pub fn book(today: Date) -> Book {
   first = months_after(today.year_month(), -months_of_history)
   var sample = Book(opening_register(first.first_day())), chance = random.new(11)
   live_through(edit sample, edit chance, first, today) catch refusal {
-    panic("the sample breaks a rule: {refusal.sentence}")
+    panic("the sample breaks a rule: {refusal.sentence()}")
   }
 
   sample

@@ -145,7 +145,9 @@ view Review(name: Str, sheet: Sheet, on.cancel) {
       </button>
     </div>
   </header>
-  if @refusal is some(reason) { <p class="alert danger" role="alert">{reason.sentence}</p> }
+  if @refusal is some(reason) {
+    <p class="alert danger" role="alert">{reason.sentence()}</p>
+  }
   if not sheet.ignored.is_empty() {
     <p class="ignored muted">"Ignored columns: {sheet.ignored.join(", ")}."</p>
   }

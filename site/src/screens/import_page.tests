@@ -175,7 +175,7 @@ test "a preview that another tab has made wrong is replaced, and a full device s
   other.click("Mark as paid")
   paid = stored(other)
   tab.click("Confirm import")
-  expect tab.texts(css(".alert")) == [Refusal.preview_outdated.sentence] and stored(tab) == paid
+  expect tab.texts(css(".alert")) == [Refusal.preview_outdated.sentence()] and stored(tab) == paid
   expect pay(tab) == [
     "Amina March 2027 – 160 – –",
     "Brian March 2027 – 1,201 401 –",
