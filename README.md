@@ -60,6 +60,7 @@ The page opens on a sample book. **Open my own book** starts an empty one.
   statements agree with each other and with its records, and its paid months are over.
 - A change to your own book shows only once the browser has stored it. A form is refused if another
   tab has changed its record since it was opened.
+- A sale isn't saved while Sold by has text that hasn't been picked. The refusal quotes it.
 - A saved book that can't be read, or doesn't agree with itself, isn't shown or changed. A backup
   can replace a damaged one, which is downloaded first.
 

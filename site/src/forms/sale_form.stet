@@ -60,11 +60,13 @@ pub view SaleForm(id: SaleId?, sale: Sale?, on.close) {
   var kit_at = 0
   var sellers =
     (sale?.shares else []).map(it => Seller { agent: Int(it.agent), percent: Part.of(it.percent) })
+  var search = ""
   var sold_on: Day? = sale?.sold_on else Day.of(office.today)
   var installed_on: Day? = sale?.installed_on
   var refusal: Refusal? = none
 
   fn save() {
+    if not @search.is_blank() { fail Refusal.not_picked(@search.trim()) }
     shares = shares_of(@sellers) else fail Refusal.bad_shares
     sold = @sold_on else fail Refusal.no_day
     details = SaleDetails {
@@ -115,7 +117,7 @@ pub view SaleForm(id: SaleId?, sale: Sale?, on.close) {
         }
       </select>
     </label>
-    <SellerFields sellers={edit @sellers} kit={@kits[@kit_at]}/>
+    <SellerFields sellers={edit @sellers} search={edit @search} kit={@kits[@kit_at]}/>
     <div class="pair">
       <label>"Sold on" <input type="date" value={edit @sold_on}/></label>
       <label>
@@ -130,9 +132,8 @@ fn option_for(agent: Int) -> Option {
   Option { value: "{agent}", label: office.roster.agent_name(AgentId(agent)) }
 }
 
-view SellerFields(edit sellers: List<Seller>, kit: Kit) {
-  var search = ""
-
+// `search` is the text that's typed beside the sellers, until it's picked or cleared.
+view SellerFields(edit sellers: List<Seller>, edit search: Text, kit: Kit) {
   live options = office.roster.agents.keys()
     .map(id => option_for(Int(id)))
     .filter(it => text_search.contains(it.label, @search))

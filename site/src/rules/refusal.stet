@@ -9,6 +9,7 @@ pub type Refusal =
   | no_customer
   | account_taken
   | no_sellers
+  | not_picked(typed: Text)
   | bad_shares
   | no_day
   | in_future
@@ -45,6 +46,7 @@ pub table Refusal.sentence(self) -> Text {
   :no_customer           => "Enter the customer's name."
   :account_taken         => "Another sale already has that account number."
   :no_sellers            => "Choose who made the sale."
+  :not_picked(typed) => "“{typed}” is typed under Sold by, but hasn't been picked. Pick an agent from the list, or clear it."
   :bad_shares            => "The shares have to add up to 100%, with each seller named once."
   :no_day                => "Enter the date."
   :in_future             => "That day hasn't come yet."
