@@ -127,3 +127,19 @@ test "a tick is dropped if its row now offers another correction" {
   fresh = preview(book, "accounts.csv", rows, Set(), today())
   expect ticks_kept(Set.of([2, 3]), shown.outcomes, fresh.outcomes) == Set.of([2])
 }
+
+test "a removed sale's account is guarded from Excel too, but one like it can be given by hand" {
+  var book = after_import()
+  book.register.remove_sale(SaleId(8))
+  rows = ["007", "7", "0007"].map(account => "{account},Zawadi,Lantern,Brian,10/2/2027\n")
+  shown = import_into(edit book, "Account,Customer,Kit,Sold by,Sold on\n{rows.join("")}")
+  expect shown.outcomes.map(it => it.kind) == [:skipped, :problem, :problem]
+
+  give_number(edit book, 5, "7")
+  expect import_into(edit book, "Account,Phone\n7,0700 000 105").outcomes
+      .map(it => (it.kind, it.sale))
+    == [(:updated, SaleId(5))]
+  before = copy book
+  _ = import_into(edit book, sheet.write(book.register))
+  expect book == before
+}

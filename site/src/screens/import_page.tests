@@ -1,7 +1,8 @@
 import csv
 import test_tabs { BrowserTab, css, open_tab, role }
 import ../desk {
-  after_import, choose, february_file, import_into, open_small, open_with, small_book, stored,
+  after_import, choose, february_file, february_pay, give_number, import_into, open_small,
+  open_with, small_book, stored,
 }
 import ../rules/book { Book }
 
@@ -262,4 +263,27 @@ test "a long list is in pages, and a search narrows it and what Tick all ticks" 
       .filter(id => stored(tab).register.sales[id] != book.register.sales[id])
       .map(id => Int(id))
     == [36]
+}
+
+const through_excel = """
+  Account,Customer,Kit,Sold by,Sold on,Installed on
+  2.54712E+11,Njeri,Lantern,Brian,5/1/2027,5/1/2027
+  7,Zawadi,Lantern,Brian,10/2/2027,10/2/2027
+  70,Baraka,Lantern,David,11/2/2027,11/2/2027
+  """
+
+test "a row whose account Excel may have changed is a problem, and isn't paid again" {
+  var book = after_import()
+  give_number(edit book, 3, each("254712345678", ""))
+  tab = previewing(book, through_excel)
+  expect counts(tab) == "2 0 1 0 0 0"
+  expect listed(tab, "problem") == [
+    "2 2.54712E+11 Njeri Excel may have changed this account, since that's how it shortens a long number. Put the whole number in the file, as text.",
+    "3 7 Zawadi Excel may have changed this account. The book has 007, which differs only by leading zeros. Mend the file, or if it's another account, enter it by hand.",
+  ]
+
+  tab.click("Confirm import")
+  expect stored(tab).register.sales.size == 9 and february_pay(tab) == [210, 1201, 440, 2002]
+  tab.visit("/pay")
+  expect tab.texts(css(".stats dd")).last() == "KSh 3,853"
 }
