@@ -11,7 +11,7 @@ import ./sheet { Column }
 import ./steps { Step, Which, take_step }
 
 // There are few of everything, so that rows meet each other and the book's sales.
-type Number = Int where 0 <= it <= 7
+type Number = Int where 0 <= it <= 10
 type Wait = Int where 0 <= it <= 3
 type Name = wanjiru | njeri | kamau
 type Product = lantern | radio | torch
@@ -23,7 +23,6 @@ table Sellers | cell: Str              | brians: Int {
   reversed    | "Amina 40%; Brian 60%" | 60
 }
 
-// Account 0 is a blank.
 data Line {
   account: Number,
   is_whole: Bool,
@@ -51,6 +50,16 @@ fn Line.completed(self) -> Line {
   }
 }
 
+fn Line.typed_account(self) -> Text {
+  match @account {
+    0 => ""
+    8 => "0a-2"
+    9 => "00a-4"
+    10 => "2.5E+11"
+    else => "a-{@account}"
+  }
+}
+
 fn Line.sold_on(self) -> Day? { on(try @sold, 16) }
 fn Line.installed_on(self) -> Day? { days_after(on(1, 16), 12 * try @installed) }
 fn Line.cancelled_on(self) -> Day? { days_after(on(2, 9), 15 * try @cancelled) }
@@ -61,7 +70,7 @@ fn file_of(lines: [Line]) -> Text {
   var text = "Account,Customer,Phone,Kit,Sold by,Sold on,Installed on,Cancelled on,Reason,Other\n"
   for line in lines {
     cells: List<Text> = [
-      if line.account == 0 { "" } else { "a-{line.account}" },
+      line.typed_account(),
       line.customer?.name else "",
       line.phone.map(it => "07{it}") else "",
       line.kit?.name else "",
@@ -105,10 +114,14 @@ fn is_like(line: Line, sale: Sale) -> Bool {
     and line.sold_on() == sale.sold_on
 }
 
-fn has_account(register: Register, line: Line) -> Bool {
-  account = "a-{line.account}"
+fn has_account(register: Register, account: Str) -> Bool {
   register.sales.any((_, sale) => sale.account == account)
     or register.removed_accounts.values().has(account)
+}
+
+fn may_be_from_excel(register: Register, account: Str) -> Bool {
+  account == "2.5E+11"
+    or ["", "0", "00"].any(zeros => has_account(register, "{zeros}{account.replace("0", "")}"))
 }
 
 type LeftOut {}
@@ -116,14 +129,15 @@ type LeftOut {}
 fn sale_for(line: Line, lines: [Line], register: Register) -> SaleId? {
   if line.account == 0 or lines.count(it => it.account == line.account) > 1 { fail LeftOut {} }
   ids = register.sales.keys()
-  if has_account(register, line) {
-    return ids.first_where(id => register.sales[id].account == "a-{line.account}")
+  if has_account(register, line.typed_account()) {
+    return ids.first_where(id => register.sales[id].account == line.typed_account())
       else fail LeftOut {}
   }
 
+  if may_be_from_excel(register, line.typed_account()) { fail LeftOut {} }
   alike = ids.filter(id => is_like(line, register.sales[id]))
   id = try alike.first()
-  rivals = lines.filter(it => it.account != 0 and not has_account(register, it))
+  rivals = lines.filter(it => it.account != 0 and not has_account(register, it.typed_account()))
   if alike.size > 1 or rivals.count(it => is_like(it, register.sales[id])) > 1 { fail LeftOut {} }
   id
 }
@@ -161,7 +175,7 @@ fn type_in(edit register: Register, id: SaleId?, line: Line, corrects: Bool) -> 
   }
 
   details = SaleDetails {
-    account: "a-{line.account}",
+    account: line.typed_account(),
     customer: typed(sale?.customer, line.customer.map(it => Text(it.name)), corrects) else "",
     phone: typed(present(sale?.phone), line.phone.map(it => "07{it}"), corrects) else "",
     kit: kit else fail LeftOut {},

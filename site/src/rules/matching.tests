@@ -60,3 +60,46 @@ test "a removed sale's account isn't given to a sale that's like it" {
   expect subjects_of(["a-2,Wanjiru,Lantern,5/3/2026", "A-1,Wanjiru,Lantern,5/3/2026"], register)
     == [:removed, first]
 }
+
+type Zeros = Int where 0 <= it <= 2
+
+table Digits | text: Str {
+  zero       | "0"
+  seven      | "7"
+  seventy    | "70"
+  round      | "100000000000"
+  phone      | "254712345678"
+  next_phone | "254712345679"
+}
+
+data Account { zeros: Zeros, digits: Digits }
+
+fn Account.typed(self) -> Text { "0".repeat(@zeros) + @digits.text }
+
+// Excel drops leading zeros, and keeps just six figures of a number that has twelve.
+fn Account.through_excel(self, has_decimal_comma: Bool) -> Text {
+  match @digits {
+    :round => "1E+11"
+    :phone | :next_phone => if has_decimal_comma { `"2,54712E+11"` } else { "2.54712E+11" }
+    else => @digits.text
+  }
+}
+
+test "a sale's account that has been through Excel never makes a new sale, and other accounts do" (
+  drawn: List<(Account, Bool)>,
+  account: Account,
+  has_decimal_comma: Bool,
+) {
+  is_removed = Map.of(drawn, ((it, is_gone)) => (it.typed(), is_gone))
+  var register = register_with(is_removed.keys().map(it => it[..]))
+  for id, sale in copy register.sales {
+    if is_removed[sale.account] { register.remove_sale(id) }
+  }
+
+  saved = drawn.map(((it, _)) => "{it.through_excel(has_decimal_comma)},Njeri,Lantern,5/3/2026")
+  for line in saved { expect subjects_of([line], register) != [:new] }
+
+  subject = subjects_of(["{account.typed()},Njeri,Lantern,5/3/2026"], register)[0]
+  expect (subject == :new) == drawn.all(((it, _)) => it.digits != account.digits)
+  expect (subject is :known(_) | :removed) == is_removed.has(account.typed())
+}
