@@ -92,6 +92,9 @@ The page opens on a sample book. **Open my own book** starts an empty one.
   matches sales without numbers other than one to one, names an unknown agent or kit, has an
   unreadable cell, or would save something that the forms refuse. That includes a correction that
   they'd refuse, a reason with no cancellation, and more cells than headings. Empty rows are ignored.
+- So is a row whose account isn't in the book, if Excel may have changed it. That's one that's written
+  like 2.54712E+11 or 2,54712e+11, or that differs only by leading zeros from an account that the book
+  has, even a removed sale's, which the reason names. The forms accept such accounts.
 - A file's cancellations are recorded after the book's, by date and then by row. One whose date is
   corrected keeps its place. Anything that's dated in a paid month goes on the next statement.
 - The preview lists every row, and for each open month the agents whose pay or shortfall would change.
@@ -222,6 +225,7 @@ agents and sales. An undo that's on offer has to leave sales that pass the same 
   - an undo straight away leaves every sale and statement as it was, and the file previews as before;
   - a later one is refused if a sale has changed, and otherwise everyone has earned what they would
     have without the import, even if months have been paid since.
+- Generated accounts go through a model of Excel. None makes a new sale, and other accounts still do.
 - Each number in a backup is changed in turn. It has to be refused, or leave a book that works.
 - Examples check the words on statements, the order of visits, and what the forms refuse.
 - Page tests read back the figures, lists and charts of a small book that was worked out by hand. They
@@ -244,8 +248,15 @@ agents and sales. An undo that's on offer has to leave sales that pass the same 
 - With 5,000 rows and 40 agents, a preview took up to two seconds there, a tick half a second, and
   confirming one. An undo took under a second. test/large_import.py times those.
 - An import knows a sale only by its account, or by its customer, kit and sale date while it has none.
-  A row that spells an unnumbered sale's customer differently is a new sale, and so is one whose
-  account has lost a leading zero in Excel. So number your old sales first, and read the new ones.
+  A row that spells an unnumbered sale's customer differently is a new sale. So number your old sales
+  first, and read the new ones.
+- An import can't catch all that Excel does to an account, so format that column as text. It misses:
+  - zeros that were lost from an account that the book doesn't have yet, even if the file has both 007
+    and 7. If 7 is saved, it's the true 007 that's a problem later, until the sale is corrected;
+  - an account that has become another that the book has, such as 007 when 7 is there too, or a
+    shortened one that was saved earlier. The row is then about that other sale;
+  - any other change, such as 3-4 to 03-Apr, 1.50 to 1.5, a lost +, or zeros in place of the digits
+    after the fifteenth.
 - On a full device, the sample shows an import until it's reloaded, and says that it wasn't saved.
   Your own book doesn't show one until it's stored.
 - An earlier version of the page drops the offer to undo when it saves, and a still earlier one drops

@@ -1,6 +1,6 @@
 // Finds the sale that each row of a spreadsheet is about.
 import unicode
-import ./account_number { key_of }
+import ./account_number { key_of, is_shortened, without_zeros }
 import ./dates { Day }
 import ./facts { parse_day }
 import ./register { Register }
@@ -23,11 +23,18 @@ fn likeness_of(row: Row) -> Likeness? {
 // The subject of each of the rows.
 pub fn subjects(rows: [Row], register: Register) -> List<Subject> {
   var by_account = Map<Text, Subject>(), unnumbered = Map<Likeness, List<SaleId>>()
-  for _, account in register.removed_accounts { by_account[key_of(account)] = :removed }
+  var spellings = Map<Text, List<Text>>()
+  for _, account in register.removed_accounts {
+    key = key_of(account)
+    by_account[key] = :removed
+    spellings.get_or_insert(without_zeros(key), []).push(account)
+  }
+
   for id, sale in register.sales {
     key = sale.account_key()
     if key != "" {
       by_account[key] = :known(id)
+      spellings.get_or_insert(without_zeros(key), []).push(sale.account)
     } else {
       unnumbered.get_or_insert(likeness(sale.customer, sale.kit.name, sale.sold_on), []).push(id)
     }
@@ -45,6 +52,12 @@ pub fn subjects(rows: [Row], register: Register) -> List<Subject> {
 
   List.filled_by(rows.size, at => {
     if keys[at] == "" { return unclear("It has no account.") }
+
+    // This comes first, since Excel shortens neighboring accounts to the same one.
+    if not by_account.has(keys[at]) and excel_warning(keys[at], spellings) is some(warning) {
+      return unclear(warning)
+    }
+
     if rows_with[keys[at]].size > 1 {
       return unclear("The same account is in rows {listed(rows_with[keys[at]])}.")
     }
@@ -53,6 +66,18 @@ pub fn subjects(rows: [Row], register: Register) -> List<Subject> {
     alike = likeness_of(rows[at]) else return Subject.new
     only_match(unnumbered.get(alike) else return Subject.new, rivals[alike])
   })
+}
+
+// Why an unknown account may be one that Excel has changed. `spellings` has the book's accounts,
+// under their keys without leading zeros.
+fn excel_warning(key: Str, spellings: Map<Text, List<Text>>) -> Text? {
+  if spellings.get(without_zeros(key)) is some(accounts) {
+    verb = if accounts.size == 1 { "differs" } else { "differ" }
+    return "Excel may have changed this account. The book has {accounts.join(" and ")}, which {verb} only by leading zeros. Mend the file, or if it's another account, enter it by hand."
+  }
+
+  if not is_shortened(key) { return none }
+  "Excel may have changed this account, since that's how it shortens a long number. Put the whole number in the file, as text."
 }
 
 fn only_match(sales: [SaleId], rows: [Int]) -> Subject {

@@ -103,3 +103,18 @@ test "a sale's account that has been through Excel never makes a new sale, and o
   expect (subject == :new) == drawn.all(((it, _)) => it.digits != account.digits)
   expect (subject is :known(_) | :removed) == is_removed.has(account.typed())
 }
+
+fn reason_in(subject: Subject) -> Text {
+  if subject is :unclear(problem) { problem.sentence } else { "" }
+}
+
+test "rows that Excel has shortened alike are told so, unless the book has that very account" {
+  subjects = subjects_of(["2.54712E+11", "2.54712e+11"], register_with([]))
+  expect subjects.all(it => reason_in(it).starts_with("Excel may have changed"))
+  expect subjects_of(["2.54712e+11"], register_with(["2.54712E+11"])) == [first]
+}
+
+test "each account that differs only by leading zeros is named, and an unnumbered sale isn't given it" {
+  subjects = subjects_of(["0 7,Wanjiru,Lantern,5/3/2026"], register_with(["007", "7", "70", ""]))
+  expect reason_in(subjects[0]).contains("The book has 007 and 7, which differ only")
+}
