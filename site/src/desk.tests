@@ -129,3 +129,11 @@ pub fn choose(tab: BrowserTab, contents: [u8], name: Str = "accounts.csv") {
   tab.click("Choose a file")
   tab.type(css("input[type=file]"), name)
 }
+
+// Presses keys in a date field, from its first part, which is the month. Unlike `type`, this can
+// leave a date that's impossible or half typed. It needs Chromium.
+pub fn press_date(tab: BrowserTab, field: Str, keys: Str) {
+  tab.focus(css("dialog button", text: "Close"))
+  tab.focus(field)
+  for key in keys.words() { tab.press(key) }
+}

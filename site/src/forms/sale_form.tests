@@ -1,5 +1,7 @@
 import test_tabs { BrowserTab, css, open_tab, role }
-import ../desk { february_pay, open_empty, open_small, open_with, rows, small_book, stored }
+import ../desk {
+  february_pay, open_empty, open_small, open_with, press_date, rows, small_book, stored,
+}
 import ../rules/fixtures { lantern, two_teams }
 import ../rules/sale { Kit, Sale, SaleId }
 
@@ -180,4 +182,19 @@ test "a sale is saved with just the sellers that its form shows, or else it's re
     sellers = saved_sale(tab, is_new).shares.map(it => two_teams().agent_name(it.agent))
     expect said == [] and sellers.sorted() == picked
   }
+}
+
+const erase_date = "backspace tab backspace tab backspace"
+
+test "an impossible installation date isn't saved as none after a click on Sold by" {
+  is_new = each(false, true)
+  tab = open_form(is_new)
+  press_date(tab, installed_on, each("0 2 2 9 2 0 2 7", "0 1 0 5 2 7"))
+  for target in ["Sold by", "Phone", "Save sale"] { tab.click(target) }
+  expect stored(tab) == small_book() and february_pay(tab)[1] == -401
+
+  press_date(tab, installed_on, erase_date)
+  expect refusal(tab) == []
+  expect tab.texts(css("h1")) == [if is_new { "Zawadi To install" } else { "Njeri To install" }]
+  expect february_pay(tab)[..2] == if is_new { [50, -401] } else { [-50, -1402] }
 }
