@@ -1,0 +1,104 @@
+// An entry that doesn't read must never be taken for a blank, in any form.
+import test_tabs { BrowserTab, css, open_tab, role }
+import ../desk { day, open_small, press_date, small_book, stored }
+import ../rules/sale { SaleId }
+
+with test_tabs
+
+table DateField | address: Str | opener: Str             | label: Str                     | accept: Str {
+  correction    | "/sales/3"   | "Correct"               | "Installed on, if it has been" | "Save sale"
+  late_entry    | "/sales/6"   | "Correct"               | "Installed on, if it has been" | "Save sale"
+  sale          | "/sales/3"   | "Correct"               | "Sold on"                      | "Save sale"
+  installation  | "/sales/6"   | "Record installation"   | "Installed on"                 | "Save installation"
+  cancellation  | "/sales/3"   | "Record cancellation"   | "The kit came back on"         | "Save cancellation"
+  visit         | "/sales/3"   | "Log a visit"           | "Visited on"                   | "Save visit"
+  move          | "/agents/2"  | "Move to another team"  | "From"                         | "Save move"
+  appointment   | "/teams"     | "Change leader of Lake" | "From"                         | "Save leader"
+}
+
+table Slip   | keys: Str {
+  impossible | "0 2 2 9 2 0 2 7"
+  short_year | "0 2 2 6 2 7"
+  no_year    | "0 2 2 6 backspace"
+}
+
+fn begin(field: DateField, slip: Slip) -> BrowserTab {
+  tab = open_small(field.address)
+  tab.click(field.opener)
+  if field == :move { tab.type("Team", "2") }
+  if field == :appointment { tab.type("Leader", "2") }
+  press_date(tab, field.label, slip.keys)
+  tab
+}
+
+// Returns whether it was saved, and if it wasn't, checks that nothing has changed.
+fn is_saved(tab: BrowserTab, accept: Str) -> Bool {
+  before = stored(tab)
+  tab.click(accept)
+  if tab.count(css("dialog[open]")) == 0 { return true }
+  expect stored(tab) == before
+  false
+}
+
+test "no form saves a date that's impossible or half typed, until it's mended" {
+  set_time_limit(120s)
+  field = each(DateField.all)
+  tab = begin(field, each(Slip.all))
+  tab.click(css("dialog h2"))
+  for _ in 0..2 { expect not is_saved(tab, field.accept) }
+  press_date(tab, field.label, if field == :sale { "0 1 0 4 2 0 2 7" } else { "0 2 2 6 2 0 2 7" })
+  expect is_saved(tab, field.accept) and stored(tab) != small_book()
+}
+
+// Ways for the sale's form to be drawn again.
+type Redraw = list_sellers | add_seller | drop_seller | other_tab
+
+test "whatever is done before saving, such an installation date is never saved as none" {
+  set_time_limit(120s)
+  field = each(DateField.correction, :late_entry)
+  tab = begin(field, each(Slip.all))
+  match each(Redraw.all) {
+    :list_sellers => tab.click("Sold by")
+    :add_seller => add_chebet(tab)
+    :drop_seller => {
+      add_chebet(tab)
+      tab.click("Remove: Chebet")
+    }
+    :other_tab => {
+      other = open_tab("/agents/2")
+      other.click("Edit")
+      other.type("Name", "Brian Otieno")
+      other.click("Save agent")
+    }
+  }
+
+  tab.click("Phone")
+  expect not is_saved(tab, field.accept)
+  is_mended = field == :late_entry
+  mending = if is_mended { "0 2 2 6 2 0 2 7" } else { "backspace tab backspace tab backspace" }
+  press_date(tab, field.label, mending)
+  tab.click("Sold by")
+  tab.click("Phone")
+  expect is_saved(tab, field.accept)
+  expect stored(tab).register.sales[SaleId(if is_mended { 6 } else { 3 })].installed_on
+    == if is_mended { some(day("2027-02-26")) } else { none }
+}
+
+fn add_chebet(tab: BrowserTab) {
+  tab.click("Sold by")
+  tab.click(role(:option, "Chebet"))
+}
+
+test "a tier whose figures don't read isn't dropped as a blank row" {
+  tab = open_small("/setup")
+  tab.click("Set the tiers")
+  tab.click("Add a tier")
+  tab.type("Kits for tier 1", "2.5")
+  tab.type("Bonus for tier 1", "900/=")
+  tab.click(each("Add a tier", "Remove tier 2"))
+  expect not is_saved(tab, "Save tiers")
+  tab.type("Kits for tier 1", "2")
+  tab.type("Bonus for tier 1", "900")
+  expect is_saved(tab, "Save tiers")
+  expect tab.texts(css(".tiers li"))[0] == "From March 2027 2 kits KSh 900"
+}
