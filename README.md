@@ -61,6 +61,8 @@ The page opens on a sample book. **Open my own book** starts an empty one.
 - A change to your own book shows only once the browser has stored it. A form is refused if another
   tab has changed its record since it was opened.
 - A sale isn't saved while Sold by has text that hasn't been picked. The refusal quotes it.
+- A date that's impossible or half typed stops its form until it's mended, and so does a tier's figure
+  that isn't a number. To take an installation away, empty every part of its date.
 - A saved book that can't be read, or doesn't agree with itself, isn't shown or changed. A backup
   can replace a damaged one, which is downloaded first.
 

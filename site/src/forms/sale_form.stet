@@ -1,4 +1,5 @@
 // The form that records a sale, or corrects one.
+import editing { Draft }
 import router
 import text_search
 import widgets/combobox { MultiSelect, Option }
@@ -62,13 +63,20 @@ pub view SaleForm(id: SaleId?, sale: Sale?, on.close) {
     (sale?.shares else []).map(it => Seller { agent: Int(it.agent), percent: Part.of(it.percent) })
   var search = ""
   var sold_on: Day? = sale?.sold_on else Day.of(office.today)
-  var installed_on: Day? = sale?.installed_on
+
+  // A blank is accepted here, and a plain var's field is blanked if it doesn't read when the form is
+  // drawn again. A draft keeps what was typed.
+  var installed_on = Draft.of(@opened_with?.installed_on)
   var refusal: Refusal? = none
 
   fn save() {
     if not @search.is_blank() { fail Refusal.not_picked(@search.trim()) }
     shares = shares_of(@sellers) else fail Refusal.bad_shares
     sold = @sold_on else fail Refusal.no_day
+
+    // The browser stops a date that's impossible or half typed, but not one in a far-off year.
+    installed = @installed_on.value()
+    if installed is none and @installed_on.text() != "" { fail Refusal.bad_year }
     details = SaleDetails {
       account: @account,
       customer: @customer,
@@ -77,7 +85,7 @@ pub view SaleForm(id: SaleId?, sale: Sale?, on.close) {
       kit: @kits[@kit_at],
       shares,
       sold_on: sold,
-      installed_on: @installed_on,
+      installed_on: installed,
     }
 
     saved = await office.change(book => {

@@ -1,25 +1,34 @@
+import editing { Draft }
 import icons { Icon }
 import time { YearMonth }
 import ../office
 import ../parts/form_dialog { FormDialog }
-import ../rules/bonus { Kits, Tier }
+import ../rules/bonus { Kits, Tier, max_kits }
 import ../rules/dates { month_text, months_after }
-import ../rules/money { Shillings }
+import ../rules/money { Shillings, max_amount }
 import ../rules/refusal { Refusal }
 
-data Row { key id: Int, kits: Kits? = none, bonus: Shillings? = none }
+// These are drafts, which keep a figure that doesn't read, so that it never passes for a blank.
+data Row { key id: Int, kits: Draft<Kits?>, bonus: Draft<Shillings?> }
 
-fn rows_of(tiers: [Tier]) -> List<Row> {
-  if tiers.is_empty() { return [Row { id: 0 }] }
-  List.filled_by(tiers.size, id => Row { id, kits: tiers[id].kits, bonus: tiers[id].bonus })
+fn row_of(id: Int, tier: Tier?) -> Row {
+  Row { id, kits: Draft.of(tier?.kits), bonus: Draft.of(tier?.bonus) }
 }
 
-// A row that's left blank is ignored, but one that's half filled is refused.
+fn rows_of(tiers: [Tier]) -> List<Row> {
+  if tiers.is_empty() { return [row_of(0, none)] }
+  List.filled_by(tiers.size, id => row_of(id, tiers[id]))
+}
+
+// A row that's left blank is ignored, but one that's half filled or doesn't read is refused.
 fn tiers_of(rows: [Row]) -> List<Tier> {
   var tiers = List<Tier>()
   for row in rows {
-    match (row.kits, row.bonus) {
+    (typed_kits, typed_bonus) = (row.kits.text().trim(), row.bonus.text().trim())
+    match (row.kits.value(), row.bonus.value()) {
       (some(kits), some(bonus)) => tiers.push(Tier { kits, bonus })
+      (none, _) if typed_kits != "" => fail Refusal.bad_figure(typed_kits, 1, max_kits)
+      (_, none) if typed_bonus != "" => fail Refusal.bad_figure(typed_bonus, 0, max_amount)
       (none, none) => {}
       else => fail Refusal.no_figure
     }
@@ -47,7 +56,7 @@ pub view TiersForm(on.close) {
   }
 
   fn add_row() {
-    @rows.push(Row { id: @rows_made })
+    @rows.push(row_of(@rows_made, none))
     @rows_made += 1
   }
 

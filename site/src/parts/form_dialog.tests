@@ -19,6 +19,7 @@ table DateField | address: Str | opener: Str             | label: Str           
 table Slip   | keys: Str {
   impossible | "0 2 2 9 2 0 2 7"
   short_year | "0 2 2 6 2 7"
+  far_year   | "0 2 2 6 3 0 2 7"
   no_year    | "0 2 2 6 backspace"
 }
 
@@ -97,6 +98,8 @@ test "a tier whose figures don't read isn't dropped as a blank row" {
   tab.type("Bonus for tier 1", "900/=")
   tab.click(each("Add a tier", "Remove tier 2"))
   expect not is_saved(tab, "Save tiers")
+  expect tab.texts(css("dialog .alert"))
+    == ["“2.5” can't be used. Enter a whole number from 1 to 999."]
   tab.type("Kits for tier 1", "2")
   tab.type("Bonus for tier 1", "900")
   expect is_saved(tab, "Save tiers")

@@ -9,9 +9,9 @@ pub type Refusal =
   | no_customer
   | account_taken
   | no_sellers
-  | not_picked(typed: Text)
   | bad_shares
   | no_day
+  | bad_year
   | in_future
   | installed_before_sale
   | returned_too_early
@@ -34,6 +34,8 @@ pub type Refusal =
   | not_a_backup
   | backup_from_future
   | backup_lacks_pay
+  | not_picked(typed: Text)
+  | bad_figure(typed: Text, least: Int, most: Int)
 
 // The reason, for the person who tried.
 pub table Refusal.sentence(self) -> Text {
@@ -46,9 +48,9 @@ pub table Refusal.sentence(self) -> Text {
   :no_customer           => "Enter the customer's name."
   :account_taken         => "Another sale already has that account number."
   :no_sellers            => "Choose who made the sale."
-  :not_picked(typed) => "“{typed}” is typed under Sold by, but hasn't been picked. Pick an agent from the list, or clear it."
   :bad_shares            => "The shares have to add up to 100%, with each seller named once."
   :no_day                => "Enter the date."
+  :bad_year              => "That installation date can't be right. Check its year."
   :in_future             => "That day hasn't come yet."
   :installed_before_sale => "A kit can't be installed before it's sold."
   :returned_too_early    => "A return can't come before the sale or its installation."
@@ -71,4 +73,7 @@ pub table Refusal.sentence(self) -> Text {
   :not_a_backup          => "That file isn't a backup of a commission book, or it's damaged."
   :backup_from_future    => "That backup has paid a month that isn't over yet. Check this computer's date."
   :backup_lacks_pay      => "That backup would change or remove statements that have been paid, so it can't be restored here."
+
+  :not_picked(typed) => "“{typed}” is typed under Sold by, but hasn't been picked. Pick an agent from the list, or clear it."
+  :bad_figure(typed, least, most) => "“{typed}” can't be used. Enter a whole number from {least} to {most.with_commas()}."
 }
