@@ -1,5 +1,5 @@
-import test_tabs { css }
-import ../desk { open_small, rows }
+import test_tabs { BrowserTab, css }
+import ../desk { after_import, february_pay, open_small, open_with, rows }
 
 with test_tabs
 
@@ -68,4 +68,28 @@ test "an edit doesn't put back a phone that another tab has corrected meanwhile"
   renaming.type("Name", "Brian Otieno")
   renaming.click("Save agent")
   expect correcting.texts(css("hgroup p")) == ["Member of Lake · 0711 000 102"]
+}
+
+fn move(tab: BrowserTab, team: Str, from: Str) {
+  tab.click("Move to another team")
+  tab.type("Team", team)
+  tab.type("From", from)
+  tab.click("Save move")
+}
+
+test "a second move from one day is refused, and one from the next day can be removed again" {
+  tab = open_with(after_import(), "/agents/2")
+  move(tab, "2", "2027-02-01")
+  in_rift = [50, 1201, 600, 1001]
+  expect february_pay(tab) == in_rift
+  move(tab, "", "2027-02-01")
+  expect tab.texts(css("dialog .alert"))
+    == ["Brian already has a move from 1 Feb 2027: Rift. Remove it first."]
+
+  tab.click("Close")
+  move(tab, "", "2027-02-02")
+  expect february_pay(tab) == [50, 1201, 440, 1001]
+  tab.click("Remove no team from 2 Feb 2027")
+  tab.click(css("dialog button", text: "Remove"))
+  expect february_pay(tab) == in_rift
 }

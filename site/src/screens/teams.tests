@@ -1,5 +1,5 @@
-import test_tabs { css }
-import ../desk { open_empty, open_small, rows }
+import test_tabs { BrowserTab, css }
+import ../desk { february_pay, open_empty, open_small, rows }
 
 with test_tabs
 
@@ -68,4 +68,26 @@ test "a handover in a paid month moves only the portions of sales made since, an
 test "the line for today is drawn behind every bar" {
   tab = open_small("/teams")
   expect tab.count(css(".bar")) == 3 and tab.count(css(".now ~ .bar")) == 3
+}
+
+fn appoint_brian(tab: BrowserTab) {
+  tab.click("Change leader of Lake")
+  tab.type("Leader", "2")
+  tab.type("From", "2026-01-01")
+  tab.click("Save leader")
+}
+
+test "a second appointment from one day is refused, until the first is removed" {
+  tab = open_small("/teams")
+  appoint_brian(tab)
+  expect tab.texts(css("dialog .alert"))
+    == ["Lake already has an appointment from 1 Jan 2026: Amina to lead. Remove it first."]
+  expect february_pay(tab)[..2] == [50, -401]
+
+  tab.click("Close")
+  tab.click("Appointments in Lake")
+  tab.click("Remove Amina to lead from 1 Jan 2026")
+  tab.click(css("dialog button", text: "Remove"))
+  appoint_brian(tab)
+  expect february_pay(tab)[..2] == [-460, 109]
 }
