@@ -33,6 +33,19 @@ pub type Roster {
   claim every method {
     every id, _ in old @agents { @agents.has(id) }
   }
+  // A move or an appointment stays as it was entered, until it's removed on purpose.
+  claim every method except [forget_move] {
+    every id, agent in old @agents {
+      every day, to in agent.teams.changes { @agents[id].teams.changes.get(day) == some(to) }
+    }
+  }
+  claim every method except [forget_appointment] {
+    every id, team in old @teams {
+      @teams.has(id) and every day, to in team.leaders.changes {
+        @teams[id].leaders.changes.get(day) == some(to)
+      }
+    }
+  }
 
 pub Roster is Json
 
@@ -143,4 +156,32 @@ pub fn Roster.forget_move(edit self, agent: AgentId, from: Day) {
 pub fn Roster.forget_appointment(edit self, team: TeamId, from: Day) {
   if not @teams.has(team) { fail Refusal.gone }
   @teams[team].leaders.forget(from)
+}
+
+// Adding a move or an appointment and then removing it leaves the roster as it was.
+pub proof fn move_comes_out(roster: Roster, agent: AgentId, to: TeamId?, from: Day) {
+  claim identical(with_move_removed(roster, agent, to, from), roster)
+}
+
+pub proof fn appointment_comes_out(roster: Roster, team: TeamId, leader: AgentId?, from: Day) {
+  claim identical(with_appointment_removed(roster, team, leader, from), roster)
+}
+
+spec fn with_move_removed(roster: Roster, agent: AgentId, to: TeamId?, from: Day) -> Roster {
+  var changed = copy roster
+  changed.move_agent(agent, to, from) catch _ { return changed }
+  changed.forget_move(agent, from) catch _ { return changed }
+  changed
+}
+
+spec fn with_appointment_removed(
+  roster: Roster,
+  team: TeamId,
+  leader: AgentId?,
+  from: Day,
+) -> Roster {
+  var changed = copy roster
+  changed.appoint(team, leader, from) catch _ { return changed }
+  changed.forget_appointment(team, from) catch _ { return changed }
+  changed
 }
