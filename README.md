@@ -40,6 +40,8 @@ The page opens on a sample book. **Open my own book** starts an empty one.
 - Returns are taken in the order that they were recorded, and each is on the statement for its own
   date. So undoing one can change what a later one costs.
 - A leader has to be in their team, and stops leading it on moving away.
+- An agent has one move from any day, and a team one appointment. A second is refused, naming the
+  first, which has to be removed before it.
 - Months are paid in order, once they're over. Anything that's recorded or corrected afterward is a
   line on the next statement. Removing a sale or changing its sellers is a correction and not a
   reversal.
@@ -154,8 +156,11 @@ The rules:
 - **Leaders are credited by the sale date.** A leader's portion goes to whoever led the seller's team
   on that day, and to nobody else. That's whoever had last been appointed by then, if they'd been in
   the team on every day since. A move or an appointment never changes who led before the day that it
-  starts. Removing one that was a mistake isn't proved, and doesn't yet bring back one that it
-  replaced on the same day (REVIEWS.md). (commission, roster, history)
+  starts. (commission, roster, history)
+- **Adding a move or an appointment and then removing it leaves the teams as they were.** So does one
+  that's refused. No other change to agents or teams alters or loses an entry, though a restore brings
+  the backup's own. That earnings are then as they were, and that an entry for a free day is accepted,
+  is only tested. (roster)
 - **Statements give each agent all that they've earned, and no more.** In every draft, and every month
   as it's paid, an agent's pay so far, less any shortfall that's carried forward, is what they've
   earned after reversals. Their lines for each commission, portion, bonus and reversal add up to its
@@ -213,6 +218,7 @@ agents and sales. An undo that's on offer has to leave sales that pass the same 
 - Generated histories mix four kits, up to four sellers, installations, returns, corrections, new
   tiers, visits, moves and appointments, the removal of those, and pay days. They check that:
   - the credits, and each pay day's statements, match a plain model that shares no code with them;
+  - a move or an appointment that's added and removed leaves everyone's earnings as they were;
   - a return costs nobody more than its sale earned them, and leaders match a day-by-day diary;
   - everyone has earned just what they would have if the reversed sales had never been made;
   - a sale's page shows what each person would lack without it, and no more taken back than earned;

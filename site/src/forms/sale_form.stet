@@ -64,8 +64,8 @@ pub view SaleForm(id: SaleId?, sale: Sale?, on.close) {
   var search = ""
   var sold_on: Day? = sale?.sold_on else Day.of(office.today)
 
-  // A blank is accepted here, and a plain var's field is blanked if it doesn't read when the form is
-  // drawn again. A draft keeps what was typed.
+  // A blank is accepted here, and a plain var's field is blanked if it doesn't read when the form
+  // is drawn again. A draft keeps what was typed.
   var installed_on = Draft.of(@opened_with?.installed_on)
   var refusal: Refusal? = none
 

@@ -4,7 +4,7 @@ import ./fixtures { amina, brian, david, on, open_register, sell, year_end }
 import ./plain { Due, leader_by_diary }
 import ./register { tamper }
 import ./story
-import ./steps { Fortnight, Pick, Step, later_day, picked, register_after }
+import ./steps { Fortnight, Pick, Step, Which, Who, early_day, later_day, picked, register_after }
 
 test "a bonus goes by the month of installation, and by that month's tiers" {
   var register = open_register()
@@ -128,6 +128,33 @@ test "leaders' portions go to those whom a diary would name" (steps: List<Step>)
       expect credited == if leader is some(agent) and cut.leader_amount > 0 { [agent] } else { [] }
     }
   }
+}
+
+test "a move or an appointment that's added and removed leaves everyone's earnings as they were" (
+  steps: List<Step>,
+  who: Who,
+  team: Which,
+  is_to_none: Bool,
+  when: Fortnight,
+) {
+  before = register_after(steps)
+  (agent, at, from) = (roster.AgentId(who), roster.TeamId(team), early_day(when))
+  var register = copy before
+  if each("move", "appointment") == "move" {
+    register.roster.move_agent(agent, if is_to_none { none } else { some(at) }, from) catch _ {
+      return
+    }
+
+    register.roster.forget_move(agent, from)
+  } else {
+    register.roster.appoint(at, if is_to_none { none } else { some(agent) }, from) catch _ {
+      return
+    }
+
+    register.roster.forget_appointment(at, from)
+  }
+
+  expect Earnings(register, year_end).credits == Earnings(before, year_end).credits
 }
 
 type DayOfYear = Int where 0 <= it <= 364

@@ -55,7 +55,14 @@ pub fn History.set(edit self, from: Day, take value: T) {
   prove every day, to in old @changes { day == from or identical(@changes.get(day), some(to)) }
 }
 
-pub fn History.forget(edit self, from: Day) { _ = @changes.swap_remove(from) }
+pub fn History.forget(edit self, from: Day) {
+  claim not @changes.has(from)
+  claim every day: Day {
+    day == from or identical(@changes.get(day), old @changes.get(day))
+  }
+
+  _ = @changes.swap_remove(from)
+}
 
 // The days of the changes, earliest first.
 pub fn History.days(self) -> List<Day> { @changes.keys().sorted() }

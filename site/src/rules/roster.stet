@@ -54,6 +54,13 @@ pub fn Roster.new() -> Roster { Roster {} }
 pub fn Roster.agent_name(self, id: AgentId) -> Text { @agents[id].name }
 pub fn Roster.team_name(self, id: TeamId) -> Text { @teams[id].name }
 
+// What a move or an appointment is called, where it's listed and where it's in the way.
+pub fn Roster.move_text(self, to: TeamId?) -> Text { to.map(it => @team_name(it)) else "no team" }
+
+pub fn Roster.appointment_text(self, leader: AgentId?) -> Text {
+  "{leader.map(it => @agent_name(it)) else "nobody"} to lead"
+}
+
 pub fn Agent.team_on(self, day: Date) -> TeamId? { try @teams.on(day) }
 
 pub fn Roster.team_on(self, agent: AgentId, day: Date) -> TeamId? {
@@ -117,6 +124,11 @@ pub fn Roster.save_team(edit self, id: TeamId?, name: Str) -> TeamId {
 // Puts an agent in a team, or in none, from a day on.
 pub fn Roster.move_agent(edit self, agent: AgentId, to: TeamId?, from: Day) {
   claim if succeeds { @team_on(agent, from) == to }
+  claim if fails {
+    identical(self, old self)
+  } else {
+    not old @agents[agent].teams.changes.has(from)
+  }
 
   // A move changes nobody's team or leader before its day.
   claim every other: AgentId, day: Date {
@@ -128,6 +140,10 @@ pub fn Roster.move_agent(edit self, agent: AgentId, to: TeamId?, from: Day) {
   }
 
   if not @agents.has(agent) or to is some(team) and not @teams.has(team) { fail Refusal.gone }
+  if @agents[agent].teams.changes.get(from) is some(entered) {
+    fail Refusal.second_move(@agent_name(agent), from, @move_text(entered))
+  }
+
   if @team_on(agent, from) == to { fail Refusal.already_there }
   @agents[agent].teams.set(from, to)
 }
@@ -135,6 +151,11 @@ pub fn Roster.move_agent(edit self, agent: AgentId, to: TeamId?, from: Day) {
 // Makes a member the team's leader, or leaves it with none, from a day on.
 pub fn Roster.appoint(edit self, team: TeamId, leader: AgentId?, from: Day) {
   claim if succeeds { @leader_on(team, from) == leader }
+  claim if fails {
+    identical(self, old self)
+  } else {
+    not old @teams[team].leaders.changes.has(from)
+  }
 
   // An appointment changes no team's leader before its day.
   claim every other: TeamId, day: Date {
@@ -142,6 +163,10 @@ pub fn Roster.appoint(edit self, team: TeamId, leader: AgentId?, from: Day) {
   }
 
   if not @teams.has(team) { fail Refusal.gone }
+  if @teams[team].leaders.changes.get(from) is some(entered) {
+    fail Refusal.second_appointment(@team_name(team), from, @appointment_text(entered))
+  }
+
   if leader is some(agent) and @team_on(agent, from) != team { fail Refusal.leader_outside }
   if @leader_on(team, from) == leader { fail Refusal.already_there }
   @teams[team].leaders.set(from, leader)
@@ -160,26 +185,43 @@ pub fn Roster.forget_appointment(edit self, team: TeamId, from: Day) {
 
 // Adding a move or an appointment and then removing it leaves the roster as it was.
 pub proof fn move_comes_out(roster: Roster, agent: AgentId, to: TeamId?, from: Day) {
-  claim identical(with_move_removed(roster, agent, to, from), roster)
+  claim if with_move_removed(roster, agent, to, from) is some(after) { after == roster }
+
+  if with_move_removed(roster, agent, to, from) is some(after) and roster.agents.has(agent) {
+    prove every day: Day {
+      after.agents[agent].teams.changes.get(day) == roster.agents[agent].teams.changes.get(day)
+    }
+
+    prove after.agents[agent].teams.changes == roster.agents[agent].teams.changes
+    prove after.agents[agent] == roster.agents[agent]
+    prove every id: AgentId { after.agents.get(id) == roster.agents.get(id) }
+  }
 }
 
 pub proof fn appointment_comes_out(roster: Roster, team: TeamId, leader: AgentId?, from: Day) {
-  claim identical(with_appointment_removed(roster, team, leader, from), roster)
+  claim if with_appointment_removed(roster, team, leader, from) is some(after) { after == roster }
+
+  if with_appointment_removed(roster, team, leader, from) is some(after)
+      and roster.teams.has(team) {
+    prove every day: Day {
+      after.teams[team].leaders.changes.get(day) == roster.teams[team].leaders.changes.get(day)
+    }
+
+    prove after.teams[team].leaders.changes == roster.teams[team].leaders.changes
+    prove after.teams[team] == roster.teams[team]
+    prove every id: TeamId { after.teams.get(id) == roster.teams.get(id) }
+  }
 }
 
-spec fn with_move_removed(roster: Roster, agent: AgentId, to: TeamId?, from: Day) -> Roster {
+// These always have a result. It's optional so that a claim can call them.
+fn with_move_removed(roster: Roster, agent: AgentId, to: TeamId?, from: Day) -> Roster? {
   var changed = copy roster
   changed.move_agent(agent, to, from) catch _ { return changed }
   changed.forget_move(agent, from) catch _ { return changed }
   changed
 }
 
-spec fn with_appointment_removed(
-  roster: Roster,
-  team: TeamId,
-  leader: AgentId?,
-  from: Day,
-) -> Roster {
+fn with_appointment_removed(roster: Roster, team: TeamId, leader: AgentId?, from: Day) -> Roster? {
   var changed = copy roster
   changed.appoint(team, leader, from) catch _ { return changed }
   changed.forget_appointment(team, from) catch _ { return changed }

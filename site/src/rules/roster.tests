@@ -45,3 +45,23 @@ test "names are needed and can't be shared, but an agent keeps their own" {
   expect roster.save_agent(amina, "Amina", "0712 000 111") == amina
   expect roster.team_on(amina, on(1, 1)) == lake
 }
+
+test "whatever a second entry for one day says, it's refused, naming the first" {
+  var roster = two_teams()
+  roster.move_agent(brian, none, on(2, 1))
+  roster.appoint(lake, none, on(2, 1))
+  before = copy roster
+  to = each(none, some(lake), some(rift))
+  expect roster.move_agent(brian, to, on(2, 1)) fails :second_move("Brian", _, "no team")
+  leader = each(none, some(amina), some(david))
+  expect roster.appoint(lake, leader, on(2, 1)) fails :second_appointment(
+    "Lake",
+    _,
+    "nobody to lead",
+  )
+  expect roster == before
+
+  roster.move_agent(david, rift, on(2, 1))
+  roster.appoint(rift, david, on(2, 1))
+  expect roster.leader_on(rift, on(2, 1)) == david
+}

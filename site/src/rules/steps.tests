@@ -150,4 +150,4 @@ fn tiers_of(ladder: Ladder) -> List<Tier> {
   }
 }
 
-fn early_day(when: Fortnight) -> Day { days_after(on(1, 1), when * 5) }
+pub fn early_day(when: Fortnight) -> Day { days_after(on(1, 1), when * 5) }

@@ -93,10 +93,9 @@ view Moves(id: AgentId, agent: Agent) {
   if agent.teams.changes.is_empty() { <p class="muted">"They haven't been in a team."</p> }
   <ul class="list moves">
     for day in agent.teams.days().reversed() key "{day}" {
-      team = agent.teams.changes[day].map(it => office.roster.team_name(it)) else "no team"
       <Change
         from={day}
-        what={team}
+        what={office.roster.move_text(agent.teams.changes[day])}
         on.remove={_ = await office.attempt(book => book.register.roster.forget_move(id, day))}
       />
     }

@@ -78,7 +78,7 @@ view TeamSection(id: TeamId, on.rename, on.appoint) {
           for day in team.leaders.days().reversed() key "{day}" {
             <Change
               from={day}
-              what="{name_or_nobody(team.leaders.changes[day])} to lead"
+              what={office.roster.appointment_text(team.leaders.changes[day])}
               on.remove={
                 _ = await office.attempt(book => book.register.roster.forget_appointment(id, day))
               }
