@@ -1,5 +1,5 @@
 import test_tabs { css, open_tab }
-import ../desk { all_standing, open_small, open_with, rows }
+import ../desk { all_standing, february_pay, open_small, open_with, rows }
 
 with test_tabs
 
@@ -60,4 +60,26 @@ test "a sale is removed only after a yes" {
   }
 
   expect tab.address() == "/sales" and rows(tab).size == 5
+}
+
+test "a yes to undoing a cancellation doesn't erase one that another tab has recorded since" {
+  (asking, other) = (open_small("/sales/4"), open_tab("/sales/4"))
+  asking.click("Undo cancellation")
+  for button in ["Undo cancellation", "Undo it", "Record cancellation", "Save cancellation"] {
+    other.click(button)
+  }
+
+  asking.click("Undo it")
+  expect asking.has_text(css(".toast[data-kind=error]"), "changed in another tab")
+  expect february_pay(asking)[1] == 1500
+  asking.visit("/pay?month=2027-03")
+  expect rows(asking).any(row => row.starts_with("B Brian") and row.contains("−KSh 1,901"))
+}
+
+test "that yes goes ahead if the other tab has only logged a visit to someone else" {
+  (asking, other) = (open_small("/sales/4"), open_tab("/sales/3"))
+  asking.click("Undo cancellation")
+  for button in ["Log a visit", "Save visit"] { other.click(button) }
+  asking.click("Undo it")
+  expect asking.texts(css("h1")) == ["Kamau Settling in"] and other.count(css(".visits li")) == 1
 }
