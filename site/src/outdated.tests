@@ -1,0 +1,197 @@
+// A form or a question is left open while another tab changes the book.
+import json
+import test_tabs { BrowserTab, css, open_tab }
+import ./desk {
+  after_import, choose, day, february_file, give_number, open_small, small_book, stored,
+}
+import ./rules/book { Book }
+import ./rules/fixtures { brian, chebet, lake, rift }
+import ./rules/sale { SaleId, Visit }
+
+with test_tabs
+
+type Record = akinyi | kamau | brians_moves | lakes_appointments | whole_book | other
+
+table Task           | record: Record      | address: Str | accept: Str {
+  install            | :akinyi             | "/sales/6"   | "Save installation"
+  cancel             | :akinyi             | "/sales/6"   | "Save cancellation"
+  remove_sale        | :akinyi             | "/sales/6"   | "Remove"
+  undo_cancellation  | :kamau              | "/sales/4"   | "Undo it"
+  move               | :brians_moves       | "/agents/2"  | "Save move"
+  remove_move        | :brians_moves       | "/agents/2"  | "Remove"
+  appoint            | :lakes_appointments | "/teams"     | "Save leader"
+  remove_appointment | :lakes_appointments | "/teams"     | "Remove"
+  restore            | :whole_book         | "/setup"     | "Restore"
+}
+
+fn begin(task: Task) -> BrowserTab {
+  tab = open_small(task.address)
+  match task {
+    :install => tab.click("Record installation")
+    :cancel => tab.click("Record cancellation")
+    :remove_sale => for button in ["More", "Remove this sale"] { tab.click(button) }
+    :undo_cancellation => tab.click("Undo cancellation")
+    :move => fill_in(tab, "Move to another team", "Team", "", "2027-02-15")
+    :remove_move => tab.click("Remove Lake from 1 Jan 2026")
+    :appoint => fill_in(tab, "Change leader of Lake", "Leader", "", "2027-02-01")
+    :remove_appointment => {
+      tab.click("Appointments in Lake")
+      tab.click("Remove Amina to lead from 1 Jan 2026")
+    }
+    :restore => {
+      tab.click("Download a backup")
+      offer(tab, tab.downloads()[0].body)
+    }
+  }
+
+  tab
+}
+
+fn fill_in(tab: BrowserTab, opener: Str, field: Str, choice: Str, from: Str) {
+  tab.click(opener)
+  tab.type(field, choice)
+  tab.type("From", from)
+}
+
+fn offer(tab: BrowserTab, backup: [u8]) {
+  tab.add_file("backup.json", "application/json", backup)
+  tab.click("Restore a backup")
+  tab.type(css("input[type=file]"), "backup.json")
+}
+
+// Saves or says yes, and returns any refusal.
+fn accept(tab: BrowserTab, button: Str) -> List<Text> {
+  tab.click(css("dialog button", text: button))
+  tab.texts(css("dialog .alert, .toast[data-kind=error]"))
+}
+
+// What the office has entered or agreed to.
+fn carry_out(edit book: Book, task: Task) {
+  today = day("2027-03-01")
+  match task {
+    :install => book.register.install(SaleId(6), today, today)
+    :cancel => book.register.record_return(SaleId(6), today, "", today)
+    :remove_sale => book.register.remove_sale(SaleId(6))
+    :undo_cancellation => book.register.forget_return(SaleId(4))
+    :move => book.register.roster.move_agent(brian, none, day("2027-02-15"))
+    :remove_move => book.register.roster.forget_move(brian, day("2026-01-01"))
+    :appoint => book.register.roster.appoint(lake, none, day("2027-02-01"))
+    :remove_appointment => book.register.roster.forget_appointment(lake, day("2026-01-01"))
+    :restore => book = small_book()
+  }
+}
+
+table Meanwhile         | record: Record? {
+  nothing               | none
+  number_akinyi         | :akinyi
+  cancel_kamau_again    | :kamau
+  visit_kamau           | :kamau
+  move_brian            | :brians_moves
+  replace_brians_move   | :brians_moves
+  appoint_brian         | :lakes_appointments
+  replace_amina         | :lakes_appointments
+  visit_njeri           | :other
+  leave_rift_empty      | :other
+  rename_brian_and_lake | :other
+}
+
+fn after(meanwhile: Meanwhile) -> Book {
+  var book = small_book()
+  (start, today) = (day("2026-01-01"), day("2027-03-01"))
+  visit = Visit { on: day("2027-02-01"), is_at_risk: false, note: "" }
+  match meanwhile {
+    :nothing => {}
+    :number_akinyi => give_number(edit book, 6, "A-6")
+    :cancel_kamau_again => {
+      book.register.forget_return(SaleId(4))
+      book.register.record_return(SaleId(4), today, "", today)
+    }
+    :visit_kamau => book.register.record_visit(SaleId(4), visit, today)
+    :move_brian => book.register.roster.move_agent(brian, rift, day("2027-02-01"))
+    :replace_brians_move => {
+      book.register.roster.forget_move(brian, start)
+      book.register.roster.move_agent(brian, rift, start)
+    }
+    :appoint_brian => book.register.roster.appoint(lake, brian, day("2027-01-01"))
+    :replace_amina => {
+      book.register.roster.forget_appointment(lake, start)
+      book.register.roster.appoint(lake, brian, start)
+    }
+    :visit_njeri => book.register.record_visit(SaleId(3), visit, today)
+    :leave_rift_empty => {
+      book.register.roster.appoint(rift, none, today)
+      book.register.roster.move_agent(chebet, none, today)
+    }
+    :rename_brian_and_lake => {
+      _ = book.register.roster.save_agent(brian, "Brian Otieno", "0700 000 102")
+      _ = book.register.roster.save_team(lake, "Lakeside")
+    }
+  }
+
+  book
+}
+
+test "it's refused just when its own record has changed, and otherwise both changes are kept" {
+  set_time_limit(120s)
+  (task, meanwhile) = (each(Task.all), each(Meanwhile.all))
+  tab = begin(task)
+  var expected = after(meanwhile)
+  tab.store_file("books/own", json.encode(expected).bytes)
+  said = accept(tab, task.accept)
+  if meanwhile.record is some(changed) and (task.record == changed or task.record == :whole_book) {
+    expect said.size == 1 and said[0].contains("changed in another tab")
+  } else {
+    expect said == []
+    carry_out(edit expected, task)
+  }
+
+  expect stored(tab) == expected
+}
+
+fn expect_refused(tab: BrowserTab, button: Str) {
+  before = tab.stored_file("books/own")
+  expect accept(tab, button).any(reason => reason.contains("changed in another tab"))
+  expect tab.stored_file("books/own") == before
+}
+
+test "a sale isn't removed once another tab has recorded its installation" {
+  tab = begin(:remove_sale)
+  other = open_tab("/sales/6")
+  for button in ["Record installation", "Save installation"] { other.click(button) }
+  expect_refused(tab, "Remove")
+  expect tab.texts(css("h1")) == ["Akinyi Settling in"]
+
+  for button in ["More", "Remove this sale"] { tab.click(button) }
+  tab.click(css("dialog button", text: "Remove"))
+  expect stored(tab).register.sales.size == 5
+}
+
+test "a move isn't removed once another tab has put a different one on its day" {
+  tab = open_small("/agents/2")
+  fill_in(tab, "Move to another team", "Team", "", "2027-02-01")
+  tab.click("Save move")
+  other = open_tab("/agents/2")
+  for asking in [tab, other] { asking.click("Remove no team from 1 Feb 2027") }
+  expect accept(other, "Remove") == []
+  fill_in(other, "Move to another team", "Team", "2", "2027-02-01")
+  other.click("Save move")
+  expect_refused(tab, "Remove")
+  expect tab.texts(css(".moves li > div")) == ["From 1 Feb 2027: Rift", "From 1 Jan 2026: Lake"]
+}
+
+test "a backup isn't restored over an import that another tab has made since it asked" {
+  tab = begin(:restore)
+  other = open_tab("/sales/import")
+  choose(other, february_file.bytes)
+  other.click("Confirm import")
+  expect_refused(tab, "Restore")
+  expect stored(tab).register.sales.size == 8
+}
+
+test "nor over a book that can't be read, if that has been replaced since it asked" {
+  tab = open_small("/setup")
+  tab.store_file("books/own", "damaged".bytes)
+  offer(tab, json.encode(small_book()).bytes)
+  tab.store_file("books/own", each(Text("from a newer page"), json.encode(after_import())).bytes)
+  expect_refused(tab, "Restore")
+}
