@@ -60,8 +60,11 @@ The page opens on a sample book. **Open my own book** starts an empty one.
   so no step of a bonus counts twice. It can be more or less than its rows add up to.
 - A backup is restored only if it has every statement that's already paid in this browser, its paid
   statements agree with each other and with its records, and its paid months are over.
-- A change to your own book shows only once the browser has stored it. A form is refused if another
-  tab has changed its record since it was opened.
+- A change to your own book shows only once the browser has stored it.
+- A form or a question is refused, with the reason, if another tab has changed its record since it was
+  opened. For a sale, that's all of it, with its visits. For a move or an appointment, or removing one,
+  it's the agent's moves or the team's appointments, and for a restore it's the whole book. A change to
+  another record refuses nothing. Logging a visit and retiring a kit aren't checked in this way.
 - A sale isn't saved while Sold by has text that hasn't been picked. The refusal quotes it.
 - A date that's impossible or half typed stops its form until it's mended, and so does a tier's figure
   that isn't a number. To take an installation away, empty every part of its date.
@@ -239,6 +242,9 @@ agents and sales. An undo that's on offer has to leave sales that pass the same 
 - Page tests read back the figures, lists and charts of a small book that was worked out by hand. They
   also try mistakes, two tabs at once, a full device, a book that can't be read, backups, a phone's
   screen and random clicks.
+- They leave each kind of text unpicked under Sold by, and each date impossible or half typed, with
+  Chromium's real keys. They leave each question about a sale, a move, an appointment or a restore open
+  while another tab changes its record or a different one.
 - The head of each of that book's statements is compared with the payment list. A book that was saved
   under the old rule for bonuses is opened, restored and paid on from. One from before imports could
   be undone is opened and restored.

@@ -51,6 +51,15 @@ test "a correction doesn't undo an installation that's saved at the same instant
   expect open_own("/sales/6").texts(css("h1")) == ["Akinyi Settling in"]
 }
 
+test "a removal doesn't lose an installation that's saved at the same instant" {
+  (removing, installing) = (open_own("/sales/6"), open_own("/sales/6"))
+  for button in ["More", "Remove this sale"] { removing.click(button) }
+  for button in ["Record installation", "Save installation"] { installing.click(button) }
+  removing.click("Remove")
+  expect removing.has_text(css(".toast[data-kind=error]"), Refusal.book_changed.sentence())
+  expect removing.texts(css("h1")) == ["Akinyi Settling in"]
+}
+
 test "an undo doesn't lose a cancellation that's saved at the same instant" {
   undoing = open_own("/sales/import")
   choose(undoing, february_file.bytes)

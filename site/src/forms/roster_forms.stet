@@ -91,15 +91,19 @@ pub view TeamForm(id: TeamId?, on.close) {
 }
 
 pub view MoveForm(agent: AgentId, on.close) {
+  var opened_with = office.roster.agents[agent].teams
   var team = office.roster.team_on(agent, office.today).map(it => Int(it))
   var from = Day.of(office.today)
   var refusal: Refusal? = none
 
   fn save() {
     day = @from else fail Refusal.no_day
-    await office.change(
-      book => book.register.roster.move_agent(agent, @team.map(it => TeamId(it)), day)
-    )
+    await office.change(book => {
+      edit roster = book.register.roster
+      if roster.agents.get(agent)?.teams != @opened_with { fail Refusal.form_outdated }
+      roster.move_agent(agent, @team.map(it => TeamId(it)), day)
+    })
+
     toasts.show("Move recorded.", kind: :success)
     on.close()
   }
@@ -120,6 +124,7 @@ pub view MoveForm(agent: AgentId, on.close) {
 }
 
 pub view LeaderForm(team: TeamId, on.close) {
+  var opened_with = office.roster.teams[team].leaders
   var leader = office.roster.leader_on(team, office.today).map(it => Int(it))
   var from = Day.of(office.today)
   var refusal: Refusal? = none
@@ -130,9 +135,12 @@ pub view LeaderForm(team: TeamId, on.close) {
 
   fn save() {
     day = @from else fail Refusal.no_day
-    await office.change(
-      book => book.register.roster.appoint(team, @leader.map(it => AgentId(it)), day)
-    )
+    await office.change(book => {
+      edit roster = book.register.roster
+      if roster.teams.get(team)?.leaders != @opened_with { fail Refusal.form_outdated }
+      roster.appoint(team, @leader.map(it => AgentId(it)), day)
+    })
+
     toasts.show("Leader recorded.", kind: :success)
     on.close()
   }

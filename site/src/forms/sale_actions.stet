@@ -4,6 +4,8 @@ import router
 import widgets/dialog
 import widgets/menus { Menu, MenuItem }
 import ../office
+import ../rules/refusal { Refusal }
+import ../rules/register { Register }
 import ../rules/sale { Sale, SaleId }
 import ./sale_events { InstallForm, ReturnForm }
 import ./sale_form { SaleForm }
@@ -23,33 +25,33 @@ pub view SaleActions(id: SaleId, sale: Sale) {
       }
       <button on.click={@open = :cancellation}>"Record cancellation"</button>
     } else {
-      <button on.click={undo_return(id)}>"Undo cancellation"</button>
+      <button on.click={undo_return(id, sale)}>"Undo cancellation"</button>
     }
     <button on.click={@open = :correction}>"Correct"</button>
     <Menu aria-label="More" class="icon">
       view label() { <Icon name={icons.ellipsis}/> }
-      <MenuItem on.click={remove(id)}>"Remove this sale"</MenuItem>
+      <MenuItem on.click={remove(id, sale)}>"Remove this sale"</MenuItem>
     </Menu>
   </div>
   match @open {
     some(:correction) => <SaleForm id={id} sale={copy sale} on.close={@open = none}/>
-    some(:installation) => <InstallForm id={id} on.close={@open = none}/>
+    some(:installation) => <InstallForm id={id} sale={sale} on.close={@open = none}/>
     some(:visit) => <VisitForm id={id} customer={sale.customer} on.close={@open = none}/>
     some(:cancellation) => <ReturnForm id={id} sale={sale} on.close={@open = none}/>
     none => {}
   }
 }
 
-action undo_return(id: SaleId) {
+action undo_return(id: SaleId, shown: Sale) {
   skip if running
 
   detail = "The sale will count again. Any commission that was taken back is given back, and bonuses are worked out again with it."
   if await dialog.confirm("Undo this cancellation?", detail, accept: "Undo it") {
-    _ = await office.attempt(book => book.register.forget_return(id))
+    _ = await attempt_on(id, shown, register => register.forget_return(id))
   }
 }
 
-action remove(id: SaleId) {
+action remove(id: SaleId, shown: Sale) {
   skip if running
 
   detail = "This is for a sale that was entered by mistake. Bonuses are worked out again without it, and anything paid for it comes off the next statements. If the customer gave the kit back, record a cancellation instead."
@@ -57,5 +59,13 @@ action remove(id: SaleId) {
     return
   }
 
-  if await office.attempt(book => book.register.remove_sale(id)) { router.replace("/sales") }
+  if await attempt_on(id, shown, register => register.remove_sale(id)) { router.replace("/sales") }
+}
+
+// A yes is only for the sale as it was when the question was asked.
+fn attempt_on(id: SaleId, shown: Sale, make_change: fn(edit Register) fails Refusal) -> Bool {
+  await office.attempt(book => {
+    if (book.register.sales.get(id) else fail Refusal.gone) != shown { fail Refusal.book_changed }
+    make_change(edit book.register)
+  })
 }

@@ -63,10 +63,11 @@ action restore(file: File) {
   }
 
   is_recovery = office.is_damaged
+  (shown, stored) = (copy office.book, copy shelf.stored)
   replaced = if is_recovery {
     "the book that can't be read, which may have later paid statements. A copy of that is downloaded first"
   } else {
-    "this book, which has {contents(office.book)}"
+    "this book, which has {contents(shown)}"
   }
 
   detail = "It has {contents(backup)}. It replaces {replaced}."
@@ -81,9 +82,13 @@ action restore(file: File) {
 
   {
     if is_recovery {
+      if shelf.stored != stored { fail Refusal.book_changed }
       await shelf.recover(backup, office.today)
     } else {
-      await office.change(book => book.restore(backup, office.today))
+      await office.change(book => {
+        if book != shown { fail Refusal.book_changed }
+        book.restore(backup, office.today)
+      })
     }
   } catch refusal {
     toasts.show(refusal.sentence(), kind: :error, duration: 0s)

@@ -4,10 +4,11 @@ import ../forms/roster_forms { AgentForm, MoveForm }
 import ../layout { Layout }
 import ../office
 import ../parts/basics { Missing }
-import ../parts/changes { Change }
+import ../parts/changes { Change, confirm_removal }
 import ../parts/month_state { MonthBadge }
-import ../rules/dates { month_text }
+import ../rules/dates { Day, month_text }
 import ../rules/money { ksh }
+import ../rules/refusal { Refusal }
 import ../rules/roster { Agent, AgentId, Roster }
 
 type Form = details | move
@@ -96,8 +97,18 @@ view Moves(id: AgentId, agent: Agent) {
       <Change
         from={day}
         what={office.roster.move_text(agent.teams.changes[day])}
-        on.remove={_ = await office.attempt(book => book.register.roster.forget_move(id, day))}
+        on.remove={remove_move(id, agent, day)}
       />
     }
   </ul>
+}
+
+action remove_move(id: AgentId, shown: Agent, from: Day) {
+  skip if running
+
+  if not await confirm_removal() { return }
+  _ = await office.attempt(book => {
+    if book.register.roster.agents.get(id)?.teams != shown.teams { fail Refusal.book_changed }
+    book.register.roster.forget_move(id, from)
+  })
 }

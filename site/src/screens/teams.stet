@@ -3,9 +3,11 @@ import ../forms/roster_forms { AgentForm, LeaderForm, TeamForm }
 import ../layout { Layout }
 import ../office
 import ../parts/basics { AgentLink }
-import ../parts/changes { Change }
+import ../parts/changes { Change, confirm_removal }
 import ../parts/team_chart { TeamChart }
-import ../rules/roster { AgentId, TeamId }
+import ../rules/dates { Day }
+import ../rules/refusal { Refusal }
+import ../rules/roster { AgentId, Team, TeamId }
 
 type Form = agent | team(TeamId?) | leader(TeamId)
 
@@ -79,15 +81,23 @@ view TeamSection(id: TeamId, on.rename, on.appoint) {
             <Change
               from={day}
               what={office.roster.appointment_text(team.leaders.changes[day])}
-              on.remove={
-                _ = await office.attempt(book => book.register.roster.forget_appointment(id, day))
-              }
+              on.remove={remove_appointment(id, team, day)}
             />
           }
         </ul>
       </details>
     }
   </section>
+}
+
+action remove_appointment(id: TeamId, shown: Team, from: Day) {
+  skip if running
+
+  if not await confirm_removal() { return }
+  _ = await office.attempt(book => {
+    if book.register.roster.teams.get(id)?.leaders != shown.leaders { fail Refusal.book_changed }
+    book.register.roster.forget_appointment(id, from)
+  })
 }
 
 fn name_or_nobody(agent: AgentId?) -> Text {
