@@ -3,6 +3,7 @@
 import contextlib
 import datetime
 import json
+import re
 import sys
 import time
 
@@ -100,3 +101,8 @@ with fresh_browser() as browser:
     preview(browser, "previewing the same file again", spreadsheet(30), "0 0 0 0 0 5,000")
     undo(browser, "undoing corrections", "No sale will go, and 5,000 sales", "1–25 of 5,000")
     preview(browser, "previewing the first file again", spreadsheet(40), "0 0 0 0 0 5,000")
+
+    without_zeros = re.sub(r"(?m)^0+(?=\d)", "", spreadsheet(40))
+    preview(browser, "previewing it after Excel has dropped its zeros", without_zeros, "5,000 0 0 0 0 0")
+    with timed("restoring a backup over it"):
+        Tab(browser, "/setup").restore(empty_book())
