@@ -134,8 +134,9 @@ doesn't rule out a panic. The claims are in the files that are named, in site/sr
 
 No proof covers these, for any of the rules:
 
-- What a form hands to the rules, and anything that a screen draws or adds up, such as the difference
-  that an unreversed sale makes to a bonus.
+- What a form hands to the rules, whether its record has changed since it was opened, and
+  anything that a screen draws or adds up, such as the difference that an unreversed sale makes to a
+  bonus.
 - That the book is written to storage or a backup in full, and reads back the same.
 - A statement's words, the dates and headings of its lines, and which months are open.
 
@@ -161,9 +162,8 @@ The rules:
   the team on every day since. A move or an appointment never changes who led before the day that it
   starts. (commission, roster, history)
 - **Adding a move or an appointment and then removing it leaves the teams as they were.** So does one
-  that's refused. No other change to agents or teams alters or loses an entry, though a restore brings
-  the backup's own. That earnings are then as they were, and that an entry for a free day is accepted,
-  is only tested. (roster)
+  that's refused. Nothing alters or loses an entry, except removing one or restoring a backup. That
+  earnings are as they were too, and that an entry for a free day is accepted, is only tested. (roster)
 - **Statements give each agent all that they've earned, and no more.** In every draft, and every month
   as it's paid, an agent's pay so far, less any shortfall that's carried forward, is what they've
   earned after reversals. Their lines for each commission, portion, bonus and reversal add up to its

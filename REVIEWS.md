@@ -1,5 +1,9 @@
 # Reviews
 
+Each says what was so at its own commit. Bugs 1, 2, 4 and 5 have been fixed since, and bug 3 is open.
+Of the owner's points, an account that Excel has changed and a restore after another tab's change are
+now refused.
+
 ## 9 January 2027, at b3903c5
 
 I drove the built site in Chromium. Each case starts from the small book on 1 March 2027, and

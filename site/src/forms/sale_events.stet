@@ -28,7 +28,7 @@ pub view InstallForm(id: SaleId, sale: Sale, on.close) {
 
   fn save() {
     installed = @day else fail Refusal.no_day
-    await record(id, @opened_with, register => register.install(id, installed, office.today))
+    await record(id, @opened_with, it => it.install(id, installed, office.today))
     toasts.show("Installation recorded.", kind: :success)
     on.close()
   }
@@ -52,7 +52,7 @@ pub view ReturnForm(id: SaleId, sale: Sale, on.close) {
 
   fn save() {
     returned = @day else fail Refusal.no_day
-    await record(id, @opened_with, register => register.record_return(id, returned, @reason, office.today))
+    await record(id, @opened_with, it => it.record_return(id, returned, @reason, office.today))
     toasts.show("Cancellation recorded.")
     on.close()
   }
