@@ -24,11 +24,13 @@ import ./rules/sheet
 
 pub fn day(text: Str) -> Day { Date.parse(text) else panic("no such day") }
 
+pub const today = day("2027-03-01")
+
 fn sell(edit book: Book, customer: Str, sellers: [(AgentId, Percent)], sold: Str, installed: Str) {
   usual = details_of(sale_by(sellers, day(sold)))
   installed_on = if installed.is_empty() { none } else { some(day(installed)) }
   details = SaleDetails { ..usual, customer, place: "Bondo", installed_on }
-  _ = book.register.save_sale(none, details, day("2027-03-01"))
+  _ = book.register.save_sale(none, details, today)
 }
 
 pub fn small_book() -> Book {
@@ -42,7 +44,7 @@ pub fn small_book() -> Book {
     book.pay(book.drafts(pay_day)[0], "", pay_day)
   }
 
-  book.register.record_return(SaleId(4), day("2027-02-20"), "Moved away", day("2027-03-01"))
+  book.register.record_return(SaleId(4), day("2027-02-20"), "Moved away", today)
   sell(edit book, "Akinyi", [(david, 100)], "2027-02-25", "")
   book
 }
@@ -58,13 +60,12 @@ pub fn all_standing() -> Book {
 pub fn give_number(edit book: Book, sale: Int, account: Str) {
   known = copy book.register.sales[SaleId(sale)]
   details = SaleDetails { ..details_of(known), account, phone: known.phone, place: known.place }
-  _ = book.register.save_sale(SaleId(sale), details, day("2027-03-01"))
+  _ = book.register.save_sale(SaleId(sale), details, today)
 }
 
 // February is paid, with Brian 401 short, and he sells and installs a lantern on 1 March.
 pub fn after_shortfall() -> Book {
   var book = small_book()
-  today = day("2027-03-01")
   book.pay(book.drafts(today)[0], "", today)
   sell(edit book, "Zawadi", [(brian, 100)], "2027-03-01", "2027-03-01")
   book
@@ -79,10 +80,15 @@ pub const february_file = """
   """
 
 // Previews a file and confirms it, and returns the preview.
-pub fn import_into(edit book: Book, text: Str, ticks: [Int] = []) -> importing.Preview {
-  (rows, today) = (sheet.read(text).rows, day("2027-03-01"))
-  shown = importing.preview(book, "accounts.csv", rows, Set.of(ticks), today)
-  importing.confirm(edit book, "accounts.csv", rows, Set.of(ticks), shown, today)
+pub fn import_into(
+  edit book: Book,
+  text: Str,
+  ticks: [Int] = [],
+  on: Day = today,
+) -> importing.Preview {
+  rows = sheet.read(text).rows
+  shown = importing.preview(book, "accounts.csv", rows, Set.of(ticks), on)
+  importing.confirm(edit book, "accounts.csv", rows, Set.of(ticks), shown, on)
   shown
 }
 
@@ -96,11 +102,17 @@ pub fn after_import() -> Book {
   book
 }
 
-pub fn open_with(book: Book?, address: Str) -> BrowserTab {
+// Opens the office's own book, whatever that holds, in place of the sample.
+pub fn open_own(address: Str) -> BrowserTab {
   tab = open_blank_tab()
   tab.store(:local, "shows-sample", "false")
   tab.visit(address)
-  if book is some(saved) { tab.store_file("books/own", json.encode(saved).bytes) }
+  tab
+}
+
+pub fn open_with(book: Book?, address: Str) -> BrowserTab {
+  tab = open_own(address)
+  if book is some(saved) { store(tab, json.encode(saved)) }
   tab.reload()
   tab
 }
@@ -111,13 +123,19 @@ pub fn open_empty(address: Str) -> BrowserTab { open_with(none, address) }
 // A row that names an agent begins with the initial in their avatar.
 pub fn rows(tab: BrowserTab) -> List<Text> { tab.texts(css("tbody tr")) }
 
-pub fn stored(tab: BrowserTab) -> Book {
-  json.decode<Book>(tab.stored_file("books/own")?.text() else "")
-}
+// This isn't taken from drawer.stet, so that a new name there, which would lose every office's
+// book, fails the tests.
+const book_file = "books/own"
+
+// The page hears this as another tab's save.
+pub fn store(tab: BrowserTab, contents: [u8]) { tab.store_file(book_file, contents) }
+
+pub fn stored_text(tab: BrowserTab) -> Text? { tab.stored_file(book_file)?.text() }
+pub fn stored(tab: BrowserTab) -> Book { json.decode<Book>(stored_text(tab) else "") }
 
 // What the stored book pays Amina, Brian, Chebet and David for February. A shortfall is negative.
 pub fn february_pay(tab: BrowserTab) -> List<Int> {
-  draft = stored(tab).drafts(day("2027-03-01"))[0]
+  draft = stored(tab).drafts(today)[0]
   [amina, brian, chebet, david].map(
     agent => draft.statement_for(agent).map(it => it.payout() + it.carried_forward()) else 0
   )

@@ -1,6 +1,5 @@
-import json
 import test_tabs { BrowserTab, css, open_tab }
-import ./desk { open_small }
+import ./desk { open_small, store, stored, stored_text }
 
 with test_tabs
 
@@ -42,9 +41,9 @@ test "a tab whose save once failed doesn't undo a month that another tab has pai
 test "a yes that's given after the book has become unreadable doesn't save an empty one over it" {
   tab = open_small("/setup")
   tab.click("Retire Lantern")
-  tab.store_file("books/own", "from a newer page".bytes)
+  store(tab, "from a newer page")
   tab.click("Stop selling")
-  expect tab.stored_file("books/own")?.text() == "from a newer page"
+  expect stored_text(tab) == "from a newer page"
 }
 
 data Deed { tab: Size, is_pay: Bool = false, is_storage_full: Bool = false }
@@ -83,9 +82,8 @@ test "whatever two tabs do, just the changes that they accept are in the stored 
     }
 
     tab.set_storage_full(false)
-    stored = json.decode<Book>(tab.stored_file("books/own")?.text() else "")
-    expect stored.register.roster.agents.map((_, agent) => agent.phone) == phones
-    expect stored.paid.size == if is_paid { 4 } else { 3 }
+    expect stored(tab).register.roster.agents.map((_, agent) => agent.phone) == phones
+    expect stored(tab).paid.size == if is_paid { 4 } else { 3 }
   }
 }
 
@@ -104,10 +102,10 @@ test "no form saves over a change that was made after it opened, until it's open
   for tab in [late, early] { tab.click(editor.opener) }
   early.type(editor.field, "777")
   expect is_accepted(early, editor.accept)
-  stored = early.stored_file("books/own")
+  before = stored_text(early)
 
   expect not is_accepted(late, editor.accept)
-  expect late.stored_file("books/own") == stored
+  expect stored_text(late) == before
   late.click(if editor == :team { "Rename 777" } else { editor.opener })
   expect late.value(editor.field) == "777" and is_accepted(late, editor.accept)
 }

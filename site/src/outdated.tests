@@ -2,7 +2,8 @@
 import json
 import test_tabs { BrowserTab, css, open_tab }
 import ./desk {
-  after_import, choose, day, february_file, give_number, open_small, small_book, stored,
+  after_import, choose, day, february_file, give_number, open_small, small_book, store, stored,
+  stored_text, today,
 }
 import ./rules/book { Book }
 import ./rules/fixtures { brian, chebet, lake, rift }
@@ -67,7 +68,6 @@ fn accept(tab: BrowserTab, button: Str) -> List<Text> {
 
 // What the office has entered or agreed to.
 fn carry_out(edit book: Book, task: Task) {
-  today = day("2027-03-01")
   match task {
     :install => book.register.install(SaleId(6), today, today)
     :cancel => book.register.record_return(SaleId(6), today, "", today)
@@ -97,7 +97,7 @@ table Meanwhile         | record: Record? {
 
 fn after(meanwhile: Meanwhile) -> Book {
   var book = small_book()
-  (start, today) = (day("2026-01-01"), day("2027-03-01"))
+  start = day("2026-01-01")
   visit = Visit { on: day("2027-02-01"), is_at_risk: false, note: "" }
   match meanwhile {
     :nothing => {}
@@ -136,7 +136,7 @@ test "it's refused just when its own record has changed, and otherwise both chan
   (task, meanwhile) = (each(Task.all), each(Meanwhile.all))
   tab = begin(task)
   var expected = after(meanwhile)
-  tab.store_file("books/own", json.encode(expected).bytes)
+  store(tab, json.encode(expected))
   said = accept(tab, task.accept)
   if meanwhile.record is some(changed) and (task.record == changed or task.record == :whole_book) {
     expect said.size == 1 and said[0].contains("changed in another tab")
@@ -149,9 +149,9 @@ test "it's refused just when its own record has changed, and otherwise both chan
 }
 
 fn expect_refused(tab: BrowserTab, button: Str) {
-  before = tab.stored_file("books/own")
+  before = stored_text(tab)
   expect accept(tab, button).any(reason => reason.contains("changed in another tab"))
-  expect tab.stored_file("books/own") == before
+  expect stored_text(tab) == before
 }
 
 test "a sale isn't removed once another tab has recorded its installation" {
@@ -190,8 +190,8 @@ test "a backup isn't restored over an import that another tab has made since it 
 
 test "nor over a book that can't be read, if that has been replaced since it asked" {
   tab = open_small("/setup")
-  tab.store_file("books/own", "damaged".bytes)
+  store(tab, "damaged")
   offer(tab, json.encode(small_book()).bytes)
-  tab.store_file("books/own", each(Text("from a newer page"), json.encode(after_import())).bytes)
+  store(tab, each(Text("from a newer page"), json.encode(after_import())))
   expect_refused(tab, "Restore")
 }

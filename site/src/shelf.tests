@@ -1,5 +1,5 @@
-import test_tabs { BrowserTab, css, open_blank_tab }
-import ./desk { choose, february_file, rows, small_book }
+import test_tabs { css }
+import ./desk { choose, february_file, open_own, rows, small_book }
 
 // No tab hears of another's save in this drawer, so it's as if they all acted at the same instant.
 data SilentDrawer { held: List<u8> = json.encode(small_book()).into_bytes() }
@@ -15,13 +15,6 @@ SilentDrawer is Drawer {
 }
 
 with test_tabs, Drawer = SilentDrawer {}
-
-fn open_own(address: Str) -> BrowserTab {
-  tab = open_blank_tab()
-  tab.store(:local, "shows-sample", "false")
-  tab.visit(address)
-  tab
-}
 
 test "when two tabs save at once, the book gets both changes" {
   (paying, adding) = (open_own("/pay"), open_own("/teams"))

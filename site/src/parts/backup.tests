@@ -1,6 +1,6 @@
 import json
 import test_tabs { BrowserTab, css, open_tab }
-import ../desk { after_import, day, open_empty, open_small, rows, small_book }
+import ../desk { after_import, day, open_empty, open_small, rows, small_book, store, stored_text }
 
 with test_tabs
 
@@ -66,7 +66,7 @@ test "a backup whose paid statements have been edited is refused, and nothing is
   offer(tab, json.encode(small_book()).replace(before, after).bytes)
   tab.click("Restore")
   expect tab.is_visible("That file isn't a backup of a commission book, or it's damaged.")
-  expect tab.stored_file("books/own") is none
+  expect stored_text(tab) is none
 }
 
 test "a backup in which two sales share an account is refused" {
@@ -74,15 +74,15 @@ test "a backup in which two sales share an account is refused" {
   offer(tab, json.encode(after_import()).replace(`"007"`, each(`"A-7"`, `"a - 7"`)).bytes)
   tab.click("Restore")
   expect tab.is_visible("That file isn't a backup of a commission book, or it's damaged.")
-  expect tab.stored_file("books/own") is none
+  expect stored_text(tab) is none
 }
 
 test "a saved book that can't be read is left alone, and says so" {
   tab = open_empty("/teams")
-  tab.store_file("books/own", "damaged".bytes)
+  store(tab, "damaged")
   tab.reload()
   expect tab.is_visible("This book can't be read") and not tab.is_visible("Add a team")
-  expect tab.stored_file("books/own")?.text() == "damaged"
+  expect stored_text(tab) == "damaged"
 }
 
 test "a saved book that would be refused as a backup isn't paid from either" {
@@ -93,14 +93,14 @@ test "a saved book that would be refused as a backup isn't paid from either" {
   )
 
   tab = open_empty("/pay")
-  tab.store_file("books/own", json.encode(small_book()).replace(before, after).bytes)
+  store(tab, json.encode(small_book()).replace(before, after))
   tab.reload()
   expect tab.texts(css("h1")) == ["This book can't be read"]
 }
 
 test "a book that can't be read isn't called empty, and is downloaded before a backup replaces it" {
   tab = open_empty("/sales")
-  tab.store_file("books/own", "damaged".bytes)
+  store(tab, "damaged")
   offer(tab, json.encode(small_book()).bytes)
   expect tab.is_visible(
     "It has 6 sales and 3 paid months. It replaces the book that can't be read, which may have later paid statements. A copy of that is downloaded first."
@@ -129,7 +129,7 @@ test "what's done in the sample stays out of one's own book, and can be reset" {
 test "a book that was paid by the old rule opens as it was, and its next statement makes it up" {
   tab = open_empty("/setup")
   if each("saved", "backup") == "saved" {
-    tab.store_file("books/own", old_rule_book)
+    store(tab, old_rule_book)
   } else {
     offer(tab, old_rule_book)
     tab.click("Restore")
@@ -163,7 +163,7 @@ test "once the difference from the old rule is paid, the book is sound and it is
 test "a book from before imports could be undone opens as it was, and offers no undo" {
   tab = open_empty("/setup")
   if each("saved", "backup") == "saved" {
-    tab.store_file("books/own", before_undo_book)
+    store(tab, before_undo_book)
   } else {
     offer(tab, before_undo_book)
     tab.click("Restore")

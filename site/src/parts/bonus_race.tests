@@ -1,5 +1,5 @@
 import test_tabs { css }
-import ../desk { day, open_with, small_book }
+import ../desk { open_with, small_book, today }
 import ../rules/bonus { Tier }
 import ../rules/fixtures { chebet, david, details_of, sale_by }
 import ../rules/sale { SaleId }
@@ -8,7 +8,6 @@ with test_tabs
 
 test "agents are ranked by this month's kits, with what the next tier needs" {
   var book = small_book()
-  today = day("2027-03-01")
   book.set_tiers(today.year_month(), [Tier { kits: 1, bonus: 500 }, Tier { kits: 2, bonus: 800 }])
   for sale in [sale_by([(david, 100)], today), sale_by([(david, 40), (chebet, 60)], today)] {
     _ = book.register.save_sale(none, details_of(sale), today)
@@ -27,7 +26,6 @@ test "agents are ranked by this month's kits, with what the next tier needs" {
 
 test "a reversed kit is out of the race, and has to be made up" {
   var book = small_book()
-  today = day("2027-03-01")
   for _ in 0..3 {
     _ = book.register.save_sale(none, details_of(sale_by([(david, 100)], today)), today)
   }

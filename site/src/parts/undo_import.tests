@@ -1,5 +1,5 @@
 import test_tabs { BrowserTab, css, open_tab, wait }
-import ../desk { after_import, choose, day, open_small, open_with, rows, small_book, stored }
+import ../desk { after_import, choose, open_small, open_with, rows, small_book, stored, today }
 import ../rules/refusal { Refusal }
 
 with test_tabs
@@ -242,7 +242,7 @@ test "on a full device nothing is undone, and it can be once there's room" {
 
 test "days later, and after a pay day, the offer names the import's day and leaves that month" {
   var book = after_import()
-  book.pay(book.drafts(day("2027-03-01"))[0], "", day("2027-03-01"))
+  book.pay(book.drafts(today)[0], "", today)
   tab = open_with(book, "/sales")
   tab.close()
   wait(72h)

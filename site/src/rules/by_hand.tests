@@ -1,10 +1,10 @@
 // Generated files, imported into generated books, beside a clerk who types each row into the forms.
 // The clerk follows README.md, and shares only the forms' own checks with the import.
 import json
+import ../desk { import_into }
 import ./book { Book }
 import ./dates { Day, days_after }
 import ./fixtures { amina, brian, details_of, lantern, on, open_register, year_end }
-import ./importing
 import ./register { Register, SaleDetails, records_of, tamper }
 import ./sale { Kit, Sale, SaleId, Share }
 import ./sheet { Column }
@@ -226,13 +226,6 @@ fn typed_by_hand(start: Register, lines: [Line]) -> Register {
   register
 }
 
-fn import_file(edit book: Book, text: Str, ticks: [Int]) -> importing.Preview {
-  rows = sheet.read(text).rows
-  shown = importing.preview(book, "accounts.csv", rows, Set.of(ticks), year_end)
-  importing.confirm(edit book, "accounts.csv", rows, Set.of(ticks), shown, year_end)
-  shown
-}
-
 // Longer files would have little but rows that share an account.
 type Lines = List<Line> where it.size <= 6
 
@@ -247,11 +240,11 @@ test "an import leaves the records that typing it would, and again it changes no
   lines = drawn.map(line => line.completed())
   var book = book_after(history)
   expected = typed_by_hand(book.register, lines)
-  _ = import_file(edit book, file_of(lines), ticks_in(lines))
+  _ = import_into(edit book, file_of(lines), ticks: ticks_in(lines), on: year_end)
   expect records_of(book.register) == expected and book.is_sound()
 
   once = copy book
-  again = import_file(edit book, file_of(lines), [])
+  again = import_into(edit book, file_of(lines), on: year_end)
   expect book == once and again.months.all(it => it.changes.is_empty())
 }
 
@@ -263,7 +256,12 @@ test "the cells that change in a book are just those that the preview showed" (
   var book = book_after(history)
   var expected = cells_of(book.register)
   var next_id = book.register.sales.size + book.register.removed.size
-  for outcome in import_file(edit book, file_of(lines), ticks_in(lines)).outcomes {
+  for outcome in import_into(
+    edit book,
+    file_of(lines),
+    ticks: ticks_in(lines),
+    on: year_end,
+  ).outcomes {
     is_ticked = outcome.kind == :correction and lines[outcome.row - 2].is_ticked
     if outcome.problem != "" and not is_ticked { continue }
     if outcome.kind == :new { next_id += 1 }
@@ -301,7 +299,7 @@ test "the pay that a preview doesn't list stays as it was, and the rest becomes 
   }
 
   var owed = figures_of(book)
-  for month in import_file(edit book, file_of(lines), ticks_in(lines)).months {
+  for month in import_into(edit book, file_of(lines), ticks: ticks_in(lines), on: year_end).months {
     for change in month.changes {
       key = "{month.month} {change.name}"
       expect (owed.get(key) else (0, 0)) == (change.before.pay, change.before.shortfall)
@@ -329,7 +327,7 @@ test "importing a download changes nothing, even with every row ticked" (history
   var book = book_after(history)
   before = copy book
   ticks = List.filled_by(book.register.sales.size, at => at + 2)
-  shown = import_file(edit book, sheet.write(book.register), ticks)
+  shown = import_into(edit book, sheet.write(book.register), ticks: ticks, on: year_end)
   expect book == before
   expect shown.outcomes.map(it => it.kind == :unchanged)
     == book.register.sales.map((_, sale) => sale.account != "")
@@ -348,11 +346,16 @@ test "an import that's undone straight away leaves every sale and statement as i
   paid_months: Wait,
 ) {
   var book = book_after(history)
-  _ = import_file(edit book, file_of(first.map(line => line.completed())), ticks_in(first))
+  _ = import_into(
+    edit book,
+    file_of(first.map(line => line.completed())),
+    ticks: ticks_in(first),
+    on: year_end,
+  )
   pay_months(edit book, paid_months)
   before = copy book
   text = file_of(second.map(line => line.completed()))
-  shown = import_file(edit book, text, ticks_in(second))
+  shown = import_into(edit book, text, ticks: ticks_in(second), on: year_end)
   if book == before { return }
 
   book = json.decode<Book>(json.encode(book))
@@ -365,7 +368,7 @@ test "an import that's undone straight away leaves every sale and statement as i
   book.register.undo_import(last)
   expect book.register.sales.keys() == was.keys() and book.register.sales == was
   expect book.drafts(year_end) == before.drafts(year_end) and book.is_sound()
-  expect import_file(edit book, text, ticks_in(second)) == shown
+  expect import_into(edit book, text, ticks: ticks_in(second), on: year_end) == shown
 }
 
 fn is_about_sales(step: Step) -> Bool {
@@ -387,7 +390,12 @@ test "a later undo is refused if a sale has changed, and otherwise it's as if th
 ) {
   var book = book_after(history)
   var without = copy book
-  _ = import_file(edit book, file_of(drawn.map(line => line.completed())), ticks_in(drawn))
+  _ = import_into(
+    edit book,
+    file_of(drawn.map(line => line.completed())),
+    ticks: ticks_in(drawn),
+    on: year_end,
+  )
   last = copy book.register.last_import else return
   imported = copy book.register.sales
   var has_changed = false

@@ -1,9 +1,7 @@
-import ../desk { after_import, day, february_file, give_number, import_into, small_book }
+import ../desk { after_import, day, february_file, give_number, import_into, small_book, today }
 import ./fixtures { amina, brian, chebet, details_of, lantern, open_register, rift, sale_by }
 import ./plan { Change }
 import ./sale { Kit, SaleId, Visit }
-
-fn today() -> Date { day("2027-03-01") }
 
 fn pay_in(month: Month) -> List<(Text, Int, Int)> {
   month.changes.map(it => (it.name, it.before.pay, it.after.pay))
@@ -11,7 +9,7 @@ fn pay_in(month: Month) -> List<(Text, Int, Int)> {
 
 // What an agent's lines come to in each open month.
 fn nets(book: Book, agent: AgentId) -> List<Int> {
-  book.drafts(today()).map(draft => draft.statement_for(agent)?.net() else 0)
+  book.drafts(today).map(draft => draft.statement_for(agent)?.net() else 0)
 }
 
 test "a file adds two sales and updates one, and finds them unchanged the second time" {
@@ -22,7 +20,7 @@ test "a file adds two sales and updates one, and finds them unchanged the second
     == [(2, :updated, SaleId(6)), (3, :new, none), (4, :new, none)]
   expect pay_in(shown.months[0])
     == [("Amina", 50, 210), ("Brian", 0, 1201), ("Chebet", 0, 440), ("David", 0, 1001)]
-  expect book.register.sales.size == 8 and book.drafts(today())[0].total() == 2852
+  expect book.register.sales.size == 8 and book.drafts(today)[0].total() == 2852
 
   once = copy book
   expect import_into(edit book, text).outcomes.map(it => it.kind)
@@ -38,7 +36,7 @@ test "a sale in a paid month is on the next statement, under the leader of its d
     "Account,Customer,Kit,Sold by,Sold on,Installed on\nA-9,Baraka,Lantern,Brian,20/1/2027,21/1/2027",
   )
   expect book.paid == small_book().paid
-  february = book.drafts(today())[0]
+  february = book.drafts(today)[0]
   expect [amina, brian, chebet].map(it => february.statement_for(it)?.payout() else 0)
     == [150, 1500, 0]
 }
@@ -47,14 +45,14 @@ test "a file's cancellations cost a bonus in the order of their dates" {
   var book = Book(open_register())
   for sale in 1..=4 {
     details = details_of(sale_by([(brian, 100)], day("2027-01-0{3 + sale}")))
-    _ = book.register.save_sale(none, details, today())
+    _ = book.register.save_sale(none, details, today)
     give_number(edit book, sale, "B-{sale}")
   }
 
-  book.pay(book.drafts(today())[0], "", today())
+  book.pay(book.drafts(today)[0], "", today)
   _ = import_into(edit book, "Account,Cancelled on\nB-1,1/3/2027\nB-2,12/2/2027")
   expect nets(book, brian) == [-1001, -1901]
-  march = book.drafts(today())[1].statement_for(brian)?.lines else []
+  march = book.drafts(today)[1].statement_for(brian)?.lines else []
   expect march.map(it => (it.wording.title, it.entry.amount)) == [
     ("Wanjiru (B-1): installation reversed", -1001),
     ("Wanjiru (B-1): January 2027 bonus reversed", -900),
@@ -96,35 +94,35 @@ type Meanwhile = paid | terms | numbered | installed | bonus_kit
 test "nothing is saved if the book has changed so that the preview is no longer right" {
   var book = small_book()
   rows = sheet.read(february_file).rows
-  shown = preview(book, "accounts.csv", rows, Set(), today())
+  shown = preview(book, "accounts.csv", rows, Set(), today)
   match each(Meanwhile.all) {
-    :paid => book.pay(book.drafts(today())[0], "", today())
+    :paid => book.pay(book.drafts(today)[0], "", today)
     :terms => book.register.save_kit("Lantern", Kit { ..lantern(), at_stay: 1 })
     :numbered => give_number(edit book, 1, "A-7")
-    :installed => book.register.install(SaleId(6), day("2027-02-27"), today())
+    :installed => book.register.install(SaleId(6), day("2027-02-27"), today)
     :bonus_kit => book.register.forget_return(SaleId(4))
   }
 
   before = copy book
-  expect confirm(edit book, "accounts.csv", rows, Set(), shown, today()) fails :preview_outdated
+  expect confirm(edit book, "accounts.csv", rows, Set(), shown, today) fails :preview_outdated
   expect book == before
 }
 
 test "a change that leaves the preview right is kept, and doesn't stop the import" {
   var book = small_book()
   rows = sheet.read(february_file).rows
-  shown = preview(book, "accounts.csv", rows, Set(), today())
-  book.register.record_visit(SaleId(3), Visit { on: today(), is_at_risk: true, note: "" }, today())
-  confirm(edit book, "accounts.csv", rows, Set(), shown, today())
+  shown = preview(book, "accounts.csv", rows, Set(), today)
+  book.register.record_visit(SaleId(3), Visit { on: today, is_at_risk: true, note: "" }, today)
+  confirm(edit book, "accounts.csv", rows, Set(), shown, today)
   expect book.register.sales.size == 8 and book.register.sales[SaleId(3)].visits.size == 1
 }
 
 test "a tick is dropped if its row now offers another correction" {
   var book = after_import()
   rows = sheet.read("Account,Customer\nA-6,Achieng\nA-7,Grace").rows
-  shown = preview(book, "accounts.csv", rows, Set(), today())
+  shown = preview(book, "accounts.csv", rows, Set(), today)
   _ = import_into(edit book, "Account,Customer\nA-7,Grace Ouma", ticks: [2])
-  fresh = preview(book, "accounts.csv", rows, Set(), today())
+  fresh = preview(book, "accounts.csv", rows, Set(), today)
   expect ticks_kept(Set.of([2, 3]), shown.outcomes, fresh.outcomes) == Set.of([2])
 }
 

@@ -1,9 +1,7 @@
-import ../desk { day, give_number, small_book }
+import ../desk { day, give_number, small_book, today }
 import ./fixtures { lantern }
 import ./refusal { Refusal }
 import ./sale { Visit }
-
-fn today() -> Date { day("2027-03-01") }
 
 // The small book's sales, numbered A-1 to A-6.
 fn numbered() -> Register {
@@ -13,11 +11,11 @@ fn numbered() -> Register {
 }
 
 fn steps_for(text: Str, register: Register) -> List<Step> {
-  steps(sheet.read(text).rows, register, today())
+  steps(sheet.read(text).rows, register, today)
 }
 
 fn after(text: Str, take register: Register, ticks: [Int] = []) -> Register {
-  register.save_together("accounts.csv", saves(steps_for(text, register), Set.of(ticks)), today())
+  register.save_together("accounts.csv", saves(steps_for(text, register), Set.of(ticks)), today)
   register
 }
 
@@ -53,7 +51,7 @@ test "a sale keeps its visits, and its retired kit's terms until it's corrected 
   radio = Kit { ..lantern(), name: "Radio", at_installation: 70 }
   register.save_kit(none, radio)
   register.remove_kit("Lantern")
-  register.record_visit(SaleId(3), Visit { on: today(), is_at_risk: true, note: "" }, today())
+  register.record_visit(SaleId(3), Visit { on: today, is_at_risk: true, note: "" }, today)
   text = "Account,Kit,Phone\nA-2,Lantern,0711\nA-3,radio,0722"
   expect steps_for(text, register).map(it => it.outcome.terms) == [none, radio]
   expect after(text, register).sales[SaleId(3)].kit == lantern()

@@ -1,5 +1,5 @@
 import test_tabs { css }
-import ../desk { after_shortfall, day, give_number, open_small, open_with, small_book }
+import ../desk { after_shortfall, give_number, open_small, open_with, small_book, today }
 import ../rules/sale { SaleId }
 
 with test_tabs
@@ -28,7 +28,7 @@ test "the figure at the head of a statement is its pay, after the shortfall that
 
 test "every statement's head, its last sum and the payment list agree, whether it's paid or not" {
   book = after_shortfall()
-  payroll = each(book.paid.map(run => run.payroll) + book.drafts(day("2027-03-01")))
+  payroll = each(book.paid.map(run => run.payroll) + book.drafts(today))
   tab = open_with(book, "/")
   var expected = List<Text>()
   for statement in payroll.statements {
