@@ -140,18 +140,3 @@ pub fn february_pay(tab: BrowserTab) -> List<Int> {
     agent => draft.statement_for(agent).map(it => it.payout() + it.carried_forward()) else 0
   )
 }
-
-// Chooses a file on the import's screen.
-pub fn choose(tab: BrowserTab, contents: [u8], name: Str = "accounts.csv") {
-  tab.add_file(name, "text/csv", contents)
-  tab.click("Choose a file")
-  tab.type(css("input[type=file]"), name)
-}
-
-// Presses keys in a date field, from its first part, which is the month. Unlike `type`, this can
-// leave a date that's impossible or half typed. It needs Chromium.
-pub fn press_date(tab: BrowserTab, field: Str, keys: Str) {
-  tab.focus(css("dialog button", text: "Close"))
-  tab.focus(field)
-  for key in keys.words() { tab.press(key) }
-}

@@ -1,5 +1,6 @@
 import test_tabs { BrowserTab, css, open_tab }
 import ./desk { open_small, store, stored, stored_text }
+import ./page_steps { Reply, answer, fill_in }
 
 with test_tabs
 
@@ -52,14 +53,6 @@ fn any_deed(tab: Size) -> Deed {
   Deed { tab, is_pay: each(false, true), is_storage_full: each(false, true) }
 }
 
-// Returns whether the form closed, which is how the page says that a change has been made.
-fn is_accepted(tab: BrowserTab, button: Str) -> Bool {
-  tab.click(button)
-  if tab.count(css("dialog[open]")) == 0 { return true }
-  tab.click("Close")
-  false
-}
-
 test "whatever two tabs do, just the changes that they accept are in the stored book" {
   set_time_limit(120s)
   deeds = [any_deed(0), any_deed(each(0, 1)), Deed { tab: 0 }, Deed { tab: 1 }]
@@ -68,17 +61,23 @@ test "whatever two tabs do, just the changes that they accept are in the stored 
   for at, deed in deeds {
     tab = tabs[deed.tab]
     tab.set_storage_full(deed.is_storage_full)
+    reply: Reply = if deed.is_storage_full {
+      :refused(Refusal.not_saved.sentence())
+    } else {
+      :accepted
+    }
+
     if deed.is_pay and not is_paid {
       tab.click("Pay")
       tab.click("Pay February")
-      is_paid = is_accepted(tab, "Mark as paid")
-      expect is_paid == not deed.is_storage_full
+      expect answer(tab, "Mark as paid") == reply
+      is_paid = not deed.is_storage_full
+      if not is_paid { tab.click("Close") }
       tab.back()
     } else {
-      tab.click("Edit")
-      tab.type("M-Pesa phone", "070{at}")
-      expect is_accepted(tab, "Save agent") == not deed.is_storage_full
-      if not deed.is_storage_full { phones[deed.tab] = "070{at}" }
+      fill_in(tab, "Edit", [("M-Pesa phone", "070{at}")])
+      expect answer(tab, "Save agent") == reply
+      if deed.is_storage_full { tab.click("Close") } else { phones[deed.tab] = "070{at}" }
     }
 
     tab.set_storage_full(false)
@@ -101,11 +100,10 @@ test "no form saves over a change that was made after it opened, until it's open
   (late, early) = (open_small(editor.address), open_tab(editor.address))
   for tab in [late, early] { tab.click(editor.opener) }
   early.type(editor.field, "777")
-  expect is_accepted(early, editor.accept)
-  before = stored_text(early)
+  expect answer(early, editor.accept) == :accepted
 
-  expect not is_accepted(late, editor.accept)
-  expect stored_text(late) == before
+  expect answer(late, editor.accept) == :refused(Refusal.form_outdated.sentence())
+  late.click("Close")
   late.click(if editor == :team { "Rename 777" } else { editor.opener })
-  expect late.value(editor.field) == "777" and is_accepted(late, editor.accept)
+  expect late.value(editor.field) == "777" and answer(late, editor.accept) == :accepted
 }

@@ -2,9 +2,9 @@
 import json
 import test_tabs { BrowserTab, css, open_tab }
 import ./desk {
-  after_import, choose, day, february_file, give_number, open_small, small_book, store, stored,
-  stored_text, today,
+  after_import, day, february_file, give_number, open_small, small_book, store, stored, today,
 }
+import ./page_steps { answer, begin_lake_appointment, begin_move, choose_backup, choose_sheet }
 import ./rules/book { Book }
 import ./rules/fixtures { brian, chebet, lake, rift }
 import ./rules/sale { SaleId, Visit }
@@ -32,38 +32,20 @@ fn begin(task: Task) -> BrowserTab {
     :cancel => tab.click("Record cancellation")
     :remove_sale => for button in ["More", "Remove this sale"] { tab.click(button) }
     :undo_cancellation => tab.click("Undo cancellation")
-    :move => fill_in(tab, "Move to another team", "Team", "", "2027-02-15")
+    :move => begin_move(tab, "", "2027-02-15")
     :remove_move => tab.click("Remove Lake from 1 Jan 2026")
-    :appoint => fill_in(tab, "Change leader of Lake", "Leader", "", "2027-02-01")
+    :appoint => begin_lake_appointment(tab, "", "2027-02-01")
     :remove_appointment => {
       tab.click("Appointments in Lake")
       tab.click("Remove Amina to lead from 1 Jan 2026")
     }
     :restore => {
       tab.click("Download a backup")
-      offer(tab, tab.downloads()[0].body)
+      choose_backup(tab, tab.downloads()[0].body)
     }
   }
 
   tab
-}
-
-fn fill_in(tab: BrowserTab, opener: Str, field: Str, choice: Str, from: Str) {
-  tab.click(opener)
-  tab.type(field, choice)
-  tab.type("From", from)
-}
-
-fn offer(tab: BrowserTab, backup: [u8]) {
-  tab.add_file("backup.json", "application/json", backup)
-  tab.click("Restore a backup")
-  tab.type(css("input[type=file]"), "backup.json")
-}
-
-// Saves or says yes, and returns any refusal.
-fn accept(tab: BrowserTab, button: Str) -> List<Text> {
-  tab.click(css("dialog button", text: button))
-  tab.texts(css("dialog .alert, .toast[data-kind=error]"))
 }
 
 // What the office has entered or agreed to.
@@ -137,11 +119,10 @@ test "it's refused just when its own record has changed, and otherwise both chan
   tab = begin(task)
   var expected = after(meanwhile)
   store(tab, json.encode(expected))
-  said = accept(tab, task.accept)
   if meanwhile.record is some(changed) and (task.record == changed or task.record == :whole_book) {
-    expect said.size == 1 and said[0].contains("changed in another tab")
+    expect_refused(tab, task.accept)
   } else {
-    expect said == []
+    expect answer(tab, task.accept) == :accepted
     carry_out(edit expected, task)
   }
 
@@ -149,9 +130,7 @@ test "it's refused just when its own record has changed, and otherwise both chan
 }
 
 fn expect_refused(tab: BrowserTab, button: Str) {
-  before = stored_text(tab)
-  expect accept(tab, button).any(reason => reason.contains("changed in another tab"))
-  expect stored_text(tab) == before
+  expect answer(tab, button) is :refused(reason) and reason.contains("changed in another tab")
 }
 
 test "a sale isn't removed once another tab has recorded its installation" {
@@ -162,18 +141,18 @@ test "a sale isn't removed once another tab has recorded its installation" {
   expect tab.texts(css("h1")) == ["Akinyi Settling in"]
 
   for button in ["More", "Remove this sale"] { tab.click(button) }
-  tab.click(css("dialog button", text: "Remove"))
+  expect answer(tab, "Remove") == :accepted
   expect stored(tab).register.sales.size == 5
 }
 
 test "a move isn't removed once another tab has put a different one on its day" {
   tab = open_small("/agents/2")
-  fill_in(tab, "Move to another team", "Team", "", "2027-02-01")
+  begin_move(tab, "", "2027-02-01")
   tab.click("Save move")
   other = open_tab("/agents/2")
   for asking in [tab, other] { asking.click("Remove no team from 1 Feb 2027") }
-  expect accept(other, "Remove") == []
-  fill_in(other, "Move to another team", "Team", "2", "2027-02-01")
+  expect answer(other, "Remove") == :accepted
+  begin_move(other, "2", "2027-02-01")
   other.click("Save move")
   expect_refused(tab, "Remove")
   expect tab.texts(css(".moves li > div")) == ["From 1 Feb 2027: Rift", "From 1 Jan 2026: Lake"]
@@ -182,7 +161,7 @@ test "a move isn't removed once another tab has put a different one on its day" 
 test "a backup isn't restored over an import that another tab has made since it asked" {
   tab = begin(:restore)
   other = open_tab("/sales/import")
-  choose(other, february_file.bytes)
+  choose_sheet(other, february_file.bytes)
   other.click("Confirm import")
   expect_refused(tab, "Restore")
   expect stored(tab).register.sales.size == 8
@@ -191,7 +170,7 @@ test "a backup isn't restored over an import that another tab has made since it 
 test "nor over a book that can't be read, if that has been replaced since it asked" {
   tab = open_small("/setup")
   store(tab, "damaged")
-  offer(tab, json.encode(small_book()).bytes)
+  choose_backup(tab, json.encode(small_book()).bytes)
   store(tab, each(Text("from a newer page"), json.encode(after_import())))
   expect_refused(tab, "Restore")
 }

@@ -1,5 +1,6 @@
 import test_tabs { css }
-import ./desk { choose, february_file, open_own, rows, small_book }
+import ./desk { february_file, open_own, rows, small_book }
+import ./page_steps { choose_sheet }
 
 // No tab hears of another's save in this drawer, so it's as if they all acted at the same instant.
 data SilentDrawer { held: List<u8> = json.encode(small_book()).into_bytes() }
@@ -55,7 +56,7 @@ test "a removal doesn't lose an installation that's saved at the same instant" {
 
 test "an undo doesn't lose a cancellation that's saved at the same instant" {
   undoing = open_own("/sales/import")
-  choose(undoing, february_file.bytes)
+  choose_sheet(undoing, february_file.bytes)
   undoing.click("Confirm import")
   undoing.click("Undo import")
   cancelling = open_own("/sales/8")
@@ -75,7 +76,7 @@ test "an undo doesn't lose a cancellation that's saved at the same instant" {
 
 test "an undo keeps a month that's paid at the same instant" {
   undoing = open_own("/sales/import")
-  choose(undoing, february_file.bytes)
+  choose_sheet(undoing, february_file.bytes)
   undoing.click("Confirm import")
   undoing.click("Undo import")
   paying = open_own("/pay")

@@ -1,28 +1,10 @@
-import test_tabs { BrowserTab, css, open_tab, role }
-import ../desk {
-  february_pay, open_empty, open_small, open_with, press_date, rows, small_book, stored,
-}
+import test_tabs { BrowserTab, css, open_tab }
+import ../desk { february_pay, open_empty, open_small, open_with, rows, small_book, stored }
+import ../page_steps { add_seller, answer, begin_sale, press_date }
 import ../rules/fixtures { lantern, two_teams }
 import ../rules/sale { Kit, Sale, SaleId }
 
 with test_tabs
-
-fn add_seller(tab: BrowserTab, name: Str) {
-  tab.type("Sold by", name)
-  tab.click(role(:option, name))
-}
-
-fn begin_sale(customer: Str) -> BrowserTab {
-  tab = open_small("/sales")
-  tab.click("Record a sale")
-  tab.type("Customer", customer)
-  tab
-}
-
-fn refusal(tab: BrowserTab) -> List<Text> {
-  tab.click("Save sale")
-  tab.texts(css("dialog .alert"))
-}
 
 test "a sale shared three ways adds up to the shilling, and is still there after a reload" {
   tab = begin_sale("Zawadi")
@@ -42,20 +24,21 @@ test "a sale shared three ways adds up to the shilling, and is still there after
 
 test "each mistake is explained, and what was typed stays" {
   tab = begin_sale("")
-  expect refusal(tab) == ["Enter the customer's name."]
+  expect answer(tab, "Save sale") == :refused("Enter the customer's name.")
   tab.type("Customer", "Zawadi")
-  expect refusal(tab) == ["Choose who made the sale."]
+  expect answer(tab, "Save sale") == :refused("Choose who made the sale.")
   for name in ["David", "Brian"] { add_seller(tab, name) }
   tab.type("David's share", "70")
   expect tab.is_visible("The shares come to 120%.")
-  expect refusal(tab) == ["The shares have to add up to 100%, with each seller named once."]
+  expect answer(tab, "Save sale")
+    == :refused("The shares have to add up to 100%, with each seller named once.")
   tab.type("Brian's share", "30")
   tab.type("Sold on", "")
-  expect refusal(tab) == ["Enter the date."]
+  expect answer(tab, "Save sale") == :refused("Enter the date.")
   tab.type("Sold on", "2027-03-02")
-  expect refusal(tab) == ["That day hasn't come yet."]
+  expect answer(tab, "Save sale") == :refused("That day hasn't come yet.")
   tab.type("Sold on", "2027-02-27")
-  expect refusal(tab) == [] and tab.texts(css("h1")) == ["Zawadi To install"]
+  expect answer(tab, "Save sale") == :accepted and tab.texts(css("h1")) == ["Zawadi To install"]
 }
 
 test "a form that's closed half filled records nothing, and opens blank" {
@@ -88,8 +71,8 @@ test "a correction doesn't undo what another tab recorded meanwhile" {
   other = open_tab("/sales/6")
   other.click("Record installation")
   other.click("Save installation")
-  expect refusal(correcting)
-    == ["This has been changed in another tab. Close this form, and open it again."]
+  expect answer(correcting, "Save sale")
+    == :refused("This has been changed in another tab. Close this form, and open it again.")
   expect other.texts(css("h1")) == ["Akinyi Settling in"]
 }
 
@@ -123,7 +106,7 @@ test "an account number is shown on its sale's page, kept by a correction, and n
   tab.visit("/sales/3")
   tab.click("Correct")
   tab.type("Account number", "a-7")
-  expect refusal(tab) == ["Another sale already has that account number."]
+  expect answer(tab, "Save sale") == :refused("Another sale already has that account number.")
 }
 
 const installed_on = "Installed on, if it has been"
@@ -134,15 +117,15 @@ test "a seller who is typed but not picked stops the save, until they're picked 
   add_seller(tab, "David")
   tab.type("Sold by", "Chebet")
   if each("by Tab", "by a click") == "by Tab" { tab.press("tab") } else { tab.click("Phone") }
-  expect refusal(tab) == [
-    "“Chebet” is typed under Sold by, but hasn't been picked. Pick an agent from the list, or clear it.",
-  ]
+  expect answer(tab, "Save sale") == :refused(
+    "“Chebet” is typed under Sold by, but hasn't been picked. Pick an agent from the list, or clear it."
+  )
   expect stored(tab) == small_book()
 
   is_picked = each(true, false)
   if is_picked { add_seller(tab, "Chebet") } else { tab.type("Sold by", "") }
   tab.click("Phone")
-  expect refusal(tab) == []
+  expect answer(tab, "Save sale") == :accepted
   expect february_pay(tab)[2..] == if is_picked { [550, 501] } else { [0, 1001] }
 }
 
@@ -175,12 +158,12 @@ test "a sale is saved with just the sellers that its form shows, or else it's re
   tab.click("Phone")
   picked = two_teams().agents.map((_, it) => it.name).filter(it => tab.is_visible("Remove: {it}"))
   typed = Text(tab.value("Sold by").trim())
-  said = refusal(tab)
+  reply = answer(tab, "Save sale")
   if typed != "" or picked.is_empty() {
-    expect stored(tab) == small_book() and said.size == 1 and said[0].contains(typed)
+    expect stored(tab) == small_book() and reply is :refused(reason) and reason.contains(typed)
   } else {
     sellers = saved_sale(tab, is_new).shares.map(it => two_teams().agent_name(it.agent))
-    expect said == [] and sellers.sorted() == picked
+    expect reply == :accepted and sellers.sorted() == picked
   }
 }
 
@@ -194,7 +177,7 @@ test "an impossible installation date isn't saved as none after a click on Sold 
   expect stored(tab) == small_book() and february_pay(tab)[1] == -401
 
   press_date(tab, installed_on, erase_date)
-  expect refusal(tab) == []
+  expect answer(tab, "Save sale") == :accepted
   expect tab.texts(css("h1")) == [if is_new { "Zawadi To install" } else { "Njeri To install" }]
   expect february_pay(tab)[..2] == if is_new { [50, -401] } else { [-50, -1402] }
 }

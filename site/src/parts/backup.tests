@@ -1,6 +1,7 @@
 import json
-import test_tabs { BrowserTab, css, open_tab }
+import test_tabs { css, open_tab }
 import ../desk { after_import, day, open_empty, open_small, rows, small_book, store, stored_text }
+import ../page_steps { choose_backup }
 
 with test_tabs
 
@@ -11,12 +12,6 @@ const old_rule_book: [u8] = embed "old_rule_book.json"
 // The small book after an import and the removal of sale 8, from before an import could be undone.
 const before_undo_book: [u8] = embed "before_undo_book.json"
 
-fn offer(tab: BrowserTab, contents: [u8]) {
-  tab.add_file("backup.json", "application/json", contents)
-  tab.click("Restore a backup")
-  tab.type(css("input[type=file]"), "backup.json")
-}
-
 test "a backup carries the book to another browser" {
   first = open_small("/setup")
   first.click("Download a backup")
@@ -25,7 +20,7 @@ test "a backup carries the book to another browser" {
   other = open_tab("/setup", browser: "laptop")
   other.click("Open my own book")
   other.click("Setup")
-  offer(other, first.downloads()[0].body)
+  choose_backup(other, first.downloads()[0].body)
   expect other.is_visible(
     "It has 6 sales and 3 paid months. It replaces this book, which has 0 sales and 0 paid months."
   )
@@ -39,7 +34,7 @@ test "a backup from before a pay day can't unpay it" {
   tab.click("Pay February")
   tab.click("Mark as paid")
   tab.click("Setup")
-  offer(tab, json.encode(small_book()).bytes)
+  choose_backup(tab, json.encode(small_book()).bytes)
   tab.click("Restore")
   expect tab.has_text(
     css(".toast[data-kind=error]"),
@@ -51,7 +46,7 @@ test "a backup from before a pay day can't unpay it" {
 
 test "a file that isn't a backup is refused" {
   tab = open_empty("/setup")
-  offer(tab, each("Name,Phone", `{}`, `{"register":{"sales":7}}`).bytes)
+  choose_backup(tab, each("Name,Phone", `{}`, `{"register":{"sales":7}}`).bytes)
   expect tab.is_visible("That file isn't a backup of a commission book, or it's damaged.")
 }
 
@@ -63,7 +58,7 @@ test "a backup whose paid statements have been edited is refused, and nothing is
   )
 
   tab = open_empty("/setup")
-  offer(tab, json.encode(small_book()).replace(before, after).bytes)
+  choose_backup(tab, json.encode(small_book()).replace(before, after).bytes)
   tab.click("Restore")
   expect tab.is_visible("That file isn't a backup of a commission book, or it's damaged.")
   expect stored_text(tab) is none
@@ -71,7 +66,7 @@ test "a backup whose paid statements have been edited is refused, and nothing is
 
 test "a backup in which two sales share an account is refused" {
   tab = open_empty("/setup")
-  offer(tab, json.encode(after_import()).replace(`"007"`, each(`"A-7"`, `"a - 7"`)).bytes)
+  choose_backup(tab, json.encode(after_import()).replace(`"007"`, each(`"A-7"`, `"a - 7"`)).bytes)
   tab.click("Restore")
   expect tab.is_visible("That file isn't a backup of a commission book, or it's damaged.")
   expect stored_text(tab) is none
@@ -101,7 +96,7 @@ test "a saved book that would be refused as a backup isn't paid from either" {
 test "a book that can't be read isn't called empty, and is downloaded before a backup replaces it" {
   tab = open_empty("/sales")
   store(tab, "damaged")
-  offer(tab, json.encode(small_book()).bytes)
+  choose_backup(tab, json.encode(small_book()).bytes)
   expect tab.is_visible(
     "It has 6 sales and 3 paid months. It replaces the book that can't be read, which may have later paid statements. A copy of that is downloaded first."
   )
@@ -131,7 +126,7 @@ test "a book that was paid by the old rule opens as it was, and its next stateme
   if each("saved", "backup") == "saved" {
     store(tab, old_rule_book)
   } else {
-    offer(tab, old_rule_book)
+    choose_backup(tab, old_rule_book)
     tab.click("Restore")
   }
 
@@ -165,7 +160,7 @@ test "a book from before imports could be undone opens as it was, and offers no 
   if each("saved", "backup") == "saved" {
     store(tab, before_undo_book)
   } else {
-    offer(tab, before_undo_book)
+    choose_backup(tab, before_undo_book)
     tab.click("Restore")
   }
 

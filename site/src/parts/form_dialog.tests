@@ -1,6 +1,7 @@
 // An entry that doesn't read must never be taken for a blank, in any form.
-import test_tabs { BrowserTab, css, open_tab, role }
-import ../desk { day, open_small, press_date, small_book, stored }
+import test_tabs { BrowserTab, css, open_tab }
+import ../desk { day, open_small, small_book, stored }
+import ../page_steps { add_seller, answer, press_date }
 import ../rules/sale { SaleId }
 
 with test_tabs
@@ -32,23 +33,14 @@ fn begin(field: DateField, slip: Slip) -> BrowserTab {
   tab
 }
 
-// Returns whether it was saved, and if it wasn't, checks that nothing has changed.
-fn is_saved(tab: BrowserTab, accept: Str) -> Bool {
-  before = stored(tab)
-  tab.click(accept)
-  if tab.count(css("dialog[open]")) == 0 { return true }
-  expect stored(tab) == before
-  false
-}
-
 test "no form saves a date that's impossible or half typed, until it's mended" {
   set_time_limit(120s)
   field = each(DateField.all)
   tab = begin(field, each(Slip.all))
   tab.click(css("dialog h2"))
-  for _ in 0..2 { expect not is_saved(tab, field.accept) }
+  for _ in 0..2 { expect answer(tab, field.accept) != :accepted }
   press_date(tab, field.label, if field == :sale { "0 1 0 4 2 0 2 7" } else { "0 2 2 6 2 0 2 7" })
-  expect is_saved(tab, field.accept) and stored(tab) != small_book()
+  expect answer(tab, field.accept) == :accepted and stored(tab) != small_book()
 }
 
 // Ways for the sale's form to be drawn again.
@@ -60,9 +52,9 @@ test "whatever is done before saving, such an installation date is never saved a
   tab = begin(field, each(Slip.all))
   match each(Redraw.all) {
     :list_sellers => tab.click("Sold by")
-    :add_seller => add_chebet(tab)
+    :add_seller => add_seller(tab, "Chebet", searches: false)
     :drop_seller => {
-      add_chebet(tab)
+      add_seller(tab, "Chebet", searches: false)
       tab.click("Remove: Chebet")
     }
     :other_tab => {
@@ -74,20 +66,15 @@ test "whatever is done before saving, such an installation date is never saved a
   }
 
   tab.click("Phone")
-  expect not is_saved(tab, field.accept)
+  expect answer(tab, field.accept) != :accepted
   is_mended = field == :late_entry
   mending = if is_mended { "0 2 2 6 2 0 2 7" } else { "backspace tab backspace tab backspace" }
   press_date(tab, field.label, mending)
   tab.click("Sold by")
   tab.click("Phone")
-  expect is_saved(tab, field.accept)
+  expect answer(tab, field.accept) == :accepted
   expect stored(tab).register.sales[SaleId(if is_mended { 6 } else { 3 })].installed_on
     == if is_mended { some(day("2027-02-26")) } else { none }
-}
-
-fn add_chebet(tab: BrowserTab) {
-  tab.click("Sold by")
-  tab.click(role(:option, "Chebet"))
 }
 
 test "a tier whose figures don't read isn't dropped as a blank row" {
@@ -97,11 +84,10 @@ test "a tier whose figures don't read isn't dropped as a blank row" {
   tab.type("Kits for tier 1", "2.5")
   tab.type("Bonus for tier 1", "900/=")
   tab.click(each("Add a tier", "Remove tier 2"))
-  expect not is_saved(tab, "Save tiers")
-  expect tab.texts(css("dialog .alert"))
-    == ["“2.5” can't be used. Enter a whole number from 1 to 999."]
+  expect answer(tab, "Save tiers")
+    == :refused("“2.5” can't be used. Enter a whole number from 1 to 999.")
   tab.type("Kits for tier 1", "2")
   tab.type("Bonus for tier 1", "900")
-  expect is_saved(tab, "Save tiers")
+  expect answer(tab, "Save tiers") == :accepted
   expect tab.texts(css(".tiers li"))[0] == "From March 2027 2 kits KSh 900"
 }

@@ -1,5 +1,6 @@
 import test_tabs { BrowserTab, css, open_tab, wait }
-import ../desk { after_import, choose, open_small, open_with, rows, small_book, stored, today }
+import ../desk { after_import, open_small, open_with, rows, small_book, stored, today }
+import ../page_steps { Reply, answer, begin_move, fill_in, preview_sheet }
 import ../rules/refusal { Refusal }
 
 with test_tabs
@@ -11,20 +12,15 @@ const accounts = """
   007,Zawadi,Lantern,Brian,10/2/2027,10/2/2027
   """
 
-fn preview(tab: BrowserTab, name: Str, text: Str) {
-  tab.visit("/sales/import")
-  choose(tab, text.bytes, name: name)
-}
-
 fn imported() -> BrowserTab {
   tab = open_small("/sales")
-  preview(tab, "accounts.csv", accounts)
+  preview_sheet(tab, accounts)
   tab.click("Confirm import")
   tab
 }
 
 // What Sales says about the import that can be undone, if any.
-fn offer(tab: BrowserTab) -> List<Text> {
+fn undo_on_offer(tab: BrowserTab) -> List<Text> {
   tab.visit("/sales")
   tab.texts(css(".undo-import p")).map(text => Text(text.cut_text(" It can be").0))
 }
@@ -37,10 +33,10 @@ fn asks(tab: BrowserTab, counts: Str) -> Bool {
   tab.texts(css("dialog p")).any(text => text.starts_with(counts))
 }
 
-fn undo(tab: BrowserTab) {
+fn undo(tab: BrowserTab) -> Reply {
   tab.visit("/sales")
   tab.click("Undo import")
-  tab.click("Undo it")
+  answer(tab, "Undo it")
 }
 
 fn total(tab: BrowserTab, month: Str) -> Text? {
@@ -72,24 +68,25 @@ test "an import is offered after a reload, and once it's undone every screen rea
   set_time_limit(120s)
   tab = open_small("/sales")
   before = screens(tab)
-  expect offer(tab) == []
-  preview(tab, "accounts.csv", accounts)
+  expect undo_on_offer(tab) == []
+  preview_sheet(tab, accounts)
   tab.click("Confirm import")
   expect total(tab, "2027-02") == "KSh 2,852"
   tab.reload()
-  expect offer(tab) == offered and asks(tab, "2 sales will go, and 1 sale will be put back.")
+  expect undo_on_offer(tab) == offered
+    and asks(tab, "2 sales will go, and 1 sale will be put back.")
   expect tab.is_visible("Undo the import of accounts.csv?")
   tab.click("Cancel")
   expect stored(tab) == after_import() and rows(tab).size == 8
 
-  undo(tab)
+  expect undo(tab) == :accepted
   expect tab.is_visible("Import undone.") and not tab.is_visible("Undo import")
   expect rows(tab).size == 6
     and rows(tab)[0] == "Akinyi Bondo Lantern David 25 Feb 2027 To install –"
   expect total(tab, "2027-02") == "KSh 50" and brians(tab, "2027-02") == short("401")
   expect screens(tab) == before
 
-  preview(tab, "accounts.csv", accounts)
+  preview_sheet(tab, accounts)
   expect tab.texts(css(".stats dd")) == ["0", "0", "2", "1", "0", "0"]
 }
 
@@ -99,40 +96,36 @@ test "only the latest import is undone, and its sale gets its old kit and terms 
   tab.click("Change Lantern")
   tab.type("KSh at installation", "2000")
   tab.click("Save kit")
-  tab.click("Add a kit")
-  for (field, text) in [
+  fill_in(tab, "Add a kit", [
     ("Name", "Radio"),
     ("KSh at installation", "70"),
     ("KSh at the milestone", "80"),
-  ] {
-    tab.type(field, text)
-  }
-
+  ])
   tab.click("Save kit")
-  preview(tab, "second.csv", "Account,Kit,Cancelled on\nA-7,Radio,1/3/2027")
+  preview_sheet(tab, "Account,Kit,Cancelled on\nA-7,Radio,1/3/2027", name: "second.csv")
   tab.click("Correct row 2")
   tab.click("Confirm import")
-  expect offer(tab) == ["second.csv was imported on 1 March 2027."]
+  expect undo_on_offer(tab) == ["second.csv was imported on 1 March 2027."]
   expect asks(tab, "No sale will go, and 1 sale will be put back.")
   tab.click("Undo it")
 
   expect rows(tab).has("Ouma, Grace A-7 Lantern Brian, Chebet 3 Feb 2027 Settling in 1,101")
   expect stored(tab).register.sales == after_import().register.sales
   expect stored(tab).register.kits.map(kit => Int(kit.at_installation)) == [2000, 70]
-  expect offer(tab) == [] and rows(tab).size == 8 and total(tab, "2027-02") == "KSh 2,852"
+  expect undo_on_offer(tab) == [] and rows(tab).size == 8 and total(tab, "2027-02") == "KSh 2,852"
   expect total(tab, "2027-03") == "KSh 0" and not tab.has_text(css("tbody"), "carried on")
 }
 
 test "an undo takes back account numbers and cancellations, and restores a corrected one" {
   tab = open_small("/sales")
-  preview(
+  preview_sheet(
     tab,
-    "returns.csv",
     """
       Account,Customer,Kit,Sold on,Cancelled on
       A-4,Kamau,Lantern,6/1/2027,1/3/2027
       A-3,Njeri,Lantern,5/1/2027,10/2/2027
       """,
+    name: "returns.csv",
   )
   tab.click("Correct row 2")
   tab.click("Confirm import")
@@ -157,15 +150,13 @@ test "a new agent, a move and a cancelled preview leave the offer, and its undo 
   tab.type("Name", "Esther")
   tab.click("Save agent")
   tab.visit("/agents/2")
-  tab.click("Move to another team")
-  tab.type("Team", "2")
-  tab.type("From", "2027-02-01")
+  begin_move(tab, "2", "2027-02-01")
   tab.click("Save move")
-  preview(tab, "second.csv", "Account,Phone\nA-7,0711")
+  preview_sheet(tab, "Account,Phone\nA-7,0711", name: "second.csv")
   tab.click("Cancel")
-  expect offer(tab) == offered
+  expect undo_on_offer(tab) == offered
 
-  undo(tab)
+  expect undo(tab) == :accepted
   expect rows(tab).size == 6 and total(tab, "2027-02") == "KSh 50"
   for (agent, heading) in [(2, "Brian Member of Rift"), (5, "Esther In no team")] {
     tab.visit("/agents/{agent}")
@@ -178,11 +169,11 @@ test "a visit ends the offer, and removing that visit doesn't bring it back" {
   tab.visit("/sales/8")
   tab.click("Log a visit")
   tab.click("Save visit")
-  expect offer(tab) == []
+  expect undo_on_offer(tab) == []
   tab.visit("/sales/8")
   tab.click("Remove the visit on 1 Mar 2027")
   tab.click("Remove")
-  expect offer(tab) == [] and stored(tab).register.sales == after_import().register.sales
+  expect undo_on_offer(tab) == [] and stored(tab).register.sales == after_import().register.sales
 }
 
 test "a sale's form that's saved with nothing changed leaves the offer" {
@@ -190,11 +181,7 @@ test "a sale's form that's saved with nothing changed leaves the offer" {
   tab.visit("/sales/7")
   tab.click("Correct")
   tab.click("Save sale")
-  expect tab.count(css("dialog[open]")) == 0 and offer(tab) == offered
-}
-
-fn errors(tab: BrowserTab, refusal: Refusal) -> Int {
-  tab.texts(css(".toast[data-kind=error]")).count(text => text.contains(refusal.sentence()))
+  expect tab.count(css("dialog[open]")) == 0 and undo_on_offer(tab) == offered
 }
 
 test "a yes is refused, with the reason, once another tab has ended or replaced the offer" {
@@ -210,34 +197,34 @@ test "a yes is refused, with the reason, once another tab has ended or replaced 
       (Refusal.import_ended, 8)
     }
     "undoes" => {
-      undo(other)
+      expect undo(other) == :accepted
       (Refusal.import_ended, 6)
     }
     else => {
-      preview(other, "accounts.csv", "Account,Phone\nA-7,0711")
+      preview_sheet(other, "Account,Phone\nA-7,0711")
       other.click("Confirm import")
       (Refusal.import_replaced, 8)
     }
   }
 
   before = stored(other)
-  tab.click("Undo it")
-  expect errors(tab, refusal) == 1 and not tab.is_visible("Import undone.")
+  expect answer(tab, "Undo it") == :refused(refusal.sentence())
+    and not tab.is_visible("Import undone.")
   expect stored(tab) == before and rows(tab).size == count
 }
 
 test "on a full device nothing is undone, and it can be once there's room" {
   tab = imported()
   tab.set_storage_full(true)
-  undo(tab)
-  expect errors(tab, :not_saved) == 1 and not tab.is_visible("Import undone.")
+  expect undo(tab) == :refused(Refusal.not_saved.sentence())
+    and not tab.is_visible("Import undone.")
   expect rows(tab).size == 8 and tab.is_visible("Undo import") and stored(tab) == after_import()
 
   tab.set_storage_full(false)
   tab.click("Undo import")
   tab.click("Undo it")
   expect stored(tab).register.sales == small_book().register.sales
-  expect offer(tab) == [] and total(tab, "2027-02") == "KSh 50"
+  expect undo_on_offer(tab) == [] and total(tab, "2027-02") == "KSh 50"
 }
 
 test "days later, and after a pay day, the offer names the import's day and leaves that month" {
@@ -247,8 +234,8 @@ test "days later, and after a pay day, the offer names the import's day and leav
   tab.close()
   wait(72h)
   later = open_tab("/sales")
-  expect later.is_visible("Today is 4 Mar 2027") and offer(later) == offered
-  undo(later)
+  expect later.is_visible("Today is 4 Mar 2027") and undo_on_offer(later) == offered
+  expect undo(later) == :accepted
   later.reload()
   expect rows(later).size == 6 and total(later, "2027-02") == "KSh 2,852"
   expect brians(later, "2027-03") == short("1,602")
@@ -256,7 +243,7 @@ test "days later, and after a pay day, the offer names the import's day and leav
 
 test "an offer with a long name fits a phone, and so does its question" {
   tab = open_small("/sales")
-  preview(tab, "{"accounts_".repeat(9)}.csv", accounts)
+  preview_sheet(tab, accounts, name: "{"accounts_".repeat(9)}.csv")
   tab.click("Confirm import")
   tab.resize(360, 740)
   tab.click("Undo import")
@@ -268,9 +255,8 @@ test "the sample isn't changed either by an undo that can't be saved" {
   set_time_limit(120s)
   tab = open_tab("/sales")
   before = rows(tab)
-  preview(
+  preview_sheet(
     tab,
-    "accounts.csv",
     "Account,Customer,Kit,Sold by,Sold on\nZ-1,Zawadi,Taa Lantern,Halima Yusuf,1/3/2027",
   )
   tab.click("Confirm import")
@@ -278,13 +264,13 @@ test "the sample isn't changed either by an undo that can't be saved" {
   expect after != before
 
   tab.set_storage_full(true)
-  undo(tab)
-  expect errors(tab, :not_saved) == 1 and not tab.is_visible("Import undone.")
+  expect undo(tab) == :refused(Refusal.not_saved.sentence())
+    and not tab.is_visible("Import undone.")
   expect rows(tab) == after
 
   tab.set_storage_full(false)
   if each(false, true) { tab.reload() }
   tab.click("Undo import")
   tab.click("Undo it")
-  expect tab.is_visible("Import undone.") and offer(tab) == [] and rows(tab) == before
+  expect tab.is_visible("Import undone.") and undo_on_offer(tab) == [] and rows(tab) == before
 }

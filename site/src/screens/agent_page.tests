@@ -1,5 +1,6 @@
-import test_tabs { BrowserTab, css }
+import test_tabs { css }
 import ../desk { after_import, february_pay, open_small, open_with, rows }
+import ../page_steps { answer, begin_move }
 
 with test_tabs
 
@@ -44,7 +45,7 @@ test "a move that was a mistake can be removed" {
   tab = open_small("/agents/3")
   expect tab.texts(css("hgroup p")) == ["Leads Rift"]
   tab.click("Remove Rift from 1 Jan 2026")
-  tab.click(css("dialog button", text: "Remove"))
+  expect answer(tab, "Remove") == :accepted
   expect tab.texts(css("hgroup p")) == ["In no team"]
   expect tab.texts(css(".stats div"))[2] == "To come off later pay KSh 40"
 }
@@ -70,26 +71,21 @@ test "an edit doesn't put back a phone that another tab has corrected meanwhile"
   expect correcting.texts(css("hgroup p")) == ["Member of Lake · 0711 000 102"]
 }
 
-fn move(tab: BrowserTab, team: Str, from: Str) {
-  tab.click("Move to another team")
-  tab.type("Team", team)
-  tab.type("From", from)
-  tab.click("Save move")
-}
-
 test "a second move from one day is refused, and one from the next day can be removed again" {
   tab = open_with(after_import(), "/agents/2")
-  move(tab, "2", "2027-02-01")
+  begin_move(tab, "2", "2027-02-01")
+  expect answer(tab, "Save move") == :accepted
   in_rift = [50, 1201, 600, 1001]
   expect february_pay(tab) == in_rift
-  move(tab, "", "2027-02-01")
-  expect tab.texts(css("dialog .alert"))
-    == ["Brian already has a move from 1 Feb 2027: Rift. Remove it first."]
+  begin_move(tab, "", "2027-02-01")
+  expect answer(tab, "Save move")
+    == :refused("Brian already has a move from 1 Feb 2027: Rift. Remove it first.")
 
   tab.click("Close")
-  move(tab, "", "2027-02-02")
+  begin_move(tab, "", "2027-02-02")
+  expect answer(tab, "Save move") == :accepted
   expect february_pay(tab) == [50, 1201, 440, 1001]
   tab.click("Remove no team from 2 Feb 2027")
-  tab.click(css("dialog button", text: "Remove"))
+  expect answer(tab, "Remove") == :accepted
   expect february_pay(tab) == in_rift
 }

@@ -1,22 +1,17 @@
 import csv
-import test_tabs { BrowserTab, css, open_tab, role }
+import test_tabs { BrowserTab, css, open_tab }
 import ../desk {
-  after_import, choose, february_file, february_pay, give_number, import_into, open_small,
-  open_with, small_book, stored,
+  after_import, february_file, february_pay, give_number, import_into, open_small, open_with,
+  small_book, stored,
 }
+import ../page_steps { add_seller, choose_sheet, fill_in, preview_sheet }
 import ../rules/book { Book }
 
 with test_tabs
 
-fn offer(tab: BrowserTab, contents: [u8]) {
-  tab.visit("/sales")
-  tab.click("Import")
-  choose(tab, contents)
-}
-
 fn previewing(book: Book, text: Str) -> BrowserTab {
   tab = open_with(book, "/sales/import")
-  choose(tab, text.bytes)
+  choose_sheet(tab, text.bytes)
   tab
 }
 
@@ -48,13 +43,13 @@ test "a file is previewed, saved only when it's confirmed, and unchanged the sec
 
   tab.click("Cancel")
   expect stored(tab) == small_book()
-  choose(tab, text.bytes)
+  choose_sheet(tab, text.bytes)
   tab.click("Confirm import")
   expect tab.is_visible("Imported 3 rows.") and tab.count(css("tbody tr")) == 8
   tab.visit("/pay")
   expect tab.texts(css(".stats dd")).last() == "KSh 2,852"
 
-  offer(tab, text.bytes)
+  preview_sheet(tab, text.bytes)
   expect counts(tab) == "0 0 0 0 0 3" and tab.is_disabled("Confirm import")
   expect tab.is_visible("Nobody's pay or shortfall changes in February 2027, March 2027.")
 }
@@ -132,24 +127,23 @@ test "problems come first, each with its reason, and the other rows go in" {
 
 test "a file that's refused says why, and another can be chosen" {
   tab = open_small("/sales/import")
-  choose(tab, concat(["Account,Customer\nA-1,Ng", [u8(0xfb)], "gi"]))
+  choose_sheet(tab, concat(["Account,Customer\nA-1,Ng", [u8(0xfb)], "gi"]))
   expect tab.texts(css(".alert"))
     == ["That file can't be read as UTF-8 text. In Excel, save it as CSV UTF-8."]
-  choose(tab, "Customer\nAkinyi".bytes)
+  choose_sheet(tab, "Customer\nAkinyi".bytes)
   expect tab.texts(css(".alert")) == ["That file has no Account heading in its first row."]
-  choose(tab, "Account".bytes)
+  choose_sheet(tab, "Account".bytes)
   expect counts(tab) == "0 0 0 0 0 0" and tab.count(css(".alert")) == 0
 }
 
 fn record_sale(tab: BrowserTab, account: Str, customer: Str, phone: Str) {
   tab.visit("/sales")
-  tab.click("Record a sale")
-  for (field, text) in [("Account number", account), ("Customer", customer), ("Phone", phone)] {
-    tab.type(field, text)
-  }
-
-  tab.type("Sold by", "David")
-  tab.click(role(:option, "David"))
+  fill_in(tab, "Record a sale", [
+    ("Account number", account),
+    ("Customer", customer),
+    ("Phone", phone),
+  ])
+  add_seller(tab, "David")
   tab.click("Save sale")
 }
 
@@ -165,7 +159,7 @@ test "an imported account can't be typed again, and a removed one isn't imported
   tab.click("More")
   tab.click("Remove this sale")
   tab.click("Remove")
-  offer(tab, february_file.bytes)
+  preview_sheet(tab, february_file.bytes)
   expect counts(tab) == "0 0 0 0 1 2" and listed(tab, "skipped") == ["4 007 Zawadi"]
 }
 
@@ -197,7 +191,7 @@ test "a preview that another tab has made wrong is replaced, and a full device s
 
 test "two tabs that confirm the same file add its sales once" {
   (first, second) = (previewing(small_book(), february_file), open_tab("/sales/import"))
-  choose(second, february_file.bytes)
+  choose_sheet(second, february_file.bytes)
   for tab in [first, second] { tab.click("Confirm import") }
   expect counts(second) == "0 0 0 0 0 3" and stored(second) == after_import()
 }
@@ -221,7 +215,7 @@ test "a download changes nothing, and numbers the old sales once their accounts 
   tab.visit("/sales")
   tab.click("Download")
   file = copy tab.downloads()[0]
-  offer(tab, file.body)
+  preview_sheet(tab, file.body)
   expect counts(tab) == "5 0 0 0 0 4" and tab.is_disabled("Confirm import")
 
   var numbered = csv.Writer.for_programs(',')
@@ -229,7 +223,7 @@ test "a download changes nothing, and numbers the old sales once their accounts 
     numbered.write_row([if row[0] == "" { "OLD-{at}" } else { copy row[0] }] + row[1..])
   }
 
-  offer(tab, numbered.take_text().bytes)
+  preview_sheet(tab, numbered.take_text().bytes)
   expect counts(tab) == "0 0 0 5 0 4" and pay(tab) == []
   tab.click("Confirm import")
   expect stored(tab).register.sales.map((_, sale) => sale.account)

@@ -1,5 +1,6 @@
 import test_tabs { BrowserTab, css, role }
 import ../desk { open_empty, open_small }
+import ../page_steps { fill_in }
 
 with test_tabs
 
@@ -38,15 +39,11 @@ test "what makes up a month's column can be read with the keyboard alone" {
 test "a new book leads from its first kit to its first pay" {
   tab = open_empty("/")
   tab.click("Add your kits")
-  tab.click("Add a kit")
-  for (field, text) in [
+  fill_in(tab, "Add a kit", [
     ("Name", "Radio"),
     ("KSh at installation", "700"),
     ("KSh at the milestone", "300"),
-  ] {
-    tab.type(field, text)
-  }
-
+  ])
   tab.click("Save kit")
   tab.click("Overview")
   expect tab.count(css(".steps .done")) == 1

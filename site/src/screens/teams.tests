@@ -1,5 +1,6 @@
-import test_tabs { BrowserTab, css }
+import test_tabs { css }
 import ../desk { february_pay, open_empty, open_small, rows }
+import ../page_steps { answer, begin_lake_appointment }
 
 with test_tabs
 
@@ -40,9 +41,7 @@ test "an agent whose joining day is missing isn't half added" {
 
 test "a handover in a paid month moves only the portions of sales made since, and can be removed" {
   tab = open_small("/teams")
-  tab.click("Change leader of Lake")
-  tab.type("Leader", "2")
-  tab.type("From", "2027-01-07")
+  begin_lake_appointment(tab, "2", "2027-01-07")
   expect tab.has_text(css(".preview"), "That month has been paid.")
   tab.click("Save leader")
   expect tab.texts(css(".bar")) == [
@@ -61,7 +60,7 @@ test "a handover in a paid month moves only the portions of sales made since, an
   tab.click("Teams")
   tab.click("Appointments in Lake")
   tab.click("Remove Brian to lead from 7 Jan 2027")
-  tab.click(css("dialog button", text: "Remove"))
+  expect answer(tab, "Remove") == :accepted
   expect tab.texts(css(".bar")) == ["Leader", "Member", "Leader"]
 }
 
@@ -70,24 +69,18 @@ test "the line for today is drawn behind every bar" {
   expect tab.count(css(".bar")) == 3 and tab.count(css(".now ~ .bar")) == 3
 }
 
-fn appoint_brian(tab: BrowserTab) {
-  tab.click("Change leader of Lake")
-  tab.type("Leader", "2")
-  tab.type("From", "2026-01-01")
-  tab.click("Save leader")
-}
-
 test "a second appointment from one day is refused, until the first is removed" {
   tab = open_small("/teams")
-  appoint_brian(tab)
-  expect tab.texts(css("dialog .alert"))
-    == ["Lake already has an appointment from 1 Jan 2026: Amina to lead. Remove it first."]
+  begin_lake_appointment(tab, "2", "2026-01-01")
+  expect answer(tab, "Save leader")
+    == :refused("Lake already has an appointment from 1 Jan 2026: Amina to lead. Remove it first.")
   expect february_pay(tab)[..2] == [50, -401]
 
   tab.click("Close")
   tab.click("Appointments in Lake")
   tab.click("Remove Amina to lead from 1 Jan 2026")
-  tab.click(css("dialog button", text: "Remove"))
-  appoint_brian(tab)
+  expect answer(tab, "Remove") == :accepted
+  begin_lake_appointment(tab, "2", "2026-01-01")
+  expect answer(tab, "Save leader") == :accepted
   expect february_pay(tab)[..2] == [-460, 109]
 }

@@ -1,5 +1,7 @@
 import test_tabs { BrowserTab, css, open_tab }
 import ../desk { open_small, rows }
+import ../page_steps { answer }
+import ../rules/refusal { Refusal }
 
 with test_tabs
 
@@ -85,15 +87,13 @@ fn log_visit(tab: BrowserTab, day: Str) {
   tab.click("Save visit")
 }
 
-fn answer(tab: BrowserTab, button: Str) { tab.click(css("dialog button", text: button)) }
-
 test "a visit is removed only after a yes, and its customer is then worth one again" {
   (tab, list) = (open_small("/sales/2"), open_tab("/visits"))
   log_visit(tab, "2027-03-01")
   for button in ["Cancel", "Remove"] {
     expect list.is_visible("There's nobody to visit just now.")
     tab.click("Remove the visit on 1 Mar 2027")
-    answer(tab, button)
+    expect answer(tab, button) == :accepted
   }
 
   expect tab.is_visible("Nobody has visited this customer yet.")
@@ -110,7 +110,7 @@ test "removing a visit changes the open statements' lists, and not a paid one's"
   tab.click("Mark as paid")
   tab.visit("/sales/2")
   tab.click("Remove the visit on 20 Jan 2027")
-  answer(tab, "Remove")
+  expect answer(tab, "Remove") == :accepted
   for (month, last) in [("02", 20), ("03", 10)] {
     tab.visit("/pay/2027-{month}/2")
     expect tab.texts(css(".calls small"))[1] == "All was well on {last} Jan 2027."
@@ -121,7 +121,7 @@ test "when two tabs remove the same visit, the second doesn't take another with 
   tabs = [open_small("/sales/2"), open_tab("/sales/2")]
   for day in ["2027-02-10", "2027-02-20"] { log_visit(tabs[0], day) }
   for tab in tabs { tab.click("Remove the visit on 10 Feb 2027") }
-  for tab in tabs { answer(tab, "Remove") }
-  expect tabs[1].has_text(css(".toast[data-kind=error]"), "changed in another tab")
+  expect answer(tabs[0], "Remove") == :accepted
+  expect answer(tabs[1], "Remove") == :refused(Refusal.book_changed.sentence())
   expect tabs[1].texts(css(".visits li")) == ["20 Feb 2027 All well Remove"]
 }
