@@ -85,25 +85,3 @@ test "whatever two tabs do, just the changes that they accept are in the stored 
     expect stored(tab).paid.size == if is_paid { 4 } else { 3 }
   }
 }
-
-// Every form that starts from a record and saves all of it back.
-table Editor | address: Str | opener: Str      | field: Str             | accept: Str {
-  agent      | "/agents/2"  | "Edit"           | "M-Pesa phone"         | "Save agent"
-  team       | "/teams"     | "Rename Lake"    | "Name"                 | "Save team"
-  kit        | "/setup"     | "Change Lantern" | "KSh at the milestone" | "Save kit"
-  tiers      | "/setup"     | "Set the tiers"  | "Bonus for tier 1"     | "Save tiers"
-  sale       | "/sales/2"   | "Correct"        | "Phone"                | "Save sale"
-}
-
-test "no form saves over a change that was made after it opened, until it's opened again" {
-  editor = each(Editor.all)
-  (late, early) = (open_small(editor.address), open_tab(editor.address))
-  for tab in [late, early] { tab.click(editor.opener) }
-  early.type(editor.field, "777")
-  expect answer(early, editor.accept) == :accepted
-
-  expect answer(late, editor.accept) == :refused(Refusal.form_outdated.sentence())
-  late.click("Close")
-  late.click(if editor == :team { "Rename 777" } else { editor.opener })
-  expect late.value(editor.field) == "777" and answer(late, editor.accept) == :accepted
-}

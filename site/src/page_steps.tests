@@ -50,6 +50,11 @@ pub fn add_seller(tab: BrowserTab, name: Str, searches: Bool = true) {
   tab.click(role(:option, name))
 }
 
+pub fn log_visit(tab: BrowserTab, day: Str) {
+  fill_in(tab, "Log a visit", [("Visited on", day)])
+  tab.click("Save visit")
+}
+
 // Presses keys in a date field, from its first part, which is the month. Unlike `type`, this can
 // leave a date that's impossible or half typed. It needs Chromium.
 pub fn press_date(tab: BrowserTab, field: Str, keys: Str) {

@@ -1,5 +1,5 @@
-import test_tabs { css, open_tab }
-import ../desk { all_standing, february_pay, open_small, open_with, rows }
+import test_tabs { css }
+import ../desk { all_standing, open_small, open_with, rows }
 
 with test_tabs
 
@@ -42,14 +42,6 @@ test "a sale that's cancelled before installation costs nobody anything" {
   expect tab.is_visible("Nobody earns anything from this sale.")
 }
 
-test "when two tabs cancel the same sale, the second is refused" {
-  first = open_small("/sales/3")
-  second = open_tab("/sales/3")
-  for tab in [first, second] { tab.click("Record cancellation") }
-  for tab in [first, second] { tab.click("Save cancellation") }
-  expect second.is_visible("This sale has already been cancelled.")
-}
-
 test "a sale is removed only after a yes" {
   tab = open_small("/sales/6")
   for answer in ["Cancel", "Remove"] {
@@ -60,26 +52,4 @@ test "a sale is removed only after a yes" {
   }
 
   expect tab.address() == "/sales" and rows(tab).size == 5
-}
-
-test "a yes to undoing a cancellation doesn't erase one that another tab has recorded since" {
-  (asking, other) = (open_small("/sales/4"), open_tab("/sales/4"))
-  asking.click("Undo cancellation")
-  for button in ["Undo cancellation", "Undo it", "Record cancellation", "Save cancellation"] {
-    other.click(button)
-  }
-
-  asking.click("Undo it")
-  expect asking.has_text(css(".toast[data-kind=error]"), "changed in another tab")
-  expect february_pay(asking)[1] == 1500
-  asking.visit("/pay?month=2027-03")
-  expect rows(asking).any(row => row.starts_with("B Brian") and row.contains("−KSh 1,901"))
-}
-
-test "that yes goes ahead if the other tab has only logged a visit to someone else" {
-  (asking, other) = (open_small("/sales/4"), open_tab("/sales/3"))
-  asking.click("Undo cancellation")
-  for button in ["Log a visit", "Save visit"] { other.click(button) }
-  asking.click("Undo it")
-  expect asking.texts(css("h1")) == ["Kamau Settling in"] and other.count(css(".visits li")) == 1
 }

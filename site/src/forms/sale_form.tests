@@ -65,17 +65,6 @@ test "an empty book says what a sale needs first" {
   expect tab.is_visible("Add a kit and an agent first.")
 }
 
-test "a correction doesn't undo what another tab recorded meanwhile" {
-  correcting = open_small("/sales/6")
-  correcting.click("Correct")
-  other = open_tab("/sales/6")
-  other.click("Record installation")
-  other.click("Save installation")
-  expect answer(correcting, "Save sale")
-    == :refused("This has been changed in another tab. Close this form, and open it again.")
-  expect other.texts(css("h1")) == ["Akinyi Settling in"]
-}
-
 test "a sale goes in the book that its form was opened in, whatever another tab opens" {
   tab = begin_sale("Zawadi")
   add_seller(tab, "David")

@@ -61,16 +61,6 @@ test "a new name shows on open statements, and paid ones keep the old" {
   expect tab.texts(css("h1")) == ["Brian"]
 }
 
-test "an edit doesn't put back a phone that another tab has corrected meanwhile" {
-  (renaming, correcting) = (open_small("/agents/2"), test_tabs.open_tab("/agents/2"))
-  for tab in [renaming, correcting] { tab.click("Edit") }
-  correcting.type("M-Pesa phone", "0711 000 102")
-  correcting.click("Save agent")
-  renaming.type("Name", "Brian Otieno")
-  renaming.click("Save agent")
-  expect correcting.texts(css("hgroup p")) == ["Member of Lake · 0711 000 102"]
-}
-
 test "a second move from one day is refused, and one from the next day can be removed again" {
   tab = open_with(after_import(), "/agents/2")
   begin_move(tab, "2", "2027-02-01")

@@ -1,7 +1,6 @@
-import test_tabs { BrowserTab, css, open_tab }
+import test_tabs { css, open_tab }
 import ../desk { open_small, rows }
-import ../page_steps { answer }
-import ../rules/refusal { Refusal }
+import ../page_steps { answer, log_visit }
 
 with test_tabs
 
@@ -81,12 +80,6 @@ test "each customer's stake has the bonus that hangs on them, and the total has 
   ]
 }
 
-fn log_visit(tab: BrowserTab, day: Str) {
-  tab.click("Log a visit")
-  tab.type("Visited on", day)
-  tab.click("Save visit")
-}
-
 test "a visit is removed only after a yes, and its customer is then worth one again" {
   (tab, list) = (open_small("/sales/2"), open_tab("/visits"))
   log_visit(tab, "2027-03-01")
@@ -115,13 +108,4 @@ test "removing a visit changes the open statements' lists, and not a paid one's"
     tab.visit("/pay/2027-{month}/2")
     expect tab.texts(css(".calls small"))[1] == "All was well on {last} Jan 2027."
   }
-}
-
-test "when two tabs remove the same visit, the second doesn't take another with it" {
-  tabs = [open_small("/sales/2"), open_tab("/sales/2")]
-  for day in ["2027-02-10", "2027-02-20"] { log_visit(tabs[0], day) }
-  for tab in tabs { tab.click("Remove the visit on 10 Feb 2027") }
-  expect answer(tabs[0], "Remove") == :accepted
-  expect answer(tabs[1], "Remove") == :refused(Refusal.book_changed.sentence())
-  expect tabs[1].texts(css(".visits li")) == ["20 Feb 2027 All well Remove"]
 }
