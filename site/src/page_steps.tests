@@ -50,6 +50,13 @@ pub fn add_seller(tab: BrowserTab, name: Str, searches: Bool = true) {
   tab.click(role(:option, name))
 }
 
+// A new sale by Brian, or a correction of the one that he made to Njeri.
+pub fn begin_brians_sale(is_new: Bool) -> BrowserTab {
+  tab = if is_new { begin_sale("Zawadi") } else { open_small("/sales/3") }
+  if is_new { add_seller(tab, "Brian") } else { tab.click("Correct") }
+  tab
+}
+
 pub fn log_visit(tab: BrowserTab, day: Str) {
   fill_in(tab, "Log a visit", [("Visited on", day)])
   tab.click("Save visit")

@@ -1,6 +1,6 @@
 import test_tabs { BrowserTab, css, open_tab }
 import ../desk { february_pay, open_empty, open_small, open_with, rows, small_book, stored }
-import ../page_steps { add_seller, answer, begin_sale, press_date }
+import ../page_steps { add_seller, answer, begin_brians_sale, begin_sale }
 import ../rules/fixtures { lantern, two_teams }
 import ../rules/sale { Kit, Sale, SaleId }
 
@@ -98,11 +98,9 @@ test "an account number is shown on its sale's page, kept by a correction, and n
   expect answer(tab, "Save sale") == :refused("Another sale already has that account number.")
 }
 
-const installed_on = "Installed on, if it has been"
-
 test "a seller who is typed but not picked stops the save, until they're picked or cleared" {
   tab = begin_sale("Zawadi")
-  for field in ["Sold on", installed_on] { tab.type(field, "2027-02-10") }
+  for field in ["Sold on", "Installed on, if it has been"] { tab.type(field, "2027-02-10") }
   add_seller(tab, "David")
   tab.type("Sold by", "Chebet")
   if each("by Tab", "by a click") == "by Tab" { tab.press("tab") } else { tab.click("Phone") }
@@ -118,13 +116,6 @@ test "a seller who is typed but not picked stops the save, until they're picked 
   expect february_pay(tab)[2..] == if is_picked { [550, 501] } else { [0, 1001] }
 }
 
-// A new sale by Brian, or a correction of the one that he made to Njeri.
-fn open_form(is_new: Bool) -> BrowserTab {
-  tab = if is_new { begin_sale("Zawadi") } else { open_small("/sales/3") }
-  if is_new { add_seller(tab, "Brian") } else { tab.click("Correct") }
-  tab
-}
-
 fn saved_sale(tab: BrowserTab, is_new: Bool) -> Sale {
   stored(tab).register.sales[SaleId(if is_new { 7 } else { 3 })]
 }
@@ -134,7 +125,7 @@ type Next = leave | tab | erase | pick_another | remove_seller
 test "a sale is saved with just the sellers that its form shows, or else it's refused" {
   set_time_limit(120s)
   is_new = each(true, false)
-  tab = open_form(is_new)
+  tab = begin_brians_sale(is_new)
   tab.type("Sold by", each("C", "Chebbet", "Brian", " "))
   match each(Next.all) {
     :leave => {}
@@ -154,19 +145,4 @@ test "a sale is saved with just the sellers that its form shows, or else it's re
     sellers = saved_sale(tab, is_new).shares.map(it => two_teams().agent_name(it.agent))
     expect reply == :accepted and sellers.sorted() == picked
   }
-}
-
-const erase_date = "backspace tab backspace tab backspace"
-
-test "an impossible installation date isn't saved as none after a click on Sold by" {
-  is_new = each(false, true)
-  tab = open_form(is_new)
-  press_date(tab, installed_on, each("0 2 2 9 2 0 2 7", "0 1 0 5 2 7"))
-  for target in ["Sold by", "Phone", "Save sale"] { tab.click(target) }
-  expect stored(tab) == small_book() and february_pay(tab)[1] == -401
-
-  press_date(tab, installed_on, erase_date)
-  expect answer(tab, "Save sale") == :accepted
-  expect tab.texts(css("h1")) == [if is_new { "Zawadi To install" } else { "Njeri To install" }]
-  expect february_pay(tab)[..2] == if is_new { [50, -401] } else { [-50, -1402] }
 }

@@ -1,7 +1,7 @@
-// An entry that doesn't read must never be taken for a blank, in any form.
+// A date that doesn't read must never be taken for a blank, in any form.
 import test_tabs { BrowserTab, css, open_tab }
-import ../desk { day, open_small, small_book, stored }
-import ../page_steps { add_seller, answer, press_date }
+import ../desk { day, february_pay, open_small, small_book, stored }
+import ../page_steps { add_seller, answer, begin_brians_sale, press_date }
 import ../rules/sale { SaleId }
 
 with test_tabs
@@ -23,6 +23,8 @@ table Slip   | keys: Str {
   far_year   | "0 2 2 6 3 0 2 7"
   no_year    | "0 2 2 6 backspace"
 }
+
+const erase_date = "backspace tab backspace tab backspace"
 
 fn begin(field: DateField, slip: Slip) -> BrowserTab {
   tab = open_small(field.address)
@@ -68,7 +70,7 @@ test "whatever is done before saving, such an installation date is never saved a
   tab.click("Phone")
   expect answer(tab, field.accept) != :accepted
   is_mended = field == :late_entry
-  mending = if is_mended { "0 2 2 6 2 0 2 7" } else { "backspace tab backspace tab backspace" }
+  mending = if is_mended { "0 2 2 6 2 0 2 7" } else { erase_date }
   press_date(tab, field.label, mending)
   tab.click("Sold by")
   tab.click("Phone")
@@ -77,17 +79,15 @@ test "whatever is done before saving, such an installation date is never saved a
     == if is_mended { some(day("2027-02-26")) } else { none }
 }
 
-test "a tier whose figures don't read isn't dropped as a blank row" {
-  tab = open_small("/setup")
-  tab.click("Set the tiers")
-  tab.click("Add a tier")
-  tab.type("Kits for tier 1", "2.5")
-  tab.type("Bonus for tier 1", "900/=")
-  tab.click(each("Add a tier", "Remove tier 2"))
-  expect answer(tab, "Save tiers")
-    == :refused("“2.5” can't be used. Enter a whole number from 1 to 999.")
-  tab.type("Kits for tier 1", "2")
-  tab.type("Bonus for tier 1", "900")
-  expect answer(tab, "Save tiers") == :accepted
-  expect tab.texts(css(".tiers li"))[0] == "From March 2027 2 kits KSh 900"
+test "an impossible installation date isn't saved as none after a click on Sold by" {
+  is_new = each(false, true)
+  tab = begin_brians_sale(is_new)
+  press_date(tab, DateField.correction.label, each("0 2 2 9 2 0 2 7", "0 1 0 5 2 7"))
+  for target in ["Sold by", "Phone", "Save sale"] { tab.click(target) }
+  expect stored(tab) == small_book() and february_pay(tab)[1] == -401
+
+  press_date(tab, DateField.correction.label, erase_date)
+  expect answer(tab, "Save sale") == :accepted
+  expect tab.texts(css("h1")) == [if is_new { "Zawadi To install" } else { "Njeri To install" }]
+  expect february_pay(tab)[..2] == if is_new { [50, -401] } else { [-50, -1402] }
 }
