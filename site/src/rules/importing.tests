@@ -1,7 +1,13 @@
 import ../desk { after_import, day, february_file, give_number, import_into, small_book, today }
-import ./fixtures { amina, brian, chebet, details_of, lantern, open_register, rift, sale_by }
+import ./drawn_files { Lines, book_after, file_of, ticks_in }
+import ./fixtures {
+  amina, brian, chebet, details_of, lantern, open_register, rift, sale_by, year_end,
+}
 import ./plan { Change }
+import ./register { Register }
 import ./sale { Kit, SaleId, Visit }
+import ./sheet { Column }
+import ./steps
 
 fn pay_in(month: Month) -> List<(Text, Int, Int)> {
   month.changes.map(it => (it.name, it.before.pay, it.after.pay))
@@ -140,4 +146,91 @@ test "a removed sale's account is guarded from Excel too, but one like it can be
   before = copy book
   _ = import_into(edit book, sheet.write(book.register))
   expect book == before
+}
+
+type Steps = List<steps.Step>
+
+test "the cells that change in a book are just those that the preview showed" (
+  history: Steps,
+  drawn: Lines,
+) {
+  lines = drawn.map(line => line.completed())
+  var book = book_after(history)
+  var expected = cells_of(book.register)
+  var next_id = book.register.sales.size + book.register.removed.size
+  for outcome in import_into(
+    edit book,
+    file_of(lines),
+    ticks: ticks_in(lines),
+    on: year_end,
+  ).outcomes {
+    is_ticked = outcome.kind == :correction and lines[outcome.row - 2].is_ticked
+    if outcome.problem != "" and not is_ticked { continue }
+    if outcome.kind == :new { next_id += 1 }
+    for change in outcome.additions + if is_ticked { outcome.corrections } else { [] } {
+      key = (outcome.sale else SaleId(next_id), change.column)
+      expect (expected.get(key) else "") == change.was
+      expected[key] = change.now
+    }
+  }
+
+  expect cells_of(book.register) == expected
+}
+
+fn cells_of(register: Register) -> Map<(SaleId, Column), Text> {
+  var cells = Map<(SaleId, Column), Text>()
+  for id, sale in register.sales {
+    for column in Column.all {
+      cells[(id, column)] = sheet.cell_for(sale, column, register.roster)
+    }
+  }
+
+  cells.retain((_, cell) => cell != "")
+  cells
+}
+
+test "the pay that a preview doesn't list stays as it was, and the rest becomes what it lists" (
+  history: Steps,
+  drawn: Lines,
+  has_paid: Bool,
+) {
+  lines = drawn.map(line => line.completed())
+  var book = book_after(history)
+  if has_paid and book.open_months(year_end).size > 1 {
+    book.pay(book.drafts(year_end)[0], "", year_end)
+  }
+
+  var owed = figures_of(book)
+  for month in import_into(edit book, file_of(lines), ticks: ticks_in(lines), on: year_end).months {
+    for change in month.changes {
+      key = "{month.month} {change.name}"
+      expect (owed.get(key) else (0, 0)) == (change.before.pay, change.before.shortfall)
+      owed[key] = (change.after.pay, change.after.shortfall)
+    }
+  }
+
+  owed.retain((_, figures) => figures != (0, 0))
+  expect figures_of(book) == owed
+}
+
+fn figures_of(book: Book) -> Map<Text, (Int, Int)> {
+  var found = Map<Text, (Int, Int)>()
+  for draft in book.drafts(year_end) {
+    for it in draft.statements {
+      found["{draft.month} {it.payee.name}"] = (it.payout(), -it.carried_forward())
+    }
+  }
+
+  found.retain((_, figures) => figures != (0, 0))
+  found
+}
+
+test "importing a download changes nothing, even with every row ticked" (history: Steps) {
+  var book = book_after(history)
+  before = copy book
+  ticks = List.filled_by(book.register.sales.size, at => at + 2)
+  shown = import_into(edit book, sheet.write(book.register), ticks: ticks, on: year_end)
+  expect book == before
+  expect shown.outcomes.map(it => it.kind == :unchanged)
+    == book.register.sales.map((_, sale) => sale.account != "")
 }

@@ -4,9 +4,11 @@ import ../desk {
 }
 import ./bonus { Tier }
 import ./book { Book }
-import ./fixtures { amina, brian, chebet, david, details_of, lantern, rift, sale_by }
+import ./drawn_files { Lines, Wait, book_after, file_of, ticks_in }
+import ./fixtures { amina, brian, chebet, david, details_of, lantern, rift, sale_by, year_end }
 import ./sale { Kit, Visit }
 import ./roster
+import ./steps { Step, take_step }
 
 fn visit() -> Visit { Visit { on: today, is_at_risk: false, note: "" } }
 
@@ -152,4 +154,98 @@ test "a saved book is unsound if its undo couldn't be made, or would leave one t
 test "a saved book is unsound if its next import couldn't be counted" {
   text = json.encode(small_book()).replace(`"import_count":0`, `"import_count":9223372036854775807`)
   expect not json.decode<Book>(text).is_sound()
+}
+
+fn pay_months(edit book: Book, count: Int) {
+  for _ in 0..min(count, book.open_months(year_end).size - 1) {
+    book.pay(book.drafts(year_end)[0], "", year_end)
+  }
+}
+
+test "an import that's undone straight away leaves every sale and statement as it was" (
+  history: List<Step>,
+  first: Lines,
+  second: Lines,
+  paid_months: Wait,
+) {
+  var book = book_after(history)
+  _ = import_into(
+    edit book,
+    file_of(first.map(line => line.completed())),
+    ticks: ticks_in(first),
+    on: year_end,
+  )
+  pay_months(edit book, paid_months)
+  before = copy book
+  text = file_of(second.map(line => line.completed()))
+  shown = import_into(edit book, text, ticks: ticks_in(second), on: year_end)
+  if book == before { return }
+
+  book = json.decode<Book>(json.encode(book))
+  expect book.is_sound()
+  last = copy book.register.last_import else panic("it's offered")
+  (was, now) = (before.register.sales, copy book.register.sales)
+  expect last.added.size == now.size - was.size
+  expect last.replaced.size == was.count((id, sale) => now[id] != sale)
+
+  book.register.undo_import(last)
+  expect book.register.sales.keys() == was.keys() and book.register.sales == was
+  expect book.drafts(year_end) == before.drafts(year_end) and book.is_sound()
+  expect import_into(edit book, text, ticks: ticks_in(second), on: year_end) == shown
+}
+
+fn is_about_sales(step: Step) -> Bool {
+  step is not :set_tiers(_, _)
+    | :move(_, _, _)
+    | :appoint(_, _, _)
+    | :forget_move(_, _)
+    | :forget_appointment(_, _)
+}
+
+// Longer lists would nearly always end the offer.
+type Few = List<Step> where it.size <= 3
+
+test "a later undo is refused if a sale has changed, and otherwise it's as if there was no import" (
+  history: List<Step>,
+  drawn: Lines,
+  later: Few,
+  paid_months: Wait,
+) {
+  var book = book_after(history)
+  var without = copy book
+  _ = import_into(
+    edit book,
+    file_of(drawn.map(line => line.completed())),
+    ticks: ticks_in(drawn),
+    on: year_end,
+  )
+  last = copy book.register.last_import else return
+  imported = copy book.register.sales
+  var has_changed = false
+  for step in later {
+    take_step(edit book, step)
+    if not is_about_sales(step) { take_step(edit without, step) }
+    if book.register.sales != imported { has_changed = true }
+  }
+
+  pay_months(edit book, paid_months)
+  before = copy book
+  if has_changed {
+    expect book.register.undo_import(last) fails :import_ended
+    expect book == before
+    return
+  }
+
+  book.register.undo_import(last)
+  expect book.is_sound() and book.paid == before.paid
+  expect book.register.sales == without.register.sales
+  expect totals_of(book) == totals_of(without)
+  if book.paid.is_empty() { expect book.drafts(year_end) == without.drafts(year_end) }
+}
+
+// What each agent's lines come to, on their paid statements and their drafts together.
+fn totals_of(book: Book) -> List<Int> {
+  payrolls = book.paid.map(run => run.payroll) + book.drafts(year_end)
+  book.register.roster.agents.keys()
+    .map(agent => payrolls.sum(it => it.statement_for(agent)?.net() else 0))
 }
