@@ -7,8 +7,8 @@ import ./desk {
   stored, today,
 }
 import ./page_steps {
-  Reply, answer, begin_lake_appointment, begin_move, choose_backup, choose_sheet, fill_in,
-  log_visit,
+  Reply, add_seller, answer, begin_lake_appointment, begin_move, begin_sale, choose_backup,
+  choose_sheet, fill_in, log_visit,
 }
 import ./rules/bonus { Tier }
 import ./rules/book { Book }
@@ -272,4 +272,73 @@ test "nor over a book that can't be read, if that has been replaced since it ask
   choose_backup(tab, json.encode(small_book()).bytes)
   store(tab, each(Text("from a newer page"), json.encode(after_import())))
   expect answer(tab, "Restore") == book_changed
+}
+
+// Another tab raises what the Lantern pays at installation to 2,000.
+fn raise_lantern() {
+  other = open_tab("/setup")
+  fill_in(other, "Change Lantern", [("KSh at installation", "2000")])
+  expect answer(other, "Save kit") == :accepted
+}
+
+test "a kit is retired even if another tab has changed it" {
+  tab = open_small("/setup")
+  tab.click("Retire Lantern")
+  raise_lantern()
+  expect answer(tab, "Stop selling") == :accepted
+  expect stored(tab).register.kits.is_empty() and february_pay(tab) == [50, -401, 0, 0]
+}
+
+test "a visit is saved even if another tab has corrected its sale, which then has both" {
+  (tab, other) = (open_small("/sales/3"), open_tab("/sales/3"))
+  tab.click("Log a visit")
+  fill_in(other, "Correct", [("Phone", "0700 000 003")])
+  expect answer(other, "Save sale") == :accepted and answer(tab, "Save visit") == :accepted
+  njeri = stored(tab).register.sales[SaleId(3)]
+  expect njeri.phone == "0700 000 003" and njeri.visits.size == 1
+}
+
+test "a new sale is saved on the terms that its form showed" {
+  tab = begin_sale("Zawadi")
+  add_seller(tab, "David")
+  for field in ["Sold on", "Installed on, if it has been"] { tab.type(field, "2027-02-10") }
+  raise_lantern()
+  expect answer(tab, "Save sale") == :accepted and february_pay(tab)[3] == 1001
+}
+
+test "an agent's record includes their moves" {
+  (tab, other) = (open_small("/agents/2"), open_tab("/agents/2"))
+  fill_in(tab, "Edit", [("M-Pesa phone", "0700 000 102")])
+  begin_move(other, "2", "2027-02-01")
+  expect answer(other, "Save move") == :accepted and answer(tab, "Save agent") == form_outdated
+}
+
+test "a team is renamed even if another tab has changed its leader" {
+  (tab, other) = (open_small("/teams"), open_tab("/teams"))
+  fill_in(tab, "Rename Lake", [("Name", "Lakeside")])
+  begin_lake_appointment(other, "2", "2027-02-01")
+  expect answer(other, "Save leader") == :accepted and answer(tab, "Save team") == :accepted
+  expect tab.texts(css(".team hgroup"))[0] == "Lakeside 2 agents, led by Brian"
+}
+
+test "a cancellation's form is outdated by another tab's installation" {
+  (tab, other) = (begin(:cancel), open_tab("/sales/6"))
+  for button in ["Record installation", "Save installation"] { other.click(button) }
+  expect answer(tab, "Save cancellation") == form_outdated
+  expect tab.texts(css("h1")) == ["Akinyi Settling in"]
+}
+
+test "an installation's form says so if another tab has cancelled the sale" {
+  (tab, other) = (begin(:install), open_tab("/sales/6"))
+  for button in ["Record cancellation", "Save cancellation"] { other.click(button) }
+  expect answer(tab, "Save installation") == :refused("This sale has already been cancelled.")
+  expect tab.texts(css("h1")) == ["Akinyi Cancelled"]
+}
+
+test "a question about a sale that another tab has removed says that it has gone" {
+  (tab, other) = (begin(:undo_cancellation), open_tab("/sales/4"))
+  for button in ["More", "Remove this sale", "Remove"] { other.click(button) }
+  expect answer(tab, "Undo it")
+    == :refused("That's no longer in the book. It may have been changed in another tab.")
+  expect not stored(tab).register.sales.has(SaleId(4))
 }

@@ -1,5 +1,6 @@
 import test_tabs { css, open_tab, wait }
 import ../desk { after_shortfall, open_small, open_with, rows }
+import ../page_steps { answer, fill_in }
 
 with test_tabs
 
@@ -73,4 +74,17 @@ test "the payment list has an agent's pay, which is less than their lines after 
   tab = open_with(after_shortfall(), "/pay")
   tab.click("Payment list")
   expect tab.downloads()[0].text().lines()[1..] == ["Amina,,100", "Brian,,600"]
+}
+
+test "a paid month's payment list keeps the phones that it was paid with" {
+  tab = open_small("/agents/1")
+  fill_in(tab, "Edit", [("M-Pesa phone", "0700 000 101")])
+  for button in ["Save agent", "Pay", "Pay February", "Mark as paid"] { tab.click(button) }
+  tab.visit("/agents/1")
+  fill_in(tab, "Edit", [("M-Pesa phone", "0711 000 101")])
+  expect answer(tab, "Save agent") == :accepted
+  tab.visit("/pay?month=2027-02")
+  tab.click("Payment list")
+  file = tab.downloads()[0]
+  expect file.name == "pay-2027-02.csv" and file.text().lines()[1..] == ["Amina,0700 000 101,50"]
 }

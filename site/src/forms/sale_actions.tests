@@ -1,5 +1,6 @@
 import test_tabs { css }
-import ../desk { all_standing, open_small, open_with, rows }
+import ../desk { all_standing, february_pay, open_small, open_with, rows }
+import ../page_steps { add_seller, begin_sale, fill_in }
 
 with test_tabs
 
@@ -52,4 +53,21 @@ test "a sale is removed only after a yes" {
   }
 
   expect tab.address() == "/sales" and rows(tab).size == 5
+}
+
+test "a kit that comes back on the 180th day takes nothing, and a day sooner takes it all" {
+  tab = begin_sale("Zawadi")
+  add_seller(tab, "David")
+  for field in ["Sold on", "Installed on, if it has been"] { tab.type(field, "2026-08-01") }
+  tab.click("Save sale")
+  fill_in(tab, "Record cancellation", [("The kit came back on", "2027-01-28")])
+  expect tab.is_visible("Nothing will be taken back from anyone.")
+  tab.click("Save cancellation")
+  expect tab.texts(css("h1")) == ["Zawadi Returned late"] and february_pay(tab)[3] == 2501
+
+  for button in ["Undo cancellation", "Undo it"] { tab.click(button) }
+  fill_in(tab, "Record cancellation", [("The kit came back on", "2027-01-27")])
+  expect tab.texts(css(".preview li")) == ["David −2,501"]
+  tab.click("Save cancellation")
+  expect tab.texts(css("h1")) == ["Zawadi Reversed"] and february_pay(tab)[3] == 0
 }

@@ -1,6 +1,6 @@
 import test_tabs { css }
 import ../desk { open_small }
-import ../page_steps { answer }
+import ../page_steps { answer, fill_in }
 
 with test_tabs
 
@@ -44,4 +44,15 @@ test "a tier whose figures don't read isn't dropped as a blank row" {
   tab.type("Bonus for tier 1", "900")
   expect answer(tab, "Save tiers") == :accepted
   expect tab.texts(css(".tiers li"))[0] == "From March 2027 2 kits KSh 900"
+}
+
+test "a bonus that doesn't read is quoted, and emptying the only tier ends bonuses from then on" {
+  tab = open_small("/setup")
+  fill_in(tab, "Set the tiers", [("Bonus for tier 1", "900/=")])
+  expect answer(tab, "Save tiers")
+    == :refused("“900/=” can't be used. Enter a whole number from 0 to 10,000,000.")
+  for field in ["Kits for tier 1", "Bonus for tier 1"] { tab.type(field, "") }
+  expect answer(tab, "Save tiers") == :accepted
+  expect tab.texts(css(".tiers li"))
+    == ["From March 2027 No bonus", "From January 2026 3 kits KSh 900"]
 }

@@ -281,3 +281,17 @@ test "a row whose account Excel may have changed is a problem, and isn't paid ag
   tab.visit("/pay")
   expect tab.texts(css(".stats dd")).last() == "KSh 3,853"
 }
+
+test "a file brings back a cancellation that was undone, with no tick" {
+  text = "Account,Customer,Kit,Sold on,Cancelled on\nA-3,Njeri,Lantern,5/1/2027,25/2/2027"
+  tab = previewing(small_book(), text)
+  tab.click("Confirm import")
+  expect february_pay(tab) == [-50, -1402, 0, 0]
+  tab.visit("/sales/3")
+  for button in ["Undo cancellation", "Undo it"] { tab.click(button) }
+  expect february_pay(tab) == [50, -401, 0, 0]
+
+  preview_sheet(tab, text)
+  expect listed(tab, "updated") == ["2 A-3 Njeri Sale 3 Cancelled on: 25 Feb 2027"]
+  expect pay(tab).has("Brian February 2027 – – 401 1,402")
+}
