@@ -4,6 +4,7 @@ import storage
 import time { Date, YearMonth }
 import widgets/toasts
 import ./drawer { Drawer }
+import ./outdated { Basis, change_if_current }
 import ./rules/book { Book, PayRun }
 import ./rules/earnings { Earnings }
 import ./rules/payroll { Payroll }
@@ -65,17 +66,20 @@ pub fn open_sample(is_wanted: Bool) {
 // Every change goes through here. It works on a copy, so one that's refused halfway saves nothing.
 // The sample goes on showing a change that the browser couldn't save, unless it `needs_saving`.
 pub fn change<R: Owned + Copy>(
+  basis: Basis,
   make_change: fn(edit Book) -> R fails Refusal,
   needs_saving: Bool = false,
 ) -> R fails Refusal {
   // A change to the office's own book is only reported as made once it's on disk.
   claim if succeeds and not old @is_sample { Drawer.replace returned :saved }
 
-  if not @is_sample { return await shelf.change(make_change) }
+  if not @is_sample {
+    return await shelf.change(book => change_if_current(edit book, basis, make_change))
+  }
 
   before = copy @book
   var changed = copy before
-  outcome = make_change(edit changed)
+  outcome = change_if_current(edit changed, basis, make_change)
   @saved_sample.set(changed)
   if needs_saving and @saved_sample.has_failed {
     @saved_sample.set(before)
@@ -86,8 +90,12 @@ pub fn change<R: Owned + Copy>(
 }
 
 // Makes a change that has no form to show a refusal in.
-pub fn attempt(make_change: fn(edit Book) fails Refusal, needs_saving: Bool = false) -> Bool {
-  await change(make_change, needs_saving: needs_saving) catch refusal {
+pub fn attempt(
+  basis: Basis,
+  make_change: fn(edit Book) fails Refusal,
+  needs_saving: Bool = false,
+) -> Bool {
+  await change(basis, make_change, needs_saving: needs_saving) catch refusal {
     toasts.show(refusal.sentence(), kind: :error, duration: 0s)
     return false
   }

@@ -1,5 +1,6 @@
 import widgets/dialog
 import ../office
+import ../outdated { Record }
 import ../parts/form_dialog { FormDialog }
 import ../rules/money { Percent, Shillings }
 import ../rules/refusal { Refusal }
@@ -7,6 +8,7 @@ import ../rules/sale { Days, Kit }
 
 // With no kit, it adds one.
 pub view KitForm(kit: Kit?, on.close) {
+  var opened_with = kit.map(it => Record.kit(it))
   var name = kit?.name else ""
   var at_installation: Shillings? = kit?.at_installation
   var at_stay: Shillings? = kit?.at_stay
@@ -33,14 +35,7 @@ pub view KitForm(kit: Kit?, on.close) {
       leader_percent: percent,
     }
 
-    await office.change(book => {
-      if kit is some(opened_with) and not book.register.kits.has(opened_with) {
-        fail Refusal.form_outdated
-      }
-
-      book.register.save_kit(kit?.name, entered)
-    })
-
+    await office.change(:form(@opened_with), book => book.register.save_kit(kit?.name, entered))
     on.close()
   }
 
@@ -75,6 +70,6 @@ pub action retire(name: Text) {
     "Its sales stay in the book.",
     accept: "Stop selling",
   ) {
-    _ = await office.attempt(book => book.register.remove_kit(name))
+    _ = await office.attempt(:unchecked, book => book.register.remove_kit(name))
   }
 }

@@ -35,7 +35,10 @@ view PayForm(first_shown: Payroll, on.paid, on.close) {
   var refusal: Refusal? = none
 
   fn pay() {
-    await office.change(book => book.pay(@shown, @reference.trim(), office.today)) catch reason {
+    await office.change(
+      :checked_by_rule,
+      book => book.pay(@shown, @reference.trim(), office.today),
+    ) catch reason {
       @refusal = reason
       @shown = office.payroll_for(@shown.month) else @shown
       return

@@ -1,6 +1,7 @@
 // The forms for agents, teams, moves and leaders.
 import widgets/toasts
 import ../office
+import ../outdated { Record }
 import ../parts/form_dialog { FormDialog }
 import ../rules/dates { Day }
 import ../rules/refusal { Refusal }
@@ -8,19 +9,15 @@ import ../rules/roster { AgentId, TeamId }
 
 // With no id, it adds an agent, who can join a team at once.
 pub view AgentForm(id: AgentId?, on.close) {
-  var opened_with = id.map(it => office.roster.agents[it])
-  var name = @opened_with?.name else ""
-  var phone = @opened_with?.phone else ""
+  var opened_with = id.map(it => Record.agent(it, office.roster.agents[it]))
+  var name = id.map(it => office.roster.agents[it].name) else ""
+  var phone = id.map(it => office.roster.agents[it].phone) else ""
   var team: Int? = none
   var joined = Day.of(office.today)
   var refusal: Refusal? = none
 
   fn save() {
-    await office.change(book => {
-      if id is some(known) and book.register.roster.agents.get(known) != @opened_with {
-        fail Refusal.form_outdated
-      }
-
+    await office.change(:form(@opened_with), book => {
       agent = book.register.roster.save_agent(id, @name, @phone)
       if @team is some(chosen) {
         book.register.roster.move_agent(agent, TeamId(chosen), @joined else fail Refusal.no_day)
@@ -63,19 +60,12 @@ view TeamField(edit team: Int?) {
 }
 
 pub view TeamForm(id: TeamId?, on.close) {
-  var opened_with = id.map(it => office.roster.team_name(it))
-  var name = @opened_with else ""
+  var opened_with = id.map(it => Record.team_name(it, office.roster.team_name(it)))
+  var name = id.map(it => office.roster.team_name(it)) else ""
   var refusal: Refusal? = none
 
   fn save() {
-    await office.change(book => {
-      if id is some(known) and book.register.roster.teams.get(known)?.name != @opened_with {
-        fail Refusal.form_outdated
-      }
-
-      _ = book.register.roster.save_team(id, @name)
-    })
-
+    _ = await office.change(:form(@opened_with), book => book.register.roster.save_team(id, @name))
     on.close()
   }
 
@@ -91,17 +81,15 @@ pub view TeamForm(id: TeamId?, on.close) {
 }
 
 pub view MoveForm(agent: AgentId, on.close) {
-  var opened_with = office.roster.agents[agent].teams
+  var opened_with = Record.moves(agent, office.roster.agents[agent].teams)
   var team = office.roster.team_on(agent, office.today).map(it => Int(it))
   var from = Day.of(office.today)
   var refusal: Refusal? = none
 
   fn save() {
     day = @from else fail Refusal.no_day
-    await office.change(book => {
-      edit roster = book.register.roster
-      if roster.agents.get(agent)?.teams != @opened_with { fail Refusal.form_outdated }
-      roster.move_agent(agent, @team.map(it => TeamId(it)), day)
+    await office.change(:form(@opened_with), book => {
+      book.register.roster.move_agent(agent, @team.map(it => TeamId(it)), day)
     })
 
     toasts.show("Move recorded.", kind: :success)
@@ -124,7 +112,7 @@ pub view MoveForm(agent: AgentId, on.close) {
 }
 
 pub view LeaderForm(team: TeamId, on.close) {
-  var opened_with = office.roster.teams[team].leaders
+  var opened_with = Record.appointments(team, office.roster.teams[team].leaders)
   var leader = office.roster.leader_on(team, office.today).map(it => Int(it))
   var from = Day.of(office.today)
   var refusal: Refusal? = none
@@ -135,10 +123,8 @@ pub view LeaderForm(team: TeamId, on.close) {
 
   fn save() {
     day = @from else fail Refusal.no_day
-    await office.change(book => {
-      edit roster = book.register.roster
-      if roster.teams.get(team)?.leaders != @opened_with { fail Refusal.form_outdated }
-      roster.appoint(team, @leader.map(it => AgentId(it)), day)
+    await office.change(:form(@opened_with), book => {
+      book.register.roster.appoint(team, @leader.map(it => AgentId(it)), day)
     })
 
     toasts.show("Leader recorded.", kind: :success)

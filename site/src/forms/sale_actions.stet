@@ -4,8 +4,6 @@ import router
 import widgets/dialog
 import widgets/menus { Menu, MenuItem }
 import ../office
-import ../rules/refusal { Refusal }
-import ../rules/register { Register }
 import ../rules/sale { Sale, SaleId }
 import ./sale_events { InstallForm, ReturnForm }
 import ./sale_form { SaleForm }
@@ -47,7 +45,7 @@ action undo_return(id: SaleId, shown: Sale) {
 
   detail = "The sale will count again. Any commission that was taken back is given back, and bonuses are worked out again with it."
   if await dialog.confirm("Undo this cancellation?", detail, accept: "Undo it") {
-    _ = await attempt_on(id, shown, register => register.forget_return(id))
+    _ = await office.attempt(:question(:sale(id, shown)), book => book.register.forget_return(id))
   }
 }
 
@@ -59,13 +57,7 @@ action remove(id: SaleId, shown: Sale) {
     return
   }
 
-  if await attempt_on(id, shown, register => register.remove_sale(id)) { router.replace("/sales") }
-}
-
-// A yes is only for the sale as it was when the question was asked.
-fn attempt_on(id: SaleId, shown: Sale, make_change: fn(edit Register) fails Refusal) -> Bool {
-  await office.attempt(book => {
-    if (book.register.sales.get(id) else fail Refusal.gone) != shown { fail Refusal.book_changed }
-    make_change(edit book.register)
-  })
+  if await office.attempt(:question(:sale(id, shown)), book => book.register.remove_sale(id)) {
+    router.replace("/sales")
+  }
 }

@@ -1,34 +1,26 @@
 // The forms for what happens to a sale after it's recorded.
 import widgets/toasts
 import ../office
+import ../outdated { Record }
 import ../parts/basics { Amount }
 import ../parts/form_dialog { FormDialog }
 import ../rules/dates { Day }
 import ../rules/refusal { Refusal }
-import ../rules/register { Register }
 import ../rules/roster { AgentId }
 import ../rules/sale { Sale, SaleId }
 import ../rules/story
 
-// Records an event, unless another tab has changed the sale since its form was opened.
-fn record(id: SaleId, opened_with: Sale, event: fn(edit Register) fails Refusal) fails Refusal {
-  await office.change(book => {
-    is_outdated = book.register.sales.get(id) != opened_with
-
-    // This goes first, since it says more if the other tab has recorded the same event.
-    event(edit book.register)
-    if is_outdated { fail Refusal.form_outdated }
-  })
-}
-
 pub view InstallForm(id: SaleId, sale: Sale, on.close) {
-  var opened_with = sale
+  var opened_with = Record.sale(id, sale)
   var day = Day.of(office.today)
   var refusal: Refusal? = none
 
   fn save() {
     installed = @day else fail Refusal.no_day
-    await record(id, @opened_with, it => it.install(id, installed, office.today))
+    await office.change(
+      :event_form(@opened_with),
+      book => book.register.install(id, installed, office.today),
+    )
     toasts.show("Installation recorded.", kind: :success)
     on.close()
   }
@@ -45,14 +37,17 @@ pub view InstallForm(id: SaleId, sale: Sale, on.close) {
 }
 
 pub view ReturnForm(id: SaleId, sale: Sale, on.close) {
-  var opened_with = sale
+  var opened_with = Record.sale(id, sale)
   var day = Day.of(office.today)
   var reason = ""
   var refusal: Refusal? = none
 
   fn save() {
     returned = @day else fail Refusal.no_day
-    await record(id, @opened_with, it => it.record_return(id, returned, @reason, office.today))
+    await office.change(
+      :event_form(@opened_with),
+      book => book.register.record_return(id, returned, @reason, office.today),
+    )
     toasts.show("Cancellation recorded.")
     on.close()
   }

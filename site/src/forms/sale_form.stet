@@ -5,6 +5,7 @@ import text_search
 import widgets/combobox { MultiSelect, Option }
 import widgets/toasts
 import ../office
+import ../outdated { Record }
 import ../parts/form_dialog { FormDialog }
 import ../rules/dates { Day }
 import ../rules/money { ksh }
@@ -51,8 +52,10 @@ fn shares_of(sellers: [Seller]) -> List<Share>? {
   shares
 }
 
+fn record_of(id: SaleId?, sale: Sale?) -> Record? { Record.sale(try id, try sale) }
+
 pub view SaleForm(id: SaleId?, sale: Sale?, on.close) {
-  var opened_with = sale
+  var opened_with = record_of(id, sale)
   var account = sale?.account else ""
   var customer = sale?.customer else ""
   var phone = sale?.phone else ""
@@ -66,7 +69,7 @@ pub view SaleForm(id: SaleId?, sale: Sale?, on.close) {
 
   // A blank is accepted here, and a plain var's field is blanked if it doesn't read when the form
   // is drawn again. A draft keeps what was typed.
-  var installed_on = Draft.of(@opened_with?.installed_on)
+  var installed_on = Draft.of(sale?.installed_on)
   var refusal: Refusal? = none
 
   fn save() {
@@ -88,14 +91,10 @@ pub view SaleForm(id: SaleId?, sale: Sale?, on.close) {
       installed_on: installed,
     }
 
-    saved = await office.change(book => {
-      if id is some(known) and book.register.sales.get(known) != @opened_with {
-        fail Refusal.form_outdated
-      }
-
-      book.register.save_sale(id, details, office.today)
-    })
-
+    saved = await office.change(
+      :form(@opened_with),
+      book => book.register.save_sale(id, details, office.today),
+    )
     on.close()
     if id is none { router.push("/sales/{Int(saved)}") }
   }

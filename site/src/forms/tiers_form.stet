@@ -2,6 +2,7 @@ import editing { Draft }
 import icons { Icon }
 import time { YearMonth }
 import ../office
+import ../outdated { Record }
 import ../parts/form_dialog { FormDialog }
 import ../rules/bonus { Kits, Tier, max_kits }
 import ../rules/dates { month_text, months_after }
@@ -38,7 +39,7 @@ fn tiers_of(rows: [Row]) -> List<Tier> {
 }
 
 pub view TiersForm(on.close) {
-  var opened_with = office.register.tiers
+  var opened_with = Record.tiers(office.register.tiers)
   var from: YearMonth = office.today.year_month()
   var rows = rows_of(office.register.tiers_in(office.today.year_month()))
   var rows_made = @rows.size
@@ -47,11 +48,7 @@ pub view TiersForm(on.close) {
   live first_open = office.drafts.first()?.month else office.today.year_month()
 
   fn save() {
-    await office.change(book => {
-      if book.register.tiers != @opened_with { fail Refusal.form_outdated }
-      book.set_tiers(@from, tiers_of(@rows))
-    })
-
+    await office.change(:form(@opened_with), book => book.set_tiers(@from, tiers_of(@rows)))
     on.close()
   }
 

@@ -13,7 +13,7 @@ pub view VisitForm(id: SaleId, customer: Str, on.close) {
 
   fn save() {
     visit = Visit { on: @day else fail Refusal.no_day, is_at_risk: @is_at_risk, note: @note.trim() }
-    await office.change(book => book.register.record_visit(id, visit, office.today))
+    await office.change(:unchecked, book => book.register.record_visit(id, visit, office.today))
     toasts.show("Visit recorded.", kind: :success)
     on.close()
   }

@@ -85,10 +85,7 @@ action restore(file: File) {
       if shelf.stored != stored { fail Refusal.book_changed }
       await shelf.recover(backup, office.today)
     } else {
-      await office.change(book => {
-        if book != shown { fail Refusal.book_changed }
-        book.restore(backup, office.today)
-      })
+      await office.change(:question(:whole_book(shown)), book => book.restore(backup, office.today))
     }
   } catch refusal {
     toasts.show(refusal.sentence(), kind: :error, duration: 0s)

@@ -25,7 +25,11 @@ action ask(shown: LastImport) {
   detail = "{counts} Changes to agents, teams, kits and tiers are kept. Statements that are paid stay as they are, and any difference goes on the next ones."
   question = "Undo the import of {shown.file}?"
   if not await dialog.confirm(question, detail, accept: "Undo it", is_destructive: true) { return }
-  if await office.attempt(book => book.register.undo_import(shown), needs_saving: true) {
+  if await office.attempt(
+    :checked_by_rule,
+    book => book.register.undo_import(shown),
+    needs_saving: true,
+  ) {
     toasts.show("Import undone.", kind: :success)
   }
 }

@@ -8,7 +8,6 @@ import ../parts/changes { Change, confirm_removal }
 import ../parts/month_state { MonthBadge }
 import ../rules/dates { Day, month_text }
 import ../rules/money { ksh }
-import ../rules/refusal { Refusal }
 import ../rules/roster { Agent, AgentId, Roster }
 
 type Form = details | move
@@ -107,8 +106,7 @@ action remove_move(id: AgentId, shown: Agent, from: Day) {
   skip if running
 
   if not await confirm_removal() { return }
-  _ = await office.attempt(book => {
-    if book.register.roster.agents.get(id)?.teams != shown.teams { fail Refusal.book_changed }
+  _ = await office.attempt(:question(:moves(id, shown.teams)), book => {
     book.register.roster.forget_move(id, from)
   })
 }

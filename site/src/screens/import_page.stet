@@ -111,7 +111,8 @@ view Review(name: Str, sheet: Sheet, on.cancel) {
   fn confirm() {
     (ticked, shown, count) = (copy @ticks, copy @preview, @saved_count)
     await office.change(
-      latest => importing.confirm(edit latest, name, sheet.rows, ticked, shown, office.today)
+      :checked_by_rule,
+      latest => importing.confirm(edit latest, name, sheet.rows, ticked, shown, office.today),
     ) catch reason {
       @refusal = reason
       if reason == :preview_outdated {

@@ -181,6 +181,6 @@ action remove_visit(id: SaleId, shown: List<Visit>, at: Size) {
   question = "Remove the visit on {day_text(shown[at].on)}?"
   detail = "This is for a visit that was logged by mistake. Whether the customer is worth a visit then goes by those that remain. Statements that are paid stay as they are."
   if await dialog.confirm(question, detail, accept: "Remove", is_destructive: true) {
-    _ = await office.attempt(book => book.register.forget_visit(id, shown, at))
+    _ = await office.attempt(:checked_by_rule, book => book.register.forget_visit(id, shown, at))
   }
 }

@@ -6,7 +6,6 @@ import ../parts/basics { AgentLink }
 import ../parts/changes { Change, confirm_removal }
 import ../parts/team_chart { TeamChart }
 import ../rules/dates { Day }
-import ../rules/refusal { Refusal }
 import ../rules/roster { AgentId, Team, TeamId }
 
 type Form = agent | team(TeamId?) | leader(TeamId)
@@ -94,8 +93,7 @@ action remove_appointment(id: TeamId, shown: Team, from: Day) {
   skip if running
 
   if not await confirm_removal() { return }
-  _ = await office.attempt(book => {
-    if book.register.roster.teams.get(id)?.leaders != shown.leaders { fail Refusal.book_changed }
+  _ = await office.attempt(:question(:appointments(id, shown.leaders)), book => {
     book.register.roster.forget_appointment(id, from)
   })
 }
