@@ -7,6 +7,7 @@ import ./drawer { Drawer }
 import ./outdated { Basis, change_if_current }
 import ./rules/book { Book, PayRun }
 import ./rules/earnings { Earnings }
+import ./rules/last_import { LastImport }
 import ./rules/payroll { Payroll }
 import ./rules/refusal { Refusal }
 import ./rules/register { Register }
@@ -63,45 +64,54 @@ pub fn open_sample(is_wanted: Bool) {
   @last_choice.set(is_wanted)
 }
 
-// Every change goes through here. It works on a copy, so one that's refused halfway saves nothing.
-// The sample goes on showing a change that the browser couldn't save, unless it `needs_saving`.
-pub fn change<R: Owned + Copy>(
-  basis: Basis,
-  make_change: fn(edit Book) -> R fails Refusal,
-  needs_saving: Bool = false,
-) -> R fails Refusal {
+// Makes a change to the open book. It works on a copy, so one that's refused halfway saves nothing.
+pub fn change<R: Owned + Copy>(basis: Basis, make_change: fn(edit Book) -> R fails Refusal) -> R
+    fails Refusal {
   // A change to the office's own book is only reported as made once it's on disk.
   claim if succeeds and not old @is_sample { Drawer.replace returned :saved }
 
-  if not @is_sample {
-    return await shelf.change(book => change_if_current(edit book, basis, make_change))
+  if @is_sample {
+    return change_sample(book => change_if_current(edit book, basis, make_change))
   }
 
-  before = copy @book
-  var changed = copy before
-  outcome = change_if_current(edit changed, basis, make_change)
+  await shelf.change(book => change_if_current(edit book, basis, make_change))
+}
+
+// The sample goes on showing a change that the browser couldn't save, until it's reloaded.
+fn change_sample<R: Owned + Copy>(make_change: fn(edit Book) -> R fails Refusal) -> R
+    fails Refusal {
+  var changed = copy @book
+  outcome = make_change(edit changed)
   @saved_sample.set(changed)
-  if needs_saving and @saved_sample.has_failed {
-    @saved_sample.set(before)
-    fail Refusal.not_saved
-  }
-
   outcome
 }
 
+// An undo is the one change whose rule says that nothing changes if the browser can't save, even in
+// the sample. Otherwise an import that seemed to be undone would be back after a reload.
+pub fn undo_import(shown: LastImport) fails Refusal {
+  if not @is_sample {
+    return await change(:checked_by_rule, book => book.register.undo_import(shown))
+  }
+
+  before = copy @book
+  change_sample(book => book.register.undo_import(shown))
+  if @saved_sample.has_failed {
+    @saved_sample.set(before)
+    fail Refusal.not_saved
+  }
+}
+
 // Makes a change that has no form to show a refusal in.
-pub fn attempt(
-  basis: Basis,
-  make_change: fn(edit Book) fails Refusal,
-  needs_saving: Bool = false,
-) -> Bool {
-  await change(basis, make_change, needs_saving: needs_saving) catch refusal {
-    toasts.show(refusal.sentence(), kind: :error, duration: 0s)
+pub fn attempt(basis: Basis, make_change: fn(edit Book) fails Refusal) -> Bool {
+  await change(basis, make_change) catch refusal {
+    report(refusal)
     return false
   }
 
   true
 }
+
+pub fn report(refusal: Refusal) { toasts.show(refusal.sentence(), kind: :error, duration: 0s) }
 
 pub fn pay_run_for(month: YearMonth) -> PayRun? {
   @book.paid.first_where(run => run.payroll.month == month)

@@ -1,5 +1,6 @@
 // A form or a question can be left open while another tab changes the book. So every change says
-// what it's based on, and is refused here if that's no longer so.
+// what it's based on, and is refused here if that's no longer so. A book that can't be read has no
+// records to compare, so `shelf.recover` compares its bytes.
 import ./rules/bonus { Tier }
 import ./rules/book { Book }
 import ./rules/history { History }

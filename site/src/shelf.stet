@@ -66,14 +66,16 @@ fn save(opened: Version, take changed: Book) -> Bool {
   await store(opened.bytes, changed)
 }
 
-// Restores a backup in place of a book that can't be read, and of no other.
-pub fn recover(take backup: Book, today: Date) {
+// Restores a backup in place of the unreadable book that the office was asked about, and of no
+// other.
+pub fn recover(shown: Stored, take backup: Book, today: Date) {
   // It may hold paid statements, so the office is handed every byte of it first.
   claim before store(seen, _) {
     any Files.from_bytes(_, _, kept) returned file { seen == kept and Files.download(file) called }
   }
 
   :damaged(bytes) = copy @stored else fail Refusal.book_changed
+  if @stored != shown { fail Refusal.book_changed }
   var restored = Book(Register())
   restored.restore(backup, today)
   Files.download(Files.from_bytes("unreadable-book-{today}.json", "application/json", bytes))

@@ -8,7 +8,6 @@ import widgets/dialog
 import widgets/toasts
 import ../office
 import ../rules/book { Book }
-import ../rules/refusal { Refusal }
 import ../shelf
 
 pub view Backup() {
@@ -57,42 +56,37 @@ action restore(file: File) {
   skip if running
 
   text = await Files.read_text(file)
-  backup = json.try_decode<Book>(text else "") else {
-    toasts.show(Refusal.not_a_backup.sentence(), kind: :error, duration: 0s)
-    return
-  }
-
-  is_recovery = office.is_damaged
-  (shown, stored) = (copy office.book, copy shelf.stored)
-  replaced = if is_recovery {
-    "the book that can't be read, which may have later paid statements. A copy of that is downloaded first"
+  backup = json.try_decode<Book>(text else "") else return office.report(:not_a_backup)
+  is_restored = if office.is_damaged {
+    await replace_damaged_book(backup)
   } else {
-    "this book, which has {contents(shown)}"
+    await replace_open_book(backup)
   }
 
+  if is_restored { toasts.show("Backup restored.", kind: :success) }
+}
+
+fn replace_open_book(backup: Book) -> Bool {
+  shown = copy office.book
+  if not await confirm_restore(backup, "this book, which has {contents(shown)}") { return false }
+  await office.attempt(:question(:whole_book(shown)), book => book.restore(backup, office.today))
+}
+
+fn replace_damaged_book(take backup: Book) -> Bool {
+  shown = copy shelf.stored
+  replaced = "the book that can't be read, which may have later paid statements. A copy of that is downloaded first"
+  if not await confirm_restore(backup, replaced) { return false }
+  await shelf.recover(shown, backup, office.today) catch refusal {
+    office.report(refusal)
+    return false
+  }
+
+  true
+}
+
+fn confirm_restore(backup: Book, replaced: Str) -> Bool {
   detail = "It has {contents(backup)}. It replaces {replaced}."
-  if not await dialog.confirm(
-    "Restore this backup?",
-    detail,
-    accept: "Restore",
-    is_destructive: true,
-  ) {
-    return
-  }
-
-  {
-    if is_recovery {
-      if shelf.stored != stored { fail Refusal.book_changed }
-      await shelf.recover(backup, office.today)
-    } else {
-      await office.change(:question(:whole_book(shown)), book => book.restore(backup, office.today))
-    }
-  } catch refusal {
-    toasts.show(refusal.sentence(), kind: :error, duration: 0s)
-    return
-  }
-
-  toasts.show("Backup restored.", kind: :success)
+  await dialog.confirm("Restore this backup?", detail, accept: "Restore", is_destructive: true)
 }
 
 fn contents(book: Book) -> Text {

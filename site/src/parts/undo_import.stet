@@ -25,13 +25,8 @@ action ask(shown: LastImport) {
   detail = "{counts} Changes to agents, teams, kits and tiers are kept. Statements that are paid stay as they are, and any difference goes on the next ones."
   question = "Undo the import of {shown.file}?"
   if not await dialog.confirm(question, detail, accept: "Undo it", is_destructive: true) { return }
-  if await office.attempt(
-    :checked_by_rule,
-    book => book.register.undo_import(shown),
-    needs_saving: true,
-  ) {
-    toasts.show("Import undone.", kind: :success)
-  }
+  await office.undo_import(shown) catch refusal { return office.report(refusal) }
+  toasts.show("Import undone.", kind: :success)
 }
 
 fn sales_text(count: Int, if_none: Str) -> Text {
