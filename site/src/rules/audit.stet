@@ -10,7 +10,6 @@ import ./money { max_amount }
 import ./payroll { Payroll }
 import ./register { Register }
 import ./roster { AgentId }
-import ./sale { SaleId }
 import ./statement { Call, Statement }
 
 // What the statements so far have given each agent for each item.
@@ -44,7 +43,7 @@ fn is_well_formed(payroll: Payroll, register: Register) -> Bool {
             and line.entry.on.year_month() <= payroll.month
         )
         and statement.calls.all(
-          call => was_recorded(call.sale, register) and call.to_earn >= 0 and call.to_lose >= 0
+          call => register.was_recorded(call.sale) and call.to_earn >= 0 and call.to_lose >= 0
         )
     )
 }
@@ -54,11 +53,7 @@ fn are_distinct<T: Key + Copy>(items: [T]) -> Bool { Set.of(items).size == items
 fn is_known(item: Item, register: Register) -> Bool {
   if item.kind is :leading(_, seller) and not register.roster.agents.has(seller) { return false }
   if item.kind is :bonus(_) and not item.is_reversal { return item.sale is none }
-  item.sale is some(id) and was_recorded(id, register)
-}
-
-fn was_recorded(id: SaleId, register: Register) -> Bool {
-  register.sales.has(id) or register.removed.has(id)
+  item.sale is some(id) and register.was_recorded(id)
 }
 
 // Each line goes on from what earlier ones gave for its item, to a sum that the item could have.

@@ -3,6 +3,7 @@ import time
 import ./book { Book }
 import ./fixtures { brian, david, on, open_register, sell }
 import ./refusal { Refusal }
+import ./sale { SaleId }
 import ./statement { Line }
 
 const today = on(4, 10)

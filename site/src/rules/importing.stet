@@ -68,7 +68,7 @@ pub fn confirm(
 }
 
 fn imported(take book: Book, file: Str, steps: [Step], ticks: Set<Int>, today: Date) -> Book {
-  book.register.save_together(file, plan.saves(steps, ticks), today) catch refusal {
+  book.register.save_import(file, plan.saves(steps, ticks), today) catch refusal {
     panic("a row that should be a problem wasn't: {refusal.sentence()}")
   }
 

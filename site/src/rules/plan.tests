@@ -15,7 +15,7 @@ fn steps_for(text: Str, register: Register) -> List<Step> {
 }
 
 fn after(text: Str, take register: Register, ticks: [Int] = []) -> Register {
-  register.save_together("accounts.csv", saves(steps_for(text, register), Set.of(ticks)), today)
+  register.save_import("accounts.csv", saves(steps_for(text, register), Set.of(ticks)), today)
   register
 }
 

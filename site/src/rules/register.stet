@@ -13,7 +13,7 @@ import ./refusal { Refusal }
 import ./roster { Roster }
 import ./sale { Kit, Return, Sale, SaleId, Share, Visit }
 
-part register/terms, register/sales, register/imports, register/checks
+part register/terms, register/sales, register/removed, register/imports, register/checks
 
 pub type Register {
   pub roster: Roster = Roster(),
@@ -22,10 +22,10 @@ pub type Register {
   pub tiers: History<List<Tier>> = History {},
   // These stay in the order that they were recorded.
   pub readonly sales: Map<SaleId, Sale> = Map(),
-  // Paid statements refer to sales by number, so a removed sale keeps its number and its customer.
-  pub removed: Map<SaleId, Text> = Map(),
-  // It keeps its account too, so that an import doesn't bring it back, until a sale is given that.
-  pub removed_accounts: Map<SaleId, Text> = Map(),
+  // The customers of removed sales, and the accounts that they still hold. Saved books have these
+  // as two maps, which register/removed.stet looks after.
+  pub readonly removed: Map<SaleId, Text> = Map(),
+  pub readonly removed_accounts: Map<SaleId, Text> = Map(),
   // This can be undone, so it's forgotten as soon as any sale changes.
   pub readonly last_import: LastImport? = none,
   import_count: Int = 0,
@@ -36,7 +36,7 @@ pub type Register {
   }
   // An undo never loses a later change. An offer that outlasts a method is the one that was there,
   // and every sale is still as its import left it.
-  claim every method except [save_together] {
+  claim every method except [save_import] {
     if @last_import is not none { @last_import == old @last_import and @sales == old @sales }
   }
   // And it lasts for as long as they are.

@@ -7,7 +7,7 @@ import ./dates { day_text, month_text, months_after }
 import ./earnings { Earnings }
 import ./ledger { Difference }
 import ./money { ksh }
-import ./register { Register }
+import ./register { Buyer, Register }
 import ./roster { AgentId, Roster }
 import ./sale { Sale, SaleId, Stage }
 import ./statement { Wording }
@@ -42,9 +42,8 @@ pub fn Context.explain(self, difference: Difference) -> Wording {
 fn Context.title(self, difference: Difference) -> Text {
   item = difference.item
   id = item.sale else return label(item.kind, @register.roster)
-  customer = @register.sales.get(id)?.customer else @register.removed.get(id) else "Sale {id}"
-  account = @register.sales.get(id)?.account else @register.removed_accounts.get(id) else ""
-  whose = if account == "" { customer } else { "{customer} ({account})" }
+  buyer = @register.buyer_of(id) else Buyer { customer: "Sale {id}", account: "" }
+  whose = if buyer.account == "" { buyer.customer } else { "{buyer.customer} ({buyer.account})" }
   "{whose}: {label(item.kind, @register.roster)}{if item.is_reversal { " reversed" } else { "" }}"
 }
 

@@ -72,10 +72,10 @@ fn Register.has_sound_records(self) -> Bool {
     }
   }
 
-  recorded = @sales.size + @removed.size
-  if @removed.any((id, _) => Int(id) > recorded) { return false }
+  next = Int(next_id(@sales, @removed))
+  if @removed.any((id, _) => Int(id) >= next) { return false }
   for id, sale in @sales {
-    if Int(id) > recorded or @removed.has(id) { return false }
+    if Int(id) >= next or @removed.has(id) { return false }
     if sale.returned is some(back) and not 1 <= back.number <= max_return_number { return false }
     if sale.visits != sale.visits.sorted_by(visit => visit.on) { return false }
     @check_sale(sale) catch _ { return false }

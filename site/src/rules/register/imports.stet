@@ -4,7 +4,7 @@ part of register
 // Saves an import's sales, of which those with no id are new. Its new cancellations come after the
 // book's, by date and then as they're listed. Saving them one by one would search the whole book
 // for each. If that changes anything, it becomes the import that can be undone.
-pub fn Register.save_together(edit self, file: Str, saves: [(SaleId?, Sale)], today: Date) {
+pub fn Register.save_import(edit self, file: Str, saves: [(SaleId?, Sale)], today: Date) {
   claim if fails { identical(self, old self) } else { share_no_account(@sales) }
 
   // Undoing it would leave every sale as it was.
@@ -26,7 +26,7 @@ pub fn Register.save_together(edit self, file: Str, saves: [(SaleId?, Sale)], to
   var sales = copy @sales, cancelled = List<(Day, SaleId)>()
   for (known, sale) in saves {
     @check_on(sale, today)
-    id = known else SaleId(sales.size + @removed.size + 1)
+    id = known else next_id(sales, @removed)
     if sale.returned is some(back) and @sales.get(id)?.returned is none {
       cancelled.push((back.on, id))
     }
@@ -70,7 +70,7 @@ pub fn Register.undo_import(edit self, shown: LastImport) {
 
   // A statement that's been paid since, or a question that's open in another tab, may name one of
   // these, so it keeps its number. Its account is left free.
-  for id in shown.added { @removed[id] = @sales[id].customer }
+  for id in shown.added { @remember_removed(id, copy @sales[id].customer, "") }
   @sales = sales
   @last_import = none
 }

@@ -36,24 +36,24 @@ pub fn Register.save_sale(edit self, id: SaleId?, details: SaleDetails, today: D
     (sale.returned, sale.visits) = (earlier.returned, earlier.visits)
   }
 
-  saved = id else SaleId(@sales.size + @removed.size + 1)
-  @put(saved, sale, today)
+  saved = id else next_id(@sales, @removed)
+  given = @new_account_key(saved, sale)
+  @check_and_set(saved, sale, today)
+  if given is some(key) { @free_removed_account(key) }
   saved
 }
 
 pub fn Register.remove_sale(edit self, id: SaleId) {
   sale = @sale(id)
-  @removed[id] = sale.customer
-  if sale.account != "" { @removed_accounts[id] = sale.account }
-  @sales.retain((other, _) => other != id)
-  @last_import = none
+  @remember_removed(id, sale.customer, sale.account)
+  @set_sale(id, none)
 }
 
 pub fn Register.install(edit self, id: SaleId, on: Day, today: Date) {
   sale = @sale(id)
   if sale.returned is not none { fail Refusal.already_returned }
   if sale.installed_on is not none { fail Refusal.already_installed }
-  @put(id, Sale { ..sale, installed_on: on }, today)
+  @check_and_set(id, Sale { ..sale, installed_on: on }, today)
 }
 
 // Records that the customer cancelled, before or after the kit was installed.
@@ -61,7 +61,7 @@ pub fn Register.record_return(edit self, id: SaleId, on: Day, reason: Str, today
   sale = @sale(id)
   if sale.returned is not none { fail Refusal.already_returned }
   returned = Return { on, reason: unicode.trim(reason), number: @latest_return() + 1 }
-  @put(id, Sale { ..sale, returned }, today)
+  @check_and_set(id, Sale { ..sale, returned }, today)
 }
 
 fn Register.latest_return(self) -> Int {
@@ -69,14 +69,11 @@ fn Register.latest_return(self) -> Int {
 }
 
 pub fn Register.forget_return(edit self, id: SaleId) {
-  edit sale = @sales.get(id) else fail Refusal.gone
-  if sale.returned is none { return }
-  sale.returned = none
-  @last_import = none
+  @set_sale(id, Sale { ..@sale(id), returned: none })
 }
 
 pub fn Register.record_visit(edit self, id: SaleId, visit: Visit, today: Date) {
-  edit sale = @sales.get(id) else fail Refusal.gone
+  var sale = @sale(id)
   if visit.on > today { fail Refusal.in_future }
   if visit.on < (sale.installed_on else fail Refusal.visited_too_early) {
     fail Refusal.visited_too_early
@@ -84,7 +81,7 @@ pub fn Register.record_visit(edit self, id: SaleId, visit: Visit, today: Date) {
 
   sale.visits.push(visit)
   sale.visits.sort_by(each => each.on)
-  @last_import = none
+  @set_sale(id, sale)
 }
 
 // Removes one of the visits that the office was shown. Two can be alike, so it goes by position,
@@ -95,30 +92,47 @@ pub fn Register.forget_visit(edit self, id: SaleId, shown: [Visit], at: Size) {
   claim if fails { identical(self, old self) }
   claim if succeeds { @sales[id].visits == shown[..at] + shown[at + 1..] }
 
-  edit sale = @sales.get(id) else fail Refusal.gone
+  var sale = @sale(id)
   if sale.visits != shown { fail Refusal.book_changed }
   _ = sale.visits.remove(at)
-  @last_import = none
+  @set_sale(id, sale)
 }
 
 fn Register.sale(self, id: SaleId) -> Sale { @sales.get(id) else fail Refusal.gone }
 
-fn Register.put(edit self, id: SaleId, take sale: Sale, today: Date) {
+// The key of the account that saving this would give the sale, unless it has that one already.
+fn Register.new_account_key(self, id: SaleId, sale: Sale) -> Text? {
+  if @sales.get(id)?.account == sale.account { return none }
+  key = sale.account_key()
+  if key == "" { none } else { key }
+}
+
+// Sets a sale whose sellers or dates may be new.
+fn Register.check_and_set(edit self, id: SaleId, take sale: Sale, today: Date) {
   // Statements are only drawn up for the roster's agents, so a seller has to be one of them.
   claim if succeeds {
     every share in @sales[id].shares { @roster.agents.has(share.agent) }
   }
 
   @check_on(sale, today)
-  key = sale.account_key()
-  if key != "" and @sales.get(id)?.account != sale.account {
-    if @sales.any((other, known) => other != id and known.account_key() == key) {
-      fail Refusal.account_taken
-    }
+  @set_sale(id, sale)
+}
 
-    @removed_accounts.retain((_, account) => key_of(account) != key)
+// Every change to one sale ends here, where none removes it. An import can't be undone after that,
+// since the undo could lose the change.
+fn Register.set_sale(edit self, id: SaleId, take sale: Sale?) {
+  if @sales.get(id) == sale { return }
+  match take sale {
+    some(changed) => {
+      if @new_account_key(id, changed) is some(key)
+          and @sales.any((other, known) => other != id and known.account_key() == key) {
+        fail Refusal.account_taken
+      }
+
+      @sales[id] = changed
+    }
+    none => @sales.retain((other, _) => other != id)
   }
 
-  if @sales.get(id) != sale { @last_import = none }
-  @sales[id] = sale
+  @last_import = none
 }
