@@ -60,17 +60,6 @@ pub fn cuts(sale: Sale, roster: Roster, stage: Stage) -> List<Cut> {
   found
 }
 
-// Everyone whom a stage would pay, and how much.
-pub fn payees(sale: Sale, roster: Roster, stage: Stage) -> Map<AgentId, Int> {
-  var amounts = Map<AgentId, Int>()
-  for cut in cuts(sale, roster, stage) {
-    amounts.get_or_insert(cut.seller, 0) += cut.amount
-    if cut.leader is some(leader) { amounts.get_or_insert(leader, 0) += cut.leader_amount }
-  }
-
-  amounts
-}
-
 // What a stage's cuts give an agent under one kind of credit.
 spec fn cut_for(divided: [Cut], stage: Stage, agent: AgentId, kind: Kind) -> Int {
   divided.sum(cut => if kind == :commission(stage) and cut.seller == agent {

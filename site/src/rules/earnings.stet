@@ -247,11 +247,3 @@ fn bonus_credits(
 pub fn Earnings.kept_by(self, agent: AgentId) -> Int {
   @credits.sum(credit => if credit.agent == agent { credit.kept() } else { 0 })
 }
-
-// The difference that a sale makes to an agent's bonus, which they'd lose if it were reversed now.
-pub fn Earnings.bonus_at_stake(self, agent: AgentId, sale: Sale) -> Int {
-  if sale.reversal() is not none { return 0 }
-  month = (sale.installed_on else return 0).year_month()
-  bonus = @bonuses.get((agent, month)) else return 0
-  bonus.cost_of_return(sale.percent_of(agent))
-}

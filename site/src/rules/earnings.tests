@@ -2,8 +2,8 @@ import ./bonus { Tier }
 import ./dates { days_after }
 import ./fixtures { amina, brian, david, on, open_register, sell, year_end }
 import ./plain { Due, leader_by_diary }
+import ./portions
 import ./register { tamper }
-import ./story
 import ./steps { Fortnight, Pick, Step, Which, Who, early_day, later_day, picked, register_after }
 
 test "a bonus goes by the month of installation, and by that month's tiers" {
@@ -62,7 +62,7 @@ test "recording a return costs nobody more than that sale had earned them" (
   var register = register_after(steps)
   id = picked(register, pick) else return
   before = Earnings(register, year_end)
-  shown = story.portions(id, register, before, year_end)
+  shown = portions.of_sale(id, register, before, year_end)
   register.record_return(id, later_day(register, id, after), "", year_end) catch _ { return }
   now = Earnings(register, year_end)
   for agent in register.roster.agents.keys() {
@@ -83,7 +83,7 @@ test "a sale's page shows what each person would lack without it, and no more ta
     var without = copy register
     without.remove_sale(id)
     others = Earnings(without, year_end)
-    shown = story.portions(id, register, earnings, year_end)
+    shown = portions.of_sale(id, register, earnings, year_end)
     expect shown.all(it => it.taken_back <= it.earned)
     for agent in register.roster.agents.keys() {
       expect shown.sum(it => if it.agent == agent { it.earned - it.taken_back } else { 0 })

@@ -1,12 +1,10 @@
-// One sale's story: what has happened to it, what's still to come, and who gets what from it.
+// One sale's story: what has happened to it, what's still to come, and what a return would cost.
 import time { Date }
-import ./commission
 import ./dates { Day }
 import ./earnings { Earnings }
 import ./register { Register }
 import ./roster { AgentId }
-import ./sale { Sale, SaleId, Stage }
-import ./words
+import ./sale { Sale, SaleId }
 
 pub type Progress = done | ahead | missed | back
 
@@ -40,48 +38,6 @@ pub fn events(sale: Sale, today: Date) -> List<Event> {
 fn progress_of(sale: Sale, on: Date?, today: Date) -> Progress {
   if on is some(day) and day <= (sale.returned?.on else today) { return :done }
   if sale.returned is none { :ahead } else { :missed }
-}
-
-pub data Portion {
-  agent: AgentId,
-  label: Text,
-  earned: Int = 0,
-  taken_back: Int = 0,
-  to_come: Int = 0,
-}
-
-pub fn portions(id: SaleId, register: Register, earnings: Earnings, today: Date) -> List<Portion> {
-  var found = earnings.credits.filter(credit => credit.sale == id).map(credit => Portion {
-    agent: credit.agent,
-    label: words.role(credit.kind, register.roster),
-    earned: credit.amount,
-    taken_back: credit.taken_back(),
-  })
-
-  sale = register.sales[id]
-  if sale.installed_on is some(day) {
-    label = words.role(:bonus(day.year_month()), register.roster)
-    for share in sale.shares {
-      earned = earnings.bonus_at_stake(share.agent, sale)
-      found.push(Portion { agent: share.agent, label, earned })
-    }
-  }
-
-  for stage in Stage.all {
-    if sale.returned is not none or sale.reached_on(stage, today) is not none { continue }
-    for cut in commission.cuts(sale, register.roster, stage) {
-      label = words.role(:commission(stage), register.roster)
-      found.push(Portion { agent: cut.seller, label, to_come: cut.amount })
-      leading = words.role(:leading(stage, cut.seller), register.roster)
-      found.push(Portion {
-        agent: cut.leader else continue,
-        label: leading,
-        to_come: cut.leader_amount,
-      })
-    }
-  }
-
-  found.filter(portion => portion.earned + portion.to_come > 0)
 }
 
 // What each person would lose if this return were recorded: what they've earned so far, less what

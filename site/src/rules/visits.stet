@@ -1,9 +1,9 @@
 // Which customers are worth a visit while a return could still cost anything, and what rides on
 // each.
 import time { Date, YearMonth, days_between }
-import ./commission
 import ./dates { day_text }
 import ./earnings { Earnings }
+import ./portions { Portion }
 import ./register { Register }
 import ./roster { AgentId }
 import ./sale { Sale, SaleId, Visit }
@@ -33,6 +33,8 @@ pub data Milestone {
   days_left: Int,
   advice: Advice,
   stakes: List<Stake>,
+  // The part of the stakes that's commission and leaders' portions. The rest is from bonuses.
+  commission_at_stake: Int,
 }
 
 pub fn Stake.total(self) -> Int { @to_earn + @to_lose }
@@ -51,9 +53,8 @@ pub fn at_stake_together(milestones: [Milestone], earnings: Earnings) -> Int {
   for milestone in milestones {
     sale = milestone.sale
     month = (sale.installed_on else panic("only an installed kit has a milestone")).year_month()
-    total += milestone.at_stake()
+    total += milestone.commission_at_stake
     for share in sale.shares {
-      total -= earnings.bonus_at_stake(share.agent, sale)
       counts.get_or_insert((share.agent, month), 0) += share.percent
     }
   }
@@ -87,6 +88,7 @@ pub fn upcoming(register: Register, earnings: Earnings, today: Date) -> List<Mil
     }
 
     (due, advice) = next_for(sale, today) else continue
+    riding = portions.of_standing_sale(id, register, earnings, today)
     found.push(Milestone {
       id,
       sale,
@@ -94,7 +96,12 @@ pub fn upcoming(register: Register, earnings: Earnings, today: Date) -> List<Mil
       due,
       days_left: days_between(today, due),
       advice,
-      stakes: stakes_in(sale, register, earnings, today),
+      stakes: stakes_in(riding),
+      commission_at_stake: riding.sum(it => if it.kind is :bonus(_) {
+        0
+      } else {
+        it.earned + it.to_come
+      }),
     })
   }
 
@@ -128,17 +135,12 @@ fn advise(days_left: Int, last_visit: Visit?, today: Date) -> Advice {
   :due_soon
 }
 
-fn stakes_in(sale: Sale, register: Register, earnings: Earnings, today: Date) -> List<Stake> {
+fn stakes_in(riding: [Portion]) -> List<Stake> {
   var stakes = Map<AgentId, Stake>()
-  is_earned = sale.reached_on(:stay, today) is not none
-  for agent, amount in commission.payees(sale, register.roster, :stay) {
-    edit stake = stakes.get_or_insert(agent, Stake { agent })
-    if is_earned { stake.to_lose += amount } else { stake.to_earn += amount }
-  }
-
-  for agent, amount in commission.payees(sale, register.roster, :installation) {
-    from_bonus = earnings.bonus_at_stake(agent, sale)
-    stakes.get_or_insert(agent, Stake { agent }).to_lose += amount + from_bonus
+  for portion in riding {
+    edit stake = stakes.get_or_insert(portion.agent, Stake { agent: portion.agent })
+    stake.to_earn += portion.to_come
+    stake.to_lose += portion.earned
   }
 
   stakes.values()

@@ -10,9 +10,11 @@ import ../parts/basics { AgentLink, Amount, Missing, StatusBadge }
 import ../rules/commission
 import ../rules/dates { day_text }
 import ../rules/money { ksh }
+import ../rules/portions { Portion }
 import ../rules/roster { AgentId, Roster }
 import ../rules/sale { Sale, SaleId, Visit }
 import ../rules/story { Progress }
+import ../rules/words
 
 view SalePage(number: Int) at "/sales/{number}" in Layout {
   if office.register.sales.get(SaleId(number)) is some(sale) {
@@ -83,14 +85,14 @@ data Row {
 
 Row is fields.Fields
 
-fn rows_of(portions: [story.Portion], roster: Roster) -> List<Row> {
-  List.filled_by(portions.size, at => {
-    story.Portion { agent, label, earned, taken_back, to_come } = copy portions[at]
+fn rows_of(all: [Portion], roster: Roster) -> List<Row> {
+  List.filled_by(all.size, at => {
+    Portion { agent, kind, earned, taken_back, to_come } = copy all[at]
     Row {
       at,
       agent: Int(agent),
       name: roster.agent_name(agent),
-      label,
+      label: words.role(kind, roster),
       earned,
       taken_back,
       to_come,
@@ -100,7 +102,7 @@ fn rows_of(portions: [story.Portion], roster: Roster) -> List<Row> {
 
 view Portions(id: SaleId) {
   live rows =
-    rows_of(story.portions(id, office.register, office.earnings, office.today), office.roster)
+    rows_of(portions.of_sale(id, office.register, office.earnings, office.today), office.roster)
   live columns = [
     column("name", "Person", sortable: false),
     column("label", "For", sortable: false),

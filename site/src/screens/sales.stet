@@ -11,8 +11,9 @@ import ../parts/basics { Amount, StatusBadge }
 import ../parts/undo_import { UndoImport }
 import ../rules/dates { day_text }
 import ../rules/earnings { Earnings }
+import ../rules/portions
 import ../rules/register { Register }
-import ../rules/sale { SaleId, Status }
+import ../rules/sale { Status }
 import ../rules/sheet
 
 data Row {
@@ -32,11 +33,7 @@ data Row {
 Row is fields.Fields
 
 fn rows_of(register: Register, earnings: Earnings, today: Date) -> List<Row> {
-  var kept = Map<SaleId, Int>()
-  for credit in earnings.credits {
-    if credit.sale is some(id) { kept.get_or_insert(id, 0) += credit.kept() }
-  }
-
+  kept = portions.kept_by_sale(register, earnings)
   register.sales
     .map((id, sale) => Row {
       id: Int(id),
@@ -48,8 +45,7 @@ fn rows_of(register: Register, earnings: Earnings, today: Date) -> List<Row> {
       sellers: sale.seller_names(register.roster),
       sold_on: sale.sold_on,
       status: sale.status(today),
-      earned: (kept.get(id) else 0)
-        + sale.shares.sum(it => earnings.bonus_at_stake(it.agent, sale)),
+      earned: kept[id],
     })
     .reversed()
 }

@@ -2,6 +2,7 @@ import csv
 import test_tabs { css, open_tab }
 import ../desk { all_standing, give_number, open_empty, open_small, open_with, rows, small_book }
 import ../rules/register { tamper }
+import ../rules/sale { SaleId }
 
 with test_tabs
 
