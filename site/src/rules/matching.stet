@@ -1,7 +1,8 @@
 // Finds the sale that each row of a spreadsheet is about.
 import unicode
-import ./account_number { key_of, is_shortened, without_zeros }
+import ./account_number { key_of }
 import ./dates { Day }
+import ./excel { Spellings }
 import ./facts { parse_day }
 import ./register { Register }
 import ./sale { SaleId }
@@ -22,62 +23,80 @@ fn likeness_of(row: Row) -> Likeness? {
 
 // The subject of each of the rows.
 pub fn subjects(rows: [Row], register: Register) -> List<Subject> {
-  var by_account = Map<Text, Subject>(), unnumbered = Map<Likeness, List<SaleId>>()
-  var spellings = Map<Text, List<Text>>()
-  for _, account in register.removed_accounts {
-    key = key_of(account)
-    by_account[key] = :removed
-    spellings.get_or_insert(without_zeros(key), []).push(account)
+  book = BookIndex(register)
+  keys = rows.map(row => key_of(row.cell(:account)))
+  file = FileIndex(rows, keys, book)
+  List.filled_by(rows.size, at => subject_of(rows[at], keys[at], book, file))
+}
+
+fn subject_of(row: Row, key: Str, book: BookIndex, file: FileIndex) -> Subject {
+  if key == "" { return unclear("It has no account.") }
+
+  // This comes first, since Excel shortens neighboring accounts to the same one.
+  if book.excel_warning(key) is some(warning) { return unclear(warning) }
+  if file.by_account[key].size > 1 {
+    return unclear("The same account is in rows {listed(file.by_account[key])}.")
   }
 
+  if book.by_account.get(key) is some(subject) { return subject }
+  alike = likeness_of(row) else return :new
+  only_match(book.unnumbered.get(alike) else return :new, file.rivals[alike])
+}
+
+// The book's sales, by what a row could know them by.
+type BookIndex {
+  by_account: Map<Text, Subject> = Map(),
+  unnumbered: Map<Likeness, List<SaleId>> = Map(),
+  spellings: Spellings = Spellings(),
+}
+
+fn BookIndex.new(register: Register) -> BookIndex {
+  var index = BookIndex {}
+  for _, account in register.removed_accounts { index.add(key_of(account), account, :removed) }
   for id, sale in register.sales {
     key = sale.account_key()
     if key != "" {
-      by_account[key] = :known(id)
-      spellings.get_or_insert(without_zeros(key), []).push(sale.account)
+      index.add(key, sale.account, :known(id))
     } else {
-      unnumbered.get_or_insert(likeness(sale.customer, sale.kit.name, sale.sold_on), []).push(id)
+      alike = likeness(sale.customer, sale.kit.name, sale.sold_on)
+      index.unnumbered.get_or_insert(alike, []).push(id)
     }
   }
 
-  // A row counts as a rival even if it has another problem, since it may be the right one.
-  keys = rows.map(row => key_of(row.cell(:account)))
-  var rows_with = Map<Text, List<Int>>(), rivals = Map<Likeness, List<Int>>()
-  for at, row in rows {
-    rows_with.get_or_insert(keys[at], []).push(row.number)
-    if keys[at] != "" and not by_account.has(keys[at]) and likeness_of(row) is some(alike) {
-      rivals.get_or_insert(alike, []).push(row.number)
-    }
-  }
-
-  List.filled_by(rows.size, at => {
-    if keys[at] == "" { return unclear("It has no account.") }
-
-    // This comes first, since Excel shortens neighboring accounts to the same one.
-    if not by_account.has(keys[at]) and excel_warning(keys[at], spellings) is some(warning) {
-      return unclear(warning)
-    }
-
-    if rows_with[keys[at]].size > 1 {
-      return unclear("The same account is in rows {listed(rows_with[keys[at]])}.")
-    }
-
-    if by_account.get(keys[at]) is some(subject) { return subject }
-    alike = likeness_of(rows[at]) else return Subject.new
-    only_match(unnumbered.get(alike) else return Subject.new, rivals[alike])
-  })
+  index
 }
 
-// Why an unknown account may be one that Excel has changed. `spellings` has the book's accounts,
-// under their keys without leading zeros.
-fn excel_warning(key: Str, spellings: Map<Text, List<Text>>) -> Text? {
-  if spellings.get(without_zeros(key)) is some(accounts) {
-    verb = if accounts.size == 1 { "differs" } else { "differ" }
-    return "Excel may have changed this account. The book has {accounts.join(" and ")}, which {verb} only by leading zeros. Mend the file, or if it's another account, enter it by hand."
+fn BookIndex.add(edit self, key: Str, account: Str, take subject: Subject) {
+  @by_account[key] = subject
+  @spellings.add(key, account)
+}
+
+// An account that the book has is never in doubt.
+fn BookIndex.excel_warning(self, key: Str) -> Text? {
+  if @by_account.has(key) { none } else { @spellings.warning_for(key) }
+}
+
+// The numbers of the file's rows. Rivals have an account that the book doesn't, and could be about
+// the same unnumbered sale.
+type FileIndex {
+  by_account: Map<Text, List<Int>> = Map(),
+  rivals: Map<Likeness, List<Int>> = Map(),
+}
+
+// `keys` has the key of each row's account.
+fn FileIndex.new(rows: [Row], keys: [Text], book: BookIndex) -> FileIndex {
+  var index = FileIndex {}
+  for at, row in rows {
+    key = keys[at]
+    index.by_account.get_or_insert(key, []).push(row.number)
+
+    // A row counts as a rival even if it has another problem, since it may be the right one.
+    if key != "" and not book.by_account.has(key) and likeness_of(row) is some(alike) {
+      index.rivals.get_or_insert(alike, []).push(row.number)
+    }
   }
 
-  if not is_shortened(key) { return none }
-  "Excel may have changed this account, since that's how it shortens a long number. Put the whole number in the file, as text."
+  index
 }
 
 fn only_match(sales: [SaleId], rows: [Int]) -> Subject {
