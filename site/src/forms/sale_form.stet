@@ -79,7 +79,7 @@ pub view SaleForm(id: SaleId?, sale: Sale?, on.close) {
 
     // The browser stops a date that's impossible or half typed, but not one in a far-off year.
     installed = @installed_on.value()
-    if installed is none and @installed_on.text() != "" { fail Refusal.bad_year }
+    if installed is none and @installed_on.text() != "" { fail Refusal.bad_installation_year }
     details = SaleDetails {
       account: @account,
       customer: @customer,

@@ -1,15 +1,9 @@
 // The number of a customer's account with the supplier, by which a sale is known in a spreadsheet.
 import unicode
+import ./names
 
 // Two numbers are the same if their keys are. A sale without a number has an empty key.
-pub fn key_of(typed: Str) -> Text {
-  var kept = ""
-  for char in typed.chars {
-    if not char.is_space() and not unicode.is_default_ignorable(char) { kept.push_char(char) }
-  }
-
-  unicode.name_key(kept)
-}
+pub fn key_of(typed: Str) -> Text { names.spaceless_key(typed) }
 
 // What's saved and shown for a number that was typed.
 pub fn tidied(typed: Str) -> Text {

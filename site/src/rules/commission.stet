@@ -102,12 +102,6 @@ pub fn credits(id: SaleId, sale: Sale, roster: Roster, stage: Stage, today: Date
     }
   }
 
-  // Nothing is taken back unless the kit came back in time, and then all of it is.
-  claim every credit in result {
-    credit.sale == id
-      and credit.taken_back() == if sale.reversal() is none { 0 } else { credit.amount }
-  }
-
   // Each cut is credited once, to the agent whose it is.
   claim every agent: AgentId, kind: Kind {
     credited(result, agent, id, kind)
@@ -118,7 +112,8 @@ pub fn credits(id: SaleId, sale: Sale, roster: Roster, stage: Stage, today: Date
       }
   }
 
-  claim every credit in result { follows_sale(credit, sale, today) }
+  // Nothing is taken back unless the kit came back in time, and then all of it is.
+  claim every credit in result { credit.sale == id and follows_sale(credit, sale, today) }
 
   on = sale.reached_on(stage, today) else return []
   var found = List<Credit>()

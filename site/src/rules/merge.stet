@@ -1,6 +1,6 @@
 // What a row's facts make of a sale: a new one, one with its gaps filled, or a corrected one.
-import ./account_number
 import ./facts { Facts, is_same_name }
+import ./names
 import ./sale { Return, Sale, Share }
 
 // A cancellation gets its place in the order as it's saved.
@@ -83,9 +83,8 @@ pub fn corrected(take sale: Sale, facts: Facts) -> Sale {
 
 fn contradicts(cell: Str, known: Str) -> Bool { cell != "" and not is_same_name(cell, known) }
 
-// Spaces count for nothing in a phone number, as in an account's.
 fn is_same_phone(one: Str, other: Str) -> Bool {
-  one == other or account_number.key_of(one) == account_number.key_of(other)
+  one == other or names.spaceless_key(one) == names.spaceless_key(other)
 }
 
 fn are_same(some_shares: [Share], others: [Share]) -> Bool {

@@ -11,3 +11,13 @@ pub fn checked(typed: Str, taken: [Text]) -> Text {
 
   name
 }
+
+// What's left to compare of a text in which case and spaces don't count.
+pub fn spaceless_key(typed: Str) -> Text {
+  var kept = ""
+  for char in typed.chars {
+    if not char.is_space() and not unicode.is_default_ignorable(char) { kept.push_char(char) }
+  }
+
+  unicode.name_key(kept)
+}

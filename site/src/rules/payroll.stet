@@ -1,9 +1,9 @@
 // Everyone's statements for a month.
 import json { Json }
 import time { Date, YearMonth }
-import ./earnings { Earnings }
-import ./accounts { Accounts }
+import ./balances { Balances }
 import ./credit { Credit }
+import ./earnings { Earnings }
 import ./ledger { Item, earned_by_end_of, earned_under }
 import ./register { Register }
 import ./roster { AgentId, Roster }
@@ -101,15 +101,15 @@ pub fn drafts(
   own_credits = earnings.credits.group_by(credit => credit.agent)
   milestones = visits.upcoming(register, earnings, today)
   sources = Sources { register, earnings, own_credits, milestones, today }
-  var accounts = Accounts(), payrolls = List<Payroll>()
+  var balances = Balances(), payrolls = List<Payroll>()
   for at, payroll in paid {
-    invariant accounts.payrolls == paid[..at]
+    invariant balances.payrolls == paid[..at]
 
-    accounts.enter(payroll)
+    balances.enter(payroll)
   }
 
   for done, month in months {
-    invariant payrolls.size == done and accounts.payrolls == paid + payrolls
+    invariant payrolls.size == done and balances.payrolls == paid + payrolls
     invariant every at, payroll in payrolls {
       payroll.month == months[at] and payroll.has_one_each(register.roster)
     }
@@ -120,8 +120,8 @@ pub fn drafts(
       }
     }
 
-    payroll = sources.draft(month, accounts)
-    accounts.enter(payroll)
+    payroll = sources.draft(month, balances)
+    balances.enter(payroll)
     payrolls.push(payroll)
   }
 
@@ -140,10 +140,10 @@ type Sources {
     (@own_credits.get(agent) else []) == @earnings.credits.filter(it => it.agent == agent)
   }
 
-fn Sources.draft(self, month: YearMonth, accounts: Accounts) -> Payroll {
+fn Sources.draft(self, month: YearMonth, balances: Balances) -> Payroll {
   claim result.month == month and result.has_one_each(@register.roster)
   claim every agent, _ in @register.roster.agents {
-    settles(accounts.payrolls, result, agent, @earnings.credits)
+    settles(balances.payrolls, result, agent, @earnings.credits)
   }
 
   var payroll = Payroll { month, statements: [] }
@@ -152,21 +152,21 @@ fn Sources.draft(self, month: YearMonth, accounts: Accounts) -> Payroll {
     invariant payroll.month == month and payroll.has_one_each(@register.roster)
     invariant every statement in payroll.statements { not _rest.has(statement.payee.agent) }
     invariant every done, _ in @register.roster.agents {
-      _rest.has(done) or settles(accounts.payrolls, payroll, done, @earnings.credits)
+      _rest.has(done) or settles(balances.payrolls, payroll, done, @earnings.credits)
     }
 
-    statement = @statement(agent, month, accounts)
-    proof joins(accounts.payrolls, payroll, statement, @earnings.credits)
+    statement = @statement(agent, month, balances)
+    proof joins(balances.payrolls, payroll, statement, @earnings.credits)
     if not statement.is_blank() { payroll.statements.push(statement) }
   }
 
   payroll
 }
 
-fn Sources.statement(self, agent: AgentId, month: YearMonth, accounts: Accounts) -> Statement {
+fn Sources.statement(self, agent: AgentId, month: YearMonth, balances: Balances) -> Statement {
   claim result.payee.agent == agent
   claim settles(
-    accounts.payrolls,
+    balances.payrolls,
     Payroll { month, statements: [result] },
     agent,
     @earnings.credits,
@@ -175,7 +175,7 @@ fn Sources.statement(self, agent: AgentId, month: YearMonth, accounts: Accounts)
   context = words.Context { register: @register, earnings: @earnings, agent, month }
   payee = payee_for(@register.roster, agent, min(month.last_day(), @today))
   credits = @own_credits.get(agent) else []
-  var statement = accounts.draft(payee, month, credits, it => context.explain(it))
+  var statement = balances.draft(payee, month, credits, it => context.explain(it))
   statement.calls = calls_for(agent, @milestones)
   statement
 }

@@ -13,7 +13,7 @@ pub type Refusal =
   | no_sellers
   | bad_shares
   | no_day
-  | bad_year
+  | bad_installation_year
   | in_future
   | installed_before_sale
   | returned_too_early
@@ -54,7 +54,7 @@ pub table Refusal.sentence(self) -> Text {
   :no_sellers                            => "Choose who made the sale."
   :bad_shares                            => "The shares have to add up to 100%, with each seller named once."
   :no_day                                => "Enter the date."
-  :bad_year                              => "That installation date can't be right. Check its year."
+  :bad_installation_year                 => "That installation date can't be right. Check its year."
   :in_future                             => "That day hasn't come yet."
   :installed_before_sale                 => "A kit can't be installed before it's sold."
   :returned_too_early                    => "A return can't come before the sale or its installation."

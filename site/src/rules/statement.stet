@@ -69,16 +69,16 @@ pub fn Statement.is_blank(self) -> Bool {
 }
 
 // All that one agent's statements have said and paid so far.
-pub type Account { stated: List<Entry> = [], pub readonly paid: Int = 0 }
+pub type RunningBalance { stated: List<Entry> = [], pub readonly paid: Int = 0 }
 
-pub fn Account.new() -> Account { Account {} }
+pub fn RunningBalance.new() -> RunningBalance { RunningBalance {} }
 
-pub spec fn Account.has_given(self, item: Item) -> Int { total_under(item, @stated) }
+pub spec fn RunningBalance.has_given(self, item: Item) -> Int { total_under(item, @stated) }
 
 // What the statements' lines come to, less what they paid.
-pub spec fn Account.balance(self) -> Int { @stated.sum(entry => entry.amount) - @paid }
+pub spec fn RunningBalance.balance(self) -> Int { @stated.sum(entry => entry.amount) - @paid }
 
-pub fn Account.add(edit self, statement: Statement) {
+pub fn RunningBalance.add(edit self, statement: Statement) {
   claim @paid == old @paid + statement.pays()
   claim @balance() == old @balance() - statement.brought_forward + statement.carries()
   claim every item: Item {
@@ -89,8 +89,8 @@ pub fn Account.add(edit self, statement: Statement) {
   @paid += statement.payout()
 }
 
-// The account's next statement. `credits` are all of the agent's, from every month.
-pub fn Account.draft(
+// The agent's next statement. `credits` are all of the agent's, from every month.
+pub fn RunningBalance.draft(
   self,
   take payee: Payee,
   month: YearMonth,

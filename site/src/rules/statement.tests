@@ -1,9 +1,9 @@
 import ./credit { Reversal }
 import ./fixtures { david, on }
 
-fn draft_for(account: Account, month: Int, credits: [Credit]) -> Statement {
+fn draft_for(balance: RunningBalance, month: Int, credits: [Credit]) -> Statement {
   payee = Payee { agent: david, name: "David", phone: "", team: "" }
-  account.draft(payee, on(month, 1).year_month(), credits, _ => Wording { title: "", why: "" })
+  balance.draft(payee, on(month, 1).year_month(), credits, _ => Wording { title: "", why: "" })
 }
 
 test "a reversal that's more than the month's earnings is carried forward until it's made up" {
@@ -14,11 +14,11 @@ test "a reversal that's more than the month's earnings is carried forward until 
     Credit(david, SaleId(3), :commission(:installation), on(4, 1), 900, none),
   ]
 
-  var account = Account(), figures = List<(Int, Int, Int)>()
+  var balance = RunningBalance(), figures = List<(Int, Int, Int)>()
   for month in 1..=5 {
-    statement = draft_for(account, month, credits)
+    statement = draft_for(balance, month, credits)
     figures.push((statement.brought_forward, statement.payout(), statement.carried_forward()))
-    account.add(statement)
+    balance.add(statement)
   }
 
   expect figures == [(0, 1000, 0), (0, 0, -700), (-700, 0, -700), (-700, 200, 0), (0, 0, 0)]

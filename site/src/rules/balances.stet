@@ -1,15 +1,15 @@
-// Every agent's account, as a run of payrolls has left it.
+// Every agent's running balance, as a run of payrolls has left it.
 import time { YearMonth }
 import ./credit { Credit }
 import ./ledger { Difference, Item }
 import ./payroll { Payroll, settles }
 import ./roster { AgentId }
-import ./statement { Account, Payee, Statement, Wording }
+import ./statement { RunningBalance, Payee, Statement, Wording }
 
-type ByAgent = Map<AgentId, Account>
+type ByAgent = Map<AgentId, RunningBalance>
 
 // Only proofs read `payrolls`, which are those that have been entered.
-pub type Accounts { by_agent: ByAgent, pub readonly payrolls: ProofOnly<List<Payroll>> }
+pub type Balances { by_agent: ByAgent, pub readonly payrolls: ProofOnly<List<Payroll>> }
   claim every agent: AgentId {
     paid_to(@by_agent, agent) == @payrolls.sum(it => it.pays(agent))
       and balance_of(@by_agent, agent) == @payrolls.sum(it => it.carries(agent) - it.brings(agent))
@@ -18,25 +18,25 @@ pub type Accounts { by_agent: ByAgent, pub readonly payrolls: ProofOnly<List<Pay
       }
   }
 
-spec fn paid_to(accounts: ByAgent, agent: AgentId) -> Int { accounts.get(agent)?.paid else 0 }
+spec fn paid_to(balances: ByAgent, agent: AgentId) -> Int { balances.get(agent)?.paid else 0 }
 
-spec fn balance_of(accounts: ByAgent, agent: AgentId) -> Int {
-  accounts.get(agent)?.balance() else 0
+spec fn balance_of(balances: ByAgent, agent: AgentId) -> Int {
+  balances.get(agent)?.balance() else 0
 }
 
-spec fn given_to(accounts: ByAgent, agent: AgentId, item: Item) -> Int {
-  accounts.get(agent)?.has_given(item) else 0
+spec fn given_to(balances: ByAgent, agent: AgentId, item: Item) -> Int {
+  balances.get(agent)?.has_given(item) else 0
 }
 
-pub fn Accounts.new() -> Accounts { Accounts { by_agent: Map(), payrolls: proof_only([]) } }
+pub fn Balances.new() -> Balances { Balances { by_agent: Map(), payrolls: proof_only([]) } }
 
-pub fn Accounts.enter(edit self, payroll: Payroll) {
+pub fn Balances.enter(edit self, payroll: Payroll) {
   claim @payrolls == old @payrolls + [payroll]
 
   for at, statement in payroll.statements {
     invariant has_added(payroll.statements[..at], old @by_agent, @by_agent)
 
-    @by_agent.get_or_insert(statement.payee.agent, Account()).add(statement)
+    @by_agent.get_or_insert(statement.payee.agent, RunningBalance()).add(statement)
   }
 
   @payrolls = proof_only(@payrolls + [payroll])
@@ -57,7 +57,7 @@ spec fn has_added(statements: [Statement], was: ByAgent, now: ByAgent) -> Bool {
 }
 
 // The payee's next statement. `credits` are all of theirs, from every month.
-pub fn Accounts.draft(
+pub fn Balances.draft(
   self,
   take payee: Payee,
   month: YearMonth,
@@ -68,6 +68,6 @@ pub fn Accounts.draft(
   claim result.payee == old payee
   claim settles(@payrolls, Payroll { month, statements: [result] }, result.payee.agent, credits)
 
-  account = @by_agent.get(payee.agent) else Account()
-  account.draft(payee, month, credits, explain)
+  balance = @by_agent.get(payee.agent) else RunningBalance()
+  balance.draft(payee, month, credits, explain)
 }
