@@ -2,28 +2,20 @@
 """Imports 5,000 rows for 40 agents into the built site, corrects them all, undoes both, and times each step."""
 import contextlib
 import datetime
-import json
 import re
 import sys
 import time
 
 sys.dont_write_bytecode = True
+from books import book_with
 from chromium import Tab, fresh_browser
 
 ROWS, AGENTS, DAYS = 5000, 40, 360
 
-# The ticket asks for seconds. This leaves room for a slow, busy machine.
+# Each step should take only seconds. This leaves room for a slow, busy machine.
 MAX_SECONDS = 20
 
-
-def empty_book():
-    """The small book's kit, tiers and teams, with more agents and no sales."""
-    with open("site/src/parts/old_rule_book.json", encoding="utf-8") as file:
-        register = json.load(file)["register"]
-    brian = register["roster"]["agents"][1][1]
-    for number in range(5, 5 + AGENTS):
-        register["roster"]["agents"].append([number, {**brian, "name": f"Agent {number - 5}"}])
-    return {"register": {**register, "sales": []}}
+EMPTY_BOOK = book_with(more_in_lake=[f"Agent {number}" for number in range(AGENTS)])
 
 
 def spreadsheet(partner_share):
@@ -84,7 +76,7 @@ def undo(browser, what, counts, left):
 
 
 with fresh_browser() as browser:
-    Tab(browser, "/setup").restore(empty_book())
+    Tab(browser, "/setup").restore(EMPTY_BOOK)
     confirm(preview(browser, "previewing new sales", spreadsheet(40), "0 0 5,000 0 0 0"))
     undo(browser, "undoing new sales", "5,000 sales will go, and no sale", "No sales have been recorded yet.")
     confirm(preview(browser, "previewing them afresh", spreadsheet(40), "0 0 5,000 0 0 0"))
@@ -105,4 +97,4 @@ with fresh_browser() as browser:
     without_zeros = re.sub(r"(?m)^0+(?=\d)", "", spreadsheet(40))
     preview(browser, "previewing it after Excel has dropped its zeros", without_zeros, "5,000 0 0 0 0 0")
     with timed("restoring a backup over it"):
-        Tab(browser, "/setup").restore(empty_book())
+        Tab(browser, "/setup").restore(EMPTY_BOOK)

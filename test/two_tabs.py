@@ -5,11 +5,11 @@ A page test can't do this, since each of its steps waits for the save to end. He
 the storage busy until both saves have begun, so unless the page makes them take turns, both read
 the same book and the later one writes over the other.
 """
-import json
 import sys
 import time
 
 sys.dont_write_bytecode = True
+from books import BRIAN, book_with, lantern_sale
 from chromium import Tab, fresh_browser
 
 PHONE = "0700 000 102"
@@ -29,16 +29,9 @@ HOLD_STORAGE = """(async () => {
 })()"""
 
 
-def restore_small_book(tab):
-    with open("site/src/parts/old_rule_book.json", encoding="utf-8") as file:
-        book = json.load(file)
-    book["paid"].pop()  # Without February's pay run, this is the small book.
-    tab.restore(book)
-
-
 def save_together(browser, pays_first):
     holding = Tab(browser, "/setup")
-    restore_small_book(holding)
+    holding.restore(book_with([lantern_sale("Wanjiru", BRIAN, "2027-02-10")]))
     paying, editing = Tab(browser, "/pay"), Tab(browser, "/agents/2")
     paying.click("Pay February")
     editing.click("Edit")
