@@ -1,8 +1,9 @@
 # Field Agent Commission Book
 
-A web page for the office of a solar supplier in Kenya. It records agents, teams and sales, and works
-out who earns what as customers cancel and agents move. It has no server, and keeps the book in the
-browser. It's written in Stet, whose pages are experimental.
+This is a web page for the office of a solar supplier in Kenya. The office records its agents, teams
+and sales, and the page works out who earns what as customers cancel and agents move. It draws up each
+month's statements, but sends no money. It has no server, and keeps the book in the browser. It's
+written in Stet, whose pages are experimental.
 
     stet run --watch    # serves it at http://127.0.0.1:8080
     stet test           # checks the code and runs the tests, some of them in Chromium
@@ -10,66 +11,103 @@ browser. It's written in Stet, whose pages are experimental.
     stet prove          # proves the claims
     stet release        # writes the site to site/dist
 
-The page opens on a sample book. **Open my own book** starts an empty one.
+## An example
 
-1. In **Setup**, add your kits and bonus tiers. In **Teams**, add teams, agents and leaders.
-2. In **Sales**, record each sale, and later its installation or its cancellation, or **Import** them
-   from a spreadsheet. To number your old sales, **Download** them, fill in Account, and import that.
-   If it was the wrong file, **Undo import** takes it back.
-3. **Visits** lists the customers worth seeing before their milestone, and the money at stake.
-4. In **Pay**, read last month's statements, mark them paid, and print them or download the payment
-   list. The page sends no money. Then download a backup from **Setup**.
+The page opens on a sample book. These steps start an empty one, and pay for one sale. Their dates are
+in the past, so type them as they are, whatever today is. Leave the other fields alone, and save each
+form. A paid month is paid for good, so try this in a private window if you'll keep a real book here.
+
+1. Press **Open my own book**.
+2. In **Setup**, press **Add a kit**. Call it `Lantern`, with `1000` at installation and `1500` at the
+   milestone. The form already gives leaders 10%, and puts the milestone at 90 days.
+3. In **Teams**, press **Add a team**, and call it `Lake`. Use **Add an agent** for `Amina` and then
+   for `Brian`, each in Lake from 1 January 2026. Press **Change leader**, and choose Amina from
+   1 January 2026.
+4. In **Sales**, press **Record a sale**. The customer is `Wanjiru`, and it was sold and installed on
+   5 January 2026. Under Sold by, type `Brian` and pick him from the list.
+5. In **Setup**, press **Set the tiers**. Starting in January 2026, `1` kit earns KSh `500`.
+6. Open **Pay**, which shows January 2026:
+
+   | Agent | Commission | Leader's portion | Bonus | Pay |
+   |-|-|-|-|-|
+   | Amina | – | 100 | – | 100 |
+   | Brian | 1,000 | – | 500 | 1,500 |
+
+7. Press **Pay January**, which says "KSh 1,600 to 2 agents", and then **Mark as paid**. Click Brian to
+   read his statement, which is stamped as paid, for KSh 1,500.
+
+Wanjiru's milestone falls on 5 April 2026, so April's statements give Brian another 1,500 and Amina 150.
+
+## From month to month
+
+- In **Sales**, record each sale, and later its installation or its cancellation, or **Import** them
+  from a spreadsheet. To number your old sales, **Download** them, fill in Account, and import that.
+  If it was the wrong file, **Undo import** takes it back.
+- **Visits** lists the customers who are worth seeing before their milestone, and the money at stake.
+- In **Pay**, read last month's statements, mark them paid, and print them or download the payment
+  list. Then download a backup from **Setup**.
 
 ## The rules
 
-- A kit pays one sum at installation, and another once the customer has kept it for a set number of
-  days. A sale keeps the terms that its kit had when it was recorded.
-- The supplier pays a leader's portion on top of the sellers' commission. Leaders get it on their own
-  sales too, and nobody gets it if the team had no leader.
-- Each kit has its own period for returns, which lasts at least until its milestone. A return after
-  that takes nothing.
-- A bonus goes by the kits installed in a month, where a 30% share is 0.3 of a kit. An agent gets the
-  highest tier that they reach. A statement gives the bonus for all of the month's kits, and each
-  return is a separate reversal.
-- What a sale earned is its commission, its leaders' portions and the difference that it makes to a
-  bonus. Its page and the list of sales show that difference, or the one that it made when it came
-  back. A tier may need each of several sales, or none of them, so these don't add up to the bonus.
-- A return within the kit's period takes back all that the sale earned, so an agent keeps just the
-  bonus that the month's unreversed kits earn by themselves. It takes the whole fall in the bonus,
-  which may be nothing or a whole step. The race for this month's bonus leaves out reversed kits.
-- Returns are taken in the order that they were recorded, and each is on the statement for its own
-  date. So undoing one can change what a later one costs.
+### Commission
+
+- A kit pays one sum at installation, and another at its milestone, which is when the customer has
+  kept it for a set number of days.
+- A sale keeps the terms that its kit had when it was recorded.
+- What a sale has earned is its commission, its leaders' portions and the difference that it makes to
+  a bonus.
+
+### Teams and leaders
+
+- The supplier pays a leader's portion on top of the sellers' commission. It goes to whoever led the
+  seller's team on the sale date. Leaders get it on their own sales too, and nobody gets it if the team
+  had no leader.
 - A leader has to be in their team, and stops leading it on moving away.
-- An agent has one move from any day, and a team one appointment. A second is refused, naming the
+- An agent has one move from any day, and a team has one appointment. A second is refused, naming the
   first, which has to be removed before it.
-- Months are paid in order, once they're over. Anything that's recorded or corrected afterward is a
-  line on the next statement. Removing a sale or changing its sellers is a correction and not a
-  reversal.
+
+### Bonuses
+
+- A bonus goes by the kits installed in a month, where a 30% share is 0.3 of a kit. An agent gets the
+  highest tier that they reach.
+- A sale's page and the list of sales show the difference that it makes to a bonus, or the one that it
+  made when it came back. A tier may need each of several sales, or none of them, so these don't add up
+  to the bonus.
+- The race for this month's bonus leaves out reversed kits.
+
+### Returns
+
+- Each kit has its own period for returns, which lasts at least until its milestone. A return within
+  it is a reversal, and takes back all that the sale earned. A later one takes nothing.
+- A reversal takes the whole fall in the bonus, which may be nothing or a whole step. So an agent keeps
+  just the bonus that the month's unreversed kits earn by themselves.
+- Returns are taken in the order that they were recorded, so undoing one can change what a later one
+  costs.
+
+### Statements and paying
+
+- A statement gives the bonus for all of the month's kits. Each return is a separate reversal, on the
+  statement for its own date.
+- If reversals come to more than a month's earnings, the pay is zero and the rest is carried forward.
+- Months are paid in order, once they're over, and paid statements never change. Anything that's
+  recorded, corrected, imported or undone afterward is a line on the next statement. Removing a sale or
+  changing its sellers is a correction and not a reversal.
 - Earlier versions of the page took only a sale's own share of a bonus. Statements that were paid
   like that stay as they are, and the difference is on the next one. Its line says what was taken
   before and what the return now costs.
-- If reversals come to more than a month's earnings, the pay is zero and the rest is carried forward.
+
+### Visits
+
 - A customer is worth a visit if the last one found them at risk and a return would still be a
   reversal, even after their milestone. So is one whose milestone is within 21 days, if nobody has
-  visited in 30. A statement lists those in whom its agent has money at stake, and a paid one keeps
-  the list that it had on pay day.
-- A visit that was logged by mistake can be removed on the sale's page, after confirming. The lists
-  then go by the visits that remain. That's refused if another tab has changed the sale's visits.
+  visited in 30.
+- A statement lists those in whom its agent has money at stake, and a paid one keeps the list that it
+  had on pay day.
 - The sum at stake for a customer is what their return would cost today, with their milestone. The
   total on Visits is what would be lost if everyone on that tab came back, whatever is searched for,
   so no step of a bonus counts twice. It can be more or less than its rows add up to.
-- A backup is restored only if it has every statement that's already paid in this browser, its paid
-  statements agree with each other and with its records, and its paid months are over.
-- A change to your own book shows only once the browser has stored it.
-- A form or a question is refused, with the reason, if another tab has changed its record since it was
-  opened. For a sale, that's all of it, with its visits. For a move or an appointment, or removing one,
-  it's the agent's moves or the team's appointments, and for a restore it's the whole book. A change to
-  another record refuses nothing. Logging a visit and retiring a kit aren't checked in this way.
-- A sale isn't saved while Sold by has text that hasn't been picked. The refusal quotes it.
-- A date that's impossible or half typed stops its form until it's mended, and so does a tier's figure
-  that isn't a number. To take an installation away, empty every part of its date.
-- A saved book that can't be read, or doesn't agree with itself, isn't shown or changed. A backup
-  can replace a damaged one, which is downloaded first.
+- A visit that was logged by mistake can be removed on the sale's page, after confirming. The lists
+  then go by the visits that remain.
 
 ### Account numbers
 
@@ -77,7 +115,7 @@ The page opens on a sample book. **Open my own book** starts an empty one.
   leading zeros do. No two sales share one, even if one is cancelled, and a book in which two do is
   damaged.
 - It's on the sale's page, in the list of sales, and on its lines in statements that aren't paid yet.
-  A removed sale keeps its number, until somebody gives that to a sale by hand.
+- A removed sale keeps its number, and an import skips it, until somebody gives it to a sale by hand.
 
 ### Importing
 
@@ -88,13 +126,13 @@ The page opens on a sample book. **Open my own book** starts an empty one.
   `Brian; Chebet` for the form's equal shares. Names match whatever their case.
 - An unknown account is a **new** sale, on its kit's present terms. But if a sale without a number has
   the same customer, kit and sale date, the row is about that sale, and gives it the number.
-- A known sale is **updated** with what it lacks, or is **unchanged**. Nothing is erased. It keeps its
-  visits, and its terms unless it's corrected to another kit, even if its own is retired.
+- A known sale is **updated** with what it lacks, or is **unchanged**, and a removed one is **skipped**.
+  Nothing is erased. A sale keeps its visits, and its terms unless it's corrected to another kit, even
+  if its own is retired.
 - A row that contradicts the book offers a **correction**, which is made only if it's ticked. One tick
   covers the row. Unticked, the row still fills in what's lacking, or is left out if the forms would
   refuse that without the correction, which the preview says. The same shares in another order
   contradict nothing, and nor does a difference of case, or of spaces in a phone number.
-- A removed sale's account is **skipped**.
 - A row is a **problem**, and is left out whole, if it has no account, shares one with another row,
   matches sales without numbers other than one to one, names an unknown agent or kit, has an
   unreadable cell, or would save something that the forms refuse. That includes a correction that
@@ -103,7 +141,7 @@ The page opens on a sample book. **Open my own book** starts an empty one.
   like 2.54712E+11 or 2,54712e+11, or that differs only by leading zeros from an account that the book
   has, even a removed sale's, which the reason names. The forms accept such accounts.
 - A file's cancellations are recorded after the book's, by date and then by row. One whose date is
-  corrected keeps its place. Anything that's dated in a paid month goes on the next statement.
+  corrected keeps its place.
 - The preview lists every row, and for each open month the agents whose pay or shortfall would change.
   Confirming saves all of it or nothing. If the book has changed so that the preview is no longer
   right, there's a fresh one, in which a correction stays ticked only if it's the same.
@@ -121,26 +159,56 @@ The page opens on a sample book. **Open my own book** starts an empty one.
 - The offer lasts until a sale is recorded, changed or removed, a visit is logged or removed, or
   another import replaces it. Taking that change back doesn't bring it back. A form that's refused,
   or saved with nothing changed, doesn't end it.
-- Paying a month doesn't end it either, but paid statements never change. So that month still shows
-  the import, and the difference goes on the next statements. The question says so.
+- Paying a month doesn't end it either. That month goes on showing the import, and the question says
+  that the difference goes on the next statements.
 - The offer is part of the book, so it outlasts the page, and a backup brings its own or none.
 - If it has ended or been replaced since the question was asked, or the browser can't save, nothing
   changes and the page says why. That goes for the sample too.
+
+### Forms and other tabs
+
+- A sale isn't saved while Sold by has text that hasn't been picked. The refusal quotes it.
+- A date that's impossible or half typed stops its form until it's mended, and so does a tier's figure
+  that isn't a number. To take an installation away, empty every part of its date.
+- A form or a question is refused, with the reason, if another tab has changed its record since it was
+  opened. A change to another record refuses nothing, and logging a visit and retiring a kit aren't
+  checked in this way.
+
+  | To do this | Its record is |
+  |-|-|
+  | Correct, install, cancel or remove a sale, or undo its cancellation | all of the sale, with its visits |
+  | Remove a visit | the sale's visits |
+  | Edit an agent | their name, phone and moves |
+  | Add or remove a move | the agent's moves |
+  | Rename a team | its name |
+  | Add or remove an appointment | the team's appointments |
+  | Change a kit | that kit |
+  | Set the tiers | every month's tiers |
+  | Restore a backup | the whole book |
+
+### Storage and backups
+
+- A change to your own book shows only once the browser has stored it.
+- A backup is restored only if it has every statement that's already paid in this browser, its paid
+  statements agree with each other and with its records, and its paid months are over.
+- A saved book that can't be read, or doesn't agree with itself, isn't shown or changed. A backup
+  can replace a damaged one, which is downloaded first.
 
 ## What's proved
 
 Each rule is in bold, followed by the part of it that's proved. A proof holds for every input, but
 doesn't rule out a panic. The claims are in the files that are named, in site/src/rules.
 
-No proof covers these, for any of the rules:
+These are only tested, whichever rule they serve:
 
-- What a form hands to the rules, whether its record has changed since it was opened, and
-  anything that a screen draws or adds up, such as the difference that an unreversed sale makes to a
-  bonus.
-- That the book is written to storage or a backup in full, and reads back the same.
-- A statement's words, the dates and headings of its lines, and which months are open.
+- No proof covers what a form hands to the rules, whether its record has changed since it was opened,
+  or anything that a screen draws or adds up.
+- None covers what a sale is shown to have earned, including the difference that an unreversed one
+  makes to a bonus.
+- None says that the book is written to storage or a backup in full, and reads back the same.
+- None covers a statement's words, the dates and headings of its lines, or which months are open.
 
-The rules:
+These are proved:
 
 - **Everyone is credited with what their sales earn, just once.** Each seller and leader gets their
   own cut of an installation or a milestone, dated the day that it's reached, and nobody else gets
@@ -169,7 +237,7 @@ The rules:
   earned after reversals. Their lines for each commission, portion, bonus and reversal add up to its
   amount. Nobody has two statements in a month, and pay is never negative. No agent is ever removed,
   and a sale's sellers have to be agents in the book. That the shortfall shown as brought forward is
-  the one that the last statement carried is only tested. (ledger, statement, accounts, payroll, book)
+  the one that the last statement carried is only tested. (ledger, statement, balances, payroll, book)
 - **The payment list gives each agent their statement's pay.** Each row has the name, phone and pay
   from one statement, and there are as many rows as agents to pay. That they're the right agents, each
   once, and that those rows are what's downloaded, is only tested. (../forms/pay_form.stet)
@@ -243,8 +311,9 @@ agents and sales. An undo that's on offer has to leave sales that pass the same 
   also try mistakes, two tabs at once, a full device, a book that can't be read, backups, a phone's
   screen and random clicks.
 - They leave each kind of text unpicked under Sold by, and each date impossible or half typed, with
-  Chromium's real keys. They leave each question about a sale, a move, an appointment or a restore open
-  while another tab changes its record or a different one.
+  Chromium's real keys. They leave each form and question that has a record open while another tab
+  changes that record or a different one. Removing a visit has just one such case.
+- A page test follows the example above, on four different days.
 - The head of each of that book's statements is compared with the payment list. A book that was saved
   under the old rule for bonuses is opened, restored and paid on from. One from before imports could
   be undone is opened and restored.
@@ -280,19 +349,30 @@ agents and sales. An undo that's on offer has to leave sales that pass the same 
 
 ## The code
 
-site/src/rules has the rules, with no vars or views. office.stet holds the open book, and screens/,
-forms/ and parts/ draw it. shelf.stet opens and saves the office's own book, in the file that
-drawer.stet keeps. An import goes through rules/sheet, matching, facts, merge, plan and importing, in
-that order, and rules/last_import keeps what undoes it. Tests are beside what they test.
+The code is in site/src.
 
-It uses Stet's look, data tables, dialogs, toasts, tabs, menus, tooltips, MultiSelect, avatars, icons
+- rules/ has the rules, with no vars or views. register.stet and its parts in register/ hold what the
+  office has recorded. earnings.stet works out everyone's credits from that, portions.stet says what
+  one sale has earned, and payroll.stet draws up the statements.
+- An import goes through rules/sheet, matching, facts, merge, plan and importing, in that order, and
+  rules/last_import keeps what undoes it.
+- office.stet holds the open book, and screens/, forms/ and parts/ draw it. Each change that they ask
+  for says what it's based on, and outdated.stet refuses it if another tab has changed that.
+- shelf.stet opens and saves the office's own book, in the file that drawer.stet keeps.
+- Tests are beside what they test. desk.tests has the small book, and page_steps.tests has the steps
+  that page tests share. Spec functions, rules/plain.tests and the clerk in rules/by_hand.tests repeat
+  the rules on purpose, so keep them apart from the code that they check.
+
+The page uses Stet's look, data tables, dialogs, toasts, tabs, menus, tooltips, MultiSelect, avatars, icons
 and file button. It leaves these parts:
 
-- data_table for a statement's lines, which are a document to print whole, with a sentence under each.
-- data_table's own selection for an import's ticks, which are dropped one by one when a fresh preview
-  offers a different correction, and diff_view for corrections, which are single values.
-- tree_view and sortable for teams, since a membership has dates that a tree can't show or a drag give.
-- storage.records, which shows a change before it's stored, and lets the later of two saves win.
-- undo, whose history is lost with the page and puts back a whole value. Undoing an import has to
-  outlast the page and keep other changes, and paying must never be undone.
-- shortcuts, since there are six main screens and few commands.
+- A statement's lines aren't a data_table, since they're a document to print whole, with a sentence
+  under each.
+- An import's ticks aren't data_table's own selection, since they're dropped one by one when a fresh
+  preview offers a different correction. Corrections are single values, so they need no diff_view.
+- Teams use neither tree_view nor sortable, since a membership has dates that a tree can't show or a
+  drag give.
+- storage.records would show a change before it's stored, and let the later of two saves win.
+- undo loses its history with the page, and puts back a whole value. Undoing an import has to outlast
+  the page and keep other changes, and paying must never be undone.
+- There are no shortcuts, since there are six main screens and few commands.
