@@ -53,7 +53,8 @@ Wanjiru's milestone falls on 5 April 2026, so April's statements give Brian anot
 
 - A kit pays one sum at installation, and another at its milestone, which is when the customer has
   kept it for a set number of days.
-- A sale keeps the terms that its kit had when it was recorded.
+- A sale keeps the terms that its kit had when it was recorded. Those are the ones that its form
+  showed, even if another tab has changed the kit since.
 - What a sale has earned is its commission, its leaders' portions and the difference that it makes to
   a bonus.
 
@@ -320,19 +321,38 @@ agents and sales. An undo that's on offer has to leave sales that pass the same 
 
 ## Limits
 
-- Clearing the browser's data erases the book, and a browser may do that by itself if the device is
-  short of space or the page goes unused. So keep backups.
-- A backup or a saved book that agrees with itself is trusted. One that's been edited with care can
-  add a paid month that never was, and stopping that needs a password or a server.
-- Serve the page by HTTPS, or from the same computer. Otherwise the browser has no lock, and if two
-  tabs save at the same moment the later save wins, even if the other paid a month.
-- Every change saves the whole book. With 5,000 sales and 40 agents, that took about a third of a
-  second in Chromium on the machine that it was written on.
-- With 5,000 rows and 40 agents, a preview took up to two seconds there, a tick half a second, and
-  confirming one. An undo took under a second. test/large_import.py times those.
+### Pay and teams
+
+- A new book's tiers, teams and leaders don't reach back to past sales unless they're dated to, and
+  nothing warns of that. Memberships and leaders start today unless you change the date. Tiers can
+  start before this month only once there's an earlier installation, and never in a paid month. So
+  enter the past sales, then date the tiers, and only then pay.
+- Equal thirds are 34%, 33% and 33%, with the 34 for the first name, which can decide a bonus. Of
+  three agents who share nine kits, only the first reaches a 3-kit tier.
+- Set the tiers always starts from this month's tiers, whichever month is chosen, and saving replaces
+  that month's without asking.
+- A return in March can lower February's pay, if a February return is recorded after it and so takes
+  the fall in the bonus. The two months' total is right.
+- Backdating the day that an agent joined leaves the first entry in force, which can undo a move that's
+  dated between the two. Remove the first entry.
+- An appointment for a later day still ousts the leader if the new one moves away before it starts.
+  Nobody leads the team then, and there's no warning.
+- A paid month's payment list keeps the phones that it was paid with, so correct a phone before paying.
+- The sample's payment list looks real. It's named like your own, and nothing in it says that it's
+  made up.
+
+### Imports
+
+- A heading with several semicolons or `|` marks in it, such as `Status (active; late; closed;
+  repossessed)`, can get a good file refused, as if it had no Account heading or weren't CSV. This is a
+  known bug, so rename that column.
+- A heading with a line break or two spaces in it is ignored. The preview names it among the ignored
+  columns, where it looks just like the right heading.
 - An import knows a sale only by its account, or by its customer, kit and sale date while it has none.
-  A row that spells an unnumbered sale's customer differently is a new sale. So number your old sales
-  first, and read the new ones.
+  A row is a new sale if it spells an unnumbered sale's customer differently, is a day out, or has the
+  new name of a kit that's been renamed. The preview doesn't point out the sale that's like it. So
+  number your old sales first, and read the new ones.
+- An import brings back a cancellation that was undone, with no tick, if the file still has it.
 - An import can't catch all that Excel does to an account, so format that column as text. It misses:
   - zeros that were lost from an account that the book doesn't have yet, even if the file has both 007
     and 7. If 7 is saved, it's the true 007 that's a problem later, until the sale is corrected;
@@ -340,12 +360,37 @@ agents and sales. An undo that's on offer has to leave sales that pass the same 
     shortened one that was saved earlier. The row is then about that other sale;
   - any other change, such as 3-4 to 03-Apr, 1.50 to 1.5, a lost +, or zeros in place of the digits
     after the fifteenth.
+- A second import ends the chance to undo the first, however little it changes, and its preview
+  doesn't say so.
+- An undo after pay day can leave agents in debt, and its question doesn't say who or by how much.
+
+### Keeping the book
+
+- Clearing the browser's data erases the book, and a browser may do that by itself if the device is
+  short of space or the page goes unused. So keep backups.
+- A restore keeps no copy of the book that it replaces, unless that was damaged. Download one first.
+- A backup or a saved book that agrees with itself is trusted. One that's been edited with care can
+  add a paid month that never was, and the true backup is then refused. Stopping that needs a password
+  or a server.
+- A clock that's ahead can close months for good. They stay paid when the clock is put right, and until
+  they're really over no month is open and the book's own backup is refused.
 - On a full device, the sample shows an import until it's reloaded, and says that it wasn't saved.
   Your own book doesn't show one until it's stored.
 - An earlier version of the page drops the offer to undo when it saves, and a still earlier one drops
   account numbers, so reload any tab that's open. A sample that was made before there were numbers
   has none until it's reset in **Setup**. An import that an earlier version made can't be undone.
+
+### Hosting and speed
+
+- Serve the page by HTTPS, or from the same computer. Otherwise the browser has no lock, and if two
+  tabs save at the same moment the later save wins, even if the other paid a month.
 - Each screen has its own address, so a host has to serve the page for every path.
+- Every change saves the whole book. With 5,000 sales and 40 agents, that took about a third of a
+  second in Chromium on the machine that it was written on.
+- With 5,000 rows and 40 agents, a preview took up to two seconds there, a tick half a second, and
+  confirming one. An undo took under a second. test/large_import.py times those.
+- With 15,000 sales and 100 agents, a reviewer found that a pay day took under five seconds, and a
+  screen opened in under two.
 
 ## The code
 
