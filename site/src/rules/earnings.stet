@@ -6,7 +6,7 @@ import ./commission { due, follows_sale }
 import ./credit { Credit, Kind, Reversal, credited, debited }
 import ./register { Register }
 import ./roster { AgentId }
-import ./sale { Sale, SaleId }
+import ./sale { SaleId }
 import ./tally { Bonuses, are_bonuses_of, count_in, has_returns, standing_in }
 
 pub data Earnings { credits: List<Credit>, bonuses: Bonuses }

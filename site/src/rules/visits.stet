@@ -97,11 +97,7 @@ pub fn upcoming(register: Register, earnings: Earnings, today: Date) -> List<Mil
       days_left: days_between(today, due),
       advice,
       stakes: stakes_in(riding),
-      commission_at_stake: riding.sum(it => if it.kind is :bonus(_) {
-        0
-      } else {
-        it.earned + it.to_come
-      }),
+      commission_at_stake: commission_in(riding),
     })
   }
 
@@ -144,6 +140,10 @@ fn stakes_in(riding: [Portion]) -> List<Stake> {
   }
 
   stakes.values()
+}
+
+fn commission_in(riding: [Portion]) -> Int {
+  riding.sum(it => if it.kind is :bonus(_) { 0 } else { it.earned + it.to_come })
 }
 
 pub fn Milestone.reason(self) -> Text {
